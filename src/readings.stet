@@ -1,0 +1,89 @@
+// What the control room knows of the plant: the latest readings, and the conditions on them.
+import ./units { Level, level_text }
+
+pub type Motion = stopped | starting | running | stopping
+
+// A sensor reports a level, and a piece of equipment reports its motion.
+pub type Value = level(Level) | motion(Motion)
+
+pub data Reading { value: Value, taken_at: Moment }
+
+pub type Allowed = at_least(Level) | at_most(Level) | between(Level, Level) | motion(Motion)
+
+// The subject is the name of a sensor or of a piece of equipment.
+pub data Condition { subject: Text, allowed: Allowed }
+
+pub type Verdict = met | unmet | stale
+
+pub type Panel {
+  pub readonly max_age: Duration,
+  pub readonly now: Moment = Moment.epoch(),
+  pub readonly latest: Map<Text, Reading> = Map(),
+}
+
+pub fn Panel.new(max_age: Duration) -> Panel { Panel { max_age } }
+
+pub fn Panel.advance_to(edit self, now: Moment) { @now = now }
+
+pub fn Panel.record(edit self, subject: Str, value: Value) {
+  @latest[subject] = Reading { value, taken_at: @now }
+}
+
+pub spec fn Panel.is_fresh(self, subject: Str) -> Bool {
+  @latest.get(subject) is some(reading) and @now - reading.taken_at <= @max_age
+}
+
+pub spec fn Panel.shows(self, condition: Condition) -> Bool {
+  reading = @latest.get(condition.subject) else return false
+  @is_fresh(condition.subject) and match condition.allowed {
+    :at_least(low) => reading.value is :level(level) and level >= low
+    :at_most(high) => reading.value is :level(level) and level <= high
+    :between(low, high) => reading.value is :level(level) and low <= level <= high
+    :motion(wanted) => reading.value is :motion(motion) and motion == wanted
+  }
+}
+
+// Returns none if the subject's reading is stale, or if it has never reported.
+pub fn Panel.fresh(self, subject: Str) -> Reading? {
+  claim (result is not none) == @is_fresh(subject)
+  claim if result is some(reading) { @latest.get(subject) == reading }
+
+  reading = try @latest.get(subject)
+  if @now - reading.taken_at > @max_age { none } else { reading }
+}
+
+pub fn Panel.judge(self, condition: Condition) -> Verdict {
+  claim (result is :met) == @shows(condition)
+  claim (result is :stale) == not @is_fresh(condition.subject)
+
+  reading = @fresh(condition.subject) else return :stale
+  if condition.allowed.has(reading.value) { :met } else { :unmet }
+}
+
+fn Allowed.has(self, value: Value) -> Bool {
+  match (self, value) {
+    (:at_least(low), :level(level)) => low <= level
+    (:at_most(high), :level(level)) => level <= high
+    (:between(low, high), :level(level)) => low <= level <= high
+    (:motion(wanted), :motion(motion)) => motion == wanted
+    else => false
+  }
+}
+
+// Says what is known of the subject, as in "oil_pressure is 1.2".
+pub fn Panel.describe(self, subject: Str) -> Text {
+  reading = @fresh(subject) else return "the reading of {subject} is stale"
+  match reading.value {
+    :level(level) => "{subject} is {level_text(level)}"
+    :motion(motion) => "{subject} is {motion.name}"
+  }
+}
+
+pub fn Condition.text(self) -> Text {
+  match @allowed {
+    :at_least(low) => "{@subject} >= {level_text(low)}"
+    :at_most(high) => "{@subject} <= {level_text(high)}"
+    :between(low, high) => "{@subject} in {level_text(low)}..{level_text(high)}"
+    :motion(motion) => "{@subject} {motion.name}"
+  }
+}
