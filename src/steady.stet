@@ -1,0 +1,47 @@
+// A period for which a reading has to stay in range without a break.
+import ./readings { Condition, Panel }
+
+pub type SteadyPeriod {
+  // The times at which the reading was seen to be out of range or stale.
+  pub readonly breaks: ProofOnly<List<Moment>> = proof_only([]),
+  // When the present unbroken stretch began.
+  pub readonly since: Moment? = none,
+  pub readonly observed_at: Moment,
+}
+  claim every moment in @breaks { moment <= @observed_at }
+  claim if @since is some(start) {
+    every moment in @breaks { moment <= start }
+  }
+
+pub type Steadiness = not_begun | counting | started_over | complete
+
+pub fn SteadyPeriod.new(now: Moment) -> SteadyPeriod { SteadyPeriod { observed_at: now } }
+
+pub fn SteadyPeriod.observe(
+  edit self,
+  condition: Condition,
+  length: Duration,
+  panel: Panel,
+) -> Steadiness {
+  require panel.now >= @observed_at
+  claim @breaks == if panel.shows(condition) { old @breaks } else { old @breaks + [panel.now] }
+  claim @since == if panel.shows(condition) { some((old @since) else panel.now) } else { none }
+
+  // No period is accepted with a break inside it.
+  claim if result is :complete {
+    panel.shows(condition) and every moment in @breaks { panel.now - moment >= length }
+  }
+
+  @observed_at = panel.now
+  if panel.judge(condition) is not :met {
+    @breaks = proof_only(@breaks + [panel.now])
+    return if @since.take() is none { :not_begun } else { :started_over }
+  }
+
+  start = @since else panel.now
+  @since = start
+
+  // A slow sensor has to report once more at the end, or the last seconds would go unwatched.
+  reading = panel.fresh(condition.subject) else panic("a condition is met only by a fresh reading")
+  if min(reading.taken_at, panel.now) - start >= length { :complete } else { :counting }
+}
