@@ -20,10 +20,15 @@ pub type Panel {
   pub readonly now: Moment = Moment.epoch(),
   pub readonly latest: Map<Text, Reading> = Map(),
 }
+  claim every _, reading in @latest { reading.taken_at <= @now }
 
 pub fn Panel.new(max_age: Duration) -> Panel { Panel { max_age } }
 
-pub fn Panel.advance_to(edit self, now: Moment) { @now = now }
+pub fn Panel.advance_to(edit self, now: Moment) {
+  require now >= @now
+
+  @now = now
+}
 
 pub fn Panel.record(edit self, subject: Str, value: Value) {
   @latest[subject] = Reading { value, taken_at: @now }

@@ -43,5 +43,5 @@ pub fn SteadyPeriod.observe(
 
   // A slow sensor has to report once more at the end, or the last seconds would go unwatched.
   reading = panel.fresh(condition.subject) else panic("a condition is met only by a fresh reading")
-  if min(reading.taken_at, panel.now) - start >= length { :complete } else { :counting }
+  if reading.taken_at - start >= length { :complete } else { :counting }
 }
