@@ -92,3 +92,7 @@ pub fn Condition.text(self) -> Text {
     :motion(motion) => "{@subject} {motion.name}"
   }
 }
+
+pub fn Condition.of_motion(equipment: Str, motion: Motion) -> Condition {
+  Condition { subject: equipment, allowed: :motion(motion) }
+}

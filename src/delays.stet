@@ -1,0 +1,18 @@
+// The reasons that a step can be kept waiting. They hold no live values, so a reason stays equal to
+// itself for as long as it lasts.
+import ./readings { Condition, Motion }
+
+pub type Delay =
+  | stale(subject: Text)
+  | unmet(Condition)
+  | support_not_running(equipment: Text, support: Text)
+  | still_relied_on(equipment: Text, dependent: Text)
+
+pub fn Delay.text(self) -> Text {
+  match self {
+    :stale(subject) => "waiting for a fresh reading of {subject}"
+    :unmet(condition) => "waiting for {condition.text()}"
+    :support_not_running(equipment, support) => "keeping {equipment} off until {support} is running"
+    :still_relied_on(equipment, dependent) => "keeping {equipment} on until {dependent} has stopped"
+  }
+}

@@ -1,0 +1,101 @@
+// The orders that the plant follows. Every order goes through the interlocks here, so no procedure
+// can take a support away from something that relies on it, however it's written.
+import ./delays { Delay }
+import ./readings { Condition, Motion, Panel }
+
+pub data Reliance { dependent: Text, support: Text }
+
+pub type Switchboard {
+  pub readonly reliances: List<Reliance>,
+  pub readonly switched_on: Set<Text> = Set(),
+  pub readonly switched_at: Map<Text, Moment> = Map(),
+}
+  // Nothing is ever switched on while one of its supports is switched off.
+  claim every reliance in @reliances {
+    if @switched_on.has(reliance.dependent) { @switched_on.has(reliance.support) }
+  }
+
+pub fn Switchboard.new(reliances: [Reliance]) -> Switchboard {
+  Switchboard { reliances: copy reliances }
+}
+
+// The equipment reported this motion after its last order, and that report is still fresh.
+pub spec fn Switchboard.is_confirmed(self, equipment: Str, motion: Motion, panel: Panel) -> Bool {
+  reading = panel.latest.get(equipment) else return false
+  panel.is_fresh(equipment)
+    and reading.value is :motion(reported)
+    and reported == motion
+    and if @switched_at.get(equipment) is some(ordered_at) {
+      ordered_at < reading.taken_at
+    } else {
+      true
+    }
+}
+
+// Returns why it isn't safe to act on the condition. A report from before the equipment's last
+// order counts as stale, since a parallel branch may have just switched it.
+pub fn Switchboard.doubt(self, condition: Condition, panel: Panel) -> Delay? {
+  claim if result is none { panel.shows(condition) }
+  claim if condition.allowed is :motion(motion) {
+    (result is none) == @is_confirmed(condition.subject, motion, panel)
+  }
+
+  reading = panel.fresh(condition.subject) else return :stale(condition.subject)
+  if @switched_at.get(condition.subject) is some(ordered_at) and reading.taken_at <= ordered_at {
+    return :stale(condition.subject)
+  }
+
+  if panel.judge(condition) is :met { none } else { :unmet(condition) }
+}
+
+fn Switchboard.confirms(self, equipment: Str, motion: Motion, panel: Panel) -> Bool {
+  claim result == @is_confirmed(equipment, motion, panel)
+
+  @doubt(Condition.of_motion(equipment, motion), panel) is none
+}
+
+// Switches the equipment on, or returns why that has to wait.
+pub fn Switchboard.start(edit self, equipment: Str, panel: Panel) -> Delay? {
+  claim (result is none) == @switched_on.has(equipment)
+
+  if @switched_on.has(equipment) { return none }
+  missing = @reliances.first_where(reliance => {
+    reliance.dependent == equipment
+      and not (@switched_on.has(reliance.support) and @confirms(reliance.support, :running, panel))
+  })
+
+  if missing is some(reliance) { return :support_not_running(equipment, reliance.support) }
+  @switched_on.add(equipment)
+  @switched_at[equipment] = panel.now
+  none
+}
+
+// Switches the equipment off, or returns why that has to wait.
+pub fn Switchboard.stop(edit self, equipment: Str, panel: Panel) -> Delay? {
+  claim (result is none) == not @switched_on.has(equipment)
+  claim every other: Text {
+    if other != equipment { @switched_on.has(other) == (old @switched_on).has(other) }
+  }
+
+  // It goes off just when all that relies on it is off, and has reported that it's at rest.
+  claim if (old @switched_on).has(equipment) {
+    (result is none) == every reliance in @reliances {
+      if reliance.support == equipment {
+        not (old @switched_on).has(reliance.dependent)
+          and (old self).is_confirmed(reliance.dependent, :stopped, panel)
+      }
+    }
+  }
+
+  if not @switched_on.has(equipment) { return none }
+  in_use = @reliances.first_where(reliance => {
+    reliance.support == equipment
+      and (@switched_on.has(reliance.dependent)
+        or not @confirms(reliance.dependent, :stopped, panel))
+  })
+
+  if in_use is some(reliance) { return :still_relied_on(equipment, reliance.dependent) }
+  @switched_on.swap_remove(equipment)
+  @switched_at[equipment] = panel.now
+  none
+}
