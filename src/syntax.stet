@@ -1,0 +1,131 @@
+// What the plant, procedure and scenario files share: one statement on each line, made of words.
+import ./readings { Allowed, Condition, Motion }
+import ./units { Level, parse_duration }
+
+// A mistake has no line number if it's about the whole file.
+pub data Mistake { line_number: Int?, message: Text }
+
+pub type Kind = sensor | equipment
+
+// The names that a plant declares.
+pub type Names = Map<Text, Kind>
+
+// A statement, which is read from left to right.
+pub type Line { pub readonly number: Int, words: List<Text>, next: Size = 0 }
+
+// Returns none for a line that's blank, or only a comment.
+pub fn Line.of(number: Int, text: Str) -> Line? {
+  (statement, _) = text.cut('#')
+  line = Line { number, words: statement.words().map(word => copy word) }
+  if line.words.any(word => word.chars.any(char => char.is_unsafe_to_print())) {
+    fail line.mistake("control characters aren't allowed")
+  }
+
+  if line.is_at_end() { none } else { line }
+}
+
+// Passes each statement to `read_statement`, which has to use all of its words.
+pub fn each_statement(text: Str, read_statement: fn(edit Line) fails Mistake) {
+  for index, line_text in text.trim_prefix("\u{feff}").lines() {
+    var line = Line.of(index + 1, line_text) else continue
+    read_statement(edit line)
+    line.finish()
+  }
+}
+
+pub fn Line.mistake(self, message: Str) -> Mistake { Mistake { line_number: @number, message } }
+
+pub fn Line.is_at_end(self) -> Bool { @next >= @words.size }
+
+pub fn Line.finish(self) {
+  if not @is_at_end() { fail @expected("the end of the line") }
+}
+
+// Says that the next word isn't what it should be.
+pub fn Line.expected(self, wanted: Str) -> Mistake {
+  found = @words.get(@next) else return @mistake("expected {wanted}, but the line ends")
+  @mistake("expected {wanted}, but found '{found}'")
+}
+
+// Skips these words if they come next.
+pub fn Line.accept(edit self, phrase: Str) -> Bool {
+  var at = @next
+  for word in phrase.words() {
+    if @words.get(at) != word { return false }
+    at += 1
+  }
+
+  @next = at
+  true
+}
+
+pub fn Line.keyword(edit self, phrase: Str) {
+  if not @accept(phrase) { fail @expected("'{phrase}'") }
+}
+
+fn Line.parsed<T: Owned>(edit self, wanted: Str, parse: fn(Str) -> T?) -> T {
+  word = @words.get(@next) else fail @expected(wanted)
+  value = parse(word) else fail @expected(wanted)
+  @next += 1
+  value
+}
+
+pub fn Line.name(edit self) -> Text { @parsed("a name", word => some(copy word)) }
+
+pub fn Line.level(edit self) -> Level {
+  @parsed("a number with at most 3 decimal places", word => Level.read(word))
+}
+
+pub fn Line.time(edit self) -> Duration { @parsed("a time such as 0s or 1h30m", parse_duration) }
+
+pub fn Line.length(edit self) -> Duration {
+  @parsed("a length of time such as 90s or 1h30m", word => {
+    length = try parse_duration(word)
+    if length > 0s { some(length) } else { none }
+  })
+}
+
+pub fn Line.name_of(edit self, kind: Kind, names: Names) -> Text {
+  name = @name()
+  if names.get(name) != kind {
+    fail @mistake("no {kind.name} named '{name}' has been declared")
+  }
+
+  name
+}
+
+// Reads the name of a sensor or of a piece of equipment.
+pub fn Line.subject(edit self, names: Names) -> Text {
+  name = @name()
+  if not names.has(name) {
+    fail @mistake("no sensor or equipment named '{name}' has been declared")
+  }
+
+  name
+}
+
+pub fn Line.condition(edit self, names: Names) -> Condition {
+  subject = @subject(names)
+  allowed = if names.get(subject) == :sensor { @range() } else { :motion(@settled_motion()) }
+  Condition { subject, allowed }
+}
+
+fn Line.settled_motion(edit self) -> Motion {
+  if @accept("running") { return :running }
+  if @accept("stopped") { return :stopped }
+  fail @expected("'running' or 'stopped'")
+}
+
+fn Line.range(edit self) -> Allowed {
+  if @accept(">=") { return :at_least(@level()) }
+  if @accept("<=") { return :at_most(@level()) }
+  if not @accept("in") { fail @expected("'>=', '<=' or 'in'") }
+  @parsed("a rising range such as 2..3.5", parse_range)
+}
+
+fn parse_range(word: Str) -> Allowed? {
+  (first, second) = word.cut_text("..")
+  low = try Level.read(first)
+  high = try Level.read(try second)
+  if low <= high { :between(low, high) } else { none }
+}

@@ -1,0 +1,29 @@
+// Reads a condition from each line, and writes them back or says what's wrong.
+fn reread(text: Str) -> Text {
+  names: Names = Map.of_pairs([("oil", Kind.sensor), ("pump", Kind.equipment)])
+  var conditions = List<Text>()
+  each_statement(text, line => conditions.push(line.condition(names).text())) catch mistake {
+    return "{mistake.line_number else 0}: {mistake.message}"
+  }
+
+  conditions.join("\n")
+}
+
+test "a condition is written as it's read" {
+  text = each("oil >= 1.5", "oil <= -4", "oil in -2.5..3", "pump running", "pump stopped")
+  expect reread(text) == text
+}
+
+test "comments, blank lines, indents and a byte-order mark are skipped" {
+  expect reread("\u{feff}# oil\r\n\r\n\t oil  >= 1 # bar\r\n") == "oil >= 1"
+}
+
+test "a mistake says where it is, and what was expected" {
+  expect reread("\ngas >= 1") == "2: no sensor or equipment named 'gas' has been declared"
+  expect reread("oil running") == "1: expected '>=', '<=' or 'in', but found 'running'"
+  expect reread("pump") == "1: expected 'running' or 'stopped', but the line ends"
+  expect reread("oil in 3..2") == "1: expected a rising range such as 2..3.5, but found '3..2'"
+  expect reread("oil >= 1 bar") == "1: expected the end of the line, but found 'bar'"
+  expect reread("oil >= 1.0005").contains("at most 3 decimal places")
+  expect reread("oil\u{1b}[2J") == "1: control characters aren't allowed"
+}
