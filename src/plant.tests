@@ -1,0 +1,47 @@
+import ./plant_file
+
+const pump_plant = """
+  equipment pump starts in 2s stops in 3s
+  sensor oil reads 0
+    toward 2.5 at 60 per minute while pump
+    toward 0 at 120 per minute
+  sensor metal reads 20 every 5s
+    toward 0 at 0.001 per minute
+  """
+
+// Runs the plant on, and returns what a panel that takes only new readings shows in each second.
+fn Plant.watch(edit self, subject: Str, seconds: Int, switched_on: [Text] = []) -> Text {
+  var panel = Panel(0s), seen = List<Text>()
+  for _ in 0..seconds {
+    @advance(Set.of(switched_on))
+    @report(edit panel)
+    seen.push(panel.describe(subject).words().last() else panic("a description has words"))
+  }
+
+  seen.join(" ")
+}
+
+test "equipment takes time to start and to stop" {
+  var station = plant_file.parse(pump_plant).0
+  expect station.watch("pump", 3, ["pump"]) == "starting running running"
+  expect station.watch("pump", 4) == "stopping stopping stopped stopped"
+}
+
+test "a sensor follows the first trend that applies, and stops at its goal" {
+  var station = plant_file.parse(pump_plant).0
+  expect station.watch("oil", 5, ["pump"]) == "0 1 2 2.5 2.5"
+  expect station.watch("oil", 2) == "0.5 0"
+}
+
+test "a slow sensor reports only at its interval, and a slow trend still moves" {
+  var station = plant_file.parse(pump_plant).0
+  expect station.watch("metal", 120).ends_with("19.999 stale stale stale stale 19.998")
+}
+
+test "the widest levels don't overflow" {
+  var station = plant_file.parse("""
+    sensor wide reads -9000000000000000
+      toward 9000000000000000 at 9000000000000000 per minute
+    """).0
+  expect station.watch("wide", 121).ends_with(" 9000000000000000 9000000000000000")
+}
