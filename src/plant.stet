@@ -25,20 +25,56 @@ pub data Plant {
   sensors: Map<Text, Sensor> = Map(),
   reliances: List<Reliance> = [],
   now: Moment = Moment.epoch(),
+  tripped: Set<Text> = Set(),
+  stuck_until: Map<Text, Moment> = Map(),
+  silent_until: Map<Text, Moment> = Map(),
+}
+
+pub type Fault =
+  | set(sensor: Text, level: Level, held_for: Duration)
+  | silence(subject: Text, length: Duration)
+  | jam(equipment: Text, length: Duration)
+  | trip(equipment: Text)
+
+pub fn Plant.inject(edit self, fault: Fault) {
+  match fault {
+    :set(name, level, held_for) => {
+      edit sensor = @sensors.get(name) else panic("a fault's names are checked when it's read")
+      sensor.level = level
+      @stuck_until[name] = @now + held_for
+    }
+    :silence(subject, length) => @silent_until[subject] = @now + length
+    :jam(equipment, length) => @stuck_until[equipment] = @now + length
+    :trip(equipment) => @tripped.add(equipment)
+  }
+}
+
+fn is_affected(until: Map<Text, Moment>, name: Str, now: Moment) -> Bool {
+  until.get(name) is some(end) and now < end
 }
 
 // Moves on by one tick, following the orders.
 pub fn Plant.advance(edit self, switched_on: Set<Text>) {
   @now += tick
-  for name, edit machine in @machines { machine.advance(switched_on.has(name)) }
-  for _, edit sensor in @sensors { sensor.advance(@machines, @now) }
+  for name, edit machine in @machines {
+    if is_affected(@stuck_until, name, @now) { continue }
+    machine.advance(switched_on.has(name) and not @tripped.has(name))
+  }
+
+  for name, edit sensor in @sensors {
+    if not is_affected(@stuck_until, name, @now) { sensor.advance(@machines, @now) }
+  }
 }
 
 // Sends the panel the readings that are due in this second.
 pub fn Plant.report(self, edit panel: Panel) {
   panel.advance_to(@now)
-  for name, machine in @machines { panel.record(name, :motion(machine.motion)) }
+  for name, machine in @machines {
+    if not is_affected(@silent_until, name, @now) { panel.record(name, :motion(machine.motion)) }
+  }
+
   for name, sensor in @sensors {
+    if is_affected(@silent_until, name, @now) { continue }
     if @now.seconds() % sensor.interval.seconds() == 0 { panel.record(name, :level(sensor.level)) }
   }
 }

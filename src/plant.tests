@@ -45,3 +45,23 @@ test "the widest levels don't overflow" {
     """).0
   expect station.watch("wide", 121).ends_with(" 9000000000000000 9000000000000000")
 }
+
+test "a level that's set is held, and then follows its trend again" {
+  var station = plant_file.parse(pump_plant).0
+  station.inject(:set("oil", 9, 3s))
+  expect station.watch("oil", 4) == "9 9 7 5"
+}
+
+test "a silenced sensor doesn't report" {
+  var station = plant_file.parse(pump_plant).0
+  station.inject(:silence("oil", 3s))
+  expect station.watch("oil", 3) == "stale stale 0"
+}
+
+test "jammed equipment ignores its orders, and tripped equipment runs down" {
+  var station = plant_file.parse(pump_plant).0
+  station.inject(:jam("pump", 3s))
+  expect station.watch("pump", 4, ["pump"]) == "stopped stopped starting running"
+  station.inject(:trip("pump"))
+  expect station.watch("pump", 4, ["pump"]) == "stopping stopping stopped stopped"
+}
