@@ -1,0 +1,54 @@
+// A written startup procedure.
+import ./readings { Condition }
+import ./warming { Warming }
+
+pub type Action =
+  | start(equipment: Text)
+  | stop(equipment: Text)
+  | wait(Duration)
+  | reach(Condition)
+  | steady(Condition, Duration)
+  | warm(Warming)
+
+pub data Step {
+  name: Text,
+  // The positions of the steps that have to be done, and unexpired, when this one begins.
+  after: List<Size> = [],
+  begin_when: List<Condition> = [],
+  // These have to be true to begin, and until the step is done.
+  holds: List<Condition> = [],
+  // These have to be true once it's done, until it expires or the startup ends.
+  keeps: List<Condition> = [],
+  actions: List<Action> = [],
+  back_out: List<Action> = [],
+  // A step that has this is a preparation.
+  valid_for: Duration? = none,
+  time_limit: Duration? = none,
+}
+
+// Its conditions cover every piece of equipment.
+pub data SafeState { name: Text, conditions: List<Condition> }
+
+pub data Procedure {
+  stale_after: Duration,
+  startup_limit: Duration,
+  retreat_limit: Duration,
+  target: List<Condition>,
+  // Equipment to stop as soon as a retreat begins, without waiting for its step's turn.
+  cutoffs: List<Text>,
+  safe_states: List<SafeState>,
+  steps: List<Step>,
+}
+  where every at, step in steps {
+    every earlier in step.after { earlier < at }
+  }
+
+// Returns the sensor or equipment whose readings the action goes by.
+pub fn Action.subject(self) -> Str? {
+  match self {
+    :start(equipment) | :stop(equipment) => equipment
+    :reach(condition) | :steady(condition, _) => condition.subject
+    :warm(choice) => choice.sensor
+    :wait(_) => none
+  }
+}
