@@ -1,12 +1,17 @@
 // The reasons that a step can be kept waiting. They hold no live values, so a reason stays equal to
 // itself for as long as it lasts.
-import ./readings { Condition, Motion }
+import ./readings { Condition }
+import ./units { duration_text }
+import ./warming { Schedule }
 
 pub type Delay =
   | stale(subject: Text)
   | unmet(Condition)
   | support_not_running(equipment: Text, support: Text)
   | still_relied_on(equipment: Text, dependent: Text)
+  | timer(Duration)
+  | warming(Schedule)
+  | steadying(Condition, Duration)
 
 pub fn Delay.text(self) -> Text {
   match self {
@@ -14,5 +19,10 @@ pub fn Delay.text(self) -> Text {
     :unmet(condition) => "waiting for {condition.text()}"
     :support_not_running(equipment, support) => "keeping {equipment} off until {support} is running"
     :still_relied_on(equipment, dependent) => "keeping {equipment} on until {dependent} has stopped"
+    :timer(length) => "waiting out {duration_text(length)}"
+    :warming(schedule) =>
+      "warming for {duration_text(schedule.length)} on the {schedule.name} schedule"
+    :steadying(condition, length) =>
+      "watching {condition.text()} for a steady {duration_text(length)}"
   }
 }
