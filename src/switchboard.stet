@@ -41,11 +41,12 @@ pub fn Switchboard.doubt(self, condition: Condition, panel: Panel) -> Delay? {
   }
 
   reading = panel.fresh(condition.subject) else return :stale(condition.subject)
+  if panel.judge(condition) is :unmet { return :unmet(condition) }
   if @switched_at.get(condition.subject) is some(ordered_at) and reading.taken_at <= ordered_at {
     return :stale(condition.subject)
   }
 
-  if panel.judge(condition) is :met { none } else { :unmet(condition) }
+  none
 }
 
 fn Switchboard.confirms(self, equipment: Str, motion: Motion, panel: Panel) -> Bool {

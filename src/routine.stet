@@ -1,0 +1,128 @@
+// Carries out a list of actions in order, a tick at a time: a step's work, or its way back out.
+import ./delays { Delay }
+import ./journal { Journal }
+import ./procedure { Action }
+import ./readings { Condition, Motion, Panel }
+import ./steady { SteadyPeriod }
+import ./switchboard { Switchboard }
+import ./warming { Schedule, Warming }
+
+// What the parallel branches share, and can change.
+pub data Controls { board: Switchboard, log: Journal = Journal() }
+
+pub type Routine { pub readonly who: Text, next: Size = 0, underway: Underway? = none }
+
+// What an action is left waiting for once it has been set going.
+type Underway =
+  | reaching(Condition)
+  | timing(since: Moment, length: Duration)
+  | warming(since: Moment, Schedule)
+  | steadying(Condition, Duration, SteadyPeriod)
+
+type Launch = underway(Underway) | held(Delay)
+
+pub fn Routine.new(who: Str) -> Routine { Routine { who } }
+
+// Does all that can be done now. Returns what it's waiting for, or none if it has finished.
+pub fn Routine.advance(
+  edit self,
+  actions: [Action],
+  panel: Panel,
+  edit controls: Controls,
+) -> Delay? {
+  while actions.get(@next) is some(action) {
+    var underway = @underway.take() else match @launch(action, panel, edit controls) {
+      :underway(launched) => launched
+      :held(delay) => return delay
+    }
+
+    if @follow(edit underway, panel, edit controls) is some(delay) {
+      @underway = underway
+      return delay
+    }
+
+    @next += 1
+  }
+
+  none
+}
+
+fn Routine.launch(self, action: Action, panel: Panel, edit controls: Controls) -> Launch {
+  match action {
+    :start(equipment) => @switch(equipment, true, panel, edit controls)
+    :stop(equipment) => @switch(equipment, false, panel, edit controls)
+    :wait(length) => :underway(:timing(panel.now, length))
+    :reach(condition) => :underway(:reaching(condition))
+    :steady(condition, length) => :underway(:steadying(condition, length, SteadyPeriod(panel.now)))
+    :warm(choice) => @choose_schedule(choice, panel, edit controls.log)
+  }
+}
+
+fn Routine.switch(
+  self,
+  equipment: Str,
+  to_on: Bool,
+  panel: Panel,
+  edit controls: Controls,
+) -> Launch {
+  if controls.board.switched_on.has(equipment) != to_on {
+    refusal = if to_on {
+      controls.board.start(equipment, panel)
+    } else {
+      controls.board.stop(equipment, panel)
+    }
+
+    if refusal is some(delay) { return :held(delay) }
+    controls.log.note(
+      panel.now,
+      @who,
+      if to_on { "starts {equipment}" } else { "stops {equipment}" },
+    )
+  }
+
+  :underway(:reaching(Condition.of_motion(equipment, if to_on { :running } else { :stopped })))
+}
+
+fn Routine.choose_schedule(self, choice: Warming, panel: Panel, edit log: Journal) -> Launch {
+  reading = panel.fresh(choice.sensor) else return :held(:stale(choice.sensor))
+  :level(temperature) = reading.value else panic("a sensor reports a level")
+  schedule = choice.choose(temperature)
+  log.note(
+    panel.now,
+    @who,
+    "chooses the {schedule.name} schedule, as {panel.describe(choice.sensor)}",
+  )
+  :underway(:warming(panel.now, schedule))
+}
+
+fn Routine.follow(self, edit underway: Underway, panel: Panel, edit controls: Controls) -> Delay? {
+  match edit underway {
+    :reaching(condition) => controls.board.doubt(condition, panel)
+    :timing(since, length) => if panel.now - since < length { :timer(length) } else { none }
+    :warming(since, schedule) => if panel.now - since < schedule.length {
+      :warming(schedule)
+    } else {
+      none
+    }
+    :steadying(condition, length, period) => {
+      steadiness = period.observe(condition, length, panel)
+      if steadiness is :started_over {
+        controls.log.note(
+          panel.now,
+          @who,
+          "the steady period starts over, as {panel.describe(condition.subject)}",
+        )
+      }
+
+      match steadiness {
+        :complete => none
+        :counting => :steadying(condition, length)
+        :not_begun | :started_over => if panel.judge(condition) is :stale {
+          :stale(condition.subject)
+        } else {
+          :unmet(condition)
+        }
+      }
+    }
+  }
+}
