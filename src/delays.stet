@@ -5,6 +5,8 @@ import ./units { duration_text }
 import ./warming { Schedule }
 
 pub type Delay =
+  | unfinished(step: Text)
+  | expired(step: Text)
   | stale(subject: Text)
   | unmet(Condition)
   | support_not_running(equipment: Text, support: Text)
@@ -15,6 +17,8 @@ pub type Delay =
 
 pub fn Delay.text(self) -> Text {
   match self {
+    :unfinished(step) => "waiting for step {step}"
+    :expired(step) => "waiting for step {step}, which expired, to be repeated"
     :stale(subject) => "waiting for a fresh reading of {subject}"
     :unmet(condition) => "waiting for {condition.text()}"
     :support_not_running(equipment, support) => "keeping {equipment} off until {support} is running"

@@ -52,3 +52,13 @@ pub fn Action.subject(self) -> Str? {
     :wait(_) => none
   }
 }
+
+// Returns, for each step, the positions of the steps that come directly after it.
+pub fn Procedure.followers(self) -> List<List<Size>> {
+  var followers = @steps.map(_ => List<Size>())
+  for at, step in @steps {
+    for earlier in step.after { followers[earlier].push(at) }
+  }
+
+  followers
+}

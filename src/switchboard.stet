@@ -49,6 +49,18 @@ pub fn Switchboard.doubt(self, condition: Condition, panel: Panel) -> Delay? {
   none
 }
 
+pub fn Switchboard.first_doubt(self, conditions: [Condition], panel: Panel) -> Delay? {
+  claim if result is none {
+    every condition in conditions { panel.shows(condition) }
+  }
+
+  for condition in conditions {
+    if @doubt(condition, panel) is some(delay) { return delay }
+  }
+
+  none
+}
+
 fn Switchboard.confirms(self, equipment: Str, motion: Motion, panel: Panel) -> Bool {
   claim result == @is_confirmed(equipment, motion, panel)
 

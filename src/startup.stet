@@ -1,0 +1,145 @@
+// The way up. In each tick every step gets a turn, so steps that don't come after one another run
+// in parallel, and a rehearsal gives the same log each time.
+import ./delays { Delay }
+import ./journal { Journal }
+import ./procedure { Procedure, Step }
+import ./readings { Panel }
+import ./routine { Controls, Routine }
+import ./switchboard { Switchboard }
+import ./units { clock_text }
+
+pub type Stage = waiting | working(since: Moment, Routine) | done(at: Moment)
+
+pub type Startup {
+  pub readonly stages: List<Stage>,
+  followers: List<List<Size>>,
+  // The steps that have expired and been sent back to wait.
+  repeated: Set<Size> = Set(),
+}
+
+pub fn Startup.new(plan: Procedure) -> Startup {
+  Startup { stages: plan.steps.map(_ => Stage.waiting), followers: plan.followers() }
+}
+
+pub fn Startup.advance(edit self, plan: Procedure, panel: Panel, edit controls: Controls) {
+  for at, step in plan.steps {
+    @repeat_if_needed(at, plan, panel.now, edit controls.log)
+    delay = @take_turn(at, plan, panel, edit controls) else continue
+    controls.log.explain(step.name, delay, panel)
+  }
+}
+
+pub fn Startup.is_done(self) -> Bool { @stages.all(stage => stage is :done(_)) }
+
+pub fn Startup.has_begun(self, at: Size) -> Bool {
+  @stages[at] is not :waiting or @repeated.has(at)
+}
+
+// What the spec asks of a step that's about to begin.
+spec fn Startup.is_ready(self, step: Step, plan: Procedure, panel: Panel) -> Bool {
+  is_prepared = every earlier in step.after {
+    @stages.get(earlier) is some(:done(finished))
+      and plan.steps.get(earlier) is some(preparation)
+      and if preparation.valid_for is some(lifetime) {
+        panel.now - finished < lifetime
+      } else {
+        true
+      }
+  }
+
+  is_prepared
+    and (every condition in step.begin_when { panel.shows(condition) })
+    and (every condition in step.holds { panel.shows(condition) })
+    and (every condition in step.keeps { panel.is_fresh(condition.subject) })
+    and every action in step.actions {
+      if action.subject() is some(subject) { panel.is_fresh(subject) }
+    }
+}
+
+// Moves one step on as far as it can go, and returns what it's waiting for.
+fn Startup.take_turn(
+  edit self,
+  at: Size,
+  plan: Procedure,
+  panel: Panel,
+  edit controls: Controls,
+) -> Delay? {
+  require at < @stages.size and at < plan.steps.size
+
+  // A step never starts on an expired preparation or a stale reading.
+  claim if (old @stages)[at] is :waiting and not (old self).is_ready(plan.steps[at], plan, panel) {
+    identical(self, old self) and identical(controls, old controls)
+  }
+
+  // A step that isn't done always has a reason.
+  claim (result is none) == (@stages[at] is :done(_))
+
+  step = plan.steps[at]
+  if @stages[at] is :waiting {
+    if @obstacle(step, plan, panel, controls.board) is some(delay) { return delay }
+    @stages[at] = :working(panel.now, Routine(step.name))
+    controls.log.note(
+      panel.now,
+      step.name,
+      if @repeated.has(at) { "begins again" } else { "begins" },
+    )
+  }
+
+  if edit @stages[at] is :working(_, work) {
+    if work.advance(step.actions, panel, edit controls) is some(delay) { return delay }
+    if controls.board.first_doubt(step.keeps, panel) is some(delay) { return delay }
+    @stages[at] = :done(panel.now)
+    validity = if step.valid_for is some(lifetime) {
+      ", and valid until {clock_text(panel.now + lifetime)}"
+    } else {
+      ""
+    }
+
+    controls.log.note(panel.now, step.name, "done{validity}")
+  }
+
+  none
+}
+
+// Returns the first reason that the step can't begin.
+fn Startup.obstacle(self, step: Step, plan: Procedure, panel: Panel, board: Switchboard) -> Delay? {
+  claim if result is none { @is_ready(step, plan, panel) }
+
+  for earlier in step.after {
+    name = plan.steps[earlier].name
+    if @has_expired(earlier, plan, panel.now) { return :expired(name) }
+    if @stages[earlier] is not :done(_) {
+      return if @repeated.has(earlier) { :expired(name) } else { :unfinished(name) }
+    }
+  }
+
+  board.first_doubt(step.begin_when, panel)
+    else board.first_doubt(step.holds, panel)
+    else blind_spot(step, panel)
+}
+
+// A step mustn't open a valve and only then find that it can't see the flame.
+fn blind_spot(step: Step, panel: Panel) -> Delay? {
+  for action in step.actions {
+    subject = action.subject() else continue
+    if panel.fresh(subject) is none { return :stale(subject) }
+  }
+
+  unseen = try step.keeps.first_where(condition => panel.fresh(condition.subject) is none)
+  :stale(unseen.subject)
+}
+
+fn Startup.has_expired(self, at: Size, plan: Procedure, now: Moment) -> Bool {
+  @stages[at] is :done(finished)
+    and plan.steps[at].valid_for is some(lifetime)
+    and now - finished >= lifetime
+}
+
+// An expired preparation is repeated only for a step that has yet to begin.
+fn Startup.repeat_if_needed(edit self, at: Size, plan: Procedure, now: Moment, edit log: Journal) {
+  if not @has_expired(at, plan, now) { return }
+  lagging = @followers[at].first_where(follower => @stages[follower] is :waiting) else return
+  log.note(now, plan.steps[at].name, "expired before {plan.steps[lagging].name} could begin")
+  @stages[at] = :waiting
+  @repeated.add(at)
+}
