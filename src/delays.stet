@@ -7,6 +7,7 @@ import ./warming { Schedule }
 pub type Delay =
   | unfinished(step: Text)
   | expired(step: Text)
+  | not_backed_out(step: Text)
   | stale(subject: Text)
   | unmet(Condition)
   | support_not_running(equipment: Text, support: Text)
@@ -19,6 +20,7 @@ pub fn Delay.text(self) -> Text {
   match self {
     :unfinished(step) => "waiting for step {step}"
     :expired(step) => "waiting for step {step}, which expired, to be repeated"
+    :not_backed_out(step) => "waiting for step {step} to back out"
     :stale(subject) => "waiting for a fresh reading of {subject}"
     :unmet(condition) => "waiting for {condition.text()}"
     :support_not_running(equipment, support) => "keeping {equipment} off until {support} is running"

@@ -1,0 +1,77 @@
+// One run of a procedure against the simulated plant.
+import ./plant { Plant }
+import ./procedure { Procedure }
+import ./readings { Panel }
+import ./routine { Controls }
+import ./scenario { Cue, Instruction }
+import ./sequencer { Outcome, Phase }
+import ./startup { Startup }
+import ./switchboard { Switchboard }
+import ./units { clock_text, duration_text }
+
+pub type Rehearsal {
+  pub readonly station: Plant,
+  pub readonly panel: Panel,
+  pub readonly controls: Controls,
+  plan: Procedure,
+  phase: Phase,
+  // The cues that are still to come, with the next one last.
+  cues: List<Cue>,
+  is_aborted: Bool = false,
+}
+
+pub fn Rehearsal.new(take station: Plant, take plan: Procedure, cues: [Cue]) -> Rehearsal {
+  Rehearsal {
+    panel: Panel(plan.stale_after),
+    controls: Controls { board: Switchboard(station.reliances) },
+    phase: :starting(Startup(plan)),
+    cues: cues.sorted_by(cue => cue.at).reversed(),
+    station,
+    plan,
+  }
+}
+
+pub fn Rehearsal.outcome(self) -> Outcome? {
+  if @phase is :ended(outcome) { outcome } else { none }
+}
+
+// This takes effect in the next tick.
+pub fn Rehearsal.instruct(edit self, instruction: Instruction) {
+  @controls.log.note(@station.now, "INSTRUCTOR", instruction.text())
+  match instruction {
+    :fault(fault) => @station.inject(fault)
+    :abort => @is_aborted = true
+  }
+}
+
+// Plays one tick, and returns the text to print for it.
+pub fn Rehearsal.play_tick(edit self) -> Text {
+  require @outcome() is none
+
+  while @cues.last() is some(cue) and cue.at <= @station.now {
+    @instruct(cue.instruction)
+    _ = @cues.pop()
+  }
+
+  @station.report(edit @panel)
+  @phase = @phase.next(@plan, @panel, @is_aborted, edit @controls)
+  news = @controls.log.take_news()
+  if @outcome() is some(outcome) {
+    return "{news}\n{@controls.log.summary()}\n{@verdict(outcome)}\n"
+  }
+
+  @station.advance(@controls.board.switched_on)
+  news
+}
+
+fn Rehearsal.verdict(self, outcome: Outcome) -> Text {
+  time = clock_text(@panel.now)
+  ending = match outcome {
+    :at_target => "Reached the target at {time}."
+    :safe(state) => "Retreated to the safe state {state} at {time}."
+    :stranded => "STRANDED at {time}: the retreat didn't end in a safe state within {duration_text(@plan.retreat_limit)}."
+  }
+
+  left_on = @station.machines.keys().filter(name => @controls.board.switched_on.has(name))
+  "Left on: {if left_on.is_empty() { "nothing" } else { left_on.join(", ") }}\n{ending}"
+}

@@ -1,0 +1,110 @@
+import ./plant_file
+import ./procedure_file
+
+const small_plant = """
+  equipment pump starts in 2s stops in 2s
+  equipment turbine starts in 5s stops in 20s relies on pump
+  equipment valve starts in 1s stops in 1s
+  sensor oil reads 3
+  sensor output reads 0
+    toward 100 at 60 per minute while turbine and valve
+    toward 0 at 600 per minute
+  """
+
+const small_procedure = """
+  readings stale after 3s
+  startup limit 5m
+  retreat limit 2m
+  target output >= 100
+  safe state shut_down when output <= 0
+  step lubricate
+    start pump
+    keep oil >= 2
+    back out stop pump
+  step fuel
+    start valve
+    back out stop valve
+  step roll
+    after lubricate and fuel
+    hold oil <= 5
+    start turbine
+    reach output >= 50
+    back out stop turbine
+  """
+
+fn log_of(cues: Str, procedure_text: Str = small_procedure) -> Text {
+  (station, names) = plant_file.parse(small_plant)
+  var run =
+    Rehearsal(station, procedure_file.parse(procedure_text, names), scenario.parse(cues, names))
+  var log = ""
+  while run.outcome() is none { log += run.play_tick() }
+  log
+}
+
+test "the target has to be reached, even when every step is done" {
+  log = log_of("")
+  expect log.contains("00:00:56 the target: waiting for output >= 100 (output is 50)\n")
+  expect log.ends_with("Left on: pump, turbine, valve\nReached the target at 00:01:46.\n")
+}
+
+test "steps back out in reverse, and branches do so together" {
+  log = log_of("at 30s abort")
+  expect log.lines().filter(line => line.contains("stops")) == [
+    "00:00:30 roll back-out: stops turbine",
+    "00:00:50 fuel back-out: stops valve",
+    "00:00:50 lubricate back-out: stops pump",
+  ]
+  expect log.ends_with("Left on: nothing\nRetreated to the safe state shut_down at 00:00:52.\n")
+}
+
+test "a step that never began isn't backed out" {
+  expect not log_of("at 1s abort").contains("roll back-out")
+}
+
+test "a preparation that's waiting to be repeated is backed out" {
+  blocked =
+    small_procedure.replace("start valve", "begin when valve stopped\nstart valve\nvalid for 1s")
+  log = log_of("at 9s abort", blocked)
+  expect log.contains("00:00:02 roll: waiting for step fuel, which expired, to be repeated\n")
+  expect log.contains("00:00:09 fuel back-out: stops valve\n")
+}
+
+test "a cutoff doesn't wait for its step's turn" {
+  log = log_of("at 30s abort", "on retreat stop valve\n{small_procedure}")
+  expect log.contains("00:00:30 valve cutoff: stops valve\n")
+}
+
+test "a support stays on even if the procedure would stop it too soon" {
+  careless = each(
+    small_procedure.replace("lubricate and fuel", "fuel"),
+    "on retreat stop pump\n{small_procedure}",
+  )
+  log = log_of("at 30s abort", careless)
+  expect log.contains("20s  keeping pump on until turbine has stopped\n")
+  expect log.lines().filter(line => line.ends_with("stops pump")).map(line => line[..8])
+    == ["00:00:50"]
+}
+
+test "a turbine that can't be seen to stop strands the plant, with its support on" {
+  log = log_of("at 30s abort\nat 29s {each("jam", "silence")} turbine")
+  expect log.ends_with(
+    "Left on: pump, valve\nSTRANDED at 00:02:31: the retreat didn't end in a safe state within 2m.\n"
+  )
+}
+
+test "equipment may be left on only in a safe state that says so" {
+  left_on = small_procedure.replace("back out stop pump", "back out nothing")
+  expect log_of("at 30s abort", left_on).contains("safe state shut_down: waiting for pump stopped")
+  expect log_of("at 30s abort", left_on).contains("STRANDED")
+  expect log_of("at 30s abort", "{left_on}\nsafe state oiled when pump running")
+    .ends_with("Left on: pump\nRetreated to the safe state oiled at 00:00:51.\n")
+}
+
+test "a startup that runs out of time retreats" {
+  log = log_of("at 0s set output 0 for 1h")
+  expect log.contains("00:05:01 RETREAT: the target wasn't reached within 5m\n")
+}
+
+test "cues for the same second are played in the order written" {
+  expect log_of("at 9s set oil 0\nat 9s set oil 3").contains("Reached the target")
+}
