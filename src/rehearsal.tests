@@ -108,3 +108,40 @@ test "a startup that runs out of time retreats" {
 test "cues for the same second are played in the order written" {
   expect log_of("at 9s set oil 0\nat 9s set oil 3").contains("Reached the target")
 }
+
+fn retreat_in(log: Str) -> Str {
+  log.lines().first_where(line => line.contains("RETREAT")) else "none"
+}
+
+test "a hold applies while its step is working, and no longer" {
+  expect retreat_in(log_of("at 30s set oil 6"))
+    == "00:00:30 RETREAT: step roll lost oil <= 5, as oil is 6"
+  expect retreat_in(log_of("at 57s set oil 6")) == "none"
+}
+
+test "what a step keeps applies up to the last second of the startup" {
+  expect retreat_in(log_of("at 1m46s set oil 1"))
+    == "00:01:46 RETREAT: step lubricate lost oil >= 2, as oil is 1"
+}
+
+test "a condition is lost when its reading goes stale" {
+  expect retreat_in(log_of("at 30s silence oil for 3s")) == "none"
+  expect retreat_in(log_of("at 30s silence oil for 4s"))
+    == "00:00:33 RETREAT: step lubricate lost oil >= 2, as the reading of oil is stale"
+}
+
+test "a retreat goes on even if the condition comes back" {
+  expect log_of("at 30s set oil 0\nat 31s set oil 3")
+    .ends_with("safe state shut_down at 00:00:52.\n")
+}
+
+test "a trip causes a retreat, though no condition names it" {
+  expect retreat_in(log_of("at 30s trip pump"))
+    == "00:00:31 RETREAT: pump is stopping, though it's switched on"
+}
+
+test "a step may use all of its time limit, and no more" {
+  expect retreat_in(log_of("", "{small_procedure}\nwithin 54s")) == "none"
+  expect retreat_in(log_of("", "{small_procedure}\nwithin 53s"))
+    == "00:00:56 RETREAT: step roll wasn't done within 53s"
+}

@@ -1,10 +1,11 @@
 // Drives a procedure to its end. It knows the plant only through the panel.
-import ./procedure { Procedure, SafeState }
+import ./procedure { Procedure }
 import ./readings { Panel }
 import ./retreat { Retreat }
 import ./routine { Controls }
 import ./startup { Startup }
-import ./units { duration_text, moment_at }
+import ./units { moment_at }
+import ./watchdog { Cause }
 
 pub type Outcome = at_target | safe(state: Text) | stranded
 
@@ -18,25 +19,46 @@ pub fn Phase.next(
   is_aborted: Bool,
   edit controls: Controls,
 ) -> Phase {
+  // A startup goes no further once a condition is lost, it's aborted or its time is up.
+  claim if result is :starting(_) | :ended(:at_target) and (old self) is :starting(climb) {
+    watchdog.nothing_is_lost(climb, plan, panel)
+      and not is_aborted
+      and panel.now <= moment_at(plan.startup_limit)
+  }
+
+  // A retreat never turns back into a startup, and never outlasts its limit.
+  claim if (old self) is :retreating(descent) {
+    result is :ended(:stranded)
+      or (result is :retreating(_) | :ended(:safe(_))
+        and panel.now - descent.since <= plan.retreat_limit)
+  }
+
+  // An ending is announced only when fresh readings show it.
+  claim if (old self) is not :ended(_) and result is :ended(:at_target) {
+    every condition in plan.target { panel.shows(condition) }
+  }
+
+  claim if (old self) is not :ended(_) and result is :ended(:safe(name)) {
+    any state in plan.safe_states {
+      state.name == name and every condition in state.conditions { panel.shows(condition) }
+    }
+  }
+
   match take self {
     :starting(climb) => {
-      cause = cause_to_retreat(plan, panel, is_aborted)
-        else return go_up(climb, plan, panel, edit controls)
-      controls.log.note(panel.now, "RETREAT", cause)
+      trouble: Cause? = if is_aborted {
+        :aborted
+      } else {
+        watchdog.cause_to_retreat(climb, plan, panel, controls.board)
+      }
+
+      cause = trouble else return go_up(climb, plan, panel, edit controls)
+      controls.log.note(panel.now, "RETREAT", cause.text(panel))
       go_down(Retreat(climb, plan, panel.now), plan, panel, edit controls)
     }
     :retreating(descent) => go_down(descent, plan, panel, edit controls)
     :ended(outcome) => :ended(outcome)
   }
-}
-
-fn cause_to_retreat(plan: Procedure, panel: Panel, is_aborted: Bool) -> Text? {
-  if is_aborted { return "the startup was aborted" }
-  if panel.now > moment_at(plan.startup_limit) {
-    return "the target wasn't reached within {duration_text(plan.startup_limit)}"
-  }
-
-  none
 }
 
 fn go_up(take climb: Startup, plan: Procedure, panel: Panel, edit controls: Controls) -> Phase {

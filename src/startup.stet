@@ -129,7 +129,7 @@ fn blind_spot(step: Step, panel: Panel) -> Delay? {
   :stale(unseen.subject)
 }
 
-fn Startup.has_expired(self, at: Size, plan: Procedure, now: Moment) -> Bool {
+pub fn Startup.has_expired(self, at: Size, plan: Procedure, now: Moment) -> Bool {
   @stages[at] is :done(finished)
     and plan.steps[at].valid_for is some(lifetime)
     and now - finished >= lifetime

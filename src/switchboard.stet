@@ -1,7 +1,7 @@
 // The orders that the plant follows. Every order goes through the interlocks here, so no procedure
 // can take a support away from something that relies on it, however it's written.
 import ./delays { Delay }
-import ./readings { Condition, Motion, Panel }
+import ./readings { Condition, Motion, Panel, Reading }
 
 pub data Reliance { dependent: Text, support: Text }
 
@@ -42,9 +42,7 @@ pub fn Switchboard.doubt(self, condition: Condition, panel: Panel) -> Delay? {
 
   reading = panel.fresh(condition.subject) else return :stale(condition.subject)
   if panel.judge(condition) is :unmet { return :unmet(condition) }
-  if @switched_at.get(condition.subject) is some(ordered_at) and reading.taken_at <= ordered_at {
-    return :stale(condition.subject)
-  }
+  if @predates_order(condition.subject, reading) { return :stale(condition.subject) }
 
   none
 }
@@ -65,6 +63,22 @@ fn Switchboard.confirms(self, equipment: Str, motion: Motion, panel: Panel) -> B
   claim result == @is_confirmed(equipment, motion, panel)
 
   @doubt(Condition.of_motion(equipment, motion), panel) is none
+}
+
+// Returns a piece of equipment that has tripped, or failed to start.
+pub fn Switchboard.dropped_out(self, panel: Panel) -> Text? {
+  for equipment in @switched_on {
+    reading = panel.fresh(equipment) else continue
+    if reading.value is :motion(:stopping | :stopped) and not @predates_order(equipment, reading) {
+      return equipment
+    }
+  }
+
+  none
+}
+
+fn Switchboard.predates_order(self, equipment: Str, reading: Reading) -> Bool {
+  @switched_at.get(equipment) is some(ordered_at) and reading.taken_at <= ordered_at
 }
 
 // Switches the equipment on, or returns why that has to wait.

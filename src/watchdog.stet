@@ -1,0 +1,87 @@
+// Decides when a startup has to be given up.
+import ./procedure { Procedure }
+import ./readings { Condition, Panel }
+import ./startup { Startup }
+import ./switchboard { Switchboard }
+import ./units { duration_text, moment_at }
+
+pub type Cause =
+  | aborted
+  | lost(step: Text, Condition)
+  | dropped_out(equipment: Text)
+  | step_overran(step: Text, limit: Duration)
+  | startup_overran(limit: Duration)
+
+// Everything that has to keep holding at this point is shown by a fresh reading.
+pub spec fn nothing_is_lost(climb: Startup, plan: Procedure, panel: Panel) -> Bool {
+  every at in 0..plan.steps.size { step_is_sound(at, climb, plan, panel) }
+}
+
+spec fn step_is_sound(at: Int, climb: Startup, plan: Procedure, panel: Panel) -> Bool {
+  step = plan.steps.get(at) else return false
+  stage = climb.stages.get(at) else return false
+  match stage {
+    :waiting => true
+    :working(_, _) => every condition in step.holds { panel.shows(condition) }
+    :done(finished) => (step.valid_for is some(lifetime) and panel.now - finished >= lifetime)
+      or every condition in step.keeps { panel.shows(condition) }
+  }
+}
+
+pub fn cause_to_retreat(
+  climb: Startup,
+  plan: Procedure,
+  panel: Panel,
+  board: Switchboard,
+) -> Cause? {
+  claim if result is none {
+    nothing_is_lost(climb, plan, panel) and panel.now <= moment_at(plan.startup_limit)
+  }
+
+  if board.dropped_out(panel) is some(equipment) { return :dropped_out(equipment) }
+  for at in 0..plan.steps.size {
+    if step_trouble(at, climb, plan, panel) is some(cause) { return cause }
+  }
+
+  if panel.now > moment_at(plan.startup_limit) {
+    :startup_overran(plan.startup_limit)
+  } else {
+    none
+  }
+}
+
+fn step_trouble(at: Size, climb: Startup, plan: Procedure, panel: Panel) -> Cause? {
+  claim if result is none { step_is_sound(at, climb, plan, panel) }
+
+  step = plan.steps[at]
+  match climb.stages[at] {
+    :waiting => none
+    :working(since, _) => {
+      if first_lost(step.name, step.holds, panel) is some(cause) { return cause }
+      limit = try step.time_limit
+      if panel.now - since > limit { :step_overran(step.name, limit) } else { none }
+    }
+    :done(_) => {
+      if climb.has_expired(at, plan, panel.now) {
+        none
+      } else {
+        first_lost(step.name, step.keeps, panel)
+      }
+    }
+  }
+}
+
+fn first_lost(step: Str, conditions: [Condition], panel: Panel) -> Cause? {
+  :lost(step, try conditions.first_where(condition => panel.judge(condition) is not :met))
+}
+
+pub fn Cause.text(self, panel: Panel) -> Text {
+  match self {
+    :aborted => "the startup was aborted"
+    :lost(step, condition) =>
+      "step {step} lost {condition.text()}, as {panel.describe(condition.subject)}"
+    :dropped_out(equipment) => "{panel.describe(equipment)}, though it's switched on"
+    :step_overran(step, limit) => "step {step} wasn't done within {duration_text(limit)}"
+    :startup_overran(limit) => "the target wasn't reached within {duration_text(limit)}"
+  }
+}
