@@ -10,6 +10,7 @@ pub type Delay =
   | not_backed_out(step: Text)
   | stale(subject: Text)
   | unmet(Condition)
+  | disobeying(equipment: Text)
   | support_not_running(equipment: Text, support: Text)
   | still_relied_on(equipment: Text, dependent: Text)
   | timer(Duration)
@@ -23,6 +24,7 @@ pub fn Delay.text(self) -> Text {
     :not_backed_out(step) => "waiting for step {step} to back out"
     :stale(subject) => "waiting for a fresh reading of {subject}"
     :unmet(condition) => "waiting for {condition.text()}"
+    :disobeying(equipment) => "waiting for {equipment} to follow its last order"
     :support_not_running(equipment, support) => "keeping {equipment} off until {support} is running"
     :still_relied_on(equipment, dependent) => "keeping {equipment} on until {dependent} has stopped"
     :timer(length) => "waiting out {duration_text(length)}"

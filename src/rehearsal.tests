@@ -145,3 +145,12 @@ test "a step may use all of its time limit, and no more" {
   expect retreat_in(log_of("", "{small_procedure}\nwithin 53s"))
     == "00:00:56 RETREAT: step roll wasn't done within 53s"
 }
+
+test "a valve that's jammed shut isn't safe while it's still switched on" {
+  log = log_of(
+    "at 0s jam valve for 1m",
+    small_procedure.replace("back out stop valve", "back out nothing"),
+  )
+  expect log.contains("safe state shut_down: waiting for valve to follow its last order\n")
+  expect log.contains("STRANDED")
+}

@@ -19,12 +19,13 @@ pub fn Switchboard.new(reliances: [Reliance]) -> Switchboard {
   Switchboard { reliances: copy reliances }
 }
 
-// The equipment reported this motion after its last order, and that report is still fresh.
+// A fresh report shows this motion. It came after the last order, and agrees with that order.
 pub spec fn Switchboard.is_confirmed(self, equipment: Str, motion: Motion, panel: Panel) -> Bool {
   reading = panel.latest.get(equipment) else return false
   panel.is_fresh(equipment)
     and reading.value is :motion(reported)
     and reported == motion
+    and @switched_on.has(equipment) == (motion is :starting | :running)
     and if @switched_at.get(equipment) is some(ordered_at) {
       ordered_at < reading.taken_at
     } else {
@@ -43,6 +44,10 @@ pub fn Switchboard.doubt(self, condition: Condition, panel: Panel) -> Delay? {
   reading = panel.fresh(condition.subject) else return :stale(condition.subject)
   if panel.judge(condition) is :unmet { return :unmet(condition) }
   if @predates_order(condition.subject, reading) { return :stale(condition.subject) }
+  if reading.value is :motion(motion)
+      and @switched_on.has(condition.subject) != (motion is :starting | :running) {
+    return :disobeying(condition.subject)
+  }
 
   none
 }
@@ -87,8 +92,7 @@ pub fn Switchboard.start(edit self, equipment: Str, panel: Panel) -> Delay? {
 
   if @switched_on.has(equipment) { return none }
   missing = @reliances.first_where(reliance => {
-    reliance.dependent == equipment
-      and not (@switched_on.has(reliance.support) and @confirms(reliance.support, :running, panel))
+    reliance.dependent == equipment and not @confirms(reliance.support, :running, panel)
   })
 
   if missing is some(reliance) { return :support_not_running(equipment, reliance.support) }
@@ -116,9 +120,7 @@ pub fn Switchboard.stop(edit self, equipment: Str, panel: Panel) -> Delay? {
 
   if not @switched_on.has(equipment) { return none }
   in_use = @reliances.first_where(reliance => {
-    reliance.support == equipment
-      and (@switched_on.has(reliance.dependent)
-        or not @confirms(reliance.dependent, :stopped, panel))
+    reliance.support == equipment and not @confirms(reliance.dependent, :stopped, panel)
   })
 
   if in_use is some(reliance) { return :still_relied_on(equipment, reliance.dependent) }
