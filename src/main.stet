@@ -1,8 +1,9 @@
-// rehearse PLANT PROCEDURE [--scenario FILE]
+// rehearse PLANT PROCEDURE [--scenario FILE] [--speed N]
 import cli
 import io
 import system
 import ./plant_file
+import ./player
 import ./procedure_file
 import ./rehearsal { Rehearsal }
 import ./scenario { Cue }
@@ -12,9 +13,10 @@ import ./syntax { Mistake }
 // Rehearses a startup procedure against a simulated plant. Exits with 0 at the target, 1 in a safe
 // state, 2 for bad input, 3 if the plant is stranded, and 4 if output was lost.
 data Options {
-  plant: cli.File,      // the equipment and sensors
-  procedure: cli.File,  // the steps, the target and the safe states
-  scenario: cli.File?,  // faults to inject, and when
+  plant: cli.File,       // the equipment and sensors
+  procedure: cli.File,   // the steps, the target and the safe states
+  scenario: cli.File?,   // faults to inject, and when
+  speed: player.Speed?,  // play at N times real time, and obey typed instructions
 }
 
 Options is cli.Cli {
@@ -41,11 +43,8 @@ fn rehearse(options: Options) -> Outcome {
   }
 
   var run = Rehearsal(station, plan, cues)
-  loop {
-    news = run.play_tick()
-    if not news.is_empty() { io.write_stdout(news) }
-    if run.outcome() is some(outcome) { return outcome }
-  }
+  if options.speed is some(speed) { player.play_live(edit run, speed, names) }
+  player.play_to_end(edit run)
 }
 
 table exit_code(outcome: Outcome) -> u8 {

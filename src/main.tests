@@ -79,3 +79,38 @@ test "lost output isn't taken for an ending" with scenarios {
     expect process.wait_for_exit(1m) == 4
   })
 }
+
+test "a live rehearsal keeps pace, and prints the same log" with scenarios {
+  with_tool(() => {
+    expected = run_scenario("at 1m abort").stdout
+    process = start_command("plant steps --scenario cues --speed 10")
+    if each(false, true) { process.close_input() }
+    expect process.wait_for_exit(1950ms) is none and not process.stdout().contains("00:00:20")
+    expect process.wait_for_exit(100ms) is none and process.stdout().contains("00:00:20")
+    expect process.wait_for_exit(1m) == 1 and process.stdout() == expected
+  })
+}
+
+test "the instructor can type, and mistype, while the branches run" with scenarios {
+  with_tool(() => {
+    process = start_command("plant steps --speed 1")
+    process.type_text("trip fan\n\ntrip lube")
+    expect process.wait_for_exit(40.5s) is none
+    process.type_text("_pump\n")
+    expect process.wait_for_exit(1h) == 1
+    expect process.stderr() == "rehearse: ignored: no equipment named 'fan' has been declared\n"
+    expect process.stdout()
+      .contains("00:00:41 INSTRUCTOR: trip lube_pump\n00:00:42 RETREAT: lube_pump is stopping")
+  })
+}
+
+test "a signal aborts the startup, and the retreat is played out at once" with scenarios {
+  with_tool(() => {
+    process = start_command("plant steps --speed 1")
+    expect process.wait_for_exit(100.5s) is none
+    process.signal(each(:int, :term))
+    expect process.wait_for_exit(1s) == 1
+    expect process.stdout().contains("00:01:41 RETREAT: the startup was aborted\n")
+    expect process.stdout().contains("Left on: nothing\n")
+  })
+}

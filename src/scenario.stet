@@ -18,6 +18,14 @@ pub fn parse(text: Str, names: Names) -> List<Cue> {
   cues
 }
 
+// Reads an instruction that has no time. Returns none for a blank line.
+pub fn parse_typed(text: Str, names: Names) -> Instruction? {
+  var line = try Line.of(1, text)
+  instruction = read_instruction(edit line, names)
+  line.finish()
+  instruction
+}
+
 fn read_instruction(edit line: Line, names: Names) -> Instruction {
   if line.accept("abort") { return :abort }
   if line.accept("trip") { return :fault(:trip(line.name_of(:equipment, names))) }

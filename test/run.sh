@@ -27,6 +27,20 @@ expect_text out 'Reached the target'
 expect_exit 1 rehearse --scenario "$examples/flame-out.scenario"
 expect_text out 'Retreated to the safe state shut_down'
 
+# A live rehearsal obeys what's typed, whether it comes from a pipe or a file.
+echo 'trip cooling_water' > typed
+expect_exit 1 rehearse --speed 1000 < typed
+expect_text out 'INSTRUCTOR: trip cooling_water'
+echo abort | expect_exit 1 rehearse --speed 1000
+expect_text out 'RETREAT: the startup was aborted'
+
+# A signal still ends in a safe state.
+"$PROGRAM" "$examples/station.plant" "$examples/startup.procedure" --speed 10 > live &
+until [ -s live ]; do sleep 0.1; done
+kill $!
+expect_exit 1 wait $!
+expect_text live 'Retreated to the safe state shut_down'
+
 expect_exit 2 rehearse --scenario missing
 expect_text err 'no such file or folder'
 
