@@ -114,3 +114,11 @@ test "a signal aborts the startup, and the retreat is played out at once" with s
     expect process.stdout().contains("Left on: nothing\n")
   })
 }
+
+test "the example station gets to its safe state from an abort in any step" with scenarios {
+  with_tool(() => {
+    for time in ["0s", "10s", "1m", "4m", "10m", "15m", "20m11s", "24m", "1h", "90m", "100m"] {
+      expect run_scenario("at {time} abort").exit_code == 1
+    }
+  })
+}
