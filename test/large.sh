@@ -1,0 +1,34 @@
+#!/bin/sh
+# Rehearses 1,000 steps in 10 branches for two simulated hours, and then backs all of them out.
+set -eu
+
+echo 'sensor oil reads 3' > plant
+cat > procedure <<END
+readings stale after 5s
+startup limit 2h
+retreat limit 1h
+target oil >= 4
+safe state off
+END
+
+for n in $(seq 1000); do
+  support='' after=''
+  if [ "$n" -gt 10 ]; then
+    support="relies on pump$((n - 10))" after="after step$((n - 10))"
+  fi
+  echo "equipment pump$n starts in 5s stops in 5s $support" >> plant
+  cat >> procedure <<END
+step step$n
+  $after
+  start pump$n
+  steady oil in 2..4 for 1m
+  keep pump$n running
+  back out stop pump$n
+END
+done
+
+code=0
+"$PROGRAM" plant procedure > log || code=$?
+test "$code" = 1
+test "$(grep -c 'back-out: done' log)" = 1000
+test "$(tail -n 1 log)" = 'Retreated to the safe state off at 02:08:21.'
