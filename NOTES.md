@@ -13,3 +13,17 @@
 5. When a condition is lost, the retreat begins in that second, and no step starts after it.
 6. A rehearsal always ends, and reports the target or a safe state only if the plant is in it.
 7. Every second that a step spends waiting has a stated reason.
+
+## Other rules
+- Ranges include their ends. A reading is fresh at exactly its age limit, and work may take exactly its time limit, but a preparation has expired at exactly its `valid for`.
+- A step doesn't begin while any reading that its conditions or forward actions use is stale.
+- Nothing begins, is switched or ends the rehearsal on an equipment report that predates that equipment's last order, or disagrees with it.
+- Equipment that's switched on but reports stopping or stopped causes a retreat, whether or not a condition names it.
+- A warming schedule is chosen once, when its action is reached, and isn't shortened as the metal warms.
+- Expiry stops no equipment, and a repeat runs the step's actions again without backing it out first.
+- Within a second, steps take their turns from the top of the file, and from the bottom in a retreat. If two give opposite orders, the later order stands and the other step waits.
+- A step backs out in full if it ever began. A back-out action that's stuck holds up the steps before it, but not other branches or `on retreat stop`.
+- A safe state counts only once every back-out is done. If several hold, the first is named.
+- When several things hold a step up, the second is charged to the first: `after`, then `begin when`, then `hold`, then other stale readings.
+- A new `set`, `silence` or `jam` replaces an earlier one of its kind on the same name. A trip lasts for the rest of the rehearsal.
+- A mistyped live instruction is reported and ignored. The end of standard input doesn't end a live rehearsal.
