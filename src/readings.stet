@@ -31,6 +31,8 @@ pub fn Panel.advance_to(edit self, now: Moment) {
 }
 
 pub fn Panel.record(edit self, subject: Str, value: Value) {
+  claim @latest.get(subject) == Reading { value, taken_at: @now }
+
   @latest[subject] = Reading { value, taken_at: @now }
 }
 

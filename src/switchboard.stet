@@ -86,9 +86,26 @@ fn Switchboard.predates_order(self, equipment: Str, reading: Reading) -> Bool {
   @switched_at.get(equipment) is some(ordered_at) and reading.taken_at <= ordered_at
 }
 
+// No other equipment was touched, and if this one was switched, the time was recorded.
+spec fn switched_only(
+  equipment: Str,
+  before: Switchboard,
+  after: Switchboard,
+  now: Moment,
+) -> Bool {
+  after.reliances == before.reliances and every name: Text {
+    if after.switched_on.has(name) == before.switched_on.has(name) {
+      after.switched_at.get(name) == before.switched_at.get(name)
+    } else {
+      name == equipment and after.switched_at.get(name) == now
+    }
+  }
+}
+
 // Switches the equipment on, or returns why that has to wait.
 pub fn Switchboard.start(edit self, equipment: Str, panel: Panel) -> Delay? {
   claim (result is none) == @switched_on.has(equipment)
+  claim switched_only(equipment, old self, self, panel.now)
 
   if @switched_on.has(equipment) { return none }
   missing = @reliances.first_where(reliance => {
@@ -104,9 +121,7 @@ pub fn Switchboard.start(edit self, equipment: Str, panel: Panel) -> Delay? {
 // Switches the equipment off, or returns why that has to wait.
 pub fn Switchboard.stop(edit self, equipment: Str, panel: Panel) -> Delay? {
   claim (result is none) == not @switched_on.has(equipment)
-  claim every other: Text {
-    if other != equipment { @switched_on.has(other) == (old @switched_on).has(other) }
-  }
+  claim switched_only(equipment, old self, self, panel.now)
 
   // It goes off just when all that relies on it is off, and has reported that it's at rest.
   claim if (old @switched_on).has(equipment) {
