@@ -49,6 +49,19 @@ test "a flame-out cuts the fuel at once, and the oil after both turbines" with s
   })
 }
 
+test "the fuel valve waits for a new purge if the turbine is silent past the first" with scenarios {
+  with_tool(() => {
+    ran = run_scenario("at 13m silence gas_turbine for 100s\nat 13m50s set gas_temp 105")
+    expect ran.exit_code == 0
+    expect ran.stdout.lines().filter(line => line.ends_with("starts fuel_valve"))
+      == ["00:20:10 ignite: starts fuel_valve"]
+    expect ran.stdout.contains(
+      "00:13:50 ignite: keeping fuel_valve off until gas_turbine is running\n"
+    )
+    expect ran.stdout.contains("00:14:05 purge: begins again\n")
+  })
+}
+
 test "a stranded plant has its own exit code" with scenarios {
   with_tool(() => {
     expect run_scenario("at 5m jam gas_turbine\nat 6m abort").exit_code == 3

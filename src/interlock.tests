@@ -1,0 +1,366 @@
+// Rehearsals in which an interlock holds up a step's order.
+import ./plant_file
+import ./procedure_file
+import ./rehearsal { Rehearsal }
+import ./scenario
+
+const settings = "readings stale after 2s\nstartup limit 2m\nretreat limit 1m\nsafe state off"
+
+fn log_of(plant_text: Str, steps: Str, cues: Str = "") -> Text {
+  (station, names) = plant_file.parse(plant_text)
+  plan = procedure_file.parse("{settings}\n{steps}", names)
+  var run = Rehearsal(station, plan, scenario.parse(cues, names))
+  var log = ""
+  while run.outcome() is none { log += run.play_tick() }
+  log.trim_suffix("\n")
+}
+
+fn burner(turbine_starts_in: Duration) -> Text {
+  """
+    equipment turbine starts in {turbine_starts_in} stops in 4s
+    equipment valve starts in 2s stops in 1s relies on turbine
+    sensor gas reads 30
+    """
+}
+
+// The last step opens the valve, which nothing but the interlock ties to the turbine. The given
+// statements go before its order.
+fn ignition(statements: Str = "") -> Text {
+  """
+    target valve running
+    step crank
+      start turbine
+      back out stop turbine
+    step purge
+      wait 5s
+      valid for 10s
+      back out nothing
+    step ignite
+      after purge
+      {statements}
+      start valve
+      back out stop valve
+    """
+}
+
+const oiled_gear = """
+  equipment oil starts in 1s stops in 1s
+  equipment gear starts in 1s stops in 12s relies on oil
+  """
+
+test "a purge that expires behind an interlock is repeated" {
+  expect log_of(burner(18s), ignition()) == """
+    00:00:00 crank: begins
+    00:00:00 crank: starts turbine
+    00:00:00 crank: waiting for turbine running (turbine is stopped)
+    00:00:00 purge: begins
+    00:00:00 purge: waiting out 5s
+    00:00:00 ignite: waiting for step purge
+    00:00:05 purge: done, and valid until 00:00:15
+    00:00:05 ignite: keeping valve off until turbine is running
+    00:00:15 purge: expired before ignite could begin
+    00:00:15 purge: begins again
+    00:00:15 purge: waiting out 5s
+    00:00:15 ignite: waiting for step purge, which expired, to be repeated
+    00:00:18 crank: done
+    00:00:20 purge: done, and valid until 00:00:30
+    00:00:20 ignite: begins
+    00:00:20 ignite: starts valve
+    00:00:20 ignite: waiting for valve running (valve is stopped)
+    00:00:22 ignite: done
+
+    Where the time went:
+      crank
+             18s  waiting for turbine running
+      purge
+             10s  waiting out 5s
+      ignite
+              5s  waiting for step purge
+             10s  keeping valve off until turbine is running
+              5s  waiting for step purge, which expired, to be repeated
+              2s  waiting for valve running
+
+    Left on: turbine, valve
+    Reached the target at 00:00:22.
+    """
+}
+
+test "so is one that expires just as the interlock clears" {
+  expect log_of(burner(15s), ignition()) == """
+    00:00:00 crank: begins
+    00:00:00 crank: starts turbine
+    00:00:00 crank: waiting for turbine running (turbine is stopped)
+    00:00:00 purge: begins
+    00:00:00 purge: waiting out 5s
+    00:00:00 ignite: waiting for step purge
+    00:00:05 purge: done, and valid until 00:00:15
+    00:00:05 ignite: keeping valve off until turbine is running
+    00:00:15 crank: done
+    00:00:15 purge: expired before ignite could begin
+    00:00:15 purge: begins again
+    00:00:15 purge: waiting out 5s
+    00:00:15 ignite: waiting for step purge, which expired, to be repeated
+    00:00:20 purge: done, and valid until 00:00:30
+    00:00:20 ignite: begins
+    00:00:20 ignite: starts valve
+    00:00:20 ignite: waiting for valve running (valve is stopped)
+    00:00:22 ignite: done
+
+    Where the time went:
+      crank
+             15s  waiting for turbine running
+      purge
+             10s  waiting out 5s
+      ignite
+              5s  waiting for step purge
+             10s  keeping valve off until turbine is running
+              5s  waiting for step purge, which expired, to be repeated
+              2s  waiting for valve running
+
+    Left on: turbine, valve
+    Reached the target at 00:00:22.
+    """
+}
+
+test "a support that has gone silent holds a step up too" {
+  expect log_of(burner(1s), ignition(), "at 2s silence turbine for 15s") == """
+    00:00:00 crank: begins
+    00:00:00 crank: starts turbine
+    00:00:00 crank: waiting for turbine running (turbine is stopped)
+    00:00:00 purge: begins
+    00:00:00 purge: waiting out 5s
+    00:00:00 ignite: waiting for step purge
+    00:00:01 crank: done
+    00:00:02 INSTRUCTOR: silence turbine for 15s
+    00:00:05 purge: done, and valid until 00:00:15
+    00:00:05 ignite: keeping valve off until turbine is running
+    00:00:15 purge: expired before ignite could begin
+    00:00:15 purge: begins again
+    00:00:15 purge: waiting out 5s
+    00:00:15 ignite: waiting for step purge, which expired, to be repeated
+    00:00:20 purge: done, and valid until 00:00:30
+    00:00:20 ignite: begins
+    00:00:20 ignite: starts valve
+    00:00:20 ignite: waiting for valve running (valve is stopped)
+    00:00:22 ignite: done
+
+    Where the time went:
+      crank
+              1s  waiting for turbine running
+      purge
+             10s  waiting out 5s
+      ignite
+              5s  waiting for step purge
+             10s  keeping valve off until turbine is running
+              5s  waiting for step purge, which expired, to be repeated
+              2s  waiting for valve running
+
+    Left on: turbine, valve
+    Reached the target at 00:00:22.
+    """
+}
+
+test "a step's time limit doesn't run behind an interlock" {
+  expect log_of(burner(14s), ignition("within 3s")) == """
+    00:00:00 crank: begins
+    00:00:00 crank: starts turbine
+    00:00:00 crank: waiting for turbine running (turbine is stopped)
+    00:00:00 purge: begins
+    00:00:00 purge: waiting out 5s
+    00:00:00 ignite: waiting for step purge
+    00:00:05 purge: done, and valid until 00:00:15
+    00:00:05 ignite: keeping valve off until turbine is running
+    00:00:14 crank: done
+    00:00:14 ignite: begins
+    00:00:14 ignite: starts valve
+    00:00:14 ignite: waiting for valve running (valve is stopped)
+    00:00:16 ignite: done
+
+    Where the time went:
+      crank
+             14s  waiting for turbine running
+      purge
+              5s  waiting out 5s
+      ignite
+              5s  waiting for step purge
+              9s  keeping valve off until turbine is running
+              2s  waiting for valve running
+
+    Left on: turbine, valve
+    Reached the target at 00:00:16.
+    """
+}
+
+test "conditions lost behind an interlock delay the step, and cause no retreat" {
+  steps = ignition("begin when gas >= 20\nhold gas >= 10")
+  expect log_of(burner(10s), steps, "at 8s set gas 5\nat 12s set gas 30") == """
+    00:00:00 crank: begins
+    00:00:00 crank: starts turbine
+    00:00:00 crank: waiting for turbine running (turbine is stopped)
+    00:00:00 purge: begins
+    00:00:00 purge: waiting out 5s
+    00:00:00 ignite: waiting for step purge
+    00:00:05 purge: done, and valid until 00:00:15
+    00:00:05 ignite: keeping valve off until turbine is running
+    00:00:08 INSTRUCTOR: set gas 5
+    00:00:08 ignite: waiting for gas >= 20 (gas is 5)
+    00:00:10 crank: done
+    00:00:12 INSTRUCTOR: set gas 30
+    00:00:12 ignite: begins
+    00:00:12 ignite: starts valve
+    00:00:12 ignite: waiting for valve running (valve is stopped)
+    00:00:14 ignite: done
+
+    Where the time went:
+      crank
+             10s  waiting for turbine running
+      purge
+              5s  waiting out 5s
+      ignite
+              5s  waiting for step purge
+              3s  keeping valve off until turbine is running
+              4s  waiting for gas >= 20
+              2s  waiting for valve running
+
+    Left on: turbine, valve
+    Reached the target at 00:00:14.
+    """
+}
+
+test "a step that never got past its interlock isn't backed out" {
+  expect log_of(burner(18s), ignition(), "at 8s abort") == """
+    00:00:00 crank: begins
+    00:00:00 crank: starts turbine
+    00:00:00 crank: waiting for turbine running (turbine is stopped)
+    00:00:00 purge: begins
+    00:00:00 purge: waiting out 5s
+    00:00:00 ignite: waiting for step purge
+    00:00:05 purge: done, and valid until 00:00:15
+    00:00:05 ignite: keeping valve off until turbine is running
+    00:00:08 INSTRUCTOR: abort
+    00:00:08 RETREAT: the startup was aborted
+    00:00:08 purge back-out: done
+    00:00:08 crank back-out: stops turbine
+    00:00:08 crank back-out: waiting for turbine stopped (turbine is starting)
+    00:00:12 crank back-out: done
+
+    Where the time went:
+      crank
+              8s  waiting for turbine running
+      purge
+              5s  waiting out 5s
+      ignite
+              5s  waiting for step purge
+              3s  keeping valve off until turbine is running
+      crank back-out
+              4s  waiting for turbine stopped
+
+    Left on: nothing
+    Retreated to the safe state off at 00:00:12.
+    """
+}
+
+test "a step that stops a support waits to begin in the same way" {
+  steps = """
+    target oil stopped
+    step turn
+      start oil
+      start gear
+      back out stop gear
+      back out stop oil
+    step rest
+      after turn
+      stop gear
+      back out nothing
+    step permit
+      after turn
+      wait 2s
+      valid for 6s
+      back out nothing
+    step drain
+      after permit
+      stop oil
+      back out nothing
+    """
+  expect log_of(oiled_gear, steps) == """
+    00:00:00 turn: begins
+    00:00:00 turn: starts oil
+    00:00:00 turn: waiting for oil running (oil is stopped)
+    00:00:00 rest: waiting for step turn
+    00:00:00 permit: waiting for step turn
+    00:00:00 drain: waiting for step permit
+    00:00:01 turn: starts gear
+    00:00:01 turn: waiting for gear running (gear is stopped)
+    00:00:02 turn: done
+    00:00:02 rest: begins
+    00:00:02 rest: stops gear
+    00:00:02 rest: waiting for gear stopped (gear is running)
+    00:00:02 permit: begins
+    00:00:02 permit: waiting out 2s
+    00:00:04 permit: done, and valid until 00:00:10
+    00:00:04 drain: keeping oil on until gear has stopped
+    00:00:10 permit: expired before drain could begin
+    00:00:10 permit: begins again
+    00:00:10 permit: waiting out 2s
+    00:00:10 drain: waiting for step permit, which expired, to be repeated
+    00:00:12 permit: done, and valid until 00:00:18
+    00:00:12 drain: keeping oil on until gear has stopped
+    00:00:14 rest: done
+    00:00:14 drain: begins
+    00:00:14 drain: stops oil
+    00:00:14 drain: waiting for oil stopped (oil is running)
+    00:00:15 drain: done
+
+    Where the time went:
+      turn
+              1s  waiting for oil running
+              1s  waiting for gear running
+      rest
+              2s  waiting for step turn
+             12s  waiting for gear stopped
+      permit
+              2s  waiting for step turn
+              4s  waiting out 2s
+      drain
+              4s  waiting for step permit
+              8s  keeping oil on until gear has stopped
+              2s  waiting for step permit, which expired, to be repeated
+              1s  waiting for oil stopped
+
+    Left on: nothing
+    Reached the target at 00:00:15.
+    """
+}
+
+test "a later action waits for its interlock after the step has begun" {
+  expect log_of(burner(12s), ignition("wait 1s")) == """
+    00:00:00 crank: begins
+    00:00:00 crank: starts turbine
+    00:00:00 crank: waiting for turbine running (turbine is stopped)
+    00:00:00 purge: begins
+    00:00:00 purge: waiting out 5s
+    00:00:00 ignite: waiting for step purge
+    00:00:05 purge: done, and valid until 00:00:15
+    00:00:05 ignite: begins
+    00:00:05 ignite: waiting out 1s
+    00:00:06 ignite: keeping valve off until turbine is running
+    00:00:12 crank: done
+    00:00:12 ignite: starts valve
+    00:00:12 ignite: waiting for valve running (valve is stopped)
+    00:00:14 ignite: done
+
+    Where the time went:
+      crank
+             12s  waiting for turbine running
+      purge
+              5s  waiting out 5s
+      ignite
+              5s  waiting for step purge
+              1s  waiting out 1s
+              6s  keeping valve off until turbine is running
+              2s  waiting for valve running
+
+    Left on: turbine, valve
+    Reached the target at 00:00:14.
+    """
+}
