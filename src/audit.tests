@@ -30,11 +30,15 @@ const settings = """
   safe state off
   """
 
-// A step, which comes after those that are the given distances above it.
+type Order = start(Machine) | stop(Machine)
+
+// A step, which comes after those that are the given distances above it. An order is its first
+// action.
 data Sketch {
   after: List<Short>,
+  begin_when: Gauge?,
   hold: Gauge?,
-  starts: Machine?,
+  order: Order?,
   watches: Gauge,
   steady_for: Short,
   valid_for: Short?,
@@ -54,12 +58,13 @@ fn Sketch.prerequisites(self, at: Int) -> List<Int> {
 fn Sketch.text(self, at: Int) -> Text {
   var text = "\nstep {at}\n"
   for earlier in @prerequisites(at) { text += "after {earlier}\n" }
+  if @begin_when is some(gauge) { text += "begin when {gauge.name} >= 1\n" }
   if @hold is some(gauge) { text += "hold {gauge.name} >= 1\n" }
   if @valid_for is some(seconds) { text += "valid for {seconds}s\n" }
-  text += if @starts is some(machine) {
-    "start {machine.name}\nback out stop {machine.name}\n"
-  } else {
-    "back out nothing\n"
+  text += match @order {
+    some(:start(machine)) => "start {machine.name}\nback out stop {machine.name}\n"
+    some(:stop(machine)) => "stop {machine.name}\nback out nothing\n"
+    none => "back out nothing\n"
   }
 
   "{text}steady {@watches.name} >= 1 for {@steady_for}s"
@@ -114,7 +119,16 @@ fn Auditor.check_steps(edit self, news: Str) {
 
   for at, sketch in copy @sketches {
     if news.contains(" {at}: expired") { @steps[at].done_at = none }
-    if news.contains(" {at}: begins") { @check_beginning(at, sketch) }
+    if news.contains(" {at}: begins") {
+      @check_ready(at, sketch)
+      @steps[at].working_since = @now
+    }
+
+    if news.contains(" {at}: starts ") or news.contains(" {at}: stops ") {
+      @check_ready(at, sketch)
+    }
+
+    if news.contains(" {at}: keeping ") { expect @steps[at].working_since is none }
     if @steps[at].working_since is not none and sketch.hold is some(gauge) {
       expect @good_for(gauge) > 0
     }
@@ -124,14 +138,13 @@ fn Auditor.check_steps(edit self, news: Str) {
   }
 }
 
-fn Auditor.check_beginning(edit self, at: Int, sketch: Sketch) {
+fn Auditor.check_ready(self, at: Int, sketch: Sketch) {
   expect @is_fresh(sketch.watches)
+  if sketch.begin_when is some(gauge) { expect @good_for(gauge) > 0 }
   for earlier in sketch.prerequisites(at) {
     expect @steps[earlier].done_at is some(finished)
       and @now - finished < (@sketches[earlier].valid_for else 1000)
   }
-
-  @steps[at].working_since = @now
 }
 
 fn Auditor.check_ending(edit self, at: Int, sketch: Sketch) {
@@ -219,12 +232,42 @@ test "only the interlocks are needed to keep the supports on" (
 ) {
   sketches = Machine.all.map(machine => Sketch {
     after: [],
+    begin_when: none,
     hold: :right,
-    starts: machine,
+    order: :start(machine),
     watches: :left,
     steady_for: 12,
     valid_for: none,
   })
 
   audit(sketches, cutoff, mishaps + [(dip_at % 20, :dip(:right, 1))])
+}
+
+// Few generated procedures have an interlock outlast a preparation, so this one has a branch that
+// works up to the turbine and stops it again, beside a prepared step that gives any order.
+test "an order that an interlock delays is given only while its step is ready" (
+  order: Order,
+  begin_when: Gauge?,
+  hold: Gauge?,
+  prepared_in: Short,
+  valid_for: Short,
+  mishaps: List<(Second, Mishap)>,
+) {
+  link = Sketch {
+    after: [1],
+    begin_when: none,
+    hold: none,
+    order: none,
+    watches: :left,
+    steady_for: 1,
+    valid_for: none,
+  }
+
+  branch: List<Order> = [:start(:water), :start(:pump), :start(:turbine), :stop(:turbine)]
+  sketches = branch.map(each => Sketch { ..link, order: each }) + [
+    Sketch { ..link, after: [], steady_for: prepared_in, valid_for },
+    Sketch { ..link, begin_when, hold, order },
+  ]
+
+  audit(sketches, none, mishaps)
 }

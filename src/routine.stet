@@ -23,6 +23,9 @@ type Launch = underway(Underway) | held(Delay)
 
 pub fn Routine.new(who: Str) -> Routine { Routine { who } }
 
+// Its first action has been set going, and may have finished.
+pub spec fn Routine.has_acted(self) -> Bool { @next > 0 or @underway is not none }
+
 // Does all that can be done now. Returns what it's waiting for, or none if it has finished.
 pub fn Routine.advance(
   edit self,

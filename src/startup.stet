@@ -71,6 +71,11 @@ fn Startup.take_turn(
     identical(self, old self) and identical(controls, old controls)
   }
 
+  // It takes its first action in the turn that it begins, so nothing can expire in between.
+  claim if (old @stages)[at] is :waiting and @stages[at] is :working(_, work) {
+    work.has_acted() or plan.steps[at].actions.is_empty()
+  }
+
   // A step that isn't done always has a reason.
   claim (result is none) == (@stages[at] is :done(_))
 
