@@ -6,7 +6,7 @@
 - **Is a condition lost when its reading goes stale?** Yes, since nobody can tell that it still holds.
 
 ## Rules that must always hold
-1. A step never starts on an expired preparation or a stale reading.
+1. A step never starts on an expired preparation or a stale reading. Its first action is never taken on an expired preparation, or while a condition to begin is false or stale.
 2. A steady period starts over whenever its reading leaves the allowed range.
 3. Support equipment stays on until everything relying on it has stopped.
 4. Cold metal never gets a warming schedule that's meant for hotter metal.
@@ -17,6 +17,7 @@
 ## Other rules
 - Ranges include their ends. A reading is fresh at exactly its age limit, and work may take exactly its time limit, but a preparation has expired at exactly its `valid for`.
 - A step doesn't begin while any reading that its conditions or forward actions use is stale.
+- A step that an interlock keeps from beginning, or from beginning again, is like any other that has yet to begin. Its expired preparations are repeated, its `within` isn't running, a lost `hold` causes no retreat, and it's backed out only if it began earlier.
 - Nothing begins, is switched or ends the rehearsal on an equipment report that predates that equipment's last order, or disagrees with it.
 - Equipment that's switched on but reports stopping or stopped causes a retreat, whether or not a condition names it.
 - A warming schedule is chosen once, when its action is reached, and isn't shortened as the metal warms.
@@ -24,6 +25,6 @@
 - Within a second, steps take their turns from the top of the file, and from the bottom in a retreat. If two give opposite orders, the later order stands and the other step waits.
 - A step backs out in full if it ever began. A back-out action that's stuck holds up the steps before it, but not other branches or `on retreat stop`.
 - A safe state counts only once every back-out is done. If several hold, the first is named.
-- When several things hold a step up, the second is charged to the first: `after`, then `begin when`, then `hold`, then other stale readings.
+- When several things hold a step up, the second is charged to the first: `after`, then `begin when`, then `hold`, then other stale readings, then an interlock on its first action.
 - A new `set`, `silence` or `jam` replaces an earlier one of its kind on the same name. A trip lasts for the rest of the rehearsal.
 - A mistyped live instruction is reported and ignored. The end of standard input doesn't end a live rehearsal.

@@ -58,8 +58,24 @@ Each has one statement on a line, and `#` begins a comment. Declare a name befor
 | `trip EQUIPMENT` | It runs down, and can't be started again. |
 | `abort` | Retreat now. |
 
+## Interlocks and preparations
+An interlock refuses a `start` until the equipment's supports are running, and a `stop` until all that relies on it has stopped. A step whose first action is a `start` or `stop` doesn't begin while that order would be refused, and its preparations are repeated if they expire meanwhile. Equipment that's already switched that way needs no order, so no interlock holds the step up.
+
+**A preparation is checked only when the step begins, so a later action can come after the expiry,** and the log won't say so. A step that does `start igniter` and then `start fuel_valve` opens the valve whenever the igniter and the interlock allow, however old its purge is by then. To avoid that, make the order that needs the preparation the first action of a step of its own. Name the preparation in that step's own `after`, since it isn't inherited from an earlier step:
+
+    step spark
+      start igniter
+      back out stop igniter
+
+    step admit_fuel
+      after spark and purge
+      start fuel_valve
+      back out stop fuel_valve
+
+It's the order that comes before the expiry. Equipment that's slow or jammed may follow it later, so allow for that in `valid for`, and limit it with `within`.
+
 ## What's proved
-- A step doesn't begin unless the steps that it comes after are done and unexpired, and fresh readings meet its `begin when` and `hold` conditions.
+- A step doesn't begin unless the steps that it comes after are done and unexpired, and fresh readings meet its `begin when` and `hold` conditions. Its first action is taken in the second that it begins, and is never left waiting for an interlock.
 - A steady period starts over whenever it sees a reading that's stale or out of range, and is never accepted with one inside it. That it looks every second is only tested.
 - A support is switched off only when everything that relies on it is switched off, and has freshly reported since then that it has stopped. Nothing is ever switched on while its support is switched off.
 - For a given temperature, the schedule is the hottest one that it has reached, or else the coldest. Passing it a fresh reading, and waiting out the time, are only tested.

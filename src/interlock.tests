@@ -364,3 +364,85 @@ test "a later action waits for its interlock after the step has begun" {
     Reached the target at 00:00:14.
     """
 }
+
+// Returns a step's lines of the log.
+fn lines_of(step: Str, log: Str) -> List<Str> {
+  log.lines().filter(line => line.contains(" {step}: "))
+}
+
+test "a later action can come after the expiry, unless it's given a step of its own" {
+  late = log_of(burner(18s), ignition("wait 1s"))
+  expect late.contains("00:00:18 ignite: starts valve\n") and not late.contains("expired")
+
+  split = ignition()
+    .replace("step ignite", "step spark\nwait 1s\nback out nothing\nstep ignite\nafter spark")
+  expect log_of(burner(18s), split).contains(
+    "00:00:20 purge: done, and valid until 00:00:30\n00:00:20 ignite: begins\n00:00:20 ignite: starts valve\n"
+  )
+}
+
+test "the interlock is the last reason that a second is charged to" {
+  log = log_of(
+    burner(18s),
+    ignition("begin when gas >= 20\nhold gas >= 25"),
+    "at 0s set gas 0\nat 0s silence valve for 10s\nat 6s set gas 20\nat 8s set gas 30",
+  )
+  expect lines_of("ignite", log)[..5] == [
+    "00:00:00 ignite: waiting for step purge",
+    "00:00:05 ignite: waiting for gas >= 20 (gas is 0)",
+    "00:00:06 ignite: waiting for gas >= 25 (gas is 20)",
+    "00:00:08 ignite: waiting for a fresh reading of valve",
+    "00:00:10 ignite: keeping valve off until turbine is running",
+  ]
+}
+
+test "equipment that's already on holds no step up, though its support is silent" {
+  steps = "{ignition()}\nstep pause\nwait 20s\nback out nothing"
+    + "\nstep confirm\nafter pause\nstart valve\nback out nothing"
+  log = log_of(burner(1s), steps, "at 10s silence turbine")
+  expect lines_of("confirm", log)[1..] == ["00:00:20 confirm: begins", "00:00:20 confirm: done"]
+}
+
+test "nor does equipment that's already off, though what relies on it is silent" {
+  steps = "target oil stopped\nstep drain\nstop oil\nback out nothing"
+  expect lines_of("drain", log_of(oiled_gear, steps, "at 0s silence gear"))
+    == ["00:00:00 drain: begins", "00:00:00 drain: done"]
+}
+
+test "a repeat waits behind an interlock to begin again, and is backed out meanwhile" {
+  steps = """
+    target turbine running
+    step crank
+      start turbine
+      back out stop turbine
+    step leak_test
+      wait 1s
+      valid for 8s
+      back out nothing
+    step prime
+      after leak_test
+      start valve
+      stop valve
+      valid for 3s
+      within 4s
+      back out stop valve
+    step ignite
+      after prime
+      begin when gas >= 40
+      back out nothing
+    """
+  silence = "at 2s silence turbine for 12s"
+  log = log_of(burner(1s), steps, "{silence}\nat 15s set gas 40")
+  expect lines_of("prime", log)[6..][..7] == [
+    "00:00:04 prime: done, and valid until 00:00:07",
+    "00:00:07 prime: expired before ignite could begin",
+    "00:00:07 prime: keeping valve off until turbine is running",
+    "00:00:09 prime: waiting for step leak_test, which expired, to be repeated",
+    "00:00:10 prime: keeping valve off until turbine is running",
+    "00:00:14 prime: begins again",
+    "00:00:14 prime: starts valve",
+  ]
+  expect log.ends_with("Reached the target at 00:00:17.")
+  expect log_of(burner(1s), steps, "{silence}\nat 8s abort")
+    .contains("00:00:08 prime back-out: done\n")
+}

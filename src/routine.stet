@@ -26,6 +26,16 @@ pub fn Routine.new(who: Str) -> Routine { Routine { who } }
 // Its first action has been set going, and may have finished.
 pub spec fn Routine.has_acted(self) -> Bool { @next > 0 or @underway is not none }
 
+// Nothing would keep the action from being set going now.
+spec fn can_launch(action: Action, panel: Panel, board: Switchboard) -> Bool {
+  match action {
+    :start(equipment) => board.start_refusal(equipment, panel) is none
+    :stop(equipment) => board.stop_refusal(equipment, panel) is none
+    :warm(choice) => panel.is_fresh(choice.sensor)
+    :wait(_) | :reach(_) | :steady(_, _) => true
+  }
+}
+
 // Does all that can be done now. Returns what it's waiting for, or none if it has finished.
 pub fn Routine.advance(
   edit self,
@@ -33,7 +43,13 @@ pub fn Routine.advance(
   panel: Panel,
   edit controls: Controls,
 ) -> Delay? {
+  claim if actions.first() is some(first) and can_launch(first, panel, old controls.board) {
+    @has_acted()
+  }
+
   while actions.get(@next) is some(action) {
+    invariant @next > 0 or identical(controls.board, old controls.board)
+
     var underway = @underway.take() else match @launch(action, panel, edit controls) {
       :underway(launched) => launched
       :held(delay) => return delay
@@ -68,6 +84,9 @@ fn Routine.switch(
   panel: Panel,
   edit controls: Controls,
 ) -> Launch {
+  // The action counts as taken just when the equipment has its order.
+  claim (result is :underway(_)) == (controls.board.switched_on.has(equipment) == to_on)
+
   if controls.board.switched_on.has(equipment) != to_on {
     refusal = if to_on {
       controls.board.start(equipment, panel)

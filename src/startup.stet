@@ -121,6 +121,7 @@ fn Startup.obstacle(self, step: Step, plan: Procedure, panel: Panel, board: Swit
   board.first_doubt(step.begin_when, panel)
     else board.first_doubt(step.holds, panel)
     else blind_spot(step, panel)
+    else interlock(step, panel, board)
 }
 
 // A step mustn't open a valve and only then find that it can't see the flame.
@@ -132,6 +133,15 @@ fn blind_spot(step: Step, panel: Panel) -> Delay? {
 
   unseen = try step.keeps.first_where(condition => panel.fresh(condition.subject) is none)
   :stale(unseen.subject)
+}
+
+// A step mustn't begin and then wait to give its first order, while its preparations run out.
+fn interlock(step: Step, panel: Panel, board: Switchboard) -> Delay? {
+  match try step.actions.first() {
+    :start(equipment) => board.start_refusal(equipment, panel)
+    :stop(equipment) => board.stop_refusal(equipment, panel)
+    :wait(_) | :reach(_) | :steady(_, _) | :warm(_) => none
+  }
 }
 
 pub fn Startup.has_expired(self, at: Size, plan: Procedure, now: Moment) -> Bool {

@@ -102,17 +102,33 @@ spec fn switched_only(
   }
 }
 
+// Returns why an interlock would refuse to switch the equipment on. What's on needs no order.
+pub fn Switchboard.start_refusal(self, equipment: Str, panel: Panel) -> Delay? {
+  if @switched_on.has(equipment) { return none }
+  missing = try @reliances.first_where(reliance => {
+    reliance.dependent == equipment and not @confirms(reliance.support, :running, panel)
+  })
+
+  :support_not_running(equipment, missing.support)
+}
+
+// Returns why an interlock would refuse to switch the equipment off. What's off needs no order.
+pub fn Switchboard.stop_refusal(self, equipment: Str, panel: Panel) -> Delay? {
+  if not @switched_on.has(equipment) { return none }
+  in_use = try @reliances.first_where(reliance => {
+    reliance.support == equipment and not @confirms(reliance.dependent, :stopped, panel)
+  })
+
+  :still_relied_on(equipment, in_use.dependent)
+}
+
 // Switches the equipment on, or returns why that has to wait.
 pub fn Switchboard.start(edit self, equipment: Str, panel: Panel) -> Delay? {
   claim (result is none) == @switched_on.has(equipment)
   claim switched_only(equipment, old self, self, panel.now)
 
   if @switched_on.has(equipment) { return none }
-  missing = @reliances.first_where(reliance => {
-    reliance.dependent == equipment and not @confirms(reliance.support, :running, panel)
-  })
-
-  if missing is some(reliance) { return :support_not_running(equipment, reliance.support) }
+  if @start_refusal(equipment, panel) is some(delay) { return delay }
   @switched_on.add(equipment)
   @switched_at[equipment] = panel.now
   none
@@ -134,11 +150,7 @@ pub fn Switchboard.stop(edit self, equipment: Str, panel: Panel) -> Delay? {
   }
 
   if not @switched_on.has(equipment) { return none }
-  in_use = @reliances.first_where(reliance => {
-    reliance.support == equipment and not @confirms(reliance.dependent, :stopped, panel)
-  })
-
-  if in_use is some(reliance) { return :still_relied_on(equipment, reliance.dependent) }
+  if @stop_refusal(equipment, panel) is some(delay) { return delay }
   @switched_on.swap_remove(equipment)
   @switched_at[equipment] = panel.now
   none
