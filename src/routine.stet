@@ -4,7 +4,7 @@ import ./journal { Journal }
 import ./procedure { Action }
 import ./readings { Condition, Motion, Panel }
 import ./steady { SteadyPeriod }
-import ./switchboard { Switchboard }
+import ./switchboard { Switchboard, describe_doubt }
 import ./warming { Schedule, Warming }
 
 // What the parallel branches share, and can change.
@@ -127,23 +127,19 @@ fn Routine.follow(self, edit underway: Underway, panel: Panel, edit controls: Co
       none
     }
     :steadying(condition, length, period) => {
-      steadiness = period.observe(condition, length, panel)
+      steadiness = period.observe(condition, length, panel, controls.board)
       if steadiness is :started_over {
         controls.log.note(
           panel.now,
           @who,
-          "the steady period starts over, as {panel.describe(condition.subject)}",
+          "the steady period starts over, as {describe_doubt(condition, panel)}",
         )
       }
 
       match steadiness {
         :complete => none
         :counting => :steadying(condition, length)
-        :not_begun | :started_over => if panel.judge(condition) is :stale {
-          :stale(condition.subject)
-        } else {
-          :unmet(condition)
-        }
+        :not_begun | :started_over => controls.board.doubt(condition, panel)
       }
     }
   }

@@ -1,8 +1,9 @@
 // A period for which a reading has to stay in range without a break.
 import ./readings { Condition, Panel }
+import ./switchboard { Switchboard }
 
 pub type SteadyPeriod {
-  // The times at which the reading was seen to be out of range or stale.
+  // The times at which the reading was seen to be out of range, stale or at odds with an order.
   pub readonly breaks: ProofOnly<List<Moment>> = proof_only([]),
   // When the present unbroken stretch began.
   pub readonly since: Moment? = none,
@@ -22,18 +23,21 @@ pub fn SteadyPeriod.observe(
   condition: Condition,
   length: Duration,
   panel: Panel,
+  board: Switchboard,
 ) -> Steadiness {
   require panel.now >= @observed_at
-  claim @breaks == if panel.shows(condition) { old @breaks } else { old @breaks + [panel.now] }
-  claim @since == if panel.shows(condition) { some((old @since) else panel.now) } else { none }
+  claim @breaks
+    == if board.trusts(condition, panel) { old @breaks } else { old @breaks + [panel.now] }
+  claim @since
+    == if board.trusts(condition, panel) { some((old @since) else panel.now) } else { none }
 
   // No period is accepted with a break inside it.
   claim if result is :complete {
-    panel.shows(condition) and every moment in @breaks { panel.now - moment >= length }
+    board.trusts(condition, panel) and every moment in @breaks { panel.now - moment >= length }
   }
 
   @observed_at = panel.now
-  if panel.judge(condition) is not :met {
+  if board.doubt(condition, panel) is not none {
     @breaks = proof_only(@breaks + [panel.now])
     return if @since.take() is none { :not_begun } else { :started_over }
   }

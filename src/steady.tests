@@ -7,7 +7,7 @@ fn watch(samples: [Level?]) -> List<Steadiness> {
   for second, sample in samples {
     panel.advance_to(moment_at(second * 1s))
     if sample is some(level) { panel.record("speed", :level(level)) }
-    seen.push(period.observe(condition, 2s, panel))
+    seen.push(period.observe(condition, 2s, panel, Switchboard([])))
   }
 
   seen

@@ -33,23 +33,42 @@ pub spec fn Switchboard.is_confirmed(self, equipment: Str, motion: Motion, panel
     }
 }
 
+// It's safe to act on the condition.
+pub spec fn Switchboard.trusts(self, condition: Condition, panel: Panel) -> Bool {
+  panel.shows(condition)
+    and if condition.allowed is :motion(motion) {
+      @is_confirmed(condition.subject, motion, panel)
+    } else {
+      true
+    }
+}
+
 // Returns why it isn't safe to act on the condition. A report from before the equipment's last
 // order counts as stale, since a parallel branch may have just switched it.
 pub fn Switchboard.doubt(self, condition: Condition, panel: Panel) -> Delay? {
-  claim if result is none { panel.shows(condition) }
+  claim (result is none) == @trusts(condition, panel)
   claim if condition.allowed is :motion(motion) {
     (result is none) == @is_confirmed(condition.subject, motion, panel)
   }
 
   reading = panel.fresh(condition.subject) else return :stale(condition.subject)
   if panel.judge(condition) is :unmet { return :unmet(condition) }
+  :motion(motion) = reading.value else return none
   if @predates_order(condition.subject, reading) { return :stale(condition.subject) }
-  if reading.value is :motion(motion)
-      and @switched_on.has(condition.subject) != (motion is :starting | :running) {
+  if @switched_on.has(condition.subject) != (motion is :starting | :running) {
     return :disobeying(condition.subject)
   }
 
   none
+}
+
+// Says what's wrong with a condition that's in doubt, as in "oil_pressure is 1.2".
+pub fn describe_doubt(condition: Condition, panel: Panel) -> Text {
+  if panel.judge(condition) is :met {
+    "{condition.subject} hasn't confirmed its last order"
+  } else {
+    panel.describe(condition.subject)
+  }
 }
 
 pub fn Switchboard.first_doubt(self, conditions: [Condition], panel: Panel) -> Delay? {
