@@ -4,6 +4,7 @@
 - **What if no safe state can be reached?** SPEC.md names two endings, but a jammed valve or a dead sensor can rule out both. The rehearsal then ends as *stranded* at the procedure's retreat limit, with support equipment still on, and says what it was waiting for. It never skips a back-out action, and never calls an undeclared state safe.
 - **When is an expired preparation repeated?** At once, if a step that comes after it has yet to begin. Repeats aren't timed to line up with each other, so two short-lived preparations can keep missing each other until the startup limit. That's taken as a finding about the procedure.
 - **Is a condition lost when its reading goes stale?** Yes, since nobody can tell that it still holds.
+- **Is a `hold` or `keep` on equipment lost when that's ordered the other way, but is jammed or silent?** Yes, in the second after the order, just as if it had obeyed. Its report says that the condition holds, but it could move at any time.
 
 ## Rules that must always hold
 1. A step never starts on an expired preparation or a stale reading. Its first action is never taken on an expired preparation, or while a condition to begin is false or stale.

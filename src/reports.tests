@@ -55,3 +55,48 @@ test "a steady period doesn't end on such a report" {
     "00:00:05 fuel: the steady period starts over, as igniter hasn't confirmed its last order\n"
   )
 }
+
+test "nor does a reach" {
+  cues = each(faults_or_none)
+  expect log_of("wait 3s, reach igniter running", cues).contains("00:00:04 fuel: done\n")
+  expect not log_of("wait {each(4, 9)}s, reach igniter running", cues).contains("fuel: done")
+}
+
+test "nor does either of them in a back-out" {
+  action = each("reach igniter running", "steady igniter running for 1s")
+  fault = each(faults)
+  statements = "step vent, back out {action}"
+  expect log_of(statements, "{fault}\nat 2s abort").contains("vent back-out: done")
+  expect not log_of(statements, "{fault}\nat 9s abort").contains("vent back-out: done")
+}
+
+test "a step doesn't begin on such a report" {
+  cues = each(faults_or_none)
+  next = "step light, after fuel, back out nothing, {each("begin when", "hold")} igniter running"
+  expect log_of("wait 3s, {next}", cues).contains("00:00:04 light: begins\n")
+  expect not log_of("wait {each(4, 9)}s, {next}", cues).contains("light: begins")
+}
+
+test "a step isn't done on such a report of what it keeps" {
+  cues = each(faults_or_none)
+  expect log_of("wait 3s, keep igniter running", cues).contains("00:00:04 fuel: done\n")
+  expect not log_of("wait {each(4, 9)}s, keep igniter running", cues).contains("fuel: done")
+}
+
+test "a hold or a keep is lost a second after the order, even if the equipment doesn't follow it" {
+  statements = each("hold igniter running, wait 9s", "keep igniter running")
+  lost = "00:00:06 RETREAT: step fuel lost igniter running, as igniter"
+  expect log_of(statements, "").contains("{lost} is stopped\n")
+  expect log_of(statements, each(faults)).contains("{lost} hasn't confirmed its last order\n")
+}
+
+test "the target isn't reached on such a report" {
+  expect not log_of("target igniter running", each(faults_or_none)).contains("Reached the target")
+}
+
+test "nor is a safe state" {
+  state = "safe state sparking when igniter running"
+  fault = each(faults)
+  expect log_of(state, "{fault}\nat 5s abort").ends_with("safe state sparking at 00:00:05.\n")
+  expect log_of(state, "{fault}\nat 6s abort").contains("STRANDED")
+}

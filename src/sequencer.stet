@@ -21,7 +21,7 @@ pub fn Phase.next(
 ) -> Phase {
   // A startup goes no further once a condition is lost, it's aborted or its time is up.
   claim if result is :starting(_) | :ended(:at_target) and (old self) is :starting(climb) {
-    watchdog.nothing_is_lost(climb, plan, panel)
+    watchdog.nothing_is_lost(climb, plan, panel, old controls.board)
       and not is_aborted
       and panel.now <= moment_at(plan.startup_limit)
   }
@@ -33,14 +33,14 @@ pub fn Phase.next(
         and panel.now - descent.since <= plan.retreat_limit)
   }
 
-  // An ending is announced only when fresh readings show it.
+  // An ending is announced only when fresh readings show it, and no order contradicts them.
   claim if (old self) is not :ended(_) and result is :ended(:at_target) {
-    every condition in plan.target { panel.shows(condition) }
+    controls.board.trusts_all(plan.target, panel)
   }
 
   claim if (old self) is not :ended(_) and result is :ended(:safe(name)) {
     any state in plan.safe_states {
-      state.name == name and every condition in state.conditions { panel.shows(condition) }
+      state.name == name and controls.board.trusts_all(state.conditions, panel)
     }
   }
 

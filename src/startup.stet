@@ -36,7 +36,13 @@ pub fn Startup.has_begun(self, at: Size) -> Bool {
 }
 
 // What the spec asks of a step that's about to begin.
-spec fn Startup.is_ready(self, step: Step, plan: Procedure, panel: Panel) -> Bool {
+spec fn Startup.is_ready(
+  self,
+  step: Step,
+  plan: Procedure,
+  panel: Panel,
+  board: Switchboard,
+) -> Bool {
   is_prepared = every earlier in step.after {
     @stages.get(earlier) is some(:done(finished))
       and plan.steps.get(earlier) is some(preparation)
@@ -48,8 +54,8 @@ spec fn Startup.is_ready(self, step: Step, plan: Procedure, panel: Panel) -> Boo
   }
 
   is_prepared
-    and (every condition in step.begin_when { panel.shows(condition) })
-    and (every condition in step.holds { panel.shows(condition) })
+    and board.trusts_all(step.begin_when, panel)
+    and board.trusts_all(step.holds, panel)
     and (every condition in step.keeps { panel.is_fresh(condition.subject) })
     and every action in step.actions {
       if action.subject() is some(subject) { panel.is_fresh(subject) }
@@ -67,7 +73,8 @@ fn Startup.take_turn(
   require at < @stages.size and at < plan.steps.size
 
   // A step never starts on an expired preparation or a stale reading.
-  claim if (old @stages)[at] is :waiting and not (old self).is_ready(plan.steps[at], plan, panel) {
+  claim if (old @stages)[at] is :waiting
+      and not (old self).is_ready(plan.steps[at], plan, panel, old controls.board) {
     identical(self, old self) and identical(controls, old controls)
   }
 
@@ -108,7 +115,7 @@ fn Startup.take_turn(
 
 // Returns the first reason that the step can't begin.
 fn Startup.obstacle(self, step: Step, plan: Procedure, panel: Panel, board: Switchboard) -> Delay? {
-  claim if result is none { @is_ready(step, plan, panel) }
+  claim if result is none { @is_ready(step, plan, panel, board) }
 
   for earlier in step.after {
     name = plan.steps[earlier].name

@@ -43,6 +43,10 @@ pub spec fn Switchboard.trusts(self, condition: Condition, panel: Panel) -> Bool
     }
 }
 
+pub spec fn Switchboard.trusts_all(self, conditions: [Condition], panel: Panel) -> Bool {
+  every condition in conditions { @trusts(condition, panel) }
+}
+
 // Returns why it isn't safe to act on the condition. A report from before the equipment's last
 // order counts as stale, since a parallel branch may have just switched it.
 pub fn Switchboard.doubt(self, condition: Condition, panel: Panel) -> Delay? {
@@ -72,9 +76,7 @@ pub fn describe_doubt(condition: Condition, panel: Panel) -> Text {
 }
 
 pub fn Switchboard.first_doubt(self, conditions: [Condition], panel: Panel) -> Delay? {
-  claim if result is none {
-    every condition in conditions { panel.shows(condition) }
-  }
+  claim (result is none) == @trusts_all(conditions, panel)
 
   for condition in conditions {
     if @doubt(condition, panel) is some(delay) { return delay }

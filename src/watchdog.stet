@@ -2,7 +2,7 @@
 import ./procedure { Procedure }
 import ./readings { Condition, Panel }
 import ./startup { Startup }
-import ./switchboard { Switchboard }
+import ./switchboard { Switchboard, describe_doubt }
 import ./units { duration_text, moment_at }
 
 pub type Cause =
@@ -12,19 +12,30 @@ pub type Cause =
   | step_overran(step: Text, limit: Duration)
   | startup_overran(limit: Duration)
 
-// Everything that has to keep holding at this point is shown by a fresh reading.
-pub spec fn nothing_is_lost(climb: Startup, plan: Procedure, panel: Panel) -> Bool {
-  every at in 0..plan.steps.size { step_is_sound(at, climb, plan, panel) }
+// Everything that has to keep holding at this point is shown by a reading that can be trusted.
+pub spec fn nothing_is_lost(
+  climb: Startup,
+  plan: Procedure,
+  panel: Panel,
+  board: Switchboard,
+) -> Bool {
+  every at in 0..plan.steps.size { step_is_sound(at, climb, plan, panel, board) }
 }
 
-spec fn step_is_sound(at: Int, climb: Startup, plan: Procedure, panel: Panel) -> Bool {
+spec fn step_is_sound(
+  at: Int,
+  climb: Startup,
+  plan: Procedure,
+  panel: Panel,
+  board: Switchboard,
+) -> Bool {
   step = plan.steps.get(at) else return false
   stage = climb.stages.get(at) else return false
   match stage {
     :waiting => true
-    :working(_, _) => every condition in step.holds { panel.shows(condition) }
+    :working(_, _) => board.trusts_all(step.holds, panel)
     :done(finished) => (step.valid_for is some(lifetime) and panel.now - finished >= lifetime)
-      or every condition in step.keeps { panel.shows(condition) }
+      or board.trusts_all(step.keeps, panel)
   }
 }
 
@@ -35,12 +46,12 @@ pub fn cause_to_retreat(
   board: Switchboard,
 ) -> Cause? {
   claim if result is none {
-    nothing_is_lost(climb, plan, panel) and panel.now <= moment_at(plan.startup_limit)
+    nothing_is_lost(climb, plan, panel, board) and panel.now <= moment_at(plan.startup_limit)
   }
 
   if board.dropped_out(panel) is some(equipment) { return :dropped_out(equipment) }
   for at in 0..plan.steps.size {
-    if step_trouble(at, climb, plan, panel) is some(cause) { return cause }
+    if step_trouble(at, climb, plan, panel, board) is some(cause) { return cause }
   }
 
   if panel.now > moment_at(plan.startup_limit) {
@@ -50,14 +61,20 @@ pub fn cause_to_retreat(
   }
 }
 
-fn step_trouble(at: Size, climb: Startup, plan: Procedure, panel: Panel) -> Cause? {
-  claim if result is none { step_is_sound(at, climb, plan, panel) }
+fn step_trouble(
+  at: Size,
+  climb: Startup,
+  plan: Procedure,
+  panel: Panel,
+  board: Switchboard,
+) -> Cause? {
+  claim if result is none { step_is_sound(at, climb, plan, panel, board) }
 
   step = plan.steps[at]
   match climb.stages[at] {
     :waiting => none
     :working(since, _) => {
-      if first_lost(step.name, step.holds, panel) is some(cause) { return cause }
+      if first_lost(step.name, step.holds, panel, board) is some(cause) { return cause }
       limit = try step.time_limit
       if panel.now - since > limit { :step_overran(step.name, limit) } else { none }
     }
@@ -65,21 +82,21 @@ fn step_trouble(at: Size, climb: Startup, plan: Procedure, panel: Panel) -> Caus
       if climb.has_expired(at, plan, panel.now) {
         none
       } else {
-        first_lost(step.name, step.keeps, panel)
+        first_lost(step.name, step.keeps, panel, board)
       }
     }
   }
 }
 
-fn first_lost(step: Str, conditions: [Condition], panel: Panel) -> Cause? {
-  :lost(step, try conditions.first_where(condition => panel.judge(condition) is not :met))
+fn first_lost(step: Str, conditions: [Condition], panel: Panel, board: Switchboard) -> Cause? {
+  :lost(step, try conditions.first_where(condition => board.doubt(condition, panel) is not none))
 }
 
 pub fn Cause.text(self, panel: Panel) -> Text {
   match self {
     :aborted => "the startup was aborted"
     :lost(step, condition) =>
-      "step {step} lost {condition.text()}, as {panel.describe(condition.subject)}"
+      "step {step} lost {condition.text()}, as {describe_doubt(condition, panel)}"
     :dropped_out(equipment) => "{panel.describe(equipment)}, though it's switched on"
     :step_overran(step, limit) => "step {step} wasn't done within {duration_text(limit)}"
     :startup_overran(limit) => "the target wasn't reached within {duration_text(limit)}"
