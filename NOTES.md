@@ -19,7 +19,7 @@
 - Ranges include their ends. A reading is fresh at exactly its age limit, and work may take exactly its time limit, but a preparation has expired at exactly its `valid for`.
 - A step doesn't begin while any reading that its conditions or forward actions use is stale.
 - A step that an interlock keeps from beginning, or from beginning again, is like any other that has yet to begin. Its expired preparations are repeated, its `within` isn't running, a lost `hold` causes no retreat, and it's backed out only if it began earlier.
-- Nothing begins, is switched or ends the rehearsal on an equipment report that predates that equipment's last order, or disagrees with it. Such a report starts a steady period over.
+- Nothing begins, is switched or ends the rehearsal on an equipment report that predates that equipment's last order, or disagrees with it. Such a report starts a steady period over, and a step gives no order while its `hold` rests on one.
 - Equipment that's switched on but reports stopping or stopped causes a retreat, whether or not a condition names it.
 - A warming schedule is chosen once, when its action is reached, and isn't shortened as the metal warms.
 - Expiry stops no equipment, and a repeat runs the step's actions again without backing it out first.

@@ -100,3 +100,13 @@ test "nor is a safe state" {
   expect log_of(state, "{fault}\nat 5s abort").ends_with("safe state sparking at 00:00:05.\n")
   expect log_of(state, "{fault}\nat 6s abort").contains("STRANDED")
 }
+
+test "a step gives no order in the second that another branch switches what it holds" {
+  cues = each(faults_or_none)
+  expect log_of("hold igniter running, wait 3s, start valve", cues)
+    .contains("00:00:04 fuel: starts valve\n")
+
+  log = log_of("hold igniter running, wait 4s, start valve", cues)
+  expect not log.contains("starts valve")
+  expect log.contains("00:00:05 fuel: waiting for a fresh reading of igniter\n00:00:06 RETREAT")
+}

@@ -1,6 +1,6 @@
 // The way down. A step that has begun backs out once the steps after it have, and separate branches
 // back out in parallel.
-import ./procedure { Action, Procedure }
+import ./procedure { Procedure }
 import ./readings { Panel }
 import ./routine { Controls, Routine }
 import ./startup { Startup }
@@ -15,24 +15,27 @@ pub type Retreat {
 
 pub fn Retreat.new(abandoned: Startup, plan: Procedure, now: Moment) -> Retreat {
   back_outs = List.filled_by(plan.steps.size, at => {
-    if abandoned.has_begun(at) { some(Routine("{plan.steps[at].name} back-out")) } else { none }
+    step = plan.steps[at]
+    if abandoned.has_begun(at) {
+      some(Routine("{step.name} back-out", step.back_out))
+    } else {
+      none
+    }
   })
 
-  cutoffs = plan.cutoffs.map(equipment => some(Routine("{equipment} cutoff")))
+  cutoffs = plan.cutoffs.map(equipment => some(Routine("{equipment} cutoff", [:stop(equipment)])))
   Retreat { since: now, cutoffs, back_outs, followers: plan.followers() }
 }
 
 pub fn Retreat.advance(edit self, plan: Procedure, panel: Panel, edit controls: Controls) {
-  for at, equipment in plan.cutoffs {
-    pursue(edit @cutoffs[at], [:stop(equipment)], panel, edit controls)
-  }
+  for edit cutoff in @cutoffs { pursue(edit cutoff, panel, edit controls) }
 
-  for at, step in reverse plan.steps {
+  for at in reverse 0..plan.steps.size {
     work = @back_outs[at] else continue
     if @followers[at].first_where(follower => @back_outs[follower] is not none) is some(later) {
       controls.log.explain(work.who, :not_backed_out(plan.steps[later].name), panel)
     } else {
-      pursue(edit @back_outs[at], step.back_out, panel, edit controls)
+      pursue(edit @back_outs[at], panel, edit controls)
     }
   }
 }
@@ -41,9 +44,9 @@ pub fn Retreat.is_done(self) -> Bool {
   @cutoffs.all(work => work is none) and @back_outs.all(work => work is none)
 }
 
-fn pursue(edit pending: Routine?, actions: [Action], panel: Panel, edit controls: Controls) {
+fn pursue(edit pending: Routine?, panel: Panel, edit controls: Controls) {
   edit work = pending else return
-  if work.advance(actions, panel, edit controls) is some(delay) {
+  if work.advance(panel, edit controls) is some(delay) {
     controls.log.explain(work.who, delay, panel)
   } else {
     controls.log.note(panel.now, work.who, "done")

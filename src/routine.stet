@@ -10,7 +10,14 @@ import ./warming { Schedule, Warming }
 // What the parallel branches share, and can change.
 pub data Controls { board: Switchboard, log: Journal = Journal() }
 
-pub type Routine { pub readonly who: Text, next: Size = 0, underway: Underway? = none }
+pub type Routine {
+  pub readonly who: Text,
+  pub readonly actions: List<Action>,
+  // It gives no order while any of these is in doubt.
+  pub readonly holds: List<Condition>,
+  next: Size = 0,
+  underway: Underway? = none,
+}
 
 // What an action is left waiting for once it has been set going.
 type Underway =
@@ -21,7 +28,9 @@ type Underway =
 
 type Launch = underway(Underway) | held(Delay)
 
-pub fn Routine.new(who: Str) -> Routine { Routine { who } }
+pub fn Routine.new(who: Str, actions: [Action], holds: [Condition] = []) -> Routine {
+  Routine { who, actions, holds }
+}
 
 // Its first action has been set going, and may have finished.
 pub spec fn Routine.has_acted(self) -> Bool { @next > 0 or @underway is not none }
@@ -37,17 +46,16 @@ spec fn can_launch(action: Action, panel: Panel, board: Switchboard) -> Bool {
 }
 
 // Does all that can be done now. Returns what it's waiting for, or none if it has finished.
-pub fn Routine.advance(
-  edit self,
-  actions: [Action],
-  panel: Panel,
-  edit controls: Controls,
-) -> Delay? {
-  claim if actions.first() is some(first) and can_launch(first, panel, old controls.board) {
-    @has_acted()
+pub fn Routine.advance(edit self, panel: Panel, edit controls: Controls) -> Delay? {
+  claim if @actions.first() is some(first) and can_launch(first, panel, old controls.board) {
+    if (old controls.board).trusts_all(@holds, panel) { @has_acted() }
   }
 
-  while actions.get(@next) is some(action) {
+  claim if not (old controls.board).trusts_all(@holds, panel) {
+    identical(controls.board, old controls.board)
+  }
+
+  while @actions.get(@next) is some(action) {
     invariant @next > 0 or identical(controls.board, old controls.board)
 
     var underway = @underway.take() else match @launch(action, panel, edit controls) {
@@ -88,6 +96,8 @@ fn Routine.switch(
   claim (result is :underway(_)) == (controls.board.switched_on.has(equipment) == to_on)
 
   if controls.board.switched_on.has(equipment) != to_on {
+    // The watchdog looked as the second began, but a step above may have given an order since.
+    if controls.board.first_doubt(@holds, panel) is some(delay) { return :held(delay) }
     refusal = if to_on {
       controls.board.start(equipment, panel)
     } else {

@@ -8,9 +8,11 @@ fn log_of(actions: [Action]) -> List<Text> {
     sensor metal reads 100
       toward 400 at 600 per minute while heater
     """).0
-  var panel = Panel(5s), work = Routine("job"), controls = Controls { board: Switchboard([]) }
+  var panel = Panel(5s)
+  var work = Routine("job", actions)
+  var controls = Controls { board: Switchboard([]) }
   station.report(edit panel)
-  while work.advance(actions, panel, edit controls) is some(delay) {
+  while work.advance(panel, edit controls) is some(delay) {
     controls.log.explain("job", delay, panel)
     station.advance(controls.board.switched_on)
     station.report(edit panel)

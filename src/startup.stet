@@ -89,7 +89,7 @@ fn Startup.take_turn(
   step = plan.steps[at]
   if @stages[at] is :waiting {
     if @obstacle(step, plan, panel, controls.board) is some(delay) { return delay }
-    @stages[at] = :working(panel.now, Routine(step.name))
+    @stages[at] = :working(panel.now, Routine(step.name, step.actions, step.holds))
     controls.log.note(
       panel.now,
       step.name,
@@ -98,7 +98,7 @@ fn Startup.take_turn(
   }
 
   if edit @stages[at] is :working(_, work) {
-    if work.advance(step.actions, panel, edit controls) is some(delay) { return delay }
+    if work.advance(panel, edit controls) is some(delay) { return delay }
     if controls.board.first_doubt(step.keeps, panel) is some(delay) { return delay }
     @stages[at] = :done(panel.now)
     validity = if step.valid_for is some(lifetime) {
