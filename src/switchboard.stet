@@ -16,6 +16,8 @@ pub type Switchboard {
   }
 
 pub fn Switchboard.new(reliances: [Reliance]) -> Switchboard {
+  claim result.reliances == reliances and result.switched_on.is_empty()
+
   Switchboard { reliances: copy reliances }
 }
 
@@ -147,6 +149,15 @@ pub fn Switchboard.stop_refusal(self, equipment: Str, panel: Panel) -> Delay? {
 pub fn Switchboard.start(edit self, equipment: Str, panel: Panel) -> Delay? {
   claim (result is none) == @switched_on.has(equipment)
   claim switched_only(equipment, old self, self, panel.now)
+
+  // It goes on just when all of its supports are on, and have reported that they're running.
+  claim if not (old @switched_on).has(equipment) {
+    (result is none) == every reliance in @reliances {
+      if reliance.dependent == equipment {
+        (old self).is_confirmed(reliance.support, :running, panel)
+      }
+    }
+  }
 
   if @switched_on.has(equipment) { return none }
   if @start_refusal(equipment, panel) is some(delay) { return delay }

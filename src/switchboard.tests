@@ -17,6 +17,23 @@ test "equipment starts only once its support is running" {
   expect board.start("turbine", panel) is none
 }
 
+test "a support counts as running only on a new, fresh report that agrees with its order" {
+  var board = new_board(), panel = Panel(5s)
+  held: Delay = :support_not_running("turbine", "pump")
+  report(edit panel, :running, :stopped)
+  expect board.start("turbine", panel) == held
+
+  expect board.start("pump", panel) is none
+  expect board.start("turbine", panel) == held
+
+  report(edit panel, :running, :stopped)
+  panel.advance_to(panel.now + 6s)
+  expect board.start("turbine", panel) == held
+
+  report(edit panel, :running, :stopped)
+  expect board.start("turbine", panel) is none
+}
+
 test "a support stays on until a new, fresh report says that its dependent has stopped" {
   var board = new_board(), panel = Panel(5s)
   held: Delay = :still_relied_on("pump", "turbine")
