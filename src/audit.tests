@@ -1,157 +1,163 @@
 // Rehearses generated procedures under generated faults. An auditor, written from the rules in
 // NOTES.md, checks each second's log against the true state of the plant.
 import ./plant { Plant }
-import ./plant_file
-import ./procedure_file
 import ./rehearsal { Rehearsal }
-import ./scenario
+import ./sequencer { Outcome }
+import ./sketches { Act, Check, Gauge, Machine, Mishap, Script, Second, Short, Sketch }
 import ./units
+import ./witness { Witness }
 
-type Machine = water | pump | turbine
-type Gauge = left | right
-type Short = Int where 1 <= it <= 12
-type Second = Int where 0 <= it <= 60
-
-const chain_plant = """
-  equipment water starts in 1s stops in 1s
-  equipment pump starts in 2s stops in 3s relies on water
-  equipment turbine starts in 3s stops in 6s relies on pump
-  sensor left reads 1
-    toward 1 at 60 per minute
-  sensor right reads 1
-    toward 1 at 60 per minute
-  """
-
-const settings = """
-  readings stale after 2s
-  startup limit 90s
-  retreat limit 60s
-  target left >= 1
-  safe state off
-  """
-
-type Order = start(Machine) | stop(Machine)
-
-// A step, which comes after those that are the given distances above it. An order is its first
-// action.
-data Sketch {
-  after: List<Short>,
-  begin_when: Gauge?,
-  hold: Gauge?,
-  order: Order?,
-  watches: Gauge,
-  steady_for: Short,
-  valid_for: Short?,
-}
-
-type Mishap =
-  | dip(Gauge, Short)
-  | blind(Gauge, Short)
-  | mute(Machine, Short)
-  | jam(Machine, Short)
-  | trip(Machine)
-
-fn Sketch.prerequisites(self, at: Int) -> List<Int> {
-  @after.filter(distance => distance <= at).map(distance => at - distance)
-}
-
-fn Sketch.text(self, at: Int) -> Text {
-  var text = "\nstep {at}\n"
-  for earlier in @prerequisites(at) { text += "after {earlier}\n" }
-  if @begin_when is some(gauge) { text += "begin when {gauge.name} >= 1\n" }
-  if @hold is some(gauge) { text += "hold {gauge.name} >= 1\n" }
-  if @valid_for is some(seconds) { text += "valid for {seconds}s\n" }
-  text += match @order {
-    some(:start(machine)) => "start {machine.name}\nback out stop {machine.name}\n"
-    some(:stop(machine)) => "stop {machine.name}\nback out nothing\n"
-    none => "back out nothing\n"
-  }
-
-  "{text}steady {@watches.name} >= 1 for {@steady_for}s"
-}
-
-fn Mishap.text(self) -> Text {
-  match self {
-    :dip(gauge, seconds) => "set {gauge.name} 0 for {seconds}s"
-    :blind(gauge, seconds) => "silence {gauge.name} for {seconds}s"
-    :mute(machine, seconds) => "silence {machine.name} for {seconds}s"
-    :jam(machine, seconds) => "jam {machine.name} for {seconds}s"
-    :trip(machine) => "trip {machine.name}"
-  }
-}
-
-// good_for counts the seconds in a row, up to now, that have had a fresh reading in range.
-data GaugeRecord { heard_at: Int? = none, was_in_range: Bool = false, good_for: Int = 0 }
-data StepRecord { working_since: Int? = none, done_at: Int? = none, seconds_delayed: Int = 0 }
+// A list of actions that's being carried out. It has the length of each schedule chosen so far.
+data Work { since: Int, warmings: List<Int> = [] }
+data StepRecord { work: Work? = none, done_at: Int? = none, seconds_delayed: Int = 0 }
 
 data Auditor {
-  sketches: List<Sketch>,
+  script: Script,
   steps: List<StepRecord>,
-  gauges: List<GaugeRecord> = [GaugeRecord {}, GaugeRecord {}],
+  seen: Witness = Witness {},
+  // For each second so far, the conditions that could be relied on as it began.
+  history: List<List<Check>> = [],
   is_retreating: Bool = false,
-  now: Int = 0,
 }
 
-fn Auditor.is_fresh(self, gauge: Gauge) -> Bool {
-  @gauges[Int(gauge)].heard_at is some(at) and @now - at <= 2
-}
+fn Auditor.check_second(edit self, truth: Plant, news: Str, run: Rehearsal) {
+  @seen.listen(truth, @script.slow_every)
+  shown = @seen.reports.filter_map((_, report) => report.shows)
+  @history.push(shown.filter(check => @seen.vouches_for(check)))
 
-fn Auditor.good_for(self, gauge: Gauge) -> Int { @gauges[Int(gauge)].good_for }
-
-fn Auditor.read_gauges(edit self, truth: Plant) {
-  for gauge in Gauge.all {
-    if (truth.silent_until.get(gauge.name) else truth.now) <= truth.now {
-      @gauges[Int(gauge)].heard_at = @now
-      @gauges[Int(gauge)].was_in_range = truth.sensors.get(gauge.name)?.level == 1
-    }
-
-    is_good = @is_fresh(gauge) and @gauges[Int(gauge)].was_in_range
-    @gauges[Int(gauge)].good_for = if is_good { @good_for(gauge) + 1 } else { 0 }
-  }
-}
-
-fn Auditor.check_steps(edit self, news: Str) {
   if news.contains(" RETREAT: ") { @is_retreating = true }
-  if @is_retreating {
-    expect not news.contains(": begins")
-    return
+  if not @is_retreating { @check_nothing_is_lost() }
+  for line in news.lines() {
+    if line.is_empty() { break }
+    (who, some(what)) = line[9..].cut_text(": ") else panic("a line says who it's about")
+    if who.to_int() is some(at) { @check_step_line(at, what) }
+    if order_in(what) is some(order) { @check_order(order) }
   }
 
-  for at, sketch in copy @sketches {
-    if news.contains(" {at}: expired") { @steps[at].done_at = none }
-    if news.contains(" {at}: begins") {
-      @check_ready(at, sketch)
-      @steps[at].working_since = @now
-    }
+  for edit step in @steps {
+    if step.done_at is none and not @is_retreating { step.seconds_delayed += 1 }
+  }
 
-    if news.contains(" {at}: starts ") or news.contains(" {at}: stops ") {
-      @check_ready(at, sketch)
-    }
-
-    if news.contains(" {at}: keeping ") { expect @steps[at].working_since is none }
-    if @steps[at].working_since is not none and sketch.hold is some(gauge) {
-      expect @good_for(gauge) > 0
-    }
-
-    if news.contains(" {at}: done") { @check_ending(at, sketch) }
-    if @steps[at].done_at is none { @steps[at].seconds_delayed += 1 }
+  @check_switches(truth, run.controls.board.switched_on)
+  if run.outcome() is some(outcome) {
+    @check_outcome(outcome, truth)
+    for at, step in @steps { expect seconds_explained(news, at) == step.seconds_delayed }
   }
 }
 
-fn Auditor.check_ready(self, at: Int, sketch: Sketch) {
-  expect @is_fresh(sketch.watches)
-  if sketch.begin_when is some(gauge) { expect @good_for(gauge) > 0 }
-  for earlier in sketch.prerequisites(at) {
-    expect @steps[earlier].done_at is some(finished)
-      and @now - finished < (@sketches[earlier].valid_for else 1000)
+fn order_in(what: Str) -> Act? {
+  (verb, name) = what.cut(' ')
+  machine = try Machine.from_name(try name)
+  if verb == "starts" { :start(machine) } else if verb == "stops" { :stop(machine) } else { none }
+}
+
+fn Auditor.is_valid(self, at: Int) -> Bool {
+  @steps[at].done_at is some(finished)
+    and @seen.now - finished < (@script.steps[at].valid_for else 1000)
+}
+
+fn Auditor.check_nothing_is_lost(self) {
+  expect not @script.mishaps.any(((second, mishap)) => mishap is :abort and second <= @seen.now)
+  for at, sketch in @script.steps {
+    if @is_valid(at) { expect @seen.allows(sketch.keep) }
+    work = @steps[at].work else continue
+    expect @seen.allows(sketch.hold)
+    if sketch.time_limit is some(limit) { expect @seen.now - work.since <= limit }
   }
 }
 
-fn Auditor.check_ending(edit self, at: Int, sketch: Sketch) {
-  expect @good_for(sketch.watches) > sketch.steady_for
-  expect @steps[at].working_since is some(began) and @now - began >= sketch.steady_for
-  @steps[at].working_since = none
-  @steps[at].done_at = @now
+fn Auditor.check_step_line(edit self, at: Int, what: Str) {
+  expect not @is_retreating
+  sketch = copy @script.steps[at]
+  later_acts = sketch.acts[min(1, sketch.acts.size)..]
+  if what.starts_with("expired") {
+    expect not @is_valid(at)
+    @steps[at].done_at = none
+  } else if what.starts_with("begins") {
+    @check_ready(at)
+    @steps[at].work = Work { since: @seen.now }
+  } else if order_in(what) is some(order) {
+    expect @steps[at].work is not none and @seen.allows(sketch.hold)
+    if not later_acts.has(order) { @check_ready(at) }
+  } else if what.starts_with("keeping") {
+    expect @steps[at].work is none or later_acts.any(act => act is :start(_) | :stop(_))
+  } else if what.starts_with("chooses") {
+    edit work = @steps[at].work else panic("a step acted before it began")
+    work.check_choice(what, sketch.acts, @seen)
+  } else if what.starts_with("done") {
+    work = @steps[at].work.take() else panic("a step was done before it began")
+    @check_carried_out(sketch.acts, work, may_linger: sketch.keep is not none)
+    expect @seen.allows(sketch.keep)
+    @steps[at].done_at = @seen.now
+  }
+}
+
+fn Auditor.check_ready(self, at: Int) {
+  sketch = @script.steps[at]
+  expect @script.prerequisites(at).all(earlier => @is_valid(earlier))
+  expect @seen.allows(sketch.begin_when) and @seen.allows(sketch.hold)
+  expect @seen.can_see(sketch.keep) and sketch.acts.all(act => @seen.can_see(act.check()))
+}
+
+fn Work.check_choice(edit self, what: Str, acts: [Act], seen: Witness) {
+  is_hot = acts.filter(act => act is :warm(_))[@warmings.size].check()
+  expect seen.can_see(is_hot) and what.contains(" hot ") == seen.allows(is_hot)
+  @warmings.push(if seen.allows(is_hot) { sketches.hot_seconds } else { sketches.cold_seconds })
+}
+
+// Work that ends now has had time for each action in turn. Unless it may linger, the last action's
+// condition has only just been met.
+fn Auditor.check_carried_out(self, acts: [Act], work: Work, may_linger: Bool) {
+  var earliest = work.since, warmings = work.warmings.reversed()
+  for act in acts {
+    earliest += match act {
+      :wait(seconds) | :steady(_, seconds) => seconds
+      :warm(_) => warmings.pop() else panic("no schedule was chosen")
+      :start(_) | :stop(_) | :reach(_) => 0
+    }
+
+    while earliest <= @seen.now and not @could_end(act, earliest) { earliest += 1 }
+  }
+
+  expect earliest <= @seen.now
+  if acts.last() is some(last) and not may_linger { expect @could_end(last, @seen.now) }
+}
+
+fn Auditor.could_end(self, act: Act, second: Int) -> Bool {
+  match act {
+    :start(machine) => @history[second].has(:running(machine))
+    :stop(machine) => @history[second].has(:stopped(machine))
+    :reach(check) => @history[second].has(check)
+    :steady(check, seconds) => @history[second - seconds..second + 1].all(good => good.has(check))
+    :wait(_) | :warm(_) => true
+  }
+}
+
+fn Auditor.check_order(edit self, order: Act) {
+  if order is :start(machine) {
+    if sketches.support_of(machine) is some(support) { expect @seen.vouches_for(:running(support)) }
+    @seen.see_order(machine, to_on: true)
+  }
+
+  if order is :stop(machine) { @seen.see_order(machine, to_on: false) }
+}
+
+fn Auditor.check_switches(self, truth: Plant, switched_on: Set<Text>) {
+  expect Machine.all.all(machine => switched_on.has(machine.name) == @seen.switched_on.has(machine))
+  if not is_at_rest(truth, :turbine) { expect switched_on.has("pump") and switched_on.has("water") }
+  if not is_at_rest(truth, :pump) { expect switched_on.has("water") }
+}
+
+fn Auditor.check_outcome(self, outcome: Outcome, truth: Plant) {
+  if outcome is :at_target {
+    expect @seen.vouches_for(@script.target) and @steps.all(step => step.done_at is not none)
+  }
+
+  if outcome is :safe(state) {
+    condition = if state == "standby" { @script.standby } else { none }
+    expect @seen.allows(condition)
+    expect Machine.all.all(machine => is_at_rest(truth, machine) or condition == :running(machine))
+  }
 }
 
 fn is_at_rest(truth: Plant, machine: Machine) -> Bool {
@@ -170,104 +176,55 @@ fn seconds_explained(log: Str, step: Int) -> Int {
   total.seconds()
 }
 
-fn audit(sketches: [Sketch], cutoff: Machine?, mishaps: [(Second, Mishap)]) {
-  (station, names) = plant_file.parse(chain_plant)
-  var text = copy settings
-  if cutoff is some(machine) { text += "\non retreat stop {machine.name}" }
-  for at, sketch in sketches { text += sketch.text(at) }
-
-  var run = Rehearsal(station, procedure_file.parse(text, names), [])
-  var auditor = Auditor { sketches: copy sketches, steps: sketches.map(_ => StepRecord {}) }
-  while run.outcome() is none {
-    expect auditor.now <= 90 + 60 + 2
-    for (second, mishap) in mishaps {
-      if second == auditor.now and scenario.parse_typed(mishap.text(), names) is some(fault) {
-        run.instruct(fault)
-      }
-    }
-
-    truth = copy run.station
-    news = run.play_tick()
-    auditor.read_gauges(truth)
-    auditor.check_steps(news)
-
-    switched_on = run.controls.board.switched_on
-    if not is_at_rest(truth, :turbine) {
-      expect switched_on.has("pump") and switched_on.has("water")
-    }
-
-    if not is_at_rest(truth, :pump) { expect switched_on.has("water") }
-
-    if run.outcome() == :at_target {
-      expect auditor.good_for(:left) > 0 and auditor.steps.all(step => step.done_at is not none)
-    }
-
-    if run.outcome() == :safe("off") {
-      expect Machine.all.all(machine => is_at_rest(truth, machine))
-    }
-
-    if run.outcome() is not none {
-      for at, step in auditor.steps { expect seconds_explained(news, at) == step.seconds_delayed }
-    }
-
-    auditor.now += 1
-  }
+fn audit(script: Script) {
+  var auditor = Auditor { script, steps: script.steps.map(_ => StepRecord {}) }
+  script.play((truth, news, run) => auditor.check_second(truth, news, run))
 }
 
-test "any procedure keeps the rules, under any faults" (
-  first: Sketch,
-  rest: List<Sketch>,
-  cutoff: Machine?,
-  mishaps: List<(Second, Mishap)>,
-) {
-  audit([first] + rest, cutoff, mishaps)
+test "any procedure keeps the rules, under any faults" (script: Script) { audit(script) }
+
+// A step that gives the order, if any, and then watches the left gauge.
+fn watching(order: Act?, seconds: Short) -> Sketch {
+  var sketch = Sketch {}
+  if order is some(act) { sketch.acts.push(act) }
+  if order is some(:start(machine)) { sketch.back_out.push(:stop(machine)) }
+  sketch.acts.push(:steady(:high(:left), seconds))
+  sketch
 }
 
 // Few generated procedures get as far as the turbine, so this one starts each machine in a branch
 // of its own.
 test "only the interlocks are needed to keep the supports on" (
-  cutoff: Machine?,
+  wanted_cutoff: Machine?,
   dip_at: Second,
   mishaps: List<(Second, Mishap)>,
 ) {
-  sketches = Machine.all.map(machine => Sketch {
-    after: [],
-    begin_when: none,
-    hold: :right,
-    order: :start(machine),
-    watches: :left,
-    steady_for: 12,
-    valid_for: none,
-  })
-
-  audit(sketches, cutoff, mishaps + [(dip_at % 20, :dip(:right, 1))])
+  steps =
+    Machine.all.map(machine => Sketch { ..watching(:start(machine), 12), hold: :high(:right) })
+  audit(Script { steps, wanted_cutoff, mishaps: mishaps + [(dip_at % 20, :dip(:right, 1))] })
 }
 
 // Few generated procedures have an interlock outlast a preparation, so this one has a branch that
 // works up to the turbine and stops it again, beside a prepared step that gives any order.
 test "an order that an interlock delays is given only while its step is ready" (
-  order: Order,
+  machine: Machine,
+  to_on: Bool,
   begin_when: Gauge?,
   hold: Gauge?,
   prepared_in: Short,
   valid_for: Short,
   mishaps: List<(Second, Mishap)>,
 ) {
-  link = Sketch {
-    after: [1],
-    begin_when: none,
-    hold: none,
-    order: none,
-    watches: :left,
-    steady_for: 1,
-    valid_for: none,
-  }
-
-  branch: List<Order> = [:start(:water), :start(:pump), :start(:turbine), :stop(:turbine)]
-  sketches = branch.map(each => Sketch { ..link, order: each }) + [
-    Sketch { ..link, after: [], steady_for: prepared_in, valid_for },
-    Sketch { ..link, begin_when, hold, order },
+  branch: List<Act> = [:start(:water), :start(:pump), :start(:turbine), :stop(:turbine)]
+  steps = branch.map(order => Sketch { ..watching(order, 1), after: [1] }) + [
+    Sketch { ..watching(none, prepared_in), valid_for },
+    Sketch {
+      ..watching(if to_on { :start(machine) } else { :stop(machine) }, 1),
+      after: [1],
+      begin_when: begin_when.map(gauge => Check.high(gauge)),
+      hold: hold.map(gauge => Check.high(gauge)),
+    },
   ]
 
-  audit(sketches, none, mishaps)
+  audit(Script { steps, mishaps })
 }

@@ -1,0 +1,186 @@
+// Small procedures and faults for tests to generate, and the files that they stand for.
+import ./plant_file
+import ./procedure_file
+import ./rehearsal { Rehearsal }
+import ./scenario
+import ./plant { Plant }
+
+pub type Machine = water | pump | turbine | valve
+pub type Gauge = left | right | slow
+pub type Short = Int where 1 <= it <= 12
+pub type Second = Int where 0 <= it <= 60
+
+// At 4s, the slow gauge goes stale between its reports.
+pub type Interval = Int where 2 <= it <= 4
+
+pub const max_age = 2
+pub const startup_limit = 90
+pub const retreat_limit = 60
+pub const hot_seconds = 2
+pub const cold_seconds = 7
+
+pub table support_of(machine: Machine) -> Machine? {
+  :pump            => :water
+  :turbine         => :pump
+  :water or :valve => none
+}
+
+pub type Check = high(Gauge) | running(Machine) | stopped(Machine)
+
+pub type Act =
+  | start(Machine)
+  | stop(Machine)
+  | wait(Short)
+  | reach(Check)
+  | steady(Check, Short)
+  | warm(Gauge)
+
+// A step, which comes after those that are the given distances above it. Its name is its position.
+pub data Sketch {
+  after: List<Short> = [],
+  begin_when: Check? = none,
+  hold: Check? = none,
+  keep: Check? = none,
+  acts: List<Act> = [],
+  back_out: List<Act> = [],
+  valid_for: Short? = none,
+  time_limit: Short? = none,
+}
+
+pub type Mishap =
+  | dip(Gauge, Short)
+  | blind(Gauge, Short)
+  | mute(Machine, Short)
+  | jam(Machine, Short)
+  | trip(Machine)
+  | abort
+
+// A whole rehearsal. A standby is a second safe state, which is declared above the one named "off".
+pub data Script {
+  steps: List<Sketch>,
+  target: Check = :high(:left),
+  standby: Check? = none,
+  wanted_cutoff: Machine? = none,
+  slow_every: Interval = 2,
+  mishaps: List<(Second, Mishap)> = [],
+} where steps.size > 0
+
+pub fn Check.subject(self) -> Str {
+  match self {
+    :high(gauge) => gauge.name
+    :running(machine) | :stopped(machine) => machine.name
+  }
+}
+
+// Returns the condition that the action goes by.
+pub fn Act.check(self) -> Check? {
+  match self {
+    :start(machine) => :running(machine)
+    :stop(machine) => :stopped(machine)
+    :reach(check) | :steady(check, _) => check
+    :warm(gauge) => :high(gauge)
+    :wait(_) => none
+  }
+}
+
+pub fn Script.prerequisites(self, at: Int) -> List<Int> {
+  @steps[at].after.filter(distance => distance <= at).map(distance => at - distance)
+}
+
+// A procedure is refused if it backs out by starting what a retreat cuts off.
+pub fn Script.cutoff(self) -> Machine? {
+  machine = try @wanted_cutoff
+  if @steps.any(step => step.back_out.has(:start(machine))) { none } else { machine }
+}
+
+// Plays to the end. After each second, passes on the plant's true state in it, and what was
+// printed.
+pub fn Script.play(self, watch: fn(Plant, Str, Rehearsal)) {
+  (station, names) = plant_file.parse(@plant_text())
+  var run = Rehearsal(station, procedure_file.parse(@procedure_text(), names), [])
+  while run.outcome() is none {
+    now = run.station.now.seconds()
+    expect now <= startup_limit + retreat_limit + 2
+    for (second, mishap) in @mishaps {
+      if second == now and scenario.parse_typed(mishap.text(), names) is some(instruction) {
+        run.instruct(instruction)
+      }
+    }
+
+    truth = copy run.station
+    news = run.play_tick()
+    watch(truth, news, run)
+  }
+}
+
+fn Script.plant_text(self) -> Text {
+  """
+    equipment water starts in 1s stops in 1s
+    equipment pump starts in 2s stops in 3s relies on water
+    equipment turbine starts in 3s stops in 6s relies on pump
+    equipment valve starts in 1s stops in 2s
+    sensor left reads 1
+      toward 1 at 60 per minute
+    sensor right reads 1
+      toward 1 at 60 per minute
+    sensor slow reads 1 every {@slow_every}s
+      toward 1 at 60 per minute
+    """
+}
+
+fn Script.procedure_text(self) -> Text {
+  var text = "readings stale after {max_age}s\ntarget {@target.text()}\n"
+  text += "startup limit {startup_limit}s\nretreat limit {retreat_limit}s\n"
+  if @standby is some(check) { text += "safe state standby when {check.text()}\n" }
+  text += "safe state off\n"
+  if @cutoff() is some(machine) { text += "on retreat stop {machine.name}\n" }
+  for at, step in @steps {
+    text += "step {at}\n{step.text()}"
+    for earlier in @prerequisites(at) { text += "after {earlier}\n" }
+  }
+
+  text
+}
+
+fn Sketch.text(self) -> Text {
+  var text = ""
+  if @begin_when is some(check) { text += "begin when {check.text()}\n" }
+  if @hold is some(check) { text += "hold {check.text()}\n" }
+  if @keep is some(check) { text += "keep {check.text()}\n" }
+  if @valid_for is some(seconds) { text += "valid for {seconds}s\n" }
+  if @time_limit is some(seconds) { text += "within {seconds}s\n" }
+  for act in @acts { text += "{act.text()}\n" }
+  for act in @back_out { text += "back out {act.text()}\n" }
+  if @back_out.is_empty() { text += "back out nothing\n" }
+  text
+}
+
+fn Check.text(self) -> Text {
+  match self {
+    :high(gauge) => "{gauge.name} >= 1"
+    :running(machine) => "{machine.name} running"
+    :stopped(machine) => "{machine.name} stopped"
+  }
+}
+
+fn Act.text(self) -> Text {
+  match self {
+    :start(machine) => "start {machine.name}"
+    :stop(machine) => "stop {machine.name}"
+    :wait(seconds) => "wait {seconds}s"
+    :reach(check) => "reach {check.text()}"
+    :steady(check, seconds) => "steady {check.text()} for {seconds}s"
+    :warm(gauge) => "warm by {gauge.name} hot {hot_seconds}s from 1 else cold {cold_seconds}s"
+  }
+}
+
+fn Mishap.text(self) -> Text {
+  match self {
+    :dip(gauge, seconds) => "set {gauge.name} 0 for {seconds}s"
+    :blind(gauge, seconds) => "silence {gauge.name} for {seconds}s"
+    :mute(machine, seconds) => "silence {machine.name} for {seconds}s"
+    :jam(machine, seconds) => "jam {machine.name} for {seconds}s"
+    :trip(machine) => "trip {machine.name}"
+    :abort => "abort"
+  }
+}
