@@ -1,6 +1,7 @@
 // Rehearses generated procedures under generated faults. An auditor, written from the rules in
 // NOTES.md, checks each second's log against the true state of the plant.
 import ./plant { Plant }
+import ./plausible
 import ./rehearsal { Rehearsal }
 import ./sequencer { Outcome }
 import ./sketches { Act, Check, Gauge, Machine, Mishap, Script, Second, Short, Sketch }
@@ -9,7 +10,14 @@ import ./witness { Witness }
 
 // A list of actions that's being carried out. It has the length of each schedule chosen so far.
 data Work { since: Int, warmings: List<Int> = [] }
-data StepRecord { work: Work? = none, done_at: Int? = none, seconds_delayed: Int = 0 }
+
+data StepRecord {
+  work: Work? = none,
+  done_at: Int? = none,
+  seconds_delayed: Int = 0,
+  owes_back_out: Bool = false,
+  back_out: Work? = none,
+}
 
 data Auditor {
   script: Script,
@@ -18,6 +26,7 @@ data Auditor {
   // For each second so far, the conditions that could be relied on as it began.
   history: List<List<Check>> = [],
   is_retreating: Bool = false,
+  is_cut_off: Bool = false,
 }
 
 fn Auditor.check_second(edit self, truth: Plant, news: Str, run: Rehearsal) {
@@ -31,6 +40,8 @@ fn Auditor.check_second(edit self, truth: Plant, news: Str, run: Rehearsal) {
     if line.is_empty() { break }
     (who, some(what)) = line[9..].cut_text(": ") else panic("a line says who it's about")
     if who.to_int() is some(at) { @check_step_line(at, what) }
+    if who.strip_suffix(" back-out")?.to_int() is some(at) { @check_back_out_line(at, what) }
+    if who.ends_with(" cutoff") and what == "done" { @check_cutoff() }
     if order_in(what) is some(order) { @check_order(order) }
   }
 
@@ -76,6 +87,7 @@ fn Auditor.check_step_line(edit self, at: Int, what: Str) {
   } else if what.starts_with("begins") {
     @check_ready(at)
     @steps[at].work = Work { since: @seen.now }
+    @steps[at].owes_back_out = true
   } else if order_in(what) is some(order) {
     expect @steps[at].work is not none and @seen.allows(sketch.hold)
     if not later_acts.has(order) { @check_ready(at) }
@@ -97,6 +109,41 @@ fn Auditor.check_ready(self, at: Int) {
   expect @script.prerequisites(at).all(earlier => @is_valid(earlier))
   expect @seen.allows(sketch.begin_when) and @seen.allows(sketch.hold)
   expect @seen.can_see(sketch.keep) and sketch.acts.all(act => @seen.can_see(act.check()))
+}
+
+fn Auditor.check_back_out_line(edit self, at: Int, what: Str) {
+  expect @is_retreating and @steps[at].owes_back_out
+  is_held_up = @is_needed_by_later_step(at)
+  expect what.ends_with(" to back out") == is_held_up
+  if is_held_up { return }
+
+  acts = copy @script.steps[at].back_out
+  var work = @steps[at].back_out.take() else Work { since: @seen.now }
+  if what.starts_with("chooses") { work.check_choice(what, acts, @seen) }
+  if order_in(what) is some(order) { expect acts.has(order) }
+  if what == "done" {
+    @check_carried_out(acts, work, may_linger: false)
+    @steps[at].owes_back_out = false
+  }
+
+  @steps[at].back_out = work
+}
+
+// A step that comes after this one, directly or not, has yet to back out.
+fn Auditor.is_needed_by_later_step(self, at: Int) -> Bool {
+  var chain = Set.of([at])
+  for later in at + 1..@steps.size {
+    if not @script.prerequisites(later).any(earlier => chain.has(earlier)) { continue }
+    if @steps[later].owes_back_out { return true }
+    chain.add(later)
+  }
+
+  false
+}
+
+fn Auditor.check_cutoff(edit self) {
+  expect @script.cutoff() is some(machine) and @seen.vouches_for(:stopped(machine))
+  @is_cut_off = true
 }
 
 fn Work.check_choice(edit self, what: Str, acts: [Act], seen: Witness) {
@@ -154,6 +201,8 @@ fn Auditor.check_outcome(self, outcome: Outcome, truth: Plant) {
   }
 
   if outcome is :safe(state) {
+    expect @steps.all(step => not step.owes_back_out)
+    expect @is_cut_off or @script.cutoff() is none
     condition = if state == "standby" { @script.standby } else { none }
     expect @seen.allows(condition)
     expect Machine.all.all(machine => is_at_rest(truth, machine) or condition == :running(machine))
@@ -182,6 +231,12 @@ fn audit(script: Script) {
 }
 
 test "any procedure keeps the rules, under any faults" (script: Script) { audit(script) }
+
+test "so does a plausible one, which gets further" (seed: u64) { audit(plausible.script(seed)) }
+
+test "so do those that are known to reach every event" {
+  audit(plausible.script(u64(each(0..plausible.fixed_seeds))))
+}
 
 // A step that gives the order, if any, and then watches the left gauge.
 fn watching(order: Act?, seconds: Short) -> Sketch {
