@@ -4,7 +4,7 @@ import ./plant { Plant }
 import ./sketches { Check, Gauge, Machine, max_age }
 
 // `shows` is the one condition that the report meets, if any.
-pub data Report { at: Int, shows: Check? }
+pub data Report { at: Int, shows: Check?, is_unpowered: Bool = false }
 
 pub data Witness {
   now: Int = 0,
@@ -24,13 +24,15 @@ pub fn Witness.listen(edit self, truth: Plant, slow_every: Int) {
 
   for machine in Machine.all {
     if is_silent(truth, machine.name) { continue }
-    shows: Check? = match truth.machines.get(machine.name)?.motion {
+    motion = truth.machines.get(machine.name)?.motion
+    shows: Check? = match motion {
       some(:running) => :running(machine)
       some(:stopped) => :stopped(machine)
       else => none
     }
 
-    @reports[machine.name] = Report { at: @now, shows }
+    is_unpowered = motion is some(:stopping | :stopped)
+    @reports[machine.name] = Report { at: @now, shows, is_unpowered }
     @unanswered.swap_remove(machine)
   }
 }
@@ -58,6 +60,13 @@ pub fn Witness.vouches_for(self, check: Check) -> Bool {
     :running(machine) => @switched_on.has(machine) and not @unanswered.has(machine)
     :stopped(machine) => not @switched_on.has(machine) and not @unanswered.has(machine)
   }
+}
+
+pub fn Witness.has_dropped_out(self, machine: Machine) -> Bool {
+  @switched_on.has(machine)
+    and not @unanswered.has(machine)
+    and @is_fresh(machine.name)
+    and @reports.get(machine.name)?.is_unpowered == true
 }
 
 // These two are true of a statement that a step leaves out.

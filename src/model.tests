@@ -1,0 +1,218 @@
+// A plain model of the sequencer, written from README.md and NOTES.md. The audit says what must
+// never happen. This says exactly when each thing does, so it also notices one that's late or
+// missing.
+import ./plausible
+import ./sequencer { Outcome }
+import ./sketches { Act, Check, Machine, Script, support_of }
+import ./witness { Witness }
+
+// The actions that are left. If the first is underway, `due` is the earliest that it can end.
+data Job { who: Text, left: List<Act>, hold: Check? = none, due: Int? = none }
+
+type Progress = waiting | working(since: Int, Job) | done(at: Int)
+
+data Model {
+  script: Script,
+  steps: List<Progress>,
+  seen: Witness = Witness {},
+  // The back-outs that are owed, by step.
+  back_outs: Map<Int, Job> = Map(),
+  cutoff: Job? = none,
+  retreating_since: Int? = none,
+  events: List<Text> = [],
+}
+
+fn Model.play_second(edit self) -> Outcome? {
+  if @retreating_since is none and @must_retreat() {
+    @retreating_since = @seen.now
+    @events.push("RETREAT")
+    @cutoff = @script.cutoff().map(each => Job { who: "{each.name} cutoff", left: [:stop(each)] })
+  }
+
+  since = @retreating_since else return @go_up()
+  if @seen.now - since > sketches.retreat_limit { :stranded } else { @go_down() }
+}
+
+fn Model.is_valid(self, at: Int) -> Bool {
+  @steps[at] is :done(finished) and @seen.now < finished + (@script.steps[at].valid_for else 1000)
+}
+
+fn Model.must_retreat(self) -> Bool {
+  for at, sketch in @script.steps {
+    if @is_valid(at) and not @seen.allows(sketch.keep) { return true }
+    :working(since, _) = @steps[at] else continue
+    if not @seen.allows(sketch.hold) { return true }
+    if sketch.time_limit is some(limit) and @seen.now > since + limit { return true }
+  }
+
+  @seen.now > sketches.startup_limit
+    or @script.mishaps.any(((second, mishap)) => mishap is :abort and second == @seen.now)
+    or Machine.all.any(machine => @seen.has_dropped_out(machine))
+}
+
+fn Model.go_up(edit self) -> Outcome? {
+  for at in 0..@steps.size {
+    if @steps[at] is :done(_) and not @is_valid(at) and @is_awaited(at) {
+      @events.push("{at} expired")
+      @steps[at] = :waiting
+    }
+
+    sketch = copy @script.steps[at]
+    if @steps[at] is :waiting and @can_begin(at) {
+      @events.push("{at} begins")
+      @steps[at] = :working(@seen.now, Job { who: "{at}", left: sketch.acts, hold: sketch.hold })
+      @back_outs[at] = Job { who: "{at} back-out", left: sketch.back_out }
+    }
+
+    if edit @steps[at] is :working(_, job) {
+      if job.finishes(edit @seen, edit @events) and @seen.allows(sketch.keep) {
+        @events.push("{at} done")
+        @steps[at] = :done(@seen.now)
+      }
+    }
+  }
+
+  is_done = @steps.all(step => step is :done(_))
+  if is_done and @seen.vouches_for(@script.target) { :at_target } else { none }
+}
+
+fn Model.steps_after(self, at: Int) -> List<Int> {
+  List
+    .filled_by(@steps.size, later => Int(later))
+    .filter(later => @script.prerequisites(later).has(at))
+}
+
+fn Model.is_awaited(self, at: Int) -> Bool {
+  @steps_after(at).any(later => @steps[later] is :waiting)
+}
+
+fn Model.can_begin(self, at: Int) -> Bool {
+  sketch = @script.steps[at]
+  @script.prerequisites(at).all(earlier => @is_valid(earlier))
+    and @seen.allows(sketch.begin_when)
+    and @seen.allows(sketch.hold)
+    and @seen.can_see(sketch.keep)
+    and sketch.acts.all(act => @seen.can_see(act.check()))
+    and sketch.acts.first_items(1).all(act => not is_interlocked(act, @seen))
+}
+
+fn Model.go_down(edit self) -> Outcome? {
+  if edit @cutoff is some(job) {
+    if job.finishes(edit @seen, edit @events) {
+      @events.push("{job.who} done")
+      @cutoff = none
+    }
+  }
+
+  for at in reverse 0..@steps.size {
+    if @steps_after(at).any(later => @back_outs.has(later)) { continue }
+    edit job = @back_outs.get(at) else continue
+    if job.finishes(edit @seen, edit @events) {
+      @events.push("{job.who} done")
+      _ = @back_outs.swap_remove(at)
+    }
+  }
+
+  if @cutoff is not none or not @back_outs.is_empty() { return none }
+  if @script.standby is some(check) and @is_safe(check) { return :safe("standby") }
+  if @is_safe(none) { :safe("off") } else { none }
+}
+
+fn Model.is_safe(self, condition: Check?) -> Bool {
+  @seen.allows(condition) and Machine.all.all(machine => {
+    condition == :running(machine) or @seen.vouches_for(:stopped(machine))
+  })
+}
+
+fn is_interlocked(act: Act, seen: Witness) -> Bool {
+  match act {
+    :start(machine) => not seen.switched_on.has(machine)
+      and support_of(machine) is some(support)
+      and not seen.vouches_for(:running(support))
+    :stop(machine) => seen.switched_on.has(machine)
+      and Machine.all.any(
+        user => support_of(user) == machine and not seen.vouches_for(:stopped(user))
+      )
+    else => false
+  }
+}
+
+// Does all that it can in this second.
+fn Job.finishes(edit self, edit seen: Witness, edit events: List<Text>) -> Bool {
+  while not @left.is_empty() {
+    act = @left[0]
+    if @due is none { @due = @set_going(act, edit seen, edit events) }
+    if act is :steady(check, _) and not seen.vouches_for(check) { @due = none }
+    due = @due else return false
+    is_over = match act {
+      :wait(_) | :warm(_) => seen.now >= due
+      :steady(check, _) => seen.reports.get(check.subject()) is some(report) and report.at >= due
+      :start(_) | :stop(_) | :reach(_) => seen.allows(act.check())
+    }
+
+    if not is_over { return false }
+    @left.remove(0)
+    @due = none
+  }
+
+  true
+}
+
+// Returns when the action is due, or none if it can't be set going yet.
+fn Job.set_going(self, act: Act, edit seen: Witness, edit events: List<Text>) -> Int? {
+  match act {
+    :start(machine) | :stop(machine) => {
+      to_on = act is :start(_)
+      if seen.switched_on.has(machine) == to_on { return seen.now }
+      if is_interlocked(act, seen) or not seen.allows(@hold) { return none }
+      events.push("{@who} {if to_on { "starts" } else { "stops" }} {machine.name}")
+      seen.see_order(machine, to_on)
+      seen.now
+    }
+    :warm(gauge) => {
+      if not seen.is_fresh(gauge.name) { return none }
+      is_hot = seen.vouches_for(:high(gauge))
+      events.push("{@who} chooses {if is_hot { "hot" } else { "cold" }}")
+      seen.now + if is_hot { sketches.hot_seconds } else { sketches.cold_seconds }
+    }
+    :wait(seconds) | :steady(_, seconds) => seen.now + seconds
+    :reach(_) => seen.now
+  }
+}
+
+// Returns the line of the log as the model would write it, or none if it isn't about an event.
+fn event_in(line: Str) -> Text? {
+  if not line.starts_with("00:") { return none }
+  (who, what) = line[9..].cut_text(": ")
+  if who == "RETREAT" { return "RETREAT" }
+  match (try what).words().list() {
+    ["expired", ..] => "{who} expired"
+    ["begins", ..] => "{who} begins"
+    ["done" | "done,", ..] => "{who} done"
+    ["starts", machine] => "{who} starts {machine}"
+    ["stops", machine] => "{who} stops {machine}"
+    ["chooses", _, schedule, ..] => "{who} chooses {schedule}"
+    else => none
+  }
+}
+
+fn compare(script: Script) {
+  var model = Model { script, steps: script.steps.map(_ => Progress.waiting) }
+  script.play((truth, news, run) => {
+    model.seen.listen(truth, script.slow_every)
+    model.events.clear()
+    outcome = model.play_second()
+    expect news.lines().filter_map(event_in) == model.events
+    expect run.outcome() == outcome
+  })
+}
+
+test "any rehearsal has the model's events, in the same seconds" (script: Script) {
+  compare(script)
+}
+
+test "so does a plausible one" (seed: u64) { compare(plausible.script(seed)) }
+
+test "so do those that are known to reach every event" {
+  compare(plausible.script(u64(each(0..plausible.fixed_seeds))))
+}
