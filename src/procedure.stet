@@ -43,6 +43,11 @@ pub data Procedure {
     every earlier in step.after { earlier < at }
   }
 
+// The step, which was done at the given time, hasn't expired.
+pub spec fn Step.is_valid(self, finished: Moment, now: Moment) -> Bool {
+  if @valid_for is some(lifetime) { now - finished < lifetime } else { true }
+}
+
 // Returns the sensor or equipment whose readings the action goes by.
 pub fn Action.subject(self) -> Str? {
   match self {

@@ -35,6 +35,8 @@ pub fn Routine.new(who: Str, actions: [Action], holds: [Condition] = []) -> Rout
 // Its first action has been set going, and may have finished.
 pub spec fn Routine.has_acted(self) -> Bool { @next > 0 or @underway is not none }
 
+pub spec fn Routine.is_finished(self) -> Bool { @next >= @actions.size }
+
 // Nothing would keep the action from being set going now.
 spec fn can_launch(action: Action, panel: Panel, board: Switchboard) -> Bool {
   match action {
@@ -47,6 +49,8 @@ spec fn can_launch(action: Action, panel: Panel, board: Switchboard) -> Bool {
 
 // Does all that can be done now. Returns what it's waiting for, or none if it has finished.
 pub fn Routine.advance(edit self, panel: Panel, edit controls: Controls) -> Delay? {
+  claim (result is none) == @is_finished()
+  claim identical(@actions, old @actions) and identical(@holds, old @holds)
   claim if @actions.first() is some(first) and can_launch(first, panel, old controls.board) {
     if (old controls.board).trusts_all(@holds, panel) { @has_acted() }
   }

@@ -21,8 +21,39 @@ pub fn Startup.new(plan: Procedure) -> Startup {
   Startup { stages: plan.steps.map(_ => Stage.waiting), followers: plan.followers() }
 }
 
+// How a step's stage may change in one second. Expiry and time limits are counted from the times
+// that the stages carry, so each has to be the second in which the step got there.
+spec fn Startup.has_moved_fairly(
+  self,
+  at: Int,
+  before: Startup,
+  plan: Procedure,
+  now: Moment,
+) -> Bool {
+  step = plan.steps.get(at) else return false
+  from = before.stages.get(at) else return false
+  to = @stages.get(at) else return false
+  has_just_begun =
+    (to is :working(time, _) | :done(time) and time == now) and @is_prepared(step, plan, now)
+  match from {
+    :waiting => to is :waiting or has_just_begun
+    :working(began, _) =>
+      (to is :working(since, _) and since == began) or (to is :done(ended) and ended == now)
+    :done(finished) => identical(to, from)
+      or (not step.is_valid(finished, now) and (to is :waiting or has_just_begun))
+  }
+}
+
 pub fn Startup.advance(edit self, plan: Procedure, panel: Panel, edit controls: Controls) {
+  require @stages.size == plan.steps.size
+  claim @stages.size == plan.steps.size
+  claim every at in 0..plan.steps.size { @has_moved_fairly(at, old self, plan, panel.now) }
+
   for at, step in plan.steps {
+    invariant @stages.size == plan.steps.size
+    invariant every other in 0..at { @has_moved_fairly(other, old self, plan, panel.now) }
+    invariant every other in at..plan.steps.size { identical(@stages[other], (old @stages)[other]) }
+
     @repeat_if_needed(at, plan, panel.now, edit controls.log)
     delay = @take_turn(at, plan, panel, edit controls) else continue
     controls.log.explain(step.name, delay, panel)
@@ -35,6 +66,14 @@ pub fn Startup.has_begun(self, at: Size) -> Bool {
   @stages[at] is not :waiting or @repeated.has(at)
 }
 
+spec fn Startup.is_prepared(self, step: Step, plan: Procedure, now: Moment) -> Bool {
+  every earlier in step.after {
+    @stages.get(earlier) is some(:done(finished))
+      and plan.steps.get(earlier) is some(preparation)
+      and preparation.is_valid(finished, now)
+  }
+}
+
 // What the spec asks of a step that's about to begin.
 spec fn Startup.is_ready(
   self,
@@ -43,22 +82,21 @@ spec fn Startup.is_ready(
   panel: Panel,
   board: Switchboard,
 ) -> Bool {
-  is_prepared = every earlier in step.after {
-    @stages.get(earlier) is some(:done(finished))
-      and plan.steps.get(earlier) is some(preparation)
-      and if preparation.valid_for is some(lifetime) {
-        panel.now - finished < lifetime
-      } else {
-        true
-      }
-  }
-
-  is_prepared
+  @is_prepared(step, plan, panel.now)
     and board.trusts_all(step.begin_when, panel)
     and board.trusts_all(step.holds, panel)
-    and (every condition in step.keeps { panel.is_fresh(condition.subject) })
+    and can_see(step, panel)
+}
+
+spec fn can_see(step: Step, panel: Panel) -> Bool {
+  (every condition in step.keeps { panel.is_fresh(condition.subject) })
     and every action in step.actions {
-      if action.subject() is some(subject) { panel.is_fresh(subject) }
+      match action {
+        :start(equipment) | :stop(equipment) => panel.is_fresh(equipment)
+        :reach(condition) | :steady(condition, _) => panel.is_fresh(condition.subject)
+        :warm(choice) => panel.is_fresh(choice.sensor)
+        :wait(_) => true
+      }
     }
 }
 
@@ -81,6 +119,17 @@ fn Startup.take_turn(
   // It takes its first action in the turn that it begins, so nothing can expire in between.
   claim if (old @stages)[at] is :waiting and @stages[at] is :working(_, work) {
     work.has_acted() or plan.steps[at].actions.is_empty()
+  }
+
+  // It's done in the first turn in which its actions have finished and what it keeps is true.
+  claim if (old @stages)[at] is not :done(_) and @stages[at] is :done(finished) {
+    finished == panel.now
+      and controls.board.trusts_all(plan.steps[at].keeps, panel)
+      and last Routine.advance returned none
+  }
+
+  claim if @stages[at] is :working(_, work) {
+    not (work.is_finished() and controls.board.trusts_all(plan.steps[at].keeps, panel))
   }
 
   // A step that isn't done always has a reason.
@@ -133,6 +182,8 @@ fn Startup.obstacle(self, step: Step, plan: Procedure, panel: Panel, board: Swit
 
 // A step mustn't open a valve and only then find that it can't see the flame.
 fn blind_spot(step: Step, panel: Panel) -> Delay? {
+  claim (result is none) == can_see(step, panel)
+
   for action in step.actions {
     subject = action.subject() else continue
     if panel.fresh(subject) is none { return :stale(subject) }
