@@ -58,8 +58,17 @@ pub fn Action.subject(self) -> Str? {
   }
 }
 
+// Each step is listed under all of those that it comes after.
+pub spec fn Procedure.has_followers(self, followers: [List<Size>]) -> Bool {
+  every later, step in @steps {
+    every earlier in step.after { followers.get(earlier) is some(listed) and listed.has(later) }
+  }
+}
+
 // Returns, for each step, the positions of the steps that come directly after it.
 pub fn Procedure.followers(self) -> List<List<Size>> {
+  claim @has_followers(result)
+
   var followers = @steps.map(_ => List<Size>())
   for at, step in @steps {
     for earlier in step.after { followers[earlier].push(at) }

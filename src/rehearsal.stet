@@ -19,6 +19,7 @@ pub type Rehearsal {
   cues: List<Cue>,
   is_aborted: Bool = false,
 }
+  claim @phase.follows(@plan)
 
 pub fn Rehearsal.new(take station: Plant, take plan: Procedure, cues: [Cue]) -> Rehearsal {
   Rehearsal {

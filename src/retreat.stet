@@ -1,55 +1,117 @@
 // The way down. A step that has begun backs out once the steps after it have, and separate branches
 // back out in parallel.
-import ./procedure { Procedure }
+import ./procedure { Action, Procedure }
 import ./readings { Panel }
 import ./routine { Controls, Routine }
 import ./startup { Startup }
 
-// A routine is none when it has nothing left to do.
+// A cutoff, or one step's back-out.
+type Duty = not_owed | pending(Routine) | finished(ProofOnly<Routine>)
+
 pub type Retreat {
   pub readonly since: Moment,
-  cutoffs: List<Routine?>,
-  back_outs: List<Routine?>,
+  cutoffs: List<Duty>,
+  back_outs: List<Duty>,
   followers: List<List<Size>>,
 }
 
+pub spec fn Retreat.includes(self, at: Int) -> Bool {
+  @back_outs.get(at) is some(:pending(_) | :finished(_))
+}
+
+// Every action of the step's back-out has been carried out.
+pub spec fn Retreat.has_backed_out(self, at: Int, plan: Procedure) -> Bool {
+  @back_outs.get(at) is some(duty)
+    and plan.steps.get(at) is some(step)
+    and duty is :finished(_)
+    and duty.is_to_do(step.back_out)
+}
+
+pub spec fn Retreat.has_cut_off(self, plan: Procedure) -> Bool {
+  every at, equipment in plan.cutoffs {
+    @cutoffs.get(at) is some(duty) and duty is :finished(_) and duty.is_to_do([:stop(equipment)])
+  }
+}
+
+spec fn Duty.is_to_do(self, actions: [Action]) -> Bool {
+  match self {
+    :not_owed => false
+    :pending(work) => work.actions == actions
+    :finished(work) => work.actions == actions and work.is_finished()
+  }
+}
+
+// While a step has yet to back out, those that it comes after haven't started to. They have yet to
+// back out too, so the same goes for the steps before them.
+spec fn Retreat.is_in_order(self, plan: Procedure) -> Bool {
+  every later, step in plan.steps {
+    if @back_outs.get(later) is some(:pending(_)) {
+      every earlier in step.after {
+        @back_outs.get(earlier) is some(:pending(work)) and not work.has_acted()
+      }
+    }
+  }
+}
+
+// What's true of a retreat between one second and the next.
+pub spec fn Retreat.follows(self, plan: Procedure) -> Bool {
+  @back_outs.size == plan.steps.size
+    and @cutoffs.size == plan.cutoffs.size
+    and plan.has_followers(@followers)
+    and @is_in_order(plan)
+    and (every at, duty in @cutoffs { duty.is_to_do([:stop(plan.cutoffs[at])]) })
+    and every at, duty in @back_outs { duty is :not_owed or duty.is_to_do(plan.steps[at].back_out) }
+}
+
 pub fn Retreat.new(abandoned: Startup, plan: Procedure, now: Moment) -> Retreat {
+  proved require abandoned.follows(plan)
+  claim result.follows(plan) and result.since == now
+  claim every at in 0..plan.steps.size { result.includes(at) == abandoned.ever_began(at) }
+
   back_outs = List.filled_by(plan.steps.size, at => {
     step = plan.steps[at]
     if abandoned.has_begun(at) {
-      some(Routine("{step.name} back-out", step.back_out))
+      Duty.pending(Routine("{step.name} back-out", step.back_out))
     } else {
-      none
+      Duty.not_owed
     }
   })
 
-  cutoffs = plan.cutoffs.map(equipment => some(Routine("{equipment} cutoff", [:stop(equipment)])))
+  cutoffs = plan.cutoffs.map(name => Duty.pending(Routine("{name} cutoff", [:stop(name)])))
   Retreat { since: now, cutoffs, back_outs, followers: plan.followers() }
 }
 
 pub fn Retreat.advance(edit self, plan: Procedure, panel: Panel, edit controls: Controls) {
-  for edit cutoff in @cutoffs { pursue(edit cutoff, panel, edit controls) }
+  proved require @follows(plan)
+  claim @follows(plan) and @since == old @since
+  claim every at in 0..plan.steps.size { @includes(at) == (old self).includes(at) }
+
+  for edit cutoff in @cutoffs { cutoff.pursue(panel, edit controls) }
 
   for at in reverse 0..plan.steps.size {
-    work = @back_outs[at] else continue
-    if @followers[at].first_where(follower => @back_outs[follower] is not none) is some(later) {
+    invariant @follows(plan)
+    invariant every other in 0..plan.steps.size { @includes(other) == (old self).includes(other) }
+
+    :pending(work) = @back_outs[at] else continue
+    if @followers[at].first_where(follower => @back_outs[follower] is :pending(_)) is some(later) {
       controls.log.explain(work.who, :not_backed_out(plan.steps[later].name), panel)
     } else {
-      pursue(edit @back_outs[at], panel, edit controls)
+      @back_outs[at].pursue(panel, edit controls)
     }
   }
 }
 
 pub fn Retreat.is_done(self) -> Bool {
-  @cutoffs.all(work => work is none) and @back_outs.all(work => work is none)
+  @cutoffs.all(duty => duty is not :pending(_)) and @back_outs.all(duty => duty is not :pending(_))
 }
 
-fn pursue(edit pending: Routine?, panel: Panel, edit controls: Controls) {
-  edit work = pending else return
-  if work.advance(panel, edit controls) is some(delay) {
-    controls.log.explain(work.who, delay, panel)
-  } else {
+fn Duty.pursue(edit self, panel: Panel, edit controls: Controls) {
+  if edit self is :pending(work) {
+    if work.advance(panel, edit controls) is some(delay) {
+      return controls.log.explain(work.who, delay, panel)
+    }
+
     controls.log.note(panel.now, work.who, "done")
-    pending = none
+    self = :finished(proof_only(work))
   }
 }

@@ -29,6 +29,8 @@ type Underway =
 type Launch = underway(Underway) | held(Delay)
 
 pub fn Routine.new(who: Str, actions: [Action], holds: [Condition] = []) -> Routine {
+  claim result.actions == actions and result.holds == holds and not result.has_acted()
+
   Routine { who, actions, holds }
 }
 
@@ -51,6 +53,10 @@ spec fn can_launch(action: Action, panel: Panel, board: Switchboard) -> Bool {
 pub fn Routine.advance(edit self, panel: Panel, edit controls: Controls) -> Delay? {
   claim (result is none) == @is_finished()
   claim identical(@actions, old @actions) and identical(@holds, old @holds)
+  claim if not @has_acted() {
+    identical(self, old self) and identical(controls, old controls)
+  }
+
   claim if @actions.first() is some(first) and can_launch(first, panel, old controls.board) {
     if (old controls.board).trusts_all(@holds, panel) { @has_acted() }
   }

@@ -11,6 +11,22 @@ pub type Outcome = at_target | safe(state: Text) | stranded
 
 pub type Phase = starting(Startup) | retreating(Retreat) | ended(Outcome)
 
+pub spec fn Phase.follows(self, plan: Procedure) -> Bool {
+  match self {
+    :starting(climb) => climb.follows(plan)
+    :retreating(descent) => descent.follows(plan)
+    :ended(_) => true
+  }
+}
+
+spec fn Phase.ever_began(self, at: Int) -> Bool {
+  match self {
+    :starting(climb) => climb.ever_began(at)
+    :retreating(descent) => descent.includes(at)
+    :ended(_) => false
+  }
+}
+
 // Takes one tick's decisions, and returns the phase for the next.
 pub fn Phase.next(
   take self,
@@ -19,6 +35,9 @@ pub fn Phase.next(
   is_aborted: Bool,
   edit controls: Controls,
 ) -> Phase {
+  proved require @follows(plan)
+  claim result.follows(plan)
+
   // A startup goes no further once a condition is lost, it's aborted or its time is up.
   claim if result is :starting(_) | :ended(:at_target) and (old self) is :starting(climb) {
     watchdog.nothing_is_lost(climb, plan, panel, old controls.board)
@@ -31,6 +50,20 @@ pub fn Phase.next(
     result is :ended(:stranded)
       or (result is :retreating(_) | :ended(:safe(_))
         and panel.now - descent.since <= plan.retreat_limit)
+  }
+
+  // A retreat backs out just the steps that ever began.
+  claim if result is :retreating(descent) {
+    every at in 0..plan.steps.size { descent.includes(at) == (old self).ever_began(at) }
+  }
+
+  // A safe state counts only once they have all backed out in full, and the cutoffs are done.
+  claim if (old self) is not :ended(_) and result is :ended(:safe(_)) {
+    last Retreat.is_done(descent) returned true
+      and descent.has_cut_off(plan)
+      and every at in 0..plan.steps.size {
+        if (old self).ever_began(at) { descent.has_backed_out(at, plan) }
+      }
   }
 
   // An ending is announced only when fresh readings show it, and no order contradicts them.
@@ -62,6 +95,8 @@ pub fn Phase.next(
 }
 
 fn go_up(take climb: Startup, plan: Procedure, panel: Panel, edit controls: Controls) -> Phase {
+  proved require climb.follows(plan)
+
   climb.advance(plan, panel, edit controls)
   if climb.is_done() {
     delay = controls.board.first_doubt(plan.target, panel) else return :ended(:at_target)
@@ -72,6 +107,8 @@ fn go_up(take climb: Startup, plan: Procedure, panel: Panel, edit controls: Cont
 }
 
 fn go_down(take descent: Retreat, plan: Procedure, panel: Panel, edit controls: Controls) -> Phase {
+  proved require descent.follows(plan)
+
   if panel.now - descent.since > plan.retreat_limit { return :ended(:stranded) }
   descent.advance(plan, panel, edit controls)
   if not descent.is_done() { return :retreating(descent) }

@@ -17,7 +17,28 @@ pub type Startup {
   repeated: Set<Size> = Set(),
 }
 
+pub spec fn Startup.ever_began(self, at: Int) -> Bool {
+  @stages.get(at) is some(stage) and (stage is not :waiting or @repeated.has(at))
+}
+
+// What's true of a startup between one second and the next.
+pub spec fn Startup.follows(self, plan: Procedure) -> Bool {
+  @stages.size == plan.steps.size and every at, step in plan.steps {
+    (if @ever_began(at) {
+      every earlier in step.after { @ever_began(earlier) }
+    } else {
+      true
+    })
+      and if @stages[at] is :working(_, work) {
+        work.actions == step.actions and work.holds == step.holds
+      }
+  }
+}
+
 pub fn Startup.new(plan: Procedure) -> Startup {
+  claim result.follows(plan)
+  claim every at in 0..plan.steps.size { not result.ever_began(at) }
+
   Startup { stages: plan.steps.map(_ => Stage.waiting), followers: plan.followers() }
 }
 
@@ -45,12 +66,21 @@ spec fn Startup.has_moved_fairly(
 }
 
 pub fn Startup.advance(edit self, plan: Procedure, panel: Panel, edit controls: Controls) {
-  require @stages.size == plan.steps.size
-  claim @stages.size == plan.steps.size
+  proved require @follows(plan)
+  claim @follows(plan)
   claim every at in 0..plan.steps.size { @has_moved_fairly(at, old self, plan, panel.now) }
 
+  // A step that's sent back to wait isn't forgotten, since it will have to back out.
+  claim every at, stage in @stages {
+    @ever_began(at) == ((old self).ever_began(at) or stage is not :waiting)
+  }
+
   for at, step in plan.steps {
-    invariant @stages.size == plan.steps.size
+    invariant @follows(plan)
+    invariant every other, stage in @stages {
+      @ever_began(other) == ((old self).ever_began(other) or stage is not :waiting)
+    }
+
     invariant every other in 0..at { @has_moved_fairly(other, old self, plan, panel.now) }
     invariant every other in at..plan.steps.size { identical(@stages[other], (old @stages)[other]) }
 
@@ -115,6 +145,8 @@ fn Startup.take_turn(
       and not (old self).is_ready(plan.steps[at], plan, panel, old controls.board) {
     identical(self, old self) and identical(controls, old controls)
   }
+
+  claim if @stages[at] is :waiting { identical(controls, old controls) }
 
   // It takes its first action in the turn that it begins, so nothing can expire in between.
   claim if (old @stages)[at] is :waiting and @stages[at] is :working(_, work) {
