@@ -55,6 +55,9 @@ fn is_affected(until: Map<Text, Moment>, name: Str, now: Moment) -> Bool {
 
 // Moves on by one tick, following the orders.
 pub fn Plant.advance(edit self, switched_on: Set<Text>) {
+  require (@now + tick) - @now == tick  // A Moment runs out after 18,000 years.
+  claim @now - old @now == tick
+
   @now += tick
   for name, edit machine in @machines {
     if is_affected(@stuck_until, name, @now) { continue }

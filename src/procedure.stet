@@ -58,10 +58,14 @@ pub fn Action.subject(self) -> Str? {
   }
 }
 
-// Each step is listed under all of those that it comes after.
+// Each step is listed under just those that it comes after.
 pub spec fn Procedure.has_followers(self, followers: [List<Size>]) -> Bool {
-  every later, step in @steps {
+  none_is_missing = every later, step in @steps {
     every earlier in step.after { followers.get(earlier) is some(listed) and listed.has(later) }
+  }
+
+  none_is_missing and every earlier, listed in followers {
+    every later in listed { @steps.get(later) is some(step) and step.after.has(earlier) }
   }
 }
 

@@ -20,6 +20,7 @@ pub type Panel {
   pub readonly now: Moment = Moment.epoch(),
   pub readonly latest: Map<Text, Reading> = Map(),
 }
+  claim @now >= Moment.epoch()
   claim every _, reading in @latest { reading.taken_at <= @now }
 
 pub fn Panel.new(max_age: Duration) -> Panel { Panel { max_age } }

@@ -7,7 +7,7 @@ import ./scenario { Cue, Instruction }
 import ./sequencer { Outcome, Phase }
 import ./startup { Startup }
 import ./switchboard { Switchboard }
-import ./units { clock_text, duration_text }
+import ./units { clock_text, duration_text, tick }
 
 pub type Rehearsal {
   pub readonly station: Plant,
@@ -20,6 +20,8 @@ pub type Rehearsal {
   is_aborted: Bool = false,
 }
   claim @phase.follows(@plan)
+  // No second of the plant's time goes unwatched.
+  claim @phase.is_current(@station.now - tick)
 
 pub fn Rehearsal.new(take station: Plant, take plan: Procedure, cues: [Cue]) -> Rehearsal {
   Rehearsal {
@@ -56,13 +58,11 @@ pub fn Rehearsal.play_tick(edit self) -> Text {
 
   @station.report(edit @panel)
   @phase = @phase.next(@plan, @panel, @is_aborted, edit @controls)
-  news = @controls.log.take_news()
-  if @outcome() is some(outcome) {
-    return "{news}\n{@controls.log.summary()}\n{@verdict(outcome)}\n"
-  }
-
   @station.advance(@controls.board.switched_on)
-  news
+
+  news = @controls.log.take_news()
+  outcome = @outcome() else return news
+  "{news}\n{@controls.log.summary()}\n{@verdict(outcome)}\n"
 }
 
 fn Rehearsal.verdict(self, outcome: Outcome) -> Text {

@@ -4,6 +4,7 @@ import ./procedure { Action, Procedure }
 import ./readings { Panel }
 import ./routine { Controls, Routine }
 import ./startup { Startup }
+import ./units { tick }
 
 // A cutoff, or one step's back-out.
 type Duty = not_owed | pending(Routine) | finished(ProofOnly<Routine>)
@@ -63,6 +64,15 @@ pub spec fn Retreat.follows(self, plan: Procedure) -> Bool {
     and every at, duty in @back_outs { duty is :not_owed or duty.is_to_do(plan.steps[at].back_out) }
 }
 
+spec fn Duty.is_current(self, moment: Moment) -> Bool {
+  if self is :pending(work) { work.is_current(moment) } else { true }
+}
+
+pub spec fn Retreat.is_current(self, moment: Moment) -> Bool {
+  (every duty in @cutoffs { duty.is_current(moment) })
+    and every duty in @back_outs { duty.is_current(moment) }
+}
+
 pub fn Retreat.new(abandoned: Startup, plan: Procedure, now: Moment) -> Retreat {
   proved require abandoned.follows(plan)
   claim result.follows(plan) and result.since == now
@@ -82,14 +92,18 @@ pub fn Retreat.new(abandoned: Startup, plan: Procedure, now: Moment) -> Retreat 
 }
 
 pub fn Retreat.advance(edit self, plan: Procedure, panel: Panel, edit controls: Controls) {
-  proved require @follows(plan)
-  claim @follows(plan) and @since == old @since
+  proved require @follows(plan) and @is_current(panel.now - tick)
+  claim @follows(plan) and @is_current(panel.now) and @since == old @since
   claim every at in 0..plan.steps.size { @includes(at) == (old self).includes(at) }
 
   for edit cutoff in @cutoffs { cutoff.pursue(panel, edit controls) }
 
   for at in reverse 0..plan.steps.size {
     invariant @follows(plan)
+    invariant every other, duty in @back_outs {
+      duty.is_current(if other < at { panel.now - tick } else { panel.now })
+    }
+
     invariant every other in 0..plan.steps.size { @includes(other) == (old self).includes(other) }
 
     :pending(work) = @back_outs[at] else continue
@@ -106,6 +120,8 @@ pub fn Retreat.is_done(self) -> Bool {
 }
 
 fn Duty.pursue(edit self, panel: Panel, edit controls: Controls) {
+  proved require @is_current(panel.now - tick)
+
   if edit self is :pending(work) {
     if work.advance(panel, edit controls) is some(delay) {
       return controls.log.explain(work.who, delay, panel)

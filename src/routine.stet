@@ -1,10 +1,12 @@
 // Carries out a list of actions in order, a tick at a time: a step's work, or its way back out.
 import ./delays { Delay }
+import ./evidence { Look, is_carried_out, is_every_second }
 import ./journal { Journal }
 import ./procedure { Action }
 import ./readings { Condition, Motion, Panel }
 import ./steady { SteadyPeriod }
 import ./switchboard { Switchboard, describe_doubt }
+import ./units { tick }
 import ./warming { Schedule, Warming }
 
 // What the parallel branches share, and can change.
@@ -17,7 +19,23 @@ pub type Routine {
   pub readonly holds: List<Condition>,
   next: Size = 0,
   underway: Underway? = none,
+  // What was seen during each action that has finished, and during the one that's underway.
+  past: ProofOnly<List<List<Look>>> = proof_only([]),
+  looks: ProofOnly<List<Look>> = proof_only([]),
 }
+  // It never gets past an action that hasn't been carried out.
+  claim @past.size == @next
+  claim every at, looks in @past {
+    @actions.get(at) is some(action) and is_carried_out(action, looks)
+  }
+  // Nor does it stay at one that has, though a steady period may wait for a slow sensor's report.
+  claim if @underway is some(underway) {
+    @actions.get(@next) is some(action)
+      and underway.stands_for(action, @looks)
+      and (action is :steady(_, _) or not is_carried_out(action, @looks))
+  } else {
+    @looks.is_empty()
+  }
 
 // What an action is left waiting for once it has been set going.
 type Underway =
@@ -25,6 +43,30 @@ type Underway =
   | timing(since: Moment, length: Duration)
   | warming(since: Moment, Schedule)
   | steadying(Condition, Duration, SteadyPeriod)
+
+spec fn Underway.stands_for(self, action: Action, looks: [Look]) -> Bool {
+  first = looks.first() else return false
+  latest = looks.last() else return false
+  is_every_second(looks) and match self {
+    :reaching(condition) => match action {
+      :start(equipment) => condition.subject == equipment and condition.allowed is :motion(:running)
+      :stop(equipment) => condition.subject == equipment and condition.allowed is :motion(:stopped)
+      else => action == :reach(condition)
+    }
+    :timing(since, length) => action == :wait(length) and since == first.panel.now
+    :warming(since, schedule) =>
+      action is :warm(choice) and first.schedule(choice) == schedule and since == first.panel.now
+    :steadying(condition, length, period) => action == :steady(condition, length)
+      and (every look in looks { look.panel.now <= latest.panel.now })
+      and if period.since is some(start) {
+        first.panel.now <= start and every look in looks {
+          if start <= look.panel.now { look.board.trusts(condition, look.panel) }
+        }
+      } else {
+        true
+      }
+  }
+}
 
 type Launch = underway(Underway) | held(Delay)
 
@@ -39,6 +81,11 @@ pub spec fn Routine.has_acted(self) -> Bool { @next > 0 or @underway is not none
 
 pub spec fn Routine.is_finished(self) -> Bool { @next >= @actions.size }
 
+// If an action is underway, it was last looked at then.
+pub spec fn Routine.is_current(self, moment: Moment) -> Bool {
+  if @looks.last() is some(latest) { latest.panel.now == moment } else { true }
+}
+
 // Nothing would keep the action from being set going now.
 spec fn can_launch(action: Action, panel: Panel, board: Switchboard) -> Bool {
   match action {
@@ -51,6 +98,10 @@ spec fn can_launch(action: Action, panel: Panel, board: Switchboard) -> Bool {
 
 // Does all that can be done now. Returns what it's waiting for, or none if it has finished.
 pub fn Routine.advance(edit self, panel: Panel, edit controls: Controls) -> Delay? {
+  // Its callers have to prove that they skip no second.
+  proved require @is_current(panel.now - tick)
+  claim @is_current(panel.now)
+
   claim (result is none) == @is_finished()
   claim identical(@actions, old @actions) and identical(@holds, old @holds)
   claim if not @has_acted() {
@@ -65,22 +116,42 @@ pub fn Routine.advance(edit self, panel: Panel, edit controls: Controls) -> Dela
     identical(controls.board, old controls.board)
   }
 
-  while @actions.get(@next) is some(action) {
+  while @next < @actions.size {
     invariant @next > 0 or identical(controls.board, old controls.board)
 
-    var underway = @underway.take() else match @launch(action, panel, edit controls) {
-      :underway(launched) => launched
-      :held(delay) => return delay
-    }
-
-    if @follow(edit underway, panel, edit controls) is some(delay) {
-      @underway = underway
-      return delay
-    }
-
-    @next += 1
+    if @attempt(panel, edit controls) is some(delay) { return delay }
   }
 
+  none
+}
+
+// Works on the next action. Returns what that's waiting for, or none if it has been carried out.
+fn Routine.attempt(edit self, panel: Panel, edit controls: Controls) -> Delay? {
+  proved require @is_current(panel.now - tick)
+
+  // The looks are a true and full record.
+  claim if result is none {
+    identical(@past, old @past + [old @looks + [Look { panel, board: controls.board }]])
+  } else if @underway is not none {
+    identical(@looks, old @looks + [Look { panel, board: controls.board }])
+  } else {
+    identical(self, old self)
+  }
+
+  var underway = @underway.take() else match @launch(@actions[@next], panel, edit controls) {
+    :underway(launched) => launched
+    :held(delay) => return delay
+  }
+
+  @looks = proof_only(@looks + [Look { panel, board: controls.board }])
+  if underway.follow(@who, panel, edit controls) is some(delay) {
+    @underway = underway
+    return delay
+  }
+
+  @past = proof_only(@past + [@looks])
+  @looks = proof_only([])
+  @next += 1
   none
 }
 
@@ -137,8 +208,8 @@ fn Routine.choose_schedule(self, choice: Warming, panel: Panel, edit log: Journa
   :underway(:warming(panel.now, schedule))
 }
 
-fn Routine.follow(self, edit underway: Underway, panel: Panel, edit controls: Controls) -> Delay? {
-  match edit underway {
+fn Underway.follow(edit self, who: Str, panel: Panel, edit controls: Controls) -> Delay? {
+  match edit self {
     :reaching(condition) => controls.board.doubt(condition, panel)
     :timing(since, length) => if panel.now - since < length { :timer(length) } else { none }
     :warming(since, schedule) => if panel.now - since < schedule.length {
@@ -151,7 +222,7 @@ fn Routine.follow(self, edit underway: Underway, panel: Panel, edit controls: Co
       if steadiness is :started_over {
         controls.log.note(
           panel.now,
-          @who,
+          who,
           "the steady period starts over, as {describe_doubt(condition, panel)}",
         )
       }

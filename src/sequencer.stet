@@ -4,7 +4,7 @@ import ./readings { Panel }
 import ./retreat { Retreat }
 import ./routine { Controls }
 import ./startup { Startup }
-import ./units { moment_at }
+import ./units { moment_at, tick }
 import ./watchdog { Cause }
 
 pub type Outcome = at_target | safe(state: Text) | stranded
@@ -15,6 +15,15 @@ pub spec fn Phase.follows(self, plan: Procedure) -> Bool {
   match self {
     :starting(climb) => climb.follows(plan)
     :retreating(descent) => descent.follows(plan)
+    :ended(_) => true
+  }
+}
+
+// Every action that's underway was last looked at then.
+pub spec fn Phase.is_current(self, moment: Moment) -> Bool {
+  match self {
+    :starting(climb) => climb.is_current(moment)
+    :retreating(descent) => descent.is_current(moment)
     :ended(_) => true
   }
 }
@@ -35,8 +44,8 @@ pub fn Phase.next(
   is_aborted: Bool,
   edit controls: Controls,
 ) -> Phase {
-  proved require @follows(plan)
-  claim result.follows(plan)
+  proved require @follows(plan) and @is_current(panel.now - tick)
+  claim result.follows(plan) and result.is_current(panel.now)
 
   // A startup goes no further once a condition is lost, it's aborted or its time is up.
   claim if result is :starting(_) | :ended(:at_target) and (old self) is :starting(climb) {
@@ -95,7 +104,7 @@ pub fn Phase.next(
 }
 
 fn go_up(take climb: Startup, plan: Procedure, panel: Panel, edit controls: Controls) -> Phase {
-  proved require climb.follows(plan)
+  proved require climb.follows(plan) and climb.is_current(panel.now - tick)
 
   climb.advance(plan, panel, edit controls)
   if climb.is_done() {
@@ -107,7 +116,7 @@ fn go_up(take climb: Startup, plan: Procedure, panel: Panel, edit controls: Cont
 }
 
 fn go_down(take descent: Retreat, plan: Procedure, panel: Panel, edit controls: Controls) -> Phase {
-  proved require descent.follows(plan)
+  proved require descent.follows(plan) and descent.is_current(panel.now - tick)
 
   if panel.now - descent.since > plan.retreat_limit { return :ended(:stranded) }
   descent.advance(plan, panel, edit controls)

@@ -6,7 +6,7 @@ import ./procedure { Procedure, Step }
 import ./readings { Panel }
 import ./routine { Controls, Routine }
 import ./switchboard { Switchboard }
-import ./units { clock_text }
+import ./units { clock_text, tick }
 
 pub type Stage = waiting | working(since: Moment, Routine) | done(at: Moment)
 
@@ -33,6 +33,14 @@ pub spec fn Startup.follows(self, plan: Procedure) -> Bool {
         work.actions == step.actions and work.holds == step.holds
       }
   }
+}
+
+spec fn Stage.is_current(self, moment: Moment) -> Bool {
+  if self is :working(_, work) { work.is_current(moment) } else { true }
+}
+
+pub spec fn Startup.is_current(self, moment: Moment) -> Bool {
+  every stage in @stages { stage.is_current(moment) }
 }
 
 pub fn Startup.new(plan: Procedure) -> Startup {
@@ -66,8 +74,8 @@ spec fn Startup.has_moved_fairly(
 }
 
 pub fn Startup.advance(edit self, plan: Procedure, panel: Panel, edit controls: Controls) {
-  proved require @follows(plan)
-  claim @follows(plan)
+  proved require @follows(plan) and @is_current(panel.now - tick)
+  claim @follows(plan) and @is_current(panel.now)
   claim every at in 0..plan.steps.size { @has_moved_fairly(at, old self, plan, panel.now) }
 
   // A step that's sent back to wait isn't forgotten, since it will have to back out.
@@ -77,6 +85,7 @@ pub fn Startup.advance(edit self, plan: Procedure, panel: Panel, edit controls: 
 
   for at, step in plan.steps {
     invariant @follows(plan)
+    invariant every other in 0..at { @stages[other].is_current(panel.now) }
     invariant every other, stage in @stages {
       @ever_began(other) == ((old self).ever_began(other) or stage is not :waiting)
     }
@@ -139,6 +148,7 @@ fn Startup.take_turn(
   edit controls: Controls,
 ) -> Delay? {
   require at < @stages.size and at < plan.steps.size
+  proved require @stages[at].is_current(panel.now - tick)
 
   // A step never starts on an expired preparation or a stale reading.
   claim if (old @stages)[at] is :waiting

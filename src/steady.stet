@@ -36,6 +36,12 @@ pub fn SteadyPeriod.observe(
     board.trusts(condition, panel) and every moment in @breaks { panel.now - moment >= length }
   }
 
+  // It's accepted just when an unbroken stretch has a reading from its full length on.
+  claim (result is :complete)
+    == (@since is some(start)
+      and panel.latest.get(condition.subject) is some(reading)
+      and reading.taken_at - start >= length)
+
   @observed_at = panel.now
   if board.doubt(condition, panel) is not none {
     @breaks = proof_only(@breaks + [panel.now])
