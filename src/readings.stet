@@ -27,6 +27,7 @@ pub fn Panel.new(max_age: Duration) -> Panel { Panel { max_age } }
 
 pub fn Panel.advance_to(edit self, now: Moment) {
   require now >= @now
+  claim @now == now and identical(@latest, old @latest)
 
   @now = now
 }

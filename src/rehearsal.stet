@@ -20,6 +20,8 @@ pub type Rehearsal {
   is_aborted: Bool = false,
 }
   claim @phase.follows(@plan)
+  // The interlocks are the plant's, and the age limit is the procedure's.
+  claim @controls.board.reliances == @station.reliances and @panel.max_age == @plan.stale_after
   // No second of the plant's time goes unwatched.
   claim @phase.is_current(@station.now - tick)
 
@@ -50,6 +52,7 @@ pub fn Rehearsal.instruct(edit self, instruction: Instruction) {
 // Plays one tick, and returns the text to print for it.
 pub fn Rehearsal.play_tick(edit self) -> Text {
   require @outcome() is none
+  claim @panel.now == old @station.now and @station.now - @panel.now == tick
 
   while @cues.last() is some(cue) and cue.at <= @station.now {
     @instruct(cue.instruction)

@@ -61,6 +61,13 @@ pub fn Phase.next(
         and panel.now - descent.since <= plan.retreat_limit)
   }
 
+  // Its limit runs from the second that it began in, and no step has a turn from then on.
+  claim if result is :retreating(descent) {
+    descent.since == if (old self) is :retreating(before) { before.since } else { panel.now }
+  }
+
+  claim if result is not :starting(_) | :ended(:at_target) { Startup.advance never called }
+
   // A retreat backs out just the steps that ever began.
   claim if result is :retreating(descent) {
     every at in 0..plan.steps.size { descent.includes(at) == (old self).ever_began(at) }
@@ -73,6 +80,12 @@ pub fn Phase.next(
       and every at in 0..plan.steps.size {
         if (old self).ever_began(at) { descent.has_backed_out(at, plan) }
       }
+  }
+
+  // The target counts only once every step is done.
+  claim if (old self) is not :ended(_) and result is :ended(:at_target) {
+    last Startup.is_done(climb) returned true
+      and every at in 0..plan.steps.size { climb.stages.get(at) is some(:done(_)) }
   }
 
   // An ending is announced only when fresh readings show it, and no order contradicts them.

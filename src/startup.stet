@@ -252,6 +252,9 @@ pub fn Startup.has_expired(self, at: Size, plan: Procedure, now: Moment) -> Bool
 
 // An expired preparation is repeated only for a step that has yet to begin.
 fn Startup.repeat_if_needed(edit self, at: Size, plan: Procedure, now: Moment, edit log: Journal) {
+  // A preparation is renewed only by doing it again.
+  claim @stages[at] is :waiting or identical(self, old self)
+
   if not @has_expired(at, plan, now) { return }
   lagging = @followers[at].first_where(follower => @stages[follower] is :waiting) else return
   log.note(now, plan.steps[at].name, "expired before {plan.steps[lagging].name} could begin")
