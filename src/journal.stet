@@ -16,8 +16,9 @@ pub fn Journal.note(edit self, now: Moment, who: Str, what: Str) {
 
 // Charges the coming tick to the delay, and logs the delay if it's news.
 pub fn Journal.explain(edit self, who: Str, delay: Delay, panel: Panel) {
-  @accounts.get_or_insert(who, Account {}).totals.get_or_insert(delay, 0s) += tick
-  if @accounts.get(who)?.last_logged == delay { return }
+  edit account = @accounts.get_or_insert(who, Account {})
+  account.totals.get_or_insert(delay, 0s) += tick
+  if account.last_logged == delay { return }
 
   detail = if delay is :unmet(condition) { " ({panel.describe(condition.subject)})" } else { "" }
   @note(panel.now, who, "{delay.text()}{detail}")

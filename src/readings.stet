@@ -69,7 +69,7 @@ pub fn Panel.judge(self, condition: Condition) -> Verdict {
   if condition.allowed.has(reading.value) { :met } else { :unmet }
 }
 
-fn Allowed.has(self, value: Value) -> Bool {
+pub fn Allowed.has(self, value: Value) -> Bool {
   match (self, value) {
     (:at_least(low), :level(level)) => low <= level
     (:at_most(high), :level(level)) => level <= high

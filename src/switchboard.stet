@@ -58,7 +58,7 @@ pub fn Switchboard.doubt(self, condition: Condition, panel: Panel) -> Delay? {
   }
 
   reading = panel.fresh(condition.subject) else return :stale(condition.subject)
-  if panel.judge(condition) is :unmet { return :unmet(condition) }
+  if not condition.allowed.has(reading.value) { return :unmet(condition) }
   :motion(motion) = reading.value else return none
   if @predates_order(condition.subject, reading) { return :stale(condition.subject) }
   if @switched_on.has(condition.subject) != (motion is :starting | :running) {
