@@ -100,6 +100,15 @@ test "equipment may be left on only in a safe state that says so" {
     .ends_with("Left on: pump\nRetreated to the safe state oiled at 00:00:51.\n")
 }
 
+test "a safe state doesn't count while a cutoff is held up" {
+  left_on = small_procedure
+    .replace("back out stop pump", "back out nothing")
+    .replace("back out stop turbine", "back out nothing")
+  spinning = "{left_on}\nsafe state spinning when pump running and turbine running"
+  expect log_of("at 30s abort", spinning).ends_with("safe state spinning at 00:00:31.\n")
+  expect log_of("at 30s abort", "on retreat stop pump\n{spinning}").contains("STRANDED")
+}
+
 test "a startup that runs out of time retreats" {
   log = log_of("at 0s set output 0 for 1h")
   expect log.contains("00:05:01 RETREAT: the target wasn't reached within 5m\n")
