@@ -23,15 +23,16 @@ pub spec fn Startup.ever_began(self, at: Int) -> Bool {
 
 // What's true of a startup between one second and the next.
 pub spec fn Startup.follows(self, plan: Procedure) -> Bool {
-  @stages.size == plan.steps.size and every at, step in plan.steps {
-    (if @ever_began(at) {
+  began_in_order = every at, step in plan.steps {
+    if @ever_began(at) {
       every earlier in step.after { @ever_began(earlier) }
-    } else {
-      true
-    })
-      and if @stages[at] is :working(_, work) {
-        work.actions == step.actions and work.holds == step.holds
-      }
+    }
+  }
+
+  began_in_order and @stages.size == plan.steps.size and every at, step in plan.steps {
+    if @stages[at] is :working(_, work) {
+      work.actions == step.actions and work.holds == step.holds
+    }
   }
 }
 
