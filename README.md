@@ -21,7 +21,7 @@ Time is simulated a second at a time, so a rehearsal ends at once, and the same 
 The exit code is 0 at the target, 1 in a safe state, 2 for bad input, 3 if the plant is *stranded* because the retreat couldn't reach a safe state in time, and 4 if output was lost.
 
 ## The files
-Each has one statement on a line, and `#` begins a comment. Declare a name before you use it. Times look like `90s` or `1h30m`, and numbers have up to three decimal places. A condition is `SENSOR >= N`, `SENSOR <= N`, `SENSOR in N..N`, `EQUIPMENT running` or `EQUIPMENT stopped`. Where a statement takes several things, join them with `and`.
+Each has one statement on a line, and `#` begins a comment. Declare a name before you use it. Times look like `90s` or `1h30m`, and numbers have up to three decimal places. A condition is `SENSOR >= N`, `SENSOR <= N`, `SENSOR in N..N`, `EQUIPMENT running` or `EQUIPMENT stopped`. Equipment counts as running or stopped only once it has confirmed its last order, so a `hold` or `keep` is lost when its equipment is ordered the other way. Where a statement takes several things, join them with `and`.
 
 | Plant | |
 |-|-|
@@ -75,11 +75,25 @@ An interlock refuses a `start` until the equipment's supports are running, and a
 It's the order that comes before the expiry. Equipment that's slow or jammed may follow it later, so allow for that in `valid for`, and limit it with `within`.
 
 ## What's proved
-- A step doesn't begin unless the steps that it comes after are done and unexpired, and fresh readings meet its `begin when` and `hold` conditions. Its first action is taken in the second that it begins, and is never left waiting for an interlock.
-- A steady period starts over whenever it sees a reading that's stale or out of range, and is never accepted with one inside it. That it looks every second is only tested.
-- A support is switched off only when everything that relies on it is switched off, and has freshly reported since then that it has stopped. Nothing is ever switched on while its support is switched off.
-- For a given temperature, the schedule is the hottest one that it has reached, or else the coldest. Passing it a fresh reading, and waiting out the time, are only tested.
-- A startup doesn't continue past a second that begins with a `hold` or `keep` lost or stale, and a retreat never turns back into a startup.
-- A rehearsal ends at the target or in a safe state only when fresh readings meet all of its conditions.
+Here a condition is *confirmed* if a fresh reading meets it. A report from equipment also has to have come after that equipment's last order, and agree with it.
 
-The rest is only tested: reading the files, the simulator, that ready steps do begin and expired ones are repeated, that the readings a step's actions use are fresh when it begins, the order of a retreat, that a rehearsal ends, the log and its totals, and live play. src/audit.tests checks generated procedures and faults against the plant's true state, second by second.
+- **Beginning.** A step doesn't begin unless the steps that it comes after are done and unexpired, its `begin when` and `hold` conditions are confirmed, and the readings for its `keep` and its actions are fresh. Its first action is taken in the second that it begins, and is never left waiting for an interlock.
+- **Finishing.** A step is done in the first second in which its actions have finished and its `keep` is confirmed. Expiry is counted from that second, and only doing the step again renews it.
+- **Actions.** None is skipped, in a step or in a back-out, and one that's underway is looked at in every second of the plant's time. A `start`, `stop` or `reach` ends just when it's confirmed, and a `wait` just when its time is up.
+- **Steady periods.** One ends only if its condition was confirmed in every one of its seconds, and starts over in any second that it isn't. That the step then moves on at once is only tested.
+- **Warming.** The schedule is chosen from a fresh reading. It's the hottest one that the reading has reached, or else the coldest, and the action ends just when that time is up.
+- **Interlocks.** An interlock lets equipment start just when its supports are confirmed running, and stop just when all that relies on it is confirmed stopped. Nothing is ever switched on while its support is switched off.
+- **Lost conditions.** No step has a turn in or after a second that begins with a `hold` or `keep` unconfirmed, an abort, or the startup limit passed. A step gives no order while its `hold` is unconfirmed, even if that's from an order earlier in the same second.
+- **Retreat.** Just the steps that ever began are backed out, and none starts to while a step that comes after it has yet to finish backing out. A retreat never turns back into a startup, and never outlasts its limit.
+- **Endings.** The target counts only when every step is done. A safe state counts only when every step that began has backed out in full, and each `on retreat stop` is done. Either way, all of its conditions are confirmed.
+
+The proofs begin after the files are read, and stop before the log and the exit code are written. They're about what the plant has reported, so a change that a slow or silent sensor hasn't reported goes unnoticed until its next report, or until the last one is stale.
+
+## What's only tested
+Reading the files, the simulator, that ready steps and back-outs do begin, that expired steps are repeated, that a trip or a `within` causes a retreat and that none begins without a cause, which of several safe states is named, that the command exits, the log and its totals, and live play.
+
+- src/audit.tests plays generated procedures and faults, with every kind of step statement and instruction. It checks each line of the log against the rules, from the plant's true state.
+- src/model.tests plays them on a plain model too, and expects the same events in the same seconds.
+- src/reports.tests tries each statement that takes a condition on a report that an order contradicts.
+
+A few things that the files' readers see to are also checked at run time, and would panic: that a step comes only after steps above it, that `warm by` and `set` name a sensor, and that a sensor's interval is at least a second.
