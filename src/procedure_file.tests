@@ -69,6 +69,11 @@ test "steps can't form a cycle, share a name or repeat a setting" {
   expect mistake_after("within 2m", "valid for 2m") == "this has already been given"
 }
 
+test "safe states can't share a name" {
+  expect mistake_after("step prime", "safe state oiled when oil >= 2\nstep prime")
+    == "there's already a safe state named 'oiled'"
+}
+
 test "warming has one schedule for every temperature" {
   expect mistake_after(" else cold 9m", "") == "expected 'else', but the line ends"
   expect mistake_after("else cold", "else mild 2m from 3 else cold")

@@ -74,6 +74,12 @@ test "a cutoff doesn't wait for its step's turn" {
   expect log.contains("00:00:30 valve cutoff: stops valve\n")
 }
 
+test "a cutoff that's given twice is carried out once" {
+  cutoff = "on retreat stop valve\n"
+  expect log_of("at 30s abort", "{cutoff}{cutoff}{small_procedure}")
+    == log_of("at 30s abort", "{cutoff}{small_procedure}")
+}
+
 test "a support stays on even if the procedure would stop it too soon" {
   careless = each(
     small_procedure.replace("lubricate and fuel", "fuel"),
