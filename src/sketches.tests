@@ -95,9 +95,12 @@ pub fn Script.cutoff(self) -> Machine? {
 
 // Plays to the end. After each second, passes on the plant's true state in it, and what was
 // printed.
-pub fn Script.play(self, watch: fn(Plant, Str, Rehearsal)) {
+pub fn Script.play(self, watch: fn(Plant, Str, Rehearsal)) { @play_with(@procedure_text(), watch) }
+
+// The same, with another procedure in place of its own.
+pub fn Script.play_with(self, procedure_text: Str, watch: fn(Plant, Str, Rehearsal)) {
   (station, names) = plant_file.parse(@plant_text())
-  var run = Rehearsal(station, procedure_file.parse(@procedure_text(), names), [])
+  var run = Rehearsal(station, procedure_file.parse(procedure_text, names), [])
   while run.outcome() is none {
     now = run.station.now.seconds()
     expect now <= startup_limit + retreat_limit + 2
@@ -128,7 +131,7 @@ fn Script.plant_text(self) -> Text {
     """
 }
 
-fn Script.procedure_text(self) -> Text {
+pub fn Script.procedure_text(self) -> Text {
   var text = "readings stale after {max_age}s\ntarget {@target.text()}\n"
   text += "startup limit {startup_limit}s\nretreat limit {retreat_limit}s\n"
   if @standby is some(check) { text += "safe state standby when {check.text()}\n" }
