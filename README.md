@@ -33,7 +33,7 @@ Each has one statement on a line, and `#` begins a comment. Declare a name befor
 |-|-|
 | `readings stale after TIME`, `startup limit TIME`, `retreat limit TIME` | All three are required. |
 | `target CONDITIONS` | What has to be true once every step is done. |
-| `safe state NAME [when CONDITIONS]` | One or more. Equipment that it doesn't mention has to be stopped. |
+| `safe state NAME [when CONDITIONS]` | One or more, each with its own name. Equipment that it doesn't mention has to be stopped. |
 | `on retreat stop EQUIPMENT` | Stop it as soon as a retreat begins, and all that relies on it has stopped. |
 | `step NAME` | Begins a step, which has the statements below. |
 

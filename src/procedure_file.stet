@@ -28,11 +28,20 @@ fn Draft.add_statement(edit self, edit line: Line, names: Names) {
   if line.accept("startup limit") { return set_once(edit @startup_limit, edit line) }
   if line.accept("retreat limit") { return set_once(edit @retreat_limit, edit line) }
   if line.accept("target") { return @target.append(read_conditions(edit line, names)) }
-  if line.accept("on retreat stop") { return @cutoffs.push(line.name_of(:equipment, names)) }
-  if line.accept("safe state") { return @safe_states.push(read_safe_state(edit line, names)) }
+  if line.accept("on retreat stop") { return @cutoffs.push_unique(line.name_of(:equipment, names)) }
+  if line.accept("safe state") { return @add_safe_state(edit line, names) }
   if line.accept("step") { return @open_step(edit line) }
   if @steps.is_empty() { fail line.expected("a setting or a step") }
   @steps[@steps.size - 1].add_statement(edit line, names, @positions)
+}
+
+fn Draft.add_safe_state(edit self, edit line: Line, names: Names) {
+  state = read_safe_state(edit line, names)
+  if @safe_states.any(other => other.name == state.name) {
+    fail line.mistake("there's already a safe state named '{state.name}'")
+  }
+
+  @safe_states.push(state)
 }
 
 fn Draft.open_step(edit self, edit line: Line) {
