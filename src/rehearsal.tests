@@ -161,6 +161,13 @@ test "a step may use all of its time limit, and no more" {
     == "00:00:56 RETREAT: step roll wasn't done within 53s"
 }
 
+test "a jam lasts to the end of its last second" {
+  expect retreat_in(log_of("at 0s jam valve for 1s"))
+    == "00:00:01 RETREAT: valve is stopped, though it's switched on"
+  expect log_of("at 30s abort\nat 30s jam turbine for 5s")
+    .contains("00:00:55 roll back-out: done\n")
+}
+
 test "a valve that's jammed shut isn't safe while it's still switched on" {
   log = log_of(
     "at 0s jam valve for 1m",
