@@ -65,3 +65,34 @@ test "jammed equipment ignores its orders, and tripped equipment runs down" {
   station.inject(:trip("pump"))
   expect station.watch("pump", 4, ["pump"]) == "stopping stopping stopped stopped"
 }
+
+type Seconds = Int where 0 <= it <= 8
+
+test "a jam puts a start or a stop back by just its length" (after: Seconds, length: Seconds) {
+  var free = plant_file.parse(pump_plant).0
+  orders: List<Text> = if each(true, false) { ["pump"] } else { [] }
+  if orders.is_empty() { _ = free.watch("pump", 2, ["pump"]) }
+  _ = free.watch("pump", after, orders)
+
+  var jammed = copy free
+  jammed.inject(:jam("pump", length * 1s))
+  _ = jammed.watch("pump", length, orders)
+  expect jammed.machines == free.machines
+  expect jammed.watch("pump", 4, orders) == free.watch("pump", 4, orders)
+}
+
+test "a silence or a held level lasts for just its length" (after: Seconds, length: Seconds) {
+  var station = plant_file.parse(pump_plant).0
+  _ = station.watch("oil", after)
+  lasts = (length + 1) * 1s
+  (fault, subject, seen): (Fault, Str, Str) = each(
+    (:silence("oil", lasts), "oil", "stale"),
+    (:silence("pump", lasts), "pump", "stale"),
+    (:set("oil", 9, lasts), "oil", "9"),
+  )
+
+  // Watching begins in the second after the fault.
+  station.inject(fault)
+  expect station.watch(subject, length).words().all(word => word == seen)
+  expect station.watch(subject, 1) != seen
+}
