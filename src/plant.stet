@@ -58,12 +58,14 @@ pub fn Plant.advance(edit self, switched_on: Set<Text>) {
   require (@now + tick) - @now == tick  // A Moment runs out after 18,000 years.
   claim @now - old @now == tick
 
-  @now += tick
+  // A jam stops a machine moving in the second that's ending.
   for name, edit machine in @machines {
     if is_affected(@stuck_until, name, @now) { continue }
     machine.advance(switched_on.has(name) and not @tripped.has(name))
   }
 
+  // A held level is still shown in the second that's beginning.
+  @now += tick
   for name, edit sensor in @sensors {
     if not is_affected(@stuck_until, name, @now) { sensor.advance(@machines, @now) }
   }

@@ -61,7 +61,7 @@ test "a silenced sensor doesn't report" {
 test "jammed equipment ignores its orders, and tripped equipment runs down" {
   var station = plant_file.parse(pump_plant).0
   station.inject(:jam("pump", 3s))
-  expect station.watch("pump", 4, ["pump"]) == "stopped stopped starting running"
+  expect station.watch("pump", 5, ["pump"]) == "stopped stopped stopped starting running"
   station.inject(:trip("pump"))
   expect station.watch("pump", 4, ["pump"]) == "stopping stopping stopped stopped"
 }
