@@ -14,6 +14,10 @@ test "a condition is written as it's read" {
   expect reread(text) == text
 }
 
+test "a range with a dot too many isn't read as a narrower one" {
+  expect reread("oil in 0...5") == "1: expected a rising range such as 2..3.5, but found '0...5'"
+}
+
 test "comments, blank lines, indents and a byte-order mark are skipped" {
   expect reread("\u{feff}# oil\r\n\r\n\t oil  >= 1 # bar\r\n") == "oil >= 1"
 }
