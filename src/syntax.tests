@@ -18,6 +18,17 @@ test "a range with a dot too many isn't read as a narrower one" {
   expect reread("oil in 0...5") == "1: expected a rising range such as 2..3.5, but found '0...5'"
 }
 
+test "a range means the two numbers that it was written from, or is refused" {
+  low = each("-2", "-2.", "-.5", "0", "0.", "0.1")
+  high = each(".5", "0.5", "5", "5.", "25.5")
+  range = parse_range("{low}..{high}")
+  if low.ends_with(".") or high.starts_with(".") {
+    expect range is none
+  } else {
+    expect range is some(:between(from, to)) and Level.read(low) == from and Level.read(high) == to
+  }
+}
+
 test "comments, blank lines, indents and a byte-order mark are skipped" {
   expect reread("\u{feff}# oil\r\n\r\n\t oil  >= 1 # bar\r\n") == "oil >= 1"
 }
