@@ -124,6 +124,7 @@ fn Line.range(edit self) -> Allowed {
 }
 
 fn parse_range(word: Str) -> Allowed? {
+  if word.contains("...") { return none }  // 0...5 could end at 5 or at .5.
   (first, second) = word.cut_text("..")
   low = try Level.read(first)
   high = try Level.read(try second)
