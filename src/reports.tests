@@ -110,3 +110,15 @@ test "a step gives no order in the second that another branch switches what it h
   expect not log.contains("starts valve")
   expect log.contains("00:00:05 fuel: waiting for a fresh reading of igniter\n00:00:06 RETREAT")
 }
+
+test "no step begins once an order has contradicted what another step holds or keeps" {
+  statements = each("hold igniter running, wait 9s", "keep igniter running")
+  next = "step purge, wait 5s, back out nothing, step light, after purge, back out nothing"
+  cues = each(faults_or_none)
+  expect log_of("{statements}, {next.replace("5s", "4s")}, start valve", cues)
+    .contains("00:00:04 light: starts valve\n")
+
+  log = log_of("{statements}, {next}, start valve", cues)
+  expect not log.contains("light: begins") and not log.contains("starts valve")
+  expect log.contains("00:00:05 light: waiting for a fresh reading of igniter\n00:00:06 RETREAT")
+}
