@@ -105,6 +105,7 @@ fn Auditor.check_step_line(edit self, at: Int, what: Str) {
 }
 
 fn Auditor.check_ready(self, at: Int) {
+  @check_nothing_is_lost()
   sketch = @script.steps[at]
   expect @script.prerequisites(at).all(earlier => @is_valid(earlier))
   expect @seen.allows(sketch.begin_when) and @seen.allows(sketch.hold)

@@ -49,7 +49,7 @@ pub fn Phase.next(
 
   // A startup goes no further once a condition is lost, it's aborted or its time is up.
   claim if result is :starting(_) | :ended(:at_target) and (old self) is :starting(climb) {
-    watchdog.nothing_is_lost(climb, plan, panel, old controls.board)
+    climb.has_lost_nothing(plan, panel, old controls.board)
       and not is_aborted
       and panel.now <= moment_at(plan.startup_limit)
   }

@@ -114,6 +114,21 @@ spec fn Startup.is_prepared(self, step: Step, plan: Procedure, now: Moment) -> B
   }
 }
 
+// Everything that has to keep holding at this point is shown by a reading that can be trusted.
+pub spec fn Startup.has_lost_nothing(self, plan: Procedure, panel: Panel, board: Switchboard) -> Bool {
+  every at in 0..plan.steps.size { @is_sound(at, plan, panel, board) }
+}
+
+pub spec fn Startup.is_sound(self, at: Int, plan: Procedure, panel: Panel, board: Switchboard) -> Bool {
+  step = plan.steps.get(at) else return false
+  stage = @stages.get(at) else return false
+  match stage {
+    :waiting => true
+    :working(_, _) => board.trusts_all(step.holds, panel)
+    :done(finished) => not step.is_valid(finished, panel.now) or board.trusts_all(step.keeps, panel)
+  }
+}
+
 // What the spec asks of a step that's about to begin.
 spec fn Startup.is_ready(
   self,
@@ -126,6 +141,7 @@ spec fn Startup.is_ready(
     and board.trusts_all(step.begin_when, panel)
     and board.trusts_all(step.holds, panel)
     and can_see(step, panel)
+    and @has_lost_nothing(plan, panel, board)
 }
 
 spec fn can_see(step: Step, panel: Panel) -> Bool {

@@ -12,33 +12,6 @@ pub type Cause =
   | step_overran(step: Text, limit: Duration)
   | startup_overran(limit: Duration)
 
-// Everything that has to keep holding at this point is shown by a reading that can be trusted.
-pub spec fn nothing_is_lost(
-  climb: Startup,
-  plan: Procedure,
-  panel: Panel,
-  board: Switchboard,
-) -> Bool {
-  every at in 0..plan.steps.size { step_is_sound(at, climb, plan, panel, board) }
-}
-
-spec fn step_is_sound(
-  at: Int,
-  climb: Startup,
-  plan: Procedure,
-  panel: Panel,
-  board: Switchboard,
-) -> Bool {
-  step = plan.steps.get(at) else return false
-  stage = climb.stages.get(at) else return false
-  match stage {
-    :waiting => true
-    :working(_, _) => board.trusts_all(step.holds, panel)
-    :done(finished) => (step.valid_for is some(lifetime) and panel.now - finished >= lifetime)
-      or board.trusts_all(step.keeps, panel)
-  }
-}
-
 pub fn cause_to_retreat(
   climb: Startup,
   plan: Procedure,
@@ -46,7 +19,7 @@ pub fn cause_to_retreat(
   board: Switchboard,
 ) -> Cause? {
   claim if result is none {
-    nothing_is_lost(climb, plan, panel, board) and panel.now <= moment_at(plan.startup_limit)
+    climb.has_lost_nothing(plan, panel, board) and panel.now <= moment_at(plan.startup_limit)
   }
 
   if board.dropped_out(panel) is some(equipment) { return :dropped_out(equipment) }
@@ -68,7 +41,7 @@ fn step_trouble(
   panel: Panel,
   board: Switchboard,
 ) -> Cause? {
-  claim if result is none { step_is_sound(at, climb, plan, panel, board) }
+  claim if result is none { climb.is_sound(at, plan, panel, board) }
 
   step = plan.steps[at]
   match climb.stages[at] {
