@@ -77,7 +77,7 @@ It's the order that comes before the expiry. Equipment that's slow or jammed may
 ## What's proved
 Here a condition is *confirmed* if a fresh reading meets it. A report from equipment also has to have come after that equipment's last order, and agree with it.
 
-- **Beginning.** A step doesn't begin unless the steps that it comes after are done and unexpired, its `begin when` and `hold` conditions are confirmed, and the readings for its `keep` and its actions are fresh. Its first action is taken in the second that it begins, and is never left waiting for an interlock.
+- **Beginning.** A step doesn't begin unless the steps that it comes after are done and unexpired, its `begin when` and `hold` conditions are confirmed, and the readings for its `keep` and its actions are fresh. Every other step's `hold` and `keep` has to be confirmed too while it applies, even after an order earlier in the same second. Its first action is taken in the second that it begins, and is never left waiting for an interlock.
 - **Finishing.** A step is done in the first second in which its actions have finished and its `keep` is confirmed. Expiry is counted from that second, and only doing the step again renews it.
 - **Actions.** None is skipped, in a step or in a back-out, and one that's underway is looked at in every second of the plant's time. A `start`, `stop` or `reach` ends just when it's confirmed, and a `wait` just when its time is up.
 - **Steady periods.** One ends only if its condition was confirmed in every one of its seconds, and starts over in any second that it isn't. That the step then moves on at once is only tested.

@@ -37,11 +37,19 @@ fn Model.is_valid(self, at: Int) -> Bool {
   @steps[at] is :done(finished) and @seen.now < finished + (@script.steps[at].valid_for else 1000)
 }
 
-fn Model.must_retreat(self) -> Bool {
+fn Model.has_lost_a_condition(self) -> Bool {
   for at, sketch in @script.steps {
     if @is_valid(at) and not @seen.allows(sketch.keep) { return true }
+    if @steps[at] is :working(_, _) and not @seen.allows(sketch.hold) { return true }
+  }
+
+  false
+}
+
+fn Model.must_retreat(self) -> Bool {
+  if @has_lost_a_condition() { return true }
+  for at, sketch in @script.steps {
     :working(since, _) = @steps[at] else continue
-    if not @seen.allows(sketch.hold) { return true }
     if sketch.time_limit is some(limit) and @seen.now > since + limit { return true }
   }
 
@@ -94,6 +102,7 @@ fn Model.can_begin(self, at: Int) -> Bool {
     and @seen.can_see(sketch.keep)
     and sketch.acts.all(act => @seen.can_see(act.check()))
     and sketch.acts.first_items(1).all(act => not is_interlocked(act, @seen))
+    and not @has_lost_a_condition()
 }
 
 fn Model.go_down(edit self) -> Outcome? {

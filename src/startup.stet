@@ -3,7 +3,7 @@
 import ./delays { Delay }
 import ./journal { Journal }
 import ./procedure { Procedure, Step }
-import ./readings { Panel }
+import ./readings { Condition, Panel }
 import ./routine { Controls, Routine }
 import ./switchboard { Switchboard }
 import ./units { clock_text, tick }
@@ -115,11 +115,22 @@ spec fn Startup.is_prepared(self, step: Step, plan: Procedure, now: Moment) -> B
 }
 
 // Everything that has to keep holding at this point is shown by a reading that can be trusted.
-pub spec fn Startup.has_lost_nothing(self, plan: Procedure, panel: Panel, board: Switchboard) -> Bool {
+pub spec fn Startup.has_lost_nothing(
+  self,
+  plan: Procedure,
+  panel: Panel,
+  board: Switchboard,
+) -> Bool {
   every at in 0..plan.steps.size { @is_sound(at, plan, panel, board) }
 }
 
-pub spec fn Startup.is_sound(self, at: Int, plan: Procedure, panel: Panel, board: Switchboard) -> Bool {
+pub spec fn Startup.is_sound(
+  self,
+  at: Int,
+  plan: Procedure,
+  panel: Panel,
+  board: Switchboard,
+) -> Bool {
   step = plan.steps.get(at) else return false
   stage = @stages.get(at) else return false
   match stage {
@@ -237,6 +248,29 @@ fn Startup.obstacle(self, step: Step, plan: Procedure, panel: Panel, board: Swit
     else board.first_doubt(step.holds, panel)
     else blind_spot(step, panel)
     else interlock(step, panel, board)
+    else @lost_condition(plan, panel, board)
+}
+
+// The watchdog looked as the second began, but a step above may have given an order since.
+fn Startup.lost_condition(self, plan: Procedure, panel: Panel, board: Switchboard) -> Delay? {
+  claim (result is none) == @has_lost_nothing(plan, panel, board)
+
+  for at in 0..plan.steps.size {
+    if board.first_doubt(@standing_conditions(at, plan, panel.now), panel) is some(delay) {
+      return delay
+    }
+  }
+
+  none
+}
+
+// Returns what has to stay true for the step at this point.
+pub fn Startup.standing_conditions(self, at: Size, plan: Procedure, now: Moment) -> [Condition] {
+  match @stages[at] {
+    :waiting => []
+    :working(_, _) => plan.steps[at].holds
+    :done(_) => if @has_expired(at, plan, now) { [] } else { plan.steps[at].keeps }
+  }
 }
 
 // A step mustn't open a valve and only then find that it can't see the flame.

@@ -44,25 +44,14 @@ fn step_trouble(
   claim if result is none { climb.is_sound(at, plan, panel, board) }
 
   step = plan.steps[at]
-  match climb.stages[at] {
-    :waiting => none
-    :working(since, _) => {
-      if first_lost(step.name, step.holds, panel, board) is some(cause) { return cause }
-      limit = try step.time_limit
-      if panel.now - since > limit { :step_overran(step.name, limit) } else { none }
-    }
-    :done(_) => {
-      if climb.has_expired(at, plan, panel.now) {
-        none
-      } else {
-        first_lost(step.name, step.keeps, panel, board)
-      }
-    }
+  standing = climb.standing_conditions(at, plan, panel.now)
+  if standing.first_where(condition => board.doubt(condition, panel) is not none) is some(lost) {
+    return :lost(step.name, lost)
   }
-}
 
-fn first_lost(step: Str, conditions: [Condition], panel: Panel, board: Switchboard) -> Cause? {
-  :lost(step, try conditions.first_where(condition => board.doubt(condition, panel) is not none))
+  :working(since, _) = climb.stages[at] else return none
+  limit = try step.time_limit
+  if panel.now - since > limit { :step_overran(step.name, limit) } else { none }
 }
 
 pub fn Cause.text(self, panel: Panel) -> Text {
