@@ -176,3 +176,43 @@ test "a valve that's jammed shut isn't safe while it's still switched on" {
   expect log.contains("safe state shut_down: waiting for valve to follow its last order\n")
   expect log.contains("STRANDED")
 }
+
+// The flame reports at 0s, before the valve opens, and next at 10s. It dies down by 14s.
+fn slow_flame_log(cues: Str) -> Text {
+  (station, names) = plant_file.parse("""
+    equipment valve starts in 2s stops in 3s
+    sensor flame reads 0 every 10s
+      toward 100 at 6000 per minute while valve
+      toward 0 at 600 per minute
+    """)
+  plan = procedure_file.parse(
+    """
+      readings stale after 10s
+      startup limit 30s
+      retreat limit 30s
+      target flame <= 0
+      safe state off when flame <= 0
+      step light
+        start valve
+        wait 5s
+        back out stop valve
+      """,
+    names,
+  )
+  var run = Rehearsal(station, plan, scenario.parse(cues, names))
+  var log = ""
+  while run.outcome() is none { log += run.play_tick() }
+  log
+}
+
+test "a safe state isn't shown by a reading from before the back-out was done" {
+  log = slow_flame_log("at 4s abort")
+  expect log.contains("00:00:07 safe state off: waiting for a fresh reading of flame\n")
+  expect log.ends_with("Retreated to the safe state off at 00:00:20.\n")
+}
+
+test "nor is the target by one from before the last step was" {
+  log = slow_flame_log("")
+  expect log.contains("00:00:07 the target: waiting for a fresh reading of flame\n")
+  expect not log.contains("Reached the target")
+}
