@@ -27,6 +27,8 @@ data Auditor {
   history: List<List<Check>> = [],
   is_retreating: Bool = false,
   is_cut_off: Bool = false,
+  // When the retreat began, or a step, a back-out or a cutoff was last done.
+  last_work_at: Int = 0,
 }
 
 fn Auditor.check_second(edit self, truth: Plant, news: Str, run: Rehearsal) {
@@ -43,6 +45,7 @@ fn Auditor.check_second(edit self, truth: Plant, news: Str, run: Rehearsal) {
     if who.strip_suffix(" back-out")?.to_int() is some(at) { @check_back_out_line(at, what) }
     if who.ends_with(" cutoff") and what == "done" { @check_cutoff() }
     if order_in(what) is some(order) { @check_order(order) }
+    if who == "RETREAT" or what.starts_with("done") { @last_work_at = @seen.now }
   }
 
   for edit step in @steps {
@@ -199,13 +202,14 @@ fn Auditor.check_switches(self, truth: Plant, switched_on: Set<Text>) {
 fn Auditor.check_outcome(self, outcome: Outcome, truth: Plant) {
   if outcome is :at_target {
     expect @seen.vouches_for(@script.target) and @steps.all(step => step.done_at is not none)
+    expect @seen.has_heard_since(@script.target, @last_work_at)
   }
 
   if outcome is :safe(state) {
     expect @steps.all(step => not step.owes_back_out)
     expect @is_cut_off or @script.cutoff() is none
     condition = if state == "standby" { @script.standby } else { none }
-    expect @seen.allows(condition)
+    expect @seen.allows(condition) and @seen.has_heard_since(condition, @last_work_at)
     expect Machine.all.all(machine => is_at_rest(truth, machine) or condition == :running(machine))
   }
 }

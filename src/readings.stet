@@ -52,6 +52,14 @@ pub spec fn Panel.shows(self, condition: Condition) -> Bool {
   }
 }
 
+// Each sensor that the conditions name has reported at or after that moment.
+pub spec fn Panel.has_heard_since(self, conditions: [Condition], moment: Moment) -> Bool {
+  every condition in conditions {
+    condition.allowed is :motion(_)
+      or (@latest.get(condition.subject) is some(reading) and reading.taken_at >= moment)
+  }
+}
+
 // Returns none if the subject's reading is stale, or if it has never reported.
 pub fn Panel.fresh(self, subject: Str) -> Reading? {
   claim (result is not none) == @is_fresh(subject)

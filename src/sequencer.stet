@@ -82,10 +82,12 @@ pub fn Phase.next(
       }
   }
 
-  // The target counts only once every step is done.
+  // The target counts only once every step is done, and its sensors have reported since.
   claim if (old self) is not :ended(_) and result is :ended(:at_target) {
     last Startup.is_done(climb) returned true
-      and every at in 0..plan.steps.size { climb.stages.get(at) is some(:done(_)) }
+      and every at in 0..plan.steps.size {
+        climb.stages.get(at) is some(:done(finished)) and panel.has_heard_since(plan.target, finished)
+      }
   }
 
   // An ending is announced only when fresh readings show it, and no order contradicts them.

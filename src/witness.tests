@@ -69,9 +69,15 @@ pub fn Witness.has_dropped_out(self, machine: Machine) -> Bool {
     and @reports.get(machine.name)?.is_unpowered == true
 }
 
-// These two are true of a statement that a step leaves out.
+// These three are true of a statement that a step leaves out.
 pub fn Witness.allows(self, check: Check?) -> Bool { @vouches_for(check else return true) }
 
 pub fn Witness.can_see(self, check: Check?) -> Bool {
   @is_fresh((check else return true).subject())
+}
+
+// This asks nothing of a machine, whose report has to follow its own last order instead.
+pub fn Witness.has_heard_since(self, check: Check?, second: Int) -> Bool {
+  some(:high(gauge)) = check else return true
+  @reports.get(gauge.name) is some(report) and report.at >= second
 }
