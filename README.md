@@ -85,7 +85,7 @@ Here a condition is *confirmed* if a fresh reading meets it. A report from equip
 - **Interlocks.** An interlock lets equipment start just when its supports are confirmed running, and stop just when all that relies on it is confirmed stopped. Nothing is ever switched on while its support is switched off.
 - **Lost conditions.** No step has a turn in or after a second that begins with a `hold` or `keep` unconfirmed, an abort, or the startup limit passed. A step gives no order while its `hold` is unconfirmed, even if that's from an order earlier in the same second.
 - **Retreat.** Just the steps that ever began are backed out, and none starts to while a step that comes after it has yet to finish backing out. A retreat never turns back into a startup, and never outlasts its limit.
-- **Endings.** The target counts only when every step is done. A safe state counts only when every step that began has backed out in full, and each `on retreat stop` is done. Either way, all of its conditions are confirmed.
+- **Endings.** The target counts only when every step is done. A safe state counts only when every step that began has backed out in full, and each `on retreat stop` is done. Either way, all of its conditions are confirmed, and each sensor that they name has reported since that work was done.
 
 The proofs begin after the files are read, and stop before the log and the exit code are written. They're about what the plant has reported, so a change that a slow or silent sensor hasn't reported goes unnoticed until its next report, or until the last one is stale.
 

@@ -19,6 +19,8 @@ data Model {
   back_outs: Map<Int, Job> = Map(),
   cutoff: Job? = none,
   retreating_since: Int? = none,
+  // The last second that had an event. An ending needs readings from then on.
+  busy_at: Int = 0,
   events: List<Text> = [],
 }
 
@@ -80,8 +82,13 @@ fn Model.go_up(edit self) -> Outcome? {
     }
   }
 
+  if not @events.is_empty() { @busy_at = @seen.now }
   is_done = @steps.all(step => step is :done(_))
-  if is_done and @seen.vouches_for(@script.target) { :at_target } else { none }
+  if is_done and @can_end_on(@script.target) { :at_target } else { none }
+}
+
+fn Model.can_end_on(self, condition: Check?) -> Bool {
+  @seen.allows(condition) and @seen.has_heard_since(condition, @busy_at)
 }
 
 fn Model.steps_after(self, at: Int) -> List<Int> {
@@ -122,13 +129,14 @@ fn Model.go_down(edit self) -> Outcome? {
     }
   }
 
+  if not @events.is_empty() { @busy_at = @seen.now }
   if @cutoff is not none or not @back_outs.is_empty() { return none }
   if @script.standby is some(check) and @is_safe(check) { return :safe("standby") }
   if @is_safe(none) { :safe("off") } else { none }
 }
 
 fn Model.is_safe(self, condition: Check?) -> Bool {
-  @seen.allows(condition) and Machine.all.all(machine => {
+  @can_end_on(condition) and Machine.all.all(machine => {
     condition == :running(machine) or @seen.vouches_for(:stopped(machine))
   })
 }

@@ -69,6 +69,19 @@ pub fn Panel.fresh(self, subject: Str) -> Reading? {
   if @now - reading.taken_at > @max_age { none } else { reading }
 }
 
+// Returns a sensor that the conditions name, and that hasn't reported since that moment.
+pub fn Panel.unheard_since(self, conditions: [Condition], moment: Moment) -> Text? {
+  claim (result is none) == @has_heard_since(conditions, moment)
+
+  for condition in conditions {
+    if condition.allowed is :motion(_) { continue }
+    reading = @latest.get(condition.subject) else return condition.subject
+    if reading.taken_at < moment { return condition.subject }
+  }
+
+  none
+}
+
 pub fn Panel.judge(self, condition: Condition) -> Verdict {
   claim (result is :met) == @shows(condition)
   claim (result is :stale) == not @is_fresh(condition.subject)

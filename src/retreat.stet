@@ -11,6 +11,8 @@ type Duty = not_owed | pending(Routine) | finished(ProofOnly<Routine>)
 
 pub type Retreat {
   pub readonly since: Moment,
+  // The last second in which it had something to do, or else the one that it began in.
+  pub readonly busy_at: Moment,
   cutoffs: List<Duty>,
   back_outs: List<Duty>,
   followers: List<List<Size>>,
@@ -32,6 +34,11 @@ pub spec fn Retreat.has_cut_off(self, plan: Procedure) -> Bool {
   every at, equipment in plan.cutoffs {
     @cutoffs.get(at) is some(duty) and duty is :finished(_) and duty.is_to_do([:stop(equipment)])
   }
+}
+
+// What `busy_at` has to be after the retreat's turn in this second.
+pub spec fn Retreat.busy_by(self, now: Moment) -> Moment {
+  if any duty in @cutoffs + @back_outs { duty is :pending(_) } { now } else { @busy_at }
 }
 
 spec fn Duty.is_to_do(self, actions: [Action]) -> Bool {
@@ -75,7 +82,7 @@ pub spec fn Retreat.is_current(self, moment: Moment) -> Bool {
 
 pub fn Retreat.new(abandoned: Startup, plan: Procedure, now: Moment) -> Retreat {
   proved require abandoned.follows(plan)
-  claim result.follows(plan) and result.since == now
+  claim result.follows(plan) and result.since == now and result.busy_at == now
   claim every at in 0..plan.steps.size { result.includes(at) == abandoned.ever_began(at) }
 
   back_outs = List.filled_by(plan.steps.size, at => {
@@ -88,14 +95,16 @@ pub fn Retreat.new(abandoned: Startup, plan: Procedure, now: Moment) -> Retreat 
   })
 
   cutoffs = plan.cutoffs.map(name => Duty.pending(Routine("{name} cutoff", [:stop(name)])))
-  Retreat { since: now, cutoffs, back_outs, followers: plan.followers() }
+  Retreat { since: now, busy_at: now, cutoffs, back_outs, followers: plan.followers() }
 }
 
 pub fn Retreat.advance(edit self, plan: Procedure, panel: Panel, edit controls: Controls) {
   proved require @follows(plan) and @is_current(panel.now - tick)
   claim @follows(plan) and @is_current(panel.now) and @since == old @since
   claim every at in 0..plan.steps.size { @includes(at) == (old self).includes(at) }
+  claim @busy_at == (old self).busy_by(panel.now)
 
+  if not @is_done() { @busy_at = panel.now }
   for edit cutoff in @cutoffs { cutoff.pursue(panel, edit controls) }
 
   for at in reverse 0..plan.steps.size {

@@ -1,9 +1,11 @@
 // Drives a procedure to its end. It knows the plant only through the panel.
+import ./delays { Delay }
 import ./procedure { Procedure }
-import ./readings { Panel }
+import ./readings { Condition, Panel }
 import ./retreat { Retreat }
 import ./routine { Controls }
 import ./startup { Startup }
+import ./switchboard { Switchboard }
 import ./units { moment_at, tick }
 import ./watchdog { Cause }
 
@@ -34,6 +36,11 @@ spec fn Phase.ever_began(self, at: Int) -> Bool {
     :retreating(descent) => descent.includes(at)
     :ended(_) => false
   }
+}
+
+// The last second, up to this one, in which a retreat has had something to do.
+spec fn Phase.retreat_busy_by(self, now: Moment) -> Moment {
+  if self is :retreating(descent) { descent.busy_by(now) } else { now }
 }
 
 // Takes one tick's decisions, and returns the phase for the next.
@@ -84,10 +91,9 @@ pub fn Phase.next(
 
   // The target counts only once every step is done, and its sensors have reported since.
   claim if (old self) is not :ended(_) and result is :ended(:at_target) {
-    last Startup.is_done(climb) returned true
-      and every at in 0..plan.steps.size {
-        climb.stages.get(at) is some(:done(finished)) and panel.has_heard_since(plan.target, finished)
-      }
+    last Startup.is_done(climb) returned true and every at in 0..plan.steps.size {
+      climb.stages.get(at) is some(:done(finished)) and panel.has_heard_since(plan.target, finished)
+    }
   }
 
   // An ending is announced only when fresh readings show it, and no order contradicts them.
@@ -95,9 +101,16 @@ pub fn Phase.next(
     controls.board.trusts_all(plan.target, panel)
   }
 
+  // A safe state's sensors also have to have reported since the retreat's work was done.
+  claim if result is :retreating(descent) {
+    descent.busy_at == (old self).retreat_busy_by(panel.now)
+  }
+
   claim if (old self) is not :ended(_) and result is :ended(:safe(name)) {
     any state in plan.safe_states {
-      state.name == name and controls.board.trusts_all(state.conditions, panel)
+      state.name == name
+        and controls.board.trusts_all(state.conditions, panel)
+        and panel.has_heard_since(state.conditions, (old self).retreat_busy_by(panel.now))
     }
   }
 
@@ -123,7 +136,8 @@ fn go_up(take climb: Startup, plan: Procedure, panel: Panel, edit controls: Cont
 
   climb.advance(plan, panel, edit controls)
   if climb.is_done() {
-    delay = controls.board.first_doubt(plan.target, panel) else return :ended(:at_target)
+    delay = ending_doubt(plan.target, climb.last_done_at(), panel, controls.board)
+      else return :ended(:at_target)
     controls.log.explain("the target", delay, panel)
   }
 
@@ -138,14 +152,26 @@ fn go_down(take descent: Retreat, plan: Procedure, panel: Panel, edit controls: 
   if not descent.is_done() { return :retreating(descent) }
 
   reached = plan.safe_states.first_where(
-    state => controls.board.first_doubt(state.conditions, panel) is none
+    state => ending_doubt(state.conditions, descent.busy_at, panel, controls.board) is none
   )
   if reached is some(state) { return :ended(:safe(state.name)) }
   for state in plan.safe_states {
-    delay =
-      controls.board.first_doubt(state.conditions, panel) else panic("no safe state was reached")
+    delay = ending_doubt(state.conditions, descent.busy_at, panel, controls.board)
+      else panic("no safe state was reached")
     controls.log.explain("safe state {state.name}", delay, panel)
   }
 
   :retreating(descent)
+}
+
+// Returns why an ending can't be announced. A slow sensor has to report once more after the work is
+// done, or the ending could rest on a reading from before the plant was switched.
+fn ending_doubt(
+  conditions: [Condition],
+  done_at: Moment,
+  panel: Panel,
+  board: Switchboard,
+) -> Delay? {
+  if board.first_doubt(conditions, panel) is some(delay) { return delay }
+  :stale(try panel.unheard_since(conditions, done_at))
 }

@@ -102,6 +102,20 @@ pub fn Startup.advance(edit self, plan: Procedure, panel: Panel, edit controls: 
 
 pub fn Startup.is_done(self) -> Bool { @stages.all(stage => stage is :done(_)) }
 
+// Returns the last second in which a step was done.
+pub fn Startup.last_done_at(self) -> Moment {
+  claim every stage in @stages {
+    if stage is :done(finished) { finished <= result }
+  }
+
+  var latest = Moment.epoch()
+  for stage in @stages {
+    if stage is :done(finished) { latest = max(latest, finished) }
+  }
+
+  latest
+}
+
 pub fn Startup.has_begun(self, at: Size) -> Bool {
   @stages[at] is not :waiting or @repeated.has(at)
 }
