@@ -42,6 +42,8 @@ pub fn Rehearsal.outcome(self) -> Outcome? {
 
 // This takes effect in the next tick.
 pub fn Rehearsal.instruct(edit self, instruction: Instruction) {
+  claim @is_aborted == (old @is_aborted or instruction is :abort)
+
   @controls.log.note(@station.now, "INSTRUCTOR", instruction.text())
   match instruction {
     :fault(fault) => @station.inject(fault)
@@ -53,6 +55,10 @@ pub fn Rehearsal.instruct(edit self, instruction: Instruction) {
 pub fn Rehearsal.play_tick(edit self) -> Text {
   require @outcome() is none
   claim @panel.now == old @station.now and @station.now - @panel.now == tick
+
+  // An abort isn't forgotten, and ends the startup in this tick.
+  claim if old @is_aborted { @is_aborted }
+  claim if @is_aborted { @phase is not :starting(_) | :ended(:at_target) }
 
   while @cues.last() is some(cue) and cue.at <= @station.now {
     @instruct(cue.instruction)

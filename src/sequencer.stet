@@ -38,6 +38,11 @@ spec fn Phase.ever_began(self, at: Int) -> Bool {
   }
 }
 
+// When a retreat began, if there's one in this second.
+spec fn Phase.retreat_since(self, now: Moment) -> Moment {
+  if self is :retreating(descent) { descent.since } else { now }
+}
+
 // The last second, up to this one, in which a retreat has had something to do.
 spec fn Phase.retreat_busy_by(self, now: Moment) -> Moment {
   if self is :retreating(descent) { descent.busy_by(now) } else { now }
@@ -68,10 +73,13 @@ pub fn Phase.next(
         and panel.now - descent.since <= plan.retreat_limit)
   }
 
-  // Its limit runs from the second that it began in, and no step has a turn from then on.
-  claim if result is :retreating(descent) {
-    descent.since == if (old self) is :retreating(before) { before.since } else { panel.now }
+  // The plant is called stranded only once a retreat has had all of its time.
+  claim if (old self) is not :ended(_) and result is :ended(:stranded) {
+    panel.now - (old self).retreat_since(panel.now) > plan.retreat_limit
   }
+
+  // Its limit runs from the second that it began in, and no step has a turn from then on.
+  claim if result is :retreating(descent) { descent.since == (old self).retreat_since(panel.now) }
 
   claim if result is not :starting(_) | :ended(:at_target) { Startup.advance never called }
 

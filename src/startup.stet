@@ -79,6 +79,8 @@ pub fn Startup.advance(edit self, plan: Procedure, panel: Panel, edit controls: 
   claim @follows(plan) and @is_current(panel.now)
   claim every at in 0..plan.steps.size { @has_moved_fairly(at, old self, plan, panel.now) }
 
+  claim every at in 0..plan.steps.size { Startup.take_turn(at: at) called }
+
   // A step that's sent back to wait isn't forgotten, since it will have to back out.
   claim every at, stage in @stages {
     @ever_began(at) == ((old self).ever_began(at) or stage is not :waiting)
