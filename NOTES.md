@@ -1,18 +1,24 @@
 # Notes
 
 ## Open questions
+- **Should running equipment that goes silent cause a retreat?** It doesn't, unless a `hold` or `keep` names it. So equipment that's silenced and then trips can be missed for good, and the target reached with it dead. The alternative is to treat everything that's switched on as kept running.
+- **Should an ending be checked against the simulator's true state?** It isn't. Its sensors have to report after the work is done, but a level can still drift between that report and the ending, for up to the age limit. The alternative is a verdict that also says when the readings were wrong.
+- **Should "Left on" list equipment that's stuck running?** It lists what's switched on, so a plant that's stranded with a valve jammed open can say "Left on: nothing", and only the log and the summary name the valve. The alternative is to add all that isn't confirmed stopped.
+- **Does jammed equipment run down when it trips?** Not until the jam ends, so with a jam for good the trip has no effect. The alternative is that a trip overrides a jam.
+- **May a step that's underway give an order in the second that another step's `keep` is ordered away?** Yes, unless its own `hold` names the condition. The retreat follows a second later. The alternative is to hold back every order in that second, including one that shuts a valve.
+- **Should a fault that's never played be reported?** It isn't. A cue that's due after the ending is dropped, and only the last `--scenario` is read. The alternative is a warning for the first, and to refuse the second.
 - **What if no safe state can be reached?** SPEC.md names two endings, but a jammed valve or a dead sensor can rule out both. The rehearsal then ends as *stranded* at the procedure's retreat limit, with support equipment still on, and says what it was waiting for. It never skips a back-out action, and never calls an undeclared state safe.
-- **When is an expired preparation repeated?** At once, if a step that comes after it has yet to begin. Repeats aren't timed to line up with each other, so two short-lived preparations can keep missing each other until the startup limit. That's taken as a finding about the procedure.
+- **When is an expired preparation repeated?** At once, if a step that comes after it has yet to begin. Repeats aren't timed to line up with each other, so two short-lived preparations can keep missing each other until the startup limit. That's taken as a finding about the procedure. The alternative is to delay a repeat so that they end together.
 - **Is a condition lost when its reading goes stale?** Yes, since nobody can tell that it still holds.
-- **Is a `hold` or `keep` on equipment lost when that's ordered the other way, but is jammed or silent?** Yes, in the second after the order, just as if it had obeyed. Its report says that the condition holds, but it could move at any time.
+- **Is a `hold` or `keep` on equipment lost when that's ordered the other way, but is jammed or silent?** Yes. No step begins after the order, and the retreat begins in the next second, just as if it had obeyed. Its report says that the condition holds, but it could move at any time.
 
 ## Rules that must always hold
 1. A step never starts on an expired preparation or a stale reading. Its first action is never taken on an expired preparation, or while a condition to begin is false or stale.
 2. A steady period starts over whenever its reading leaves the allowed range.
 3. Support equipment stays on until everything relying on it has stopped.
 4. Cold metal never gets a warming schedule that's meant for hotter metal.
-5. When a condition is lost, the retreat begins in that second, and no step starts after it.
-6. A rehearsal always ends, and reports the target or a safe state only if the plant is in it.
+5. When a condition is lost, no step starts after it, and the retreat begins in that second, or in the next if it was lost to an order.
+6. A rehearsal always ends, and reports the target or a safe state only if the plant has reported that it's in it. No sensor's reading from before the last step or back-out was done counts toward that.
 7. Every second that a step spends waiting has a stated reason.
 
 ## Other rules
@@ -23,9 +29,10 @@
 - Equipment that's switched on but reports stopping or stopped causes a retreat, whether or not a condition names it.
 - A warming schedule is chosen once, when its action is reached, and isn't shortened as the metal warms.
 - Expiry stops no equipment, and a repeat runs the step's actions again without backing it out first.
-- Within a second, steps take their turns from the top of the file, and from the bottom in a retreat. If two give opposite orders, the later order stands and the other step waits.
+- Within a second, steps take their turns from the top of the file, and from the bottom in a retreat. If two give opposite orders, in one second or not, the later order stands, and a step whose order hadn't been confirmed waits without giving it again.
 - A step backs out in full if it ever began. A back-out action that's stuck holds up the steps before it, but not other branches or `on retreat stop`.
 - A safe state counts only once every back-out is done. If several hold, the first is named.
 - When several things hold a step up, the second is charged to the first: `after`, then `begin when`, then `hold`, then other stale readings, then an interlock on its first action, then another step's `hold` or `keep` that has just been ordered the other way.
+- Equipment is cut off once, however often `on retreat stop` names it.
 - A new `set`, `silence` or `jam` replaces an earlier one of its kind on the same name. A trip lasts for the rest of the rehearsal.
 - A mistyped live instruction is reported and ignored. The end of standard input doesn't end a live rehearsal.

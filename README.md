@@ -1,6 +1,6 @@
 # Power Station Start Rehearsal
 
-Rehearses a written startup procedure against a simulated plant. It runs branches in parallel, picks warming times from temperature, repeats preparations that expire, and retreats when a condition is lost. It logs each delay as it begins, and ends with an account of where every step's time went.
+Rehearses a written startup procedure against a simulated plant. It runs branches in parallel, picks warming times from temperature, repeats preparations that expire, and retreats when a condition is lost. It logs each delay as it begins, and ends with an account of where every step's time went, and a list of what's left switched on.
 
     stet build
     tmp/main examples/station.plant examples/startup.procedure
@@ -54,7 +54,7 @@ Each has one statement on a line, and `#` begins a comment. Declare a name befor
 |-|-|
 | `set SENSOR N [for TIME]` | Changes a level, and holds it for that long. |
 | `silence NAME [for TIME]` | A sensor or equipment stops reporting, for good if there's no time. |
-| `jam EQUIPMENT [for TIME]` | It ignores its orders, for good if there's no time. |
+| `jam EQUIPMENT [for TIME]` | It stays as it is, whatever its orders, for good if there's no time. |
 | `trip EQUIPMENT` | It runs down, and can't be started again. |
 | `abort` | Retreat now. |
 
@@ -84,13 +84,13 @@ Here a condition is *confirmed* if a fresh reading meets it. A report from equip
 - **Warming.** The schedule is chosen from a fresh reading. It's the hottest one that the reading has reached, or else the coldest, and the action ends just when that time is up.
 - **Interlocks.** An interlock lets equipment start just when its supports are confirmed running, and stop just when all that relies on it is confirmed stopped. Nothing is ever switched on while its support is switched off.
 - **Lost conditions.** No step has a turn in or after a second that begins with a `hold` or `keep` unconfirmed, an abort, or the startup limit passed. A step gives no order while its `hold` is unconfirmed, even if that's from an order earlier in the same second.
-- **Retreat.** Just the steps that ever began are backed out, and none starts to while a step that comes after it has yet to finish backing out. A retreat never turns back into a startup, and never outlasts its limit.
+- **Retreat.** Just the steps that ever began are backed out, and none starts to while a step that comes after it has yet to finish backing out. A retreat never turns back into a startup, and never outlasts its limit, and the plant is called stranded only once that has passed.
 - **Endings.** The target counts only when every step is done. A safe state counts only when every step that began has backed out in full, and each `on retreat stop` is done. Either way, all of its conditions are confirmed, and each sensor that they name has reported since that work was done.
 
-The proofs begin after the files are read, and stop before the log and the exit code are written. They're about what the plant has reported, so a change that a slow or silent sensor hasn't reported goes unnoticed until its next report, or until the last one is stale.
+The proofs begin after the files are read, and stop before the log and the exit code are written. They're about what the plant has reported, so a change that a slow or silent sensor hasn't reported goes unnoticed until its next report, or until the last one is stale. Silence by itself causes a retreat only if a `hold` or `keep` names what's silent, so a trip of other silent equipment may never be noticed.
 
 ## What's only tested
-Reading the files, the simulator, that ready steps and back-outs do begin, that expired steps are repeated, that a trip or a `within` causes a retreat and that none begins without a cause, which of several safe states is named, that the command exits, the log and its totals, and live play.
+Reading the files, the simulator, that a scenario's cues are played on time, that ready steps and back-outs do begin, that expired steps are repeated, that a trip or a `within` causes a retreat and that none begins without a cause, that an ending is announced as soon as it's shown, which of several safe states is named, that the command exits, the log and its totals, and live play.
 
 - src/audit.tests plays generated procedures and faults, with every kind of step statement and instruction. It checks each line of the log against the rules, from the plant's true state.
 - src/model.tests plays them on a plain model too, and expects the same events in the same seconds.
