@@ -33,6 +33,7 @@
 - A step backs out in full if it ever began. A back-out action that's stuck holds up the steps before it, but not other branches or `on retreat stop`.
 - A safe state counts only once every back-out is done. If several hold, the first is named.
 - When several things hold a step up, the second is charged to the first: `after`, then `begin when`, then `hold`, then other stale readings, then an interlock on its first action, then another step's `hold` or `keep` that has just been ordered the other way.
+- A `hold` or `keep` that ends anyway, within a second of being ordered the other way, causes no retreat. It can still keep a step from beginning in the second of the order.
 - Equipment is cut off once, however often `on retreat stop` names it.
 - A new `set`, `silence` or `jam` replaces an earlier one of its kind on the same name. A trip lasts for the rest of the rehearsal.
 - A mistyped live instruction is reported and ignored. The end of standard input doesn't end a live rehearsal.

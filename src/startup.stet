@@ -79,6 +79,7 @@ pub fn Startup.advance(edit self, plan: Procedure, panel: Panel, edit controls: 
   claim @follows(plan) and @is_current(panel.now)
   claim every at in 0..plan.steps.size { @has_moved_fairly(at, old self, plan, panel.now) }
 
+  // No step misses its turn, so what's claimed of a turn holds in every second.
   claim every at in 0..plan.steps.size { Startup.take_turn(at: at) called }
 
   // A step that's sent back to wait isn't forgotten, since it will have to back out.
