@@ -2,15 +2,8 @@
 
 ## Open questions
 - **Should running equipment that goes silent cause a retreat?** It doesn't, unless a `hold` or `keep` names it. So equipment that's silenced and then trips can be missed for good, and the target reached with it dead. The alternative is to treat everything that's switched on as kept running.
-- **Should an ending be checked against the simulator's true state?** It isn't. Its sensors have to report after the work is done, but a level can still drift between that report and the ending, for up to the age limit. The alternative is a verdict that also says when the readings were wrong.
 - **Should "Left on" list equipment that's stuck running?** It lists what's switched on, so a plant that's stranded with a valve jammed open can say "Left on: nothing", and only the log and the summary name the valve. The alternative is to add all that isn't confirmed stopped.
-- **Does jammed equipment run down when it trips?** Not until the jam ends, so with a jam for good the trip has no effect. The alternative is that a trip overrides a jam.
-- **May a step that's underway give an order in the second that another step's `keep` is ordered away?** Yes, unless its own `hold` names the condition. The retreat follows a second later. The alternative is to hold back every order in that second, including one that shuts a valve.
 - **Should a fault that's never played be reported?** It isn't. A cue that's due after the ending is dropped, and only the last `--scenario` is read. The alternative is a warning for the first, and to refuse the second.
-- **What if no safe state can be reached?** SPEC.md names two endings, but a jammed valve or a dead sensor can rule out both. The rehearsal then ends as *stranded* at the procedure's retreat limit, with support equipment still on, and says what it was waiting for. It never skips a back-out action, and never calls an undeclared state safe.
-- **When is an expired preparation repeated?** At once, if a step that comes after it has yet to begin. Repeats aren't timed to line up with each other, so two short-lived preparations can keep missing each other until the startup limit. That's taken as a finding about the procedure. The alternative is to delay a repeat so that they end together.
-- **Is a condition lost when its reading goes stale?** Yes, since nobody can tell that it still holds.
-- **Is a `hold` or `keep` on equipment lost when that's ordered the other way, but is jammed or silent?** Yes. No step begins after the order, and the retreat begins in the next second, just as if it had obeyed. Its report says that the condition holds, but it could move at any time.
 
 ## Rules that must always hold
 1. A step never starts on an expired preparation or a stale reading. Its first action is never taken on an expired preparation, or while a condition to begin is false or stale.
@@ -22,6 +15,12 @@
 7. Every second that a step spends waiting has a stated reason.
 
 ## Other rules
+- *Stranded* is a third ending, beside the two in SPEC.md. If no safe state can be reached, the rehearsal ends at the retreat limit, with support equipment still on, and says what it was waiting for. It never skips a back-out action, and never calls an undeclared state safe.
+- An ending is judged from reports, and never from the simulator's true state. So the plant can change unnoticed between a report and the ending, for up to the age limit.
+- A condition is lost when its reading goes stale, or when its equipment is ordered the other way, even if that's jammed or silent.
+- A step that's underway may give an order in the second that another step's `keep` is ordered away, unless its own `hold` names the condition.
+- An expired preparation is repeated at once, if a step that comes after it has yet to begin. Repeats aren't timed to line up, so two short-lived preparations can keep missing each other until the startup limit.
+- A jam holds equipment even when it trips. It runs down only once the jam ends.
 - Ranges include their ends. A reading is fresh at exactly its age limit, and work may take exactly its time limit, but a preparation has expired at exactly its `valid for`.
 - A step doesn't begin while any reading that its conditions or forward actions use is stale.
 - A step that an interlock keeps from beginning, or from beginning again, is like any other that has yet to begin. Its expired preparations are repeated, its `within` isn't running, a lost `hold` causes no retreat, and it's backed out only if it began earlier.
