@@ -68,6 +68,16 @@ test "a stranded plant has its own exit code" with scenarios {
   })
 }
 
+test "the target isn't reached with the warming steam silent and dead" with scenarios {
+  with_tool(() => {
+    ran = run_scenario("at 1h silence warming_steam\nat 1h40m trip warming_steam")
+    expect ran.exit_code == 3
+    expect ran.stdout.contains(
+      "01:52:41 the target: waiting for a fresh reading of warming_steam\n03:00:01 RETREAT"
+    )
+  })
+}
+
 test "bad input is reported with its file and line" with scenarios {
   with_tool(() => {
     expect run_command("plant x")

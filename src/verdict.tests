@@ -1,0 +1,124 @@
+// What an ending rests on, and what its last lines own up to.
+import ./plant_file
+import ./procedure_file
+import ./rehearsal { Rehearsal }
+import ./scenario
+
+const fuel_plant = """
+  equipment pump starts in 2s stops in 3s
+  equipment valve starts in 2s stops in 1s relies on pump
+  equipment heater starts in 1s stops in 20s
+  sensor gas reads 30
+  """
+
+const fueling = """
+  readings stale after 2s
+  startup limit 30s
+  retreat limit 10s
+  target valve running
+  safe state off
+  step oil
+    start pump
+    back out stop pump
+  step fuel
+    after oil
+    start valve
+    wait 6s
+    back out stop valve
+  """
+
+fn log_of(cues: Str, steps: Str = fueling) -> Text {
+  (station, names) = plant_file.parse(fuel_plant)
+  var run = Rehearsal(station, procedure_file.parse(steps, names), scenario.parse(cues, names))
+  var log = ""
+  while run.outcome() is none { log += run.play_tick() }
+  log.trim_suffix("\n")
+}
+
+test "the target waits for silent equipment that's switched on to report" {
+  expect log_of("at 4s silence pump for 9s") == """
+    00:00:00 oil: begins
+    00:00:00 oil: starts pump
+    00:00:00 oil: waiting for pump running (pump is stopped)
+    00:00:00 fuel: waiting for step oil
+    00:00:02 oil: done
+    00:00:02 fuel: begins
+    00:00:02 fuel: starts valve
+    00:00:02 fuel: waiting for valve running (valve is stopped)
+    00:00:04 INSTRUCTOR: silence pump for 9s
+    00:00:04 fuel: waiting out 6s
+    00:00:10 fuel: done
+    00:00:10 the target: waiting for a fresh reading of pump
+
+    Where the time went:
+      oil
+              2s  waiting for pump running
+      fuel
+              2s  waiting for step oil
+              2s  waiting for valve running
+              6s  waiting out 6s
+      the target
+              3s  waiting for a fresh reading of pump
+
+    Left on: pump, valve
+    Reached the target at 00:00:13.
+    """
+}
+
+test "a trip during that silence ends in a retreat" {
+  expect log_of("at 4s silence pump for 11s\nat 5s trip pump") == """
+    00:00:00 oil: begins
+    00:00:00 oil: starts pump
+    00:00:00 oil: waiting for pump running (pump is stopped)
+    00:00:00 fuel: waiting for step oil
+    00:00:02 oil: done
+    00:00:02 fuel: begins
+    00:00:02 fuel: starts valve
+    00:00:02 fuel: waiting for valve running (valve is stopped)
+    00:00:04 INSTRUCTOR: silence pump for 11s
+    00:00:04 fuel: waiting out 6s
+    00:00:05 INSTRUCTOR: trip pump
+    00:00:10 fuel: done
+    00:00:10 the target: waiting for a fresh reading of pump
+    00:00:15 RETREAT: pump is stopped, though it's switched on
+    00:00:15 fuel back-out: stops valve
+    00:00:15 fuel back-out: waiting for valve stopped (valve is running)
+    00:00:15 oil back-out: waiting for step fuel to back out
+    00:00:16 fuel back-out: done
+    00:00:16 oil back-out: stops pump
+    00:00:16 oil back-out: waiting for a fresh reading of pump
+    00:00:17 oil back-out: done
+
+    Where the time went:
+      oil
+              2s  waiting for pump running
+      fuel
+              2s  waiting for step oil
+              2s  waiting for valve running
+              6s  waiting out 6s
+      the target
+              5s  waiting for a fresh reading of pump
+      fuel back-out
+              1s  waiting for valve stopped
+      oil back-out
+              1s  waiting for step fuel to back out
+              1s  waiting for a fresh reading of pump
+
+    Left on: nothing
+    Retreated to the safe state off at 00:00:17.
+    """
+}
+
+test "the target waits for its own conditions first, and then in the plant's order" {
+  // The heater is switched on first, but declared last.
+  steps = "target gas >= 30\nstep heat\nstart heater\nback out stop heater\n{fueling}"
+  cues =
+    "at 4s set gas 0\nat 4s silence heater for 12s\nat 4s silence pump for 10s\nat 12s set gas 30"
+  expect log_of(cues, steps).lines().filter(line => line.contains("the target")) == [
+    "00:00:10 the target: waiting for gas >= 30 (gas is 0)",
+    "00:00:12 the target: waiting for a fresh reading of pump",
+    "00:00:14 the target: waiting for a fresh reading of heater",
+    "  the target",
+    "Reached the target at 00:00:16.",
+  ]
+}
