@@ -29,12 +29,18 @@ data Auditor {
   is_cut_off: Bool = false,
   // When the retreat began, or a step, a back-out or a cutoff was last done.
   last_work_at: Int = 0,
+  // When each machine was last truly running, whatever it reported.
+  last_ran_at: Map<Machine, Int> = Map(),
 }
 
 fn Auditor.check_second(edit self, truth: Plant, news: Str, run: Rehearsal) {
   @seen.listen(truth, @script.slow_every)
   shown = @seen.reports.filter_map((_, report) => report.shows)
   @history.push(shown.filter(check => @seen.vouches_for(check)))
+
+  for machine in Machine.all {
+    if truth.machines.get(machine.name)?.motion == :running { @last_ran_at[machine] = @seen.now }
+  }
 
   if news.contains(" RETREAT: ") { @is_retreating = true }
   if not @is_retreating { @check_nothing_is_lost() }
@@ -203,6 +209,10 @@ fn Auditor.check_outcome(self, outcome: Outcome, truth: Plant) {
   if outcome is :at_target {
     expect @seen.vouches_for(@script.target) and @steps.all(step => step.done_at is not none)
     expect @seen.has_heard_since(@script.target, @last_work_at)
+    for machine in @seen.switched_on {
+      expect @last_ran_at.get(machine) is some(second) and @seen.now - second <= sketches.max_age
+      expect @seen.vouches_for(:running(machine))
+    }
   }
 
   if outcome is :safe(state) {
@@ -287,4 +297,13 @@ test "an order that an interlock delays is given only while its step is ready" (
   ]
 
   audit(Script { steps, mishaps })
+}
+
+// Few generated faults last until the target, so these come as the last step is about to be done.
+test "a late fault is never hidden by the ending" (mishaps: List<(Short, Mishap)>) {
+  steps = Machine.all.map(machine => watching(:start(machine), 12))
+  audit(Script {
+    steps,
+    mishaps: mishaps.map(((early_by, mishap)) => (Second(19 - early_by), mishap)),
+  })
 }

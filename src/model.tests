@@ -84,7 +84,8 @@ fn Model.go_up(edit self) -> Outcome? {
 
   if not @events.is_empty() { @busy_at = @seen.now }
   is_done = @steps.all(step => step is :done(_))
-  if is_done and @can_end_on(@script.target) { :at_target } else { none }
+  is_running = @seen.switched_on.all(machine => @seen.vouches_for(:running(machine)))
+  if is_done and is_running and @can_end_on(@script.target) { :at_target } else { none }
 }
 
 fn Model.can_end_on(self, condition: Check?) -> Bool {

@@ -109,6 +109,13 @@ pub fn Phase.next(
     controls.board.trusts_all(plan.target, panel)
   }
 
+  // The target never counts with anything switched on that isn't confirmed running.
+  claim if (old self) is not :ended(_) and result is :ended(:at_target) {
+    every equipment in controls.board.switched_on {
+      controls.board.is_confirmed(equipment, :running, panel)
+    }
+  }
+
   // A safe state's sensors also have to have reported since the retreat's work was done.
   claim if result is :retreating(descent) {
     descent.busy_at == (old self).retreat_busy_by(panel.now)
