@@ -32,7 +32,7 @@ Each has one statement on a line, and `#` begins a comment. Declare a name befor
 | Procedure | |
 |-|-|
 | `readings stale after TIME`, `startup limit TIME`, `retreat limit TIME` | All three are required. |
-| `target CONDITIONS` | What has to be true once every step is done. |
+| `target CONDITIONS` | What has to be true once every step is done. After these, it waits for all equipment that's switched on to be running, in the plant's order. |
 | `safe state NAME [when CONDITIONS]` | One or more, each with its own name. Equipment that it doesn't mention has to be stopped. |
 | `on retreat stop EQUIPMENT` | Stop it as soon as a retreat begins, and all that relies on it has stopped. |
 | `step NAME` | Begins a step, which has the statements below. |
@@ -85,9 +85,9 @@ Here a condition is *confirmed* if a fresh reading meets it. A report from equip
 - **Interlocks.** An interlock lets equipment start just when its supports are confirmed running, and stop just when all that relies on it is confirmed stopped. Nothing is ever switched on while its support is switched off.
 - **Lost conditions.** No step has a turn in or after a second that begins with a `hold` or `keep` unconfirmed, an abort, or the startup limit passed. A step gives no order while its `hold` is unconfirmed, even if that's from an order earlier in the same second.
 - **Retreat.** Just the steps that ever began are backed out, and none starts to while a step that comes after it has yet to finish backing out. A retreat never turns back into a startup, and never outlasts its limit, and the plant is called stranded only once that has passed.
-- **Endings.** The target counts only when every step is done. A safe state counts only when every step that began has backed out in full, and each `on retreat stop` is done. Either way, all of its conditions are confirmed, and each sensor that they name has reported since that work was done.
+- **Endings.** The target counts only when every step is done, and all equipment that's switched on is confirmed running. A safe state counts only when every step that began has backed out in full, and each `on retreat stop` is done. Either way, all of its conditions are confirmed, and each sensor that they name has reported since that work was done.
 
-The proofs begin after the files are read, and stop before the log and the exit code are written. They're about what the plant has reported, so a change that a slow or silent sensor hasn't reported goes unnoticed until its next report, or until the last one is stale. Silence by itself causes a retreat only if a `hold` or `keep` names what's silent, so a trip of other silent equipment may never be noticed.
+The proofs begin after the files are read, and stop before the log and the exit code are written. They're about what the plant has reported, so a change that a slow or silent sensor hasn't reported goes unnoticed until its next report, or until the last one is stale. Silence by itself causes a retreat only if a `hold` or `keep` names what's silent. If other equipment that's switched on goes stale, the target waits until it reports, or the startup limit passes.
 
 ## What's only tested
 Reading the files, the simulator, that a scenario's cues are played on time, that ready steps and back-outs do begin, that expired steps are repeated, that a trip or a `within` causes a retreat and that none begins without a cause, that an ending is announced as soon as it's shown, which of several safe states is named, that the command exits, the log and its totals, and live play.
@@ -96,4 +96,4 @@ Reading the files, the simulator, that a scenario's cues are played on time, tha
 - src/model.tests plays them on a plain model too, and expects the same events in the same seconds.
 - src/reports.tests tries each statement that takes a condition on a report that an order contradicts.
 
-A few things that the files' readers see to are also checked at run time, and would panic: that a step comes only after steps above it, that `warm by` and `set` name a sensor, and that a sensor's interval is at least a second.
+A few things that the files' readers see to are also checked at run time, and would panic: that a step comes only after steps above it, that `start` names equipment, that `warm by` and `set` name a sensor, and that a sensor's interval is at least a second.

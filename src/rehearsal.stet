@@ -28,7 +28,7 @@ pub type Rehearsal {
 pub fn Rehearsal.new(take station: Plant, take plan: Procedure, cues: [Cue]) -> Rehearsal {
   Rehearsal {
     panel: Panel(plan.stale_after),
-    controls: Controls { board: Switchboard(station.reliances) },
+    controls: Controls { board: Switchboard(station.machines.keys(), station.reliances) },
     phase: :starting(Startup(plan)),
     cues: cues.sorted_by(cue => cue.at).reversed(),
     station,
@@ -82,6 +82,6 @@ fn Rehearsal.verdict(self, outcome: Outcome) -> Text {
     :stranded => "STRANDED at {time}: the retreat didn't end in a safe state within {duration_text(@plan.retreat_limit)}."
   }
 
-  left_on = @station.machines.keys().filter(name => @controls.board.switched_on.has(name))
+  left_on = @controls.board.left_on()
   "Left on: {if left_on.is_empty() { "nothing" } else { left_on.join(", ") }}\n{ending}"
 }

@@ -10,7 +10,7 @@ fn log_of(actions: [Action]) -> List<Text> {
     """).0
   var panel = Panel(5s)
   var work = Routine("job", actions)
-  var controls = Controls { board: Switchboard([]) }
+  var controls = Controls { board: Switchboard(station.machines.keys()) }
   station.report(edit panel)
   while work.advance(panel, edit controls) is some(delay) {
     controls.log.explain("job", delay, panel)

@@ -151,7 +151,8 @@ fn go_up(take climb: Startup, plan: Procedure, panel: Panel, edit controls: Cont
 
   climb.advance(plan, panel, edit controls)
   if climb.is_done() {
-    delay = ending_doubt(plan.target, climb.last_done_at(), panel, controls.board)
+    running = controls.board.left_on().map(name => Condition.of_motion(name, :running))
+    delay = ending_doubt(plan.target + running, climb.last_done_at(), panel, controls.board)
       else return :ended(:at_target)
     controls.log.explain("the target", delay, panel)
   }

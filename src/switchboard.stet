@@ -6,19 +6,29 @@ import ./readings { Condition, Motion, Panel, Reading }
 pub data Reliance { dependent: Text, support: Text }
 
 pub type Switchboard {
+  // All that can be switched, in the plant's order.
+  pub readonly equipment: Set<Text>,
   pub readonly reliances: List<Reliance>,
   pub readonly switched_on: Set<Text> = Set(),
   pub readonly switched_at: Map<Text, Moment> = Map(),
 }
+  claim every name in @switched_on { @equipment.has(name) }
   // Nothing is ever switched on while one of its supports is switched off.
   claim every reliance in @reliances {
     if @switched_on.has(reliance.dependent) { @switched_on.has(reliance.support) }
   }
 
-pub fn Switchboard.new(reliances: [Reliance]) -> Switchboard {
+pub fn Switchboard.new(equipment: [Text], reliances: [Reliance] = []) -> Switchboard {
   claim result.reliances == reliances and result.switched_on.is_empty()
 
-  Switchboard { reliances: copy reliances }
+  Switchboard { equipment: Set.of(equipment), reliances: copy reliances }
+}
+
+// Returns what's switched on, in the plant's order.
+pub fn Switchboard.left_on(self) -> List<Text> {
+  claim every name: Text { result.has(name) == @switched_on.has(name) }
+
+  @equipment.keys().filter(name => @switched_on.has(name))
 }
 
 // A fresh report shows this motion. It came after the last order, and agrees with that order.
@@ -147,6 +157,7 @@ pub fn Switchboard.stop_refusal(self, equipment: Str, panel: Panel) -> Delay? {
 
 // Switches the equipment on, or returns why that has to wait.
 pub fn Switchboard.start(edit self, equipment: Str, panel: Panel) -> Delay? {
+  require @equipment.has(equipment)
   claim (result is none) == @switched_on.has(equipment)
   claim switched_only(equipment, old self, self, panel.now)
 

@@ -5,7 +5,7 @@ fn report(edit panel: Panel, pump: Motion, turbine: Motion) {
 }
 
 fn new_board() -> Switchboard {
-  Switchboard([Reliance { dependent: "turbine", support: "pump" }])
+  Switchboard(["pump", "turbine"], [Reliance { dependent: "turbine", support: "pump" }])
 }
 
 test "equipment starts only once its support is running" {
