@@ -78,6 +78,15 @@ test "the target isn't reached with the warming steam silent and dead" with scen
   })
 }
 
+test "the ending names equipment that's stuck running" with scenarios {
+  with_tool(() => {
+    expect run_scenario("at 30m jam fuel_valve\nat 31m abort").stdout
+      .contains("\nNot confirmed stopped: fuel_valve (running)\nSTRANDED")
+    expect run_scenario("at 10m jam gas_heater\nat 31m abort").stdout
+      .contains("\nLeft on: nothing\nNot confirmed stopped: gas_heater (running)\nSTRANDED")
+  })
+}
+
 test "bad input is reported with its file and line" with scenarios {
   with_tool(() => {
     expect run_command("plant x")
