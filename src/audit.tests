@@ -61,6 +61,7 @@ fn Auditor.check_second(edit self, truth: Plant, news: Str, run: Rehearsal) {
   @check_switches(truth, run.controls.board.switched_on)
   if run.outcome() is some(outcome) {
     @check_outcome(outcome, truth)
+    @check_equipment_is_named(news)
     for at, step in @steps { expect seconds_explained(news, at) == step.seconds_delayed }
   }
 }
@@ -222,6 +223,28 @@ fn Auditor.check_outcome(self, outcome: Outcome, truth: Plant) {
     expect @seen.allows(condition) and @seen.has_heard_since(condition, @last_work_at)
     expect Machine.all.all(machine => is_at_rest(truth, machine) or condition == :running(machine))
   }
+}
+
+// Each machine is confirmed stopped, or is named on just one of the ending's two lists.
+fn Auditor.check_equipment_is_named(self, ending: Str) {
+  var left_on = List<Text>(), in_doubt = List<Text>()
+  for machine in Machine.all {
+    if @seen.vouches_for(:stopped(machine)) { continue }
+    if @seen.switched_on.has(machine) {
+      left_on.push(machine.name)
+    } else {
+      in_doubt.push("{machine.name} ({@seen.last_word_from(machine)})")
+    }
+  }
+
+  if left_on.is_empty() { left_on.push("nothing") }
+  var expected: List<Text> = ["Left on: {left_on.join(", ")}"]
+  if not in_doubt.is_empty() {
+    expected.push("Not confirmed stopped: {in_doubt.join(", ")}")
+  }
+
+  (above_last_line, _) = ending.trim_end().cut_last('\n')
+  expect above_last_line.ends_with("\n\n{expected.join("\n")}")
 }
 
 fn is_at_rest(truth: Plant, machine: Machine) -> Bool {

@@ -69,6 +69,16 @@ pub fn Witness.has_dropped_out(self, machine: Machine) -> Bool {
     and @reports.get(machine.name)?.is_unpowered == true
 }
 
+pub fn Witness.last_word_from(self, machine: Machine) -> Str {
+  report = @reports.get(machine.name) else return "stale"
+  if @unanswered.has(machine) or not @is_fresh(machine.name) { return "stale" }
+  match report.shows {
+    some(:running(_)) => "running"
+    some(:stopped(_)) => "stopped"
+    else => if report.is_unpowered { "stopping" } else { "starting" }
+  }
+}
+
 // These three are true of a statement that a step leaves out.
 pub fn Witness.allows(self, check: Check?) -> Bool { @vouches_for(check else return true) }
 
