@@ -1,7 +1,6 @@
 # Notes
 
 ## Open questions
-- **Should "Left on" list equipment that's stuck running?** It lists what's switched on, so a plant that's stranded with a valve jammed open can say "Left on: nothing", and only the log and the summary name the valve. The alternative is to add all that isn't confirmed stopped.
 - **Should a fault that's never played be reported?** It isn't. A cue that's due after the ending is dropped, and only the last `--scenario` is read. The alternative is a warning for the first, and to refuse the second.
 
 ## Rules that must always hold
@@ -13,6 +12,7 @@
 6. A rehearsal always ends, and reports the target or a safe state only if the plant has reported that it's in it. No sensor's reading from before the last step or back-out was done counts toward that.
 7. Every second that a step spends waiting has a stated reason.
 8. The target is never announced unless everything that's switched on is confirmed running.
+9. At every ending, each piece of equipment is confirmed stopped, or is named on exactly one of "Left on" and "Not confirmed stopped".
 
 ## Other rules
 - *Stranded* is a third ending, beside the two in SPEC.md. If no safe state can be reached, the rehearsal ends at the retreat limit, with support equipment still on, and says what it was waiting for. It never skips a back-out action, and never calls an undeclared state safe.

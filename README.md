@@ -1,6 +1,6 @@
 # Power Station Start Rehearsal
 
-Rehearses a written startup procedure against a simulated plant. It runs branches in parallel, picks warming times from temperature, repeats preparations that expire, and retreats when a condition is lost. It logs each delay as it begins, and ends with an account of where every step's time went, and a list of what's left switched on.
+Rehearses a written startup procedure against a simulated plant. It runs branches in parallel, picks warming times from temperature, repeats preparations that expire, and retreats when a condition is lost. It logs each delay as it begins, and ends with an account of where every step's time went, and a verdict.
 
     stet build
     tmp/main examples/station.plant examples/startup.procedure
@@ -15,6 +15,15 @@ The first of those logs lines such as these:
     00:14:05 purge: begins again
     00:17:04 ignite: waiting for step purge, which expired, to be repeated
     00:28:05 warm_rotor: chooses the cold schedule, as rotor_temp is 37.293
+
+A verdict looks like this:
+
+    Left on: cooling_water, lube_pump, gas_heater, gas_turbine
+    Not confirmed stopped: fuel_valve (running)
+    STRANDED at 01:31:01: the retreat didn't end in a safe state within 1h.
+
+- "Left on" names the equipment that's switched on.
+- "Not confirmed stopped" follows, at any ending, if some is switched off but isn't confirmed stopped. In brackets is its last report, or `stale` if it has none, or that report is too old or predates its last order. Both lists are in the plant's order.
 
 Time is simulated a second at a time, so a rehearsal ends at once, and the same files always give the same log. With `--speed N` it's live, at N times real time: type instructions such as `trip lube_pump` as it runs, or press Ctrl-C to abort and play the retreat out at once.
 
@@ -86,13 +95,14 @@ Here a condition is *confirmed* if a fresh reading meets it. A report from equip
 - **Lost conditions.** No step has a turn in or after a second that begins with a `hold` or `keep` unconfirmed, an abort, or the startup limit passed. A step gives no order while its `hold` is unconfirmed, even if that's from an order earlier in the same second.
 - **Retreat.** Just the steps that ever began are backed out, and none starts to while a step that comes after it has yet to finish backing out. A retreat never turns back into a startup, and never outlasts its limit, and the plant is called stranded only once that has passed.
 - **Endings.** The target counts only when every step is done, and all equipment that's switched on is confirmed running. A safe state counts only when every step that began has backed out in full, and each `on retreat stop` is done. Either way, all of its conditions are confirmed, and each sensor that they name has reported since that work was done.
+- **Equipment at an ending.** Each piece is confirmed stopped, or is on just one of the lists behind "Left on" and "Not confirmed stopped". Their order, the words in brackets and the printing are only tested.
 
 The proofs begin after the files are read, and stop before the log and the exit code are written. They're about what the plant has reported, so a change that a slow or silent sensor hasn't reported goes unnoticed until its next report, or until the last one is stale. Silence by itself causes a retreat only if a `hold` or `keep` names what's silent. If other equipment that's switched on goes stale, the target waits until it reports, or the startup limit passes.
 
 ## What's only tested
 Reading the files, the simulator, that a scenario's cues are played on time, that ready steps and back-outs do begin, that expired steps are repeated, that a trip or a `within` causes a retreat and that none begins without a cause, that an ending is announced as soon as it's shown, which of several safe states is named, that the command exits, the log and its totals, and live play.
 
-- src/audit.tests plays generated procedures and faults, with every kind of step statement and instruction. It checks each line of the log against the rules, from the plant's true state.
+- src/audit.tests plays generated procedures and faults, with every kind of step statement and instruction. It checks each line of the log, and the verdict's lists of equipment, against the rules, from the plant's true state.
 - src/model.tests plays them on a plain model too, and expects the same events in the same seconds.
 - src/reports.tests tries each statement that takes a condition on a report that an order contradicts.
 

@@ -113,6 +113,7 @@ test "the drawn rehearsals reach every ending, and every event that a rule is ab
     "hasn't confirmed its last order",
     "to follow its last order",
     "a fresh reading of slow",
+    "(stale)",
   ]
   expect events.filter(event => not logs.contains(event)) == []
 }

@@ -22,6 +22,8 @@ pub type Rehearsal {
   claim @phase.follows(@plan)
   // The interlocks are the plant's, and the age limit is the procedure's.
   claim @controls.board.reliances == @station.reliances and @panel.max_age == @plan.stale_after
+  // The switchboard knows all of the plant's equipment, so an ending leaves none out.
+  claim every name, _ in @station.machines { @controls.board.equipment.has(name) }
   // No second of the plant's time goes unwatched.
   claim @phase.is_current(@station.now - tick)
 
@@ -82,6 +84,17 @@ fn Rehearsal.verdict(self, outcome: Outcome) -> Text {
     :stranded => "STRANDED at {time}: the retreat didn't end in a safe state within {duration_text(@plan.retreat_limit)}."
   }
 
-  left_on = @controls.board.left_on()
-  "Left on: {if left_on.is_empty() { "nothing" } else { left_on.join(", ") }}\n{ending}"
+  "{equipment_lines(@controls.board, @panel)}{ending}"
+}
+
+fn equipment_lines(board: Switchboard, panel: Panel) -> Text {
+  left_on = board.left_on()
+  var lines = "Left on: {if left_on.is_empty() { "nothing" } else { left_on.join(", ") }}\n"
+  in_doubt = board.not_confirmed_stopped(panel).map(name => {
+    report = board.last_report(name, panel)?.name else "stale"
+    "{name} ({report})"
+  })
+
+  if not in_doubt.is_empty() { lines += "Not confirmed stopped: {in_doubt.join(", ")}\n" }
+  lines
 }

@@ -92,9 +92,10 @@ test "a support stays on even if the procedure would stop it too soon" {
 }
 
 test "a turbine that can't be seen to stop strands the plant, with its support on" {
-  log = log_of("at 30s abort\nat 29s {each("jam", "silence")} turbine")
+  (fault, report) = each(("jam", "running"), ("silence", "stale"))
+  log = log_of("at 30s abort\nat 29s {fault} turbine")
   expect log.ends_with(
-    "Left on: pump, valve\nSTRANDED at 00:02:31: the retreat didn't end in a safe state within 2m.\n"
+    "Left on: pump, valve\nNot confirmed stopped: turbine ({report})\nSTRANDED at 00:02:31: the retreat didn't end in a safe state within 2m.\n"
   )
 }
 

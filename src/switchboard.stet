@@ -31,6 +31,21 @@ pub fn Switchboard.left_on(self) -> List<Text> {
   @equipment.keys().filter(name => @switched_on.has(name))
 }
 
+// Returns what's switched off but may still be moving, in the plant's order.
+pub fn Switchboard.not_confirmed_stopped(self, panel: Panel) -> List<Text> {
+  // Each piece of equipment is confirmed stopped, or else is on just one of the two lists.
+  claim every name in @equipment {
+    if @is_confirmed(name, :stopped, panel) {
+      not result.has(name) and not @left_on().has(name)
+    } else {
+      result.has(name) != @left_on().has(name)
+    }
+  }
+
+  @equipment.keys()
+    .filter(name => not @switched_on.has(name) and not @confirms(name, :stopped, panel))
+}
+
 // A fresh report shows this motion. It came after the last order, and agrees with that order.
 pub spec fn Switchboard.is_confirmed(self, equipment: Str, motion: Motion, panel: Panel) -> Bool {
   reading = panel.latest.get(equipment) else return false
@@ -106,13 +121,17 @@ fn Switchboard.confirms(self, equipment: Str, motion: Motion, panel: Panel) -> B
 // Returns a piece of equipment that has tripped, or failed to start.
 pub fn Switchboard.dropped_out(self, panel: Panel) -> Text? {
   for equipment in @switched_on {
-    reading = panel.fresh(equipment) else continue
-    if reading.value is :motion(:stopping | :stopped) and not @predates_order(equipment, reading) {
-      return equipment
-    }
+    if @last_report(equipment, panel) is some(:stopping | :stopped) { return equipment }
   }
 
   none
+}
+
+// Returns none if there's no report, or if it's too old or predates the equipment's last order.
+pub fn Switchboard.last_report(self, equipment: Str, panel: Panel) -> Motion? {
+  reading = try panel.fresh(equipment)
+  :motion(motion) = reading.value else return none
+  if @predates_order(equipment, reading) { none } else { motion }
 }
 
 fn Switchboard.predates_order(self, equipment: Str, reading: Reading) -> Bool {
