@@ -87,6 +87,14 @@ test "the ending names equipment that's stuck running" with scenarios {
   })
 }
 
+test "a hot restart owns up to a flame-out that it never met" with scenarios {
+  with_tool(() => {
+    ran = run_scenario(concat([hot_restart, flame_out]))
+    expect ran.exit_code == 0 and ran.stdout.ends_with("Reached the target at 00:44:55.\n")
+    expect ran.stdout.contains("\n\nNever played: at 1h40m set flame 0 for 10s\nLeft on")
+  })
+}
+
 test "bad input is reported with its file and line" with scenarios {
   with_tool(() => {
     expect run_command("plant x")

@@ -251,3 +251,39 @@ test "a report from before the last order is named as stale, however young it is
   expect log_of("at {each(2, 3, 5)}s silence valve\nat 6s abort", patient)
     .contains("\nLeft on: pump\nNot confirmed stopped: valve (stale)\nSTRANDED")
 }
+
+test "cues that were due after the ending's second are listed, in the order of play" {
+  cues = "at 90s set gas 12.50 for 60s\nat 11s trip pump\nat 10s set gas 20\nat 11s abort"
+  expect log_of(cues) == """
+    00:00:00 oil: begins
+    00:00:00 oil: starts pump
+    00:00:00 oil: waiting for pump running (pump is stopped)
+    00:00:00 fuel: waiting for step oil
+    00:00:02 oil: done
+    00:00:02 fuel: begins
+    00:00:02 fuel: starts valve
+    00:00:02 fuel: waiting for valve running (valve is stopped)
+    00:00:04 fuel: waiting out 6s
+    00:00:10 INSTRUCTOR: set gas 20
+    00:00:10 fuel: done
+
+    Where the time went:
+      oil
+              2s  waiting for pump running
+      fuel
+              2s  waiting for step oil
+              2s  waiting for valve running
+              6s  waiting out 6s
+
+    Never played: at 11s trip pump
+    Never played: at 11s abort
+    Never played: at 1m30s set gas 12.5 for 1m
+    Left on: pump, valve
+    Reached the target at 00:00:10.
+    """
+}
+
+test "a cue keeps its time and its place, however far off it is" {
+  expect log_of("at 300000000h abort\nat 200000000h jam pump")
+    .contains("\nNever played: at 200000000h jam pump\nNever played: at 300000000h abort\nLeft on")
+}
