@@ -3,6 +3,8 @@ import ./plant_file
 import ./procedure_file
 import ./rehearsal { Rehearsal }
 import ./scenario
+import ./sketches { Second }
+import ./units { clock_text, duration_text, moment_at }
 
 const fuel_plant = """
   equipment pump starts in 2s stops in 3s
@@ -286,4 +288,38 @@ test "cues that were due after the ending's second are listed, in the order of p
 test "a cue keeps its time and its place, however far off it is" {
   expect log_of("at 300000000h abort\nat 200000000h jam pump")
     .contains("\nNever played: at 200000000h jam pump\nNever played: at 300000000h abort\nLeft on")
+}
+
+// Between them, these lead to every ending.
+table Upset | text: Str {
+  dip       | "set gas 1.5 for 1m30s"
+  mute      | "silence pump"
+  jam       | "jam valve for 20s"
+  trip      | "trip pump"
+  abort     | "abort"
+}
+
+test "every cue is played once on time, or listed once as never played" (
+  cues: List<(Second, Upset)>,
+) {
+  log = log_of(cues.map(((second, upset)) => "at {second}s {upset.text}\n").join(""))
+  (_, some(last_line)) = log.cut_last('\n') else panic("a log has several lines")
+
+  var expected = List<Text>(), has_ended = false
+  for second in 0..=60 {
+    time = clock_text(moment_at(second * 1s))
+    for (due, upset) in cues {
+      if due != second { continue }
+      if has_ended {
+        expected.push("Never played: at {duration_text(second * 1s)} {upset.text}")
+      } else {
+        expected.push("{time} INSTRUCTOR: {upset.text}")
+      }
+    }
+
+    if last_line.contains(time) { has_ended = true }
+  }
+
+  told = log.lines().filter(line => line.contains("INSTRUCTOR") or line.contains("Never played"))
+  expect told.map(line => copy line) == expected
 }
