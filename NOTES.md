@@ -1,7 +1,7 @@
 # Notes
 
 ## Open questions
-- **Should a fault that's never played be reported?** It isn't. A cue that's due after the ending is dropped, and only the last `--scenario` is read. The alternative is a warning for the first, and to refuse the second.
+None.
 
 ## Rules that must always hold
 1. A step never starts on an expired preparation or a stale reading. Its first action is never taken on an expired preparation, or while a condition to begin is false or stale.

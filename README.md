@@ -18,10 +18,12 @@ The first of those logs lines such as these:
 
 A verdict looks like this:
 
+    Never played: at 1h40m set flame 0 for 10s
     Left on: cooling_water, lube_pump, gas_heater, gas_turbine
     Not confirmed stopped: fuel_valve (running)
     STRANDED at 01:31:01: the retreat didn't end in a safe state within 1h.
 
+- "Never played" lists each cue that was due after the ending's second, in the order in which they would have been played. It doesn't change the exit code.
 - "Left on" names the equipment that's switched on.
 - "Not confirmed stopped" follows, at any ending, if some is switched off but isn't confirmed stopped. In brackets is its last report, or `stale` if it has none, or that report is too old or predates its last order. Both lists are in the plant's order.
 
@@ -100,10 +102,11 @@ Here a condition is *confirmed* if a fresh reading meets it. A report from equip
 The proofs begin after the files are read, and stop before the log and the exit code are written. They're about what the plant has reported, so a change that a slow or silent sensor hasn't reported goes unnoticed until its next report, or until the last one is stale. Silence by itself causes a retreat only if a `hold` or `keep` names what's silent. If other equipment that's switched on goes stale, the target waits until it reports, or the startup limit passes.
 
 ## What's only tested
-Reading the files, the simulator, that a scenario's cues are played on time, that ready steps and back-outs do begin, that expired steps are repeated, that a trip or a `within` causes a retreat and that none begins without a cause, that an ending is announced as soon as it's shown, which of several safe states is named, that the command exits, the log and its totals, and live play.
+Reading the files, the simulator, that a scenario's cues are each played once on time or else listed as never played, that ready steps and back-outs do begin, that expired steps are repeated, that a trip or a `within` causes a retreat and that none begins without a cause, that an ending is announced as soon as it's shown, which of several safe states is named, that the command exits, the log and its totals, and live play.
 
 - src/audit.tests plays generated procedures and faults, with every kind of step statement and instruction. It checks each line of the log, and the verdict's lists of equipment, against the rules, from the plant's true state.
 - src/model.tests plays them on a plain model too, and expects the same events in the same seconds.
 - src/reports.tests tries each statement that takes a condition on a report that an order contradicts.
+- src/verdict.tests plays generated scenarios, and accounts for each of their cues.
 
 A few things that the files' readers see to are also checked at run time, and would panic: that a step comes only after steps above it, that `start` names equipment, that `warm by` and `set` name a sensor, and that a sensor's interval is at least a second.

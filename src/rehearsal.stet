@@ -7,7 +7,7 @@ import ./scenario { Cue, Instruction }
 import ./sequencer { Outcome, Phase }
 import ./startup { Startup }
 import ./switchboard { Switchboard }
-import ./units { clock_text, duration_text, tick }
+import ./units { clock_text, duration_text, moment_at, tick }
 
 pub type Rehearsal {
   pub readonly station: Plant,
@@ -62,7 +62,7 @@ pub fn Rehearsal.play_tick(edit self) -> Text {
   claim if old @is_aborted { @is_aborted }
   claim if @is_aborted { @phase is not :starting(_) | :ended(:at_target) }
 
-  while @cues.last() is some(cue) and cue.at <= @station.now {
+  while @cues.last() is some(cue) and moment_at(cue.at) <= @station.now {
     @instruct(cue.instruction)
     _ = @cues.pop()
   }
@@ -84,7 +84,8 @@ fn Rehearsal.verdict(self, outcome: Outcome) -> Text {
     :stranded => "STRANDED at {time}: the retreat didn't end in a safe state within {duration_text(@plan.retreat_limit)}."
   }
 
-  "{equipment_lines(@controls.board, @panel)}{ending}"
+  never_played = @cues.reversed().map(cue => "Never played: {cue.text()}\n").join("")
+  "{never_played}{equipment_lines(@controls.board, @panel)}{ending}"
 }
 
 fn equipment_lines(board: Switchboard, panel: Panel) -> Text {

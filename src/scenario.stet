@@ -1,17 +1,18 @@
 // What an instructor does to a rehearsal, and when.
 import ./plant { Fault }
 import ./syntax { Line, Names }
-import ./units { duration_text, level_text, moment_at }
+import ./units { duration_text, level_text }
 
 pub type Instruction = fault(Fault) | abort
 
-pub data Cue { at: Moment, instruction: Instruction }
+// Its time is counted from the start, and may be further off than a Moment can hold.
+pub data Cue { at: Duration, instruction: Instruction }
 
 pub fn parse(text: Str, names: Names) -> List<Cue> {
   var cues = List<Cue>()
   syntax.each_statement(text, line => {
     line.keyword("at")
-    at = moment_at(line.time())
+    at = line.time()
     cues.push(Cue { at, instruction: read_instruction(edit line, names) })
   })
 
@@ -51,6 +52,8 @@ fn read_instruction(edit line: Line, names: Names) -> Instruction {
 fn optional_length(edit line: Line) -> Duration? {
   if line.accept("for") { line.length() } else { none }
 }
+
+pub fn Cue.text(self) -> Text { "at {duration_text(@at)} {@instruction.text()}" }
 
 pub fn Instruction.text(self) -> Text {
   match self {

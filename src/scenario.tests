@@ -14,7 +14,7 @@ test "an instruction is logged as it's written" {
     "jam pump for 1h",
   )
   cues = parse("at 1m30s {text}", known)
-  expect cues.size == 1 and cues[0].at == moment_at(90s) and cues[0].instruction.text() == text
+  expect cues.size == 1 and cues[0].at == 90s and cues[0].instruction.text() == text
 }
 
 test "a fault has to suit what it's done to" {
