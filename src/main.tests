@@ -1,5 +1,6 @@
-// These tests run the real main, with the example station, on a simulated machine.
+// These tests run the real main on a simulated machine, most of them with the example station.
 import server/scenarios { CommandResult, run_command, start_command, write_file }
+import ./verdict { fuel_plant, fueling }
 
 const station_file: [u8] = embed "../examples/station.plant"
 const startup_file: [u8] = embed "../examples/startup.procedure"
@@ -160,5 +161,76 @@ test "the example station gets to its safe state from an abort in any step" with
     for time in ["0s", "10s", "1m", "4m", "10m", "15m", "20m11s", "24m", "1h", "90m", "100m"] {
       expect run_scenario("at {time} abort").exit_code == 1
     }
+  })
+}
+
+test "a flame-out is read, though another scenario follows it" with scenarios {
+  with_tool(() => {
+    write_file("flame_out", flame_out)
+    write_file("hot_restart", hot_restart)
+    ran = run_command("plant steps --scenario flame_out --scenario hot_restart")
+    expect ran.stdout.contains("\nNever played: at 1h40m set flame 0 for 10s\n")
+  })
+}
+
+// Rehearses on a small plant, with scenario files named cues0, cues1 and so on.
+fn run_scenarios(texts: [Text], steps: Str = fueling) -> CommandResult {
+  write_file("fuel_plant", fuel_plant)
+  write_file("fueling", steps)
+  var command = "fuel_plant fueling"
+  for at, text in texts {
+    write_file("./cues{at}", text)
+    command += " --scenario cues{at}"
+  }
+
+  run_command(command)
+}
+
+test "two scenarios are played together, and the first goes first in a tie" with scenarios {
+  first = "at 0s set gas 10\nat 7s set gas 40\nat 1m abort\n"
+  second = "at 3s set gas 20\nat 7s set gas 55\nat 1m jam valve\n"
+  log = """
+    00:00:00 INSTRUCTOR: set gas 10
+    00:00:00 oil: begins
+    00:00:00 oil: starts pump
+    00:00:00 oil: waiting for pump running (pump is stopped)
+    00:00:00 fuel: waiting for step oil
+    00:00:02 oil: done
+    00:00:02 fuel: begins
+    00:00:02 fuel: starts valve
+    00:00:02 fuel: waiting for valve running (valve is stopped)
+    00:00:03 INSTRUCTOR: set gas 20
+    00:00:04 fuel: waiting for gas >= 50 (gas is 20)
+    00:00:07 INSTRUCTOR: set gas 40
+    00:00:07 INSTRUCTOR: set gas 55
+    00:00:07 fuel: done
+
+    Where the time went:
+      oil
+              2s  waiting for pump running
+      fuel
+              2s  waiting for step oil
+              2s  waiting for valve running
+              3s  waiting for gas >= 50
+
+    Never played: at 1m abort
+    Never played: at 1m jam valve
+    Left on: pump, valve
+    Reached the target at 00:00:07.
+    """
+
+  with_tool(() => {
+    expect run_scenarios([first, second], fueling.replace("wait 6s", "reach gas >= 50"))
+      == CommandResult { exit_code: 0, stdout: "{log}\n" }
+  })
+}
+
+test "a mistake in the first scenario is refused before anything is played" with scenarios {
+  with_tool(() => {
+    expect run_scenarios(["at 1s set gas 10\nat 2s trip boiler\n", "at 3s abort\n"])
+      == CommandResult {
+        exit_code: 2,
+        stderr: "rehearse: cues0:2: no equipment named 'boiler' has been declared\n",
+      }
   })
 }

@@ -6,14 +6,14 @@ import ./scenario
 import ./sketches { Second }
 import ./units { clock_text, duration_text, moment_at }
 
-const fuel_plant = """
+pub const fuel_plant = """
   equipment pump starts in 2s stops in 3s
   equipment valve starts in 2s stops in 1s relies on pump
   equipment heater starts in 1s stops in 20s
   sensor gas reads 30
   """
 
-const fueling = """
+pub const fueling = """
   readings stale after 2s
   startup limit 30s
   retreat limit 10s

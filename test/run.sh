@@ -27,6 +27,10 @@ expect_text out 'Reached the target'
 expect_exit 1 rehearse --scenario "$examples/flame-out.scenario"
 expect_text out 'Retreated to the safe state shut_down'
 
+expect_exit 0 rehearse --scenario "$examples/flame-out.scenario" \
+  --scenario "$examples/hot-restart.scenario"
+expect_text out 'Never played: at 1h40m set flame 0 for 10s'
+
 # A live rehearsal obeys what's typed, whether it comes from a pipe or a file.
 echo 'trip cooling_water' > typed
 expect_exit 1 rehearse --speed 1000 < typed
