@@ -1,6 +1,7 @@
 // These tests run the real main on a simulated machine, most of them with the example station.
 import server/scenarios { CommandResult, run_command, start_command, write_file }
-import ./verdict { fuel_plant, fueling }
+import ./sketches { Short }
+import ./verdict { Upset, fuel_plant, fueling }
 
 const station_file: [u8] = embed "../examples/station.plant"
 const startup_file: [u8] = embed "../examples/startup.procedure"
@@ -232,5 +233,24 @@ test "a mistake in the first scenario is refused before anything is played" with
         exit_code: 2,
         stderr: "rehearse: cues0:2: no equipment named 'boiler' has been declared\n",
       }
+  })
+}
+
+type CueFiles = List<List<(Short, Upset)>> where it.size <= 4
+
+test "any scenarios play as if joined, and each is checked" (files: CueFiles) with scenarios {
+  // None of them ends in a newline.
+  texts = files.map(cues => cues.map(((second, upset)) => "at {second}s {upset.text}").join("\n"))
+  with_tool(() => {
+    expect run_scenarios(texts) == run_scenarios([texts.join("\n")])
+    for at in 0..texts.size {
+      var flawed = texts.map(text => "{text}\n")
+      flawed[at] += "abort"
+      place = "cues{at}:{flawed[at].lines().size}"
+      expect run_scenarios(flawed) == CommandResult {
+        exit_code: 2,
+        stderr: "rehearse: {place}: expected 'at', but found 'abort'\n",
+      }
+    }
   })
 }

@@ -291,12 +291,12 @@ test "a cue keeps its time and its place, however far off it is" {
 }
 
 // Between them, these lead to every ending.
-table Upset | text: Str {
-  dip       | "set gas 1.5 for 1m30s"
-  mute      | "silence pump"
-  jam       | "jam valve for 20s"
-  trip      | "trip pump"
-  abort     | "abort"
+pub table Upset | text: Str {
+  dip           | "set gas 1.5 for 1m30s"
+  mute          | "silence pump"
+  jam           | "jam valve for 20s"
+  trip          | "trip pump"
+  abort         | "abort"
 }
 
 test "every cue is played once on time, or listed once as never played" (
