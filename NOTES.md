@@ -13,6 +13,7 @@ None.
 7. Every second that a step spends waiting has a stated reason.
 8. The target is never announced unless everything that's switched on is confirmed running.
 9. At every ending, each piece of equipment is confirmed stopped, or is named on exactly one of "Left on" and "Not confirmed stopped".
+10. Every cue of every scenario is either played once or listed once as never played.
 
 ## Other rules
 - *Stranded* is a third ending, beside the two in SPEC.md. If no safe state can be reached, the rehearsal ends at the retreat limit, with support equipment still on, and says what it was waiting for. It never skips a back-out action, and never calls an undeclared state safe.

@@ -27,6 +27,8 @@ A verdict looks like this:
 - "Left on" names the equipment that's switched on.
 - "Not confirmed stopped" follows, at any ending, if some is switched off but isn't confirmed stopped. In brackets is its last report, or `stale` if it has none, or that report is too old or predates its last order. Both lists are in the plant's order.
 
+Give `--scenario` more than once to play several, as if the files were joined in that order. A mistake in any of them is refused before anything is played.
+
 Time is simulated a second at a time, so a rehearsal ends at once, and the same files always give the same log. With `--speed N` it's live, at N times real time: type instructions such as `trip lube_pump` as it runs, or press Ctrl-C to abort and play the retreat out at once.
 
 The exit code is 0 at the target, 1 in a safe state, 2 for bad input, 3 if the plant is *stranded* because the retreat couldn't reach a safe state in time, and 4 if output was lost.
@@ -107,6 +109,6 @@ Reading the files, the simulator, that a scenario's cues are each played once on
 - src/audit.tests plays generated procedures and faults, with every kind of step statement and instruction. It checks each line of the log, and the verdict's lists of equipment, against the rules, from the plant's true state.
 - src/model.tests plays them on a plain model too, and expects the same events in the same seconds.
 - src/reports.tests tries each statement that takes a condition on a report that an order contradicts.
-- src/verdict.tests plays generated scenarios, and accounts for each of their cues.
+- src/verdict.tests plays generated scenarios, and accounts for each of their cues. src/main.tests compares several files with the same ones joined.
 
 A few things that the files' readers see to are also checked at run time, and would panic: that a step comes only after steps above it, that `start` names equipment, that `warm by` and `set` name a sensor, and that a sensor's interval is at least a second.

@@ -1,4 +1,4 @@
-// rehearse PLANT PROCEDURE [--scenario FILE] [--speed N]
+// rehearse PLANT PROCEDURE [--scenario FILE]... [--speed N]
 import cli
 import io
 import system
@@ -6,17 +6,17 @@ import ./plant_file
 import ./player
 import ./procedure_file
 import ./rehearsal { Rehearsal }
-import ./scenario { Cue }
+import ./scenario
 import ./sequencer { Outcome }
 import ./syntax { Mistake }
 
 // Rehearses a startup procedure against a simulated plant. Exits with 0 at the target, 1 in a safe
 // state, 2 for bad input, 3 if the plant is stranded, and 4 if output was lost.
 data Options {
-  plant: cli.File,       // the equipment and sensors
-  procedure: cli.File,   // the steps, the target and the safe states
-  scenario: cli.File?,   // faults to inject, and when
-  speed: player.Speed?,  // play at N times real time, and obey typed instructions
+  plant: cli.File,           // the equipment and sensors
+  procedure: cli.File,       // the steps, the target and the safe states
+  scenario: List<cli.File>,  // faults to inject, and when; several are played as if joined
+  speed: player.Speed?,      // play at N times real time, and obey typed instructions
 }
 
 Options is cli.Cli {
@@ -36,11 +36,7 @@ fn load<T: Owned>(file: cli.File, parse: fn(Str) -> T fails Mistake) -> T {
 fn rehearse(options: Options) -> Outcome {
   (station, names) = load(options.plant, plant_file.parse)
   plan = load(options.procedure, text => procedure_file.parse(text, names))
-  cues = if options.scenario is some(file) {
-    load(file, text => scenario.parse(text, names))
-  } else {
-    List<Cue>()
-  }
+  cues = options.scenario.flat_map(file => load(file, text => scenario.parse(text, names)))
 
   var run = Rehearsal(station, plan, cues)
   if options.speed is some(speed) { player.play_live(edit run, speed, names) }
