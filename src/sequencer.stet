@@ -151,8 +151,7 @@ fn go_up(take climb: Startup, plan: Procedure, panel: Panel, edit controls: Cont
 
   climb.advance(plan, panel, edit controls)
   if climb.is_done() {
-    running = controls.board.left_on().map(name => Condition.of_motion(name, :running))
-    delay = ending_doubt(plan.target + running, climb.last_done_at(), panel, controls.board)
+    delay = target_doubt(plan.target, climb.last_done_at(), panel, controls.board)
       else return :ended(:at_target)
     controls.log.explain("the target", delay, panel)
   }
@@ -178,6 +177,14 @@ fn go_down(take descent: Retreat, plan: Procedure, panel: Panel, edit controls: 
   }
 
   :retreating(descent)
+}
+
+// It's as if the target named all that's switched on, after its own conditions. Those are what it
+// mostly waits for, so the rest are listed only once they hold.
+fn target_doubt(target: [Condition], done_at: Moment, panel: Panel, board: Switchboard) -> Delay? {
+  if board.first_doubt(target, panel) is some(delay) { return delay }
+  running = board.left_on().map(name => Condition.of_motion(name, :running))
+  ending_doubt(target + running, done_at, panel, board)
 }
 
 // Returns why an ending can't be announced. A slow sensor has to report once more after the work is
