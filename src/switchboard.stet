@@ -121,7 +121,10 @@ fn Switchboard.confirms(self, equipment: Str, motion: Motion, panel: Panel) -> B
 // Returns a piece of equipment that has tripped, or failed to start.
 pub fn Switchboard.dropped_out(self, panel: Panel) -> Text? {
   for equipment in @switched_on {
-    if @last_report(equipment, panel) is some(:stopping | :stopped) { return equipment }
+    reading = panel.fresh(equipment) else continue
+    if reading.value is :motion(:stopping | :stopped) and not @predates_order(equipment, reading) {
+      return equipment
+    }
   }
 
   none
