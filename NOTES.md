@@ -6,7 +6,7 @@ None.
 ## Rules that must always hold
 1. A step never starts on an expired preparation or a stale reading. Its first action is never taken on an expired preparation, or while a condition to begin is false or stale.
 2. A steady period starts over whenever its reading leaves the allowed range.
-3. Support equipment stays on until everything relying on it has stopped.
+3. Until every machine that relies on a duty has stopped, even a failed one, one of that duty's machines stays switched on.
 4. Cold metal never gets a warming schedule that's meant for hotter metal.
 5. When a condition is lost, no step starts after it, and the retreat begins in that second, or in the next if it was lost to an order.
 6. A rehearsal always ends, and reports the target or a safe state only if the plant has reported that it's in it. No sensor's reading from before the last step or back-out was done counts toward that.
@@ -14,6 +14,8 @@ None.
 8. The target is never announced unless everything that's switched on is confirmed running.
 9. At every ending, each piece of equipment is confirmed stopped, or is named on exactly one of "Left on" and "Not confirmed stopped".
 10. Every cue of every scenario is either played once or listed once as never played.
+11. A duty never has two machines switched on, and none is switched on again once a standby has taken over from it.
+12. A plant with no standby rehearses exactly as it did before there were standbys.
 
 ## Other rules
 - *Stranded* is a third ending, beside the two in SPEC.md. If no safe state can be reached, the rehearsal ends at the retreat limit, with support equipment still on, and says what it was waiting for. It never skips a back-out action, and never calls an undeclared state safe.
@@ -23,10 +25,16 @@ None.
 - An expired preparation is repeated at once, if a step that comes after it has yet to begin. Repeats aren't timed to line up, so two short-lived preparations can keep missing each other until the startup limit.
 - A jam holds equipment even when it trips. It runs down only once the jam ends.
 - Ranges include their ends. A reading is fresh at exactly its age limit, and work may take exactly its time limit, but a preparation has expired at exactly its `valid for`.
-- A step doesn't begin while any reading that its conditions or forward actions use is stale.
+- A step doesn't begin while any reading that its conditions or forward actions use is stale. A `stop` or `stopped` uses those of all the duty's machines, and a `start` or `running` just that of the one in service.
 - A step that an interlock keeps from beginning, or from beginning again, is like any other that has yet to begin. Its expired preparations are repeated, its `within` isn't running, a lost `hold` causes no retreat, and it's backed out only if it began earlier.
 - Nothing begins, is switched or ends the rehearsal on an equipment report that predates that equipment's last order, or disagrees with it. Such a report starts a steady period over, and a step gives no order while its `hold` rests on one.
-- Equipment that's switched on but reports stopping or stopped causes a retreat, whether or not a condition names it.
+- A machine that's switched on but reports stopping or stopped causes a retreat, whether or not a condition names it, unless a standby takes over in that second.
+- Changeovers come before all else in a second, even an abort, a cutoff or the retreat limit. A standby that's passed over can still take over at a later drop-out.
+- Each machine has only its own supports. A failed one holds them on until it's confirmed stopped, and so does an idle standby that has gone silent.
+- A line about `DUTY stopped` names the first of its machines that isn't confirmed stopped. If they all are, as while a steady period is counting, it names the one in service.
+- A steady period on `DUTY stopped` ends only once each of its machines has reported at the period's end.
+- A safe state waits first for its own conditions, and then for each machine that it doesn't want running to stop, in the plant's order.
+- A step or a safe state may have the same name as a standby, as it may any other equipment's.
 - A warming schedule is chosen once, when its action is reached, and isn't shortened as the metal warms.
 - Expiry stops no equipment, and a repeat runs the step's actions again without backing it out first.
 - Within a second, steps take their turns from the top of the file, and from the bottom in a retreat. If two give opposite orders, in one second or not, the later order stands, and a step whose order hadn't been confirmed waits without giving it again.
