@@ -26,7 +26,7 @@ pub data Step {
   time_limit: Duration? = none,
 }
 
-// Its conditions cover every piece of equipment.
+// Equipment that its conditions don't want running has to be stopped.
 pub data SafeState { name: Text, conditions: List<Condition> }
 
 pub data Procedure {

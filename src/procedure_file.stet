@@ -125,23 +125,12 @@ fn read_warming(edit line: Line, names: Names) -> Warming {
   }
 }
 
-// Equipment that a safe state doesn't mention has to be stopped.
 fn read_safe_state(edit line: Line, names: Names) -> SafeState {
   name = line.name()
-  var conditions = if line.accept("when") {
-    read_conditions(edit line, names)
-  } else {
-    List<Condition>()
+  SafeState {
+    name,
+    conditions: if line.accept("when") { read_conditions(edit line, names) } else { [] },
   }
-
-  mentioned = Set.of(conditions.map(condition => condition.subject))
-  for subject, kind in names {
-    if kind is :equipment and not mentioned.has(subject) {
-      conditions.push(Condition.of_motion(subject, :stopped))
-    }
-  }
-
-  SafeState { name, conditions }
 }
 
 fn Draft.finish(self) -> Procedure {

@@ -44,9 +44,9 @@ test "each statement goes to its step" {
     and choice.choose(2).length == 9m
 }
 
-test "a safe state has all its other equipment stopped" {
+test "a safe state has the conditions that are written" {
   state = parse(sample, known).safe_states[0]
-  expect state.conditions.map(each => each.text()) == ["pump running", "fan stopped"]
+  expect state.conditions.map(each => each.text()) == ["pump running"]
 }
 
 test "a procedure has to say how it ends" {

@@ -107,6 +107,17 @@ test "equipment may be left on only in a safe state that says so" {
     .ends_with("Left on: pump\nRetreated to the safe state oiled at 00:00:51.\n")
 }
 
+test "a safe state waits for its own conditions, and then for the rest in the plant's order" {
+  left_on = small_procedure.replace("back out stop", "back out nothing #")
+  (conditions, awaited) = each(
+    ("pump running and valve stopped", "valve"),
+    ("pump running", "turbine"),
+    ("turbine running", "pump"),
+  )
+  expect log_of("at 30s abort", "{left_on}\nsafe state idle when {conditions}")
+    .contains("00:00:30 safe state idle: waiting for {awaited} stopped ({awaited} is running)\n")
+}
+
 test "a safe state doesn't count while a cutoff is held up" {
   left_on = small_procedure
     .replace("back out stop pump", "back out nothing")

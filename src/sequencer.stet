@@ -1,6 +1,6 @@
 // Drives a procedure to its end. It knows the plant only through the panel.
 import ./delays { Delay }
-import ./procedure { Procedure }
+import ./procedure { Procedure, SafeState }
 import ./readings { Condition, Panel }
 import ./retreat { Retreat }
 import ./routine { Controls }
@@ -125,6 +125,7 @@ pub fn Phase.next(
     any state in plan.safe_states {
       state.name == name
         and controls.board.trusts_all(state.conditions, panel)
+        and controls.board.has_stopped_the_rest(state.conditions, panel)
         and panel.has_heard_since(state.conditions, (old self).retreat_busy_by(panel.now))
     }
   }
@@ -167,11 +168,11 @@ fn go_down(take descent: Retreat, plan: Procedure, panel: Panel, edit controls: 
   if not descent.is_done() { return :retreating(descent) }
 
   reached = plan.safe_states.first_where(
-    state => ending_doubt(state.conditions, descent.busy_at, panel, controls.board) is none
+    state => safe_state_doubt(state, descent.busy_at, panel, controls.board) is none
   )
   if reached is some(state) { return :ended(:safe(state.name)) }
   for state in plan.safe_states {
-    delay = ending_doubt(state.conditions, descent.busy_at, panel, controls.board)
+    delay = safe_state_doubt(state, descent.busy_at, panel, controls.board)
       else panic("no safe state was reached")
     controls.log.explain("safe state {state.name}", delay, panel)
   }
@@ -184,17 +185,17 @@ fn go_down(take descent: Retreat, plan: Procedure, panel: Panel, edit controls: 
 fn target_doubt(target: [Condition], done_at: Moment, panel: Panel, board: Switchboard) -> Delay? {
   if board.first_doubt(target, panel) is some(delay) { return delay }
   running = board.left_on().map(name => Condition.of_motion(name, :running))
-  ending_doubt(target + running, done_at, panel, board)
+  board.first_doubt(running, panel) else old_reading(target, done_at, panel)
 }
 
-// Returns why an ending can't be announced. A slow sensor has to report once more after the work is
-// done, or the ending could rest on a reading from before the plant was switched.
-fn ending_doubt(
-  conditions: [Condition],
-  done_at: Moment,
-  panel: Panel,
-  board: Switchboard,
-) -> Delay? {
-  if board.first_doubt(conditions, panel) is some(delay) { return delay }
+fn safe_state_doubt(state: SafeState, done_at: Moment, panel: Panel, board: Switchboard) -> Delay? {
+  board.first_doubt(state.conditions, panel)
+    else board.doubt_about_the_rest(state.conditions, panel)
+    else old_reading(state.conditions, done_at, panel)
+}
+
+// A slow sensor has to report once more after the work is done, or an ending could rest on a
+// reading from before the plant was switched.
+fn old_reading(conditions: [Condition], done_at: Moment, panel: Panel) -> Delay? {
   :stale(try panel.unheard_since(conditions, done_at))
 }

@@ -112,6 +112,32 @@ pub fn Switchboard.first_doubt(self, conditions: [Condition], panel: Panel) -> D
   none
 }
 
+// Every machine is confirmed stopped, except those that the conditions want running.
+pub spec fn Switchboard.has_stopped_the_rest(self, conditions: [Condition], panel: Panel) -> Bool {
+  every machine in @equipment {
+    @is_confirmed(machine, :stopped, panel) or any condition in conditions {
+      condition.allowed is :motion(:running) and condition.subject == machine
+    }
+  }
+}
+
+// Returns the first doubt, in the plant's order, that the rest of the machines have stopped.
+pub fn Switchboard.doubt_about_the_rest(self, conditions: [Condition], panel: Panel) -> Delay? {
+  claim (result is none) == @has_stopped_the_rest(conditions, panel)
+
+  var wanted = Set<Text>()
+  for condition in conditions {
+    if condition.allowed is :motion(:running) { wanted.add(condition.subject) }
+  }
+
+  for machine in @equipment {
+    if wanted.has(machine) { continue }
+    if @doubt(Condition.of_motion(machine, :stopped), panel) is some(delay) { return delay }
+  }
+
+  none
+}
+
 fn Switchboard.confirms(self, equipment: Str, motion: Motion, panel: Panel) -> Bool {
   claim result == @is_confirmed(equipment, motion, panel)
 
