@@ -24,6 +24,8 @@ pub data Plant {
   machines: Map<Text, Machine> = Map(),
   sensors: Map<Text, Sensor> = Map(),
   reliances: List<Reliance> = [],
+  // The duty of each machine that's a standby, in the plant's order.
+  standby_for: Map<Text, Text> = Map(),
   now: Moment = Moment.epoch(),
   tripped: Set<Text> = Set(),
   stuck_until: Map<Text, Moment> = Map(),

@@ -1,7 +1,7 @@
 // Reads a plant file. A name has to be declared before it's used, so nothing can rely on itself.
 import ./plant { Machine, Plant, Rate, Sensor, Trend }
 import ./switchboard { Reliance }
-import ./syntax { Kind, Line, Names }
+import ./syntax { Kind, Line, Mistake, Names }
 import ./units { tick }
 
 type Draft { plant: Plant = Plant {}, names: Names = Map(), open_sensor: Text? = none }
@@ -11,9 +11,10 @@ pub fn parse(text: Str) -> (Plant, Names) {
   var draft = Draft {}
   syntax.each_statement(text, line => {
     if line.accept("equipment") { return draft.add_equipment(edit line) }
+    if line.accept("standby") { return draft.add_standby(edit line) }
     if line.accept("sensor") { return draft.add_sensor(edit line) }
     if line.accept("toward") { return draft.add_trend(edit line) }
-    fail line.expected("'equipment', 'sensor' or 'toward'")
+    fail line.expected("'equipment', 'standby', 'sensor' or 'toward'")
   })
 
   (draft.plant, draft.names)
@@ -27,15 +28,36 @@ fn Draft.declare(edit self, name: Str, kind: Kind, line: Line) {
 
 fn Draft.add_equipment(edit self, edit line: Line) {
   name = line.name()
+  _ = @add_machine(name, :equipment, edit line)
+}
+
+fn Draft.add_standby(edit self, edit line: Line) {
+  name = line.name()
+  line.keyword("for")
+  duty = line.name_of(:equipment, @names)
+  for support in @add_machine(name, :standby, edit line) {
+    if @place_of(support) >= @place_of(duty) {
+      fail line.mistake("the support '{support}' has to be declared above '{duty}'")
+    }
+  }
+
+  @plant.standby_for[name] = duty
+}
+
+// Reads a machine's times and supports, and returns the supports.
+fn Draft.add_machine(edit self, name: Str, kind: Kind, edit line: Line) -> List<Text> {
   line.keyword("starts in")
   start_time = line.length()
   line.keyword("stops in")
   @plant.machines[name] = Machine { start_time, stop_time: line.length() }
-  for support in @equipment_after("relies on", edit line) {
-    @plant.reliances.push(Reliance { dependent: name, support })
-  }
+  supports = names_after("relies on", edit line, rest => rest.name_of(:equipment, @names))
+  for support in supports { @plant.reliances.push(Reliance { dependent: name, support }) }
+  @declare(name, kind, line)
+  supports
+}
 
-  @declare(name, :equipment, line)
+fn Draft.place_of(self, name: Str) -> Int {
+  @names.position(name) else panic("a name is checked when it's read")
 }
 
 fn Draft.add_sensor(edit self, edit line: Line) {
@@ -53,15 +75,19 @@ fn Draft.add_trend(edit self, edit line: Line) {
   line.keyword("at")
   per_minute = Rate.of(line.level()) else fail line.mistake("a rate has to be above 0")
   line.keyword("per minute")
-  drivers = @equipment_after("while", edit line)
+  drivers = names_after("while", edit line, rest => rest.machine(@names))
   edit sensor = @plant.sensors.get(name) else panic("the open sensor has been added")
   sensor.trends.push(Trend { goal, per_minute, drivers })
 }
 
 // Reads an optional clause such as "while pump and fan".
-fn Draft.equipment_after(self, phrase: Str, edit line: Line) -> List<Text> {
+fn names_after(
+  phrase: Str,
+  edit line: Line,
+  read_name: fn(edit Line) -> Text fails Mistake,
+) -> List<Text> {
   if not line.accept(phrase) { return [] }
-  var names: List<Text> = [line.name_of(:equipment, @names)]
-  while line.accept("and") { names.push(line.name_of(:equipment, @names)) }
+  var names: List<Text> = [read_name(edit line)]
+  while line.accept("and") { names.push(read_name(edit line)) }
   names
 }

@@ -1,7 +1,11 @@
 import ./syntax { Kind }
 
-const known: Names =
-  Map.of_pairs([("oil", Kind.sensor), ("pump", Kind.equipment), ("fan", Kind.equipment)])
+const known: Names = Map.of_pairs([
+  ("oil", Kind.sensor),
+  ("pump", Kind.equipment),
+  ("fan", Kind.equipment),
+  ("spare", Kind.standby),
+])
 
 const sample = """
   readings stale after 5s
@@ -72,6 +76,24 @@ test "steps can't form a cycle, share a name or repeat a setting" {
 test "safe states can't share a name" {
   expect mistake_after("step prime", "safe state oiled when oil >= 2\nstep prime")
     == "there's already a safe state named 'oiled'"
+}
+
+test "no statement can name a standby" {
+  statement = each(
+    "target spare running",
+    "safe state idle when oil >= 1 and spare stopped",
+    "on retreat stop spare",
+    "begin when spare stopped",
+    "hold spare running",
+    "keep spare running",
+    "start spare",
+    "stop spare",
+    "reach spare running",
+    "steady spare stopped for 1s",
+    "back out stop spare",
+  )
+  expect mistake_after("within 2m", statement) == "'spare' is a standby, so name its duty instead"
+  expect mistake_after("by oil", "by spare") == "no sensor named 'spare' has been declared"
 }
 
 test "warming has one schedule for every temperature" {

@@ -29,7 +29,7 @@ pub fn parse_typed(text: Str, names: Names) -> Instruction? {
 
 fn read_instruction(edit line: Line, names: Names) -> Instruction {
   if line.accept("abort") { return :abort }
-  if line.accept("trip") { return :fault(:trip(line.name_of(:equipment, names))) }
+  if line.accept("trip") { return :fault(:trip(line.machine(names))) }
   if line.accept("set") {
     sensor = line.name_of(:sensor, names)
     level = line.level()
@@ -42,7 +42,7 @@ fn read_instruction(edit line: Line, names: Names) -> Instruction {
   }
 
   if line.accept("jam") {
-    equipment = line.name_of(:equipment, names)
+    equipment = line.machine(names)
     return :fault(:jam(equipment, optional_length(edit line) else forever))
   }
 

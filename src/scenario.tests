@@ -1,6 +1,7 @@
 import ./syntax { Kind, Mistake }
 
-const known: Names = Map.of_pairs([("oil", Kind.sensor), ("pump", Kind.equipment)])
+const known: Names =
+  Map.of_pairs([("oil", Kind.sensor), ("pump", Kind.equipment), ("spare", Kind.standby)])
 
 test "an instruction is logged as it's written" {
   text = each(
@@ -12,6 +13,9 @@ test "an instruction is logged as it's written" {
     "silence pump for 2s",
     "jam pump",
     "jam pump for 1h",
+    "trip spare",
+    "silence spare",
+    "jam spare for 3s",
   )
   cues = parse("at 1m30s {text}", known)
   expect cues.size == 1 and cues[0].at == 90s and cues[0].instruction.text() == text

@@ -5,7 +5,7 @@ import ./units { Level, parse_duration }
 // A mistake has no line number if it's about the whole file.
 pub data Mistake { line_number: Int?, message: Text }
 
-pub type Kind = sensor | equipment
+pub type Kind = sensor | equipment | standby
 
 // The names that a plant declares.
 pub type Names = Map<Text, Kind>
@@ -87,6 +87,7 @@ pub fn Line.length(edit self) -> Duration {
 
 pub fn Line.name_of(edit self, kind: Kind, names: Names) -> Text {
   name = @name()
+  if kind is :equipment { @refuse_standby(name, names) }
   if names.get(name) != kind {
     fail @mistake("no {kind.name} named '{name}' has been declared")
   }
@@ -94,7 +95,19 @@ pub fn Line.name_of(edit self, kind: Kind, names: Names) -> Text {
   name
 }
 
-// Reads the name of a sensor or of a piece of equipment.
+fn Line.refuse_standby(self, name: Str, names: Names) {
+  if names.get(name) == :standby {
+    fail @mistake("'{name}' is a standby, so name its duty instead")
+  }
+}
+
+// Reads the name of a single machine, which may be a standby.
+pub fn Line.machine(edit self, names: Names) -> Text {
+  is_standby = @words.get(@next) is some(word) and names.get(word) == :standby
+  if is_standby { @name() } else { @name_of(:equipment, names) }
+}
+
+// Reads the name of a sensor or of a single machine.
 pub fn Line.subject(edit self, names: Names) -> Text {
   name = @name()
   if not names.has(name) {
@@ -106,6 +119,7 @@ pub fn Line.subject(edit self, names: Names) -> Text {
 
 pub fn Line.condition(edit self, names: Names) -> Condition {
   subject = @subject(names)
+  @refuse_standby(subject, names)
   allowed = if names.get(subject) == :sensor { @range() } else { :motion(@settled_motion()) }
   Condition { subject, allowed }
 }
