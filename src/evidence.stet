@@ -25,7 +25,7 @@ pub spec fn is_carried_out(action: Action, looks: [Look]) -> Bool {
   elapsed = latest.panel.now - first.panel.now
   is_every_second(looks) and match action {
     :start(equipment) => latest.board.is_confirmed(equipment, :running, latest.panel)
-    :stop(equipment) => latest.board.is_confirmed(equipment, :stopped, latest.panel)
+    :stop(duty) => latest.board.has_stopped(duty, latest.panel)
     :reach(condition) => latest.board.trusts(condition, latest.panel)
     :wait(length) => elapsed >= length
     :warm(choice) => first.schedule(choice) is some(schedule) and elapsed >= schedule.length

@@ -1,10 +1,11 @@
 // A written startup procedure.
 import ./readings { Condition }
+import ./roster { Roster }
 import ./warming { Warming }
 
 pub type Action =
-  | start(equipment: Text)
-  | stop(equipment: Text)
+  | start(duty: Text)
+  | stop(duty: Text)
   | wait(Duration)
   | reach(Condition)
   | steady(Condition, Duration)
@@ -48,13 +49,14 @@ pub spec fn Step.is_valid(self, finished: Moment, now: Moment) -> Bool {
   if @valid_for is some(lifetime) { now - finished < lifetime } else { true }
 }
 
-// Returns the sensor or equipment whose readings the action goes by.
-pub fn Action.subject(self) -> Str? {
+// Returns the sensor or the machines whose readings the action goes by.
+pub fn Action.subjects(self, duties: Roster) -> List<Text> {
   match self {
-    :start(equipment) | :stop(equipment) => equipment
-    :reach(condition) | :steady(condition, _) => condition.subject
-    :warm(choice) => choice.sensor
-    :wait(_) => none
+    :start(duty) => duties.subjects(Condition.of_motion(duty, :running))
+    :stop(duty) => duties.subjects(Condition.of_motion(duty, :stopped))
+    :reach(condition) | :steady(condition, _) => duties.subjects(condition)
+    :warm(choice) => [choice.sensor]
+    :wait(_) => []
   }
 }
 

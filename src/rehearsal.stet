@@ -20,8 +20,9 @@ pub type Rehearsal {
   is_aborted: Bool = false,
 }
   claim @phase.follows(@plan)
-  // The interlocks are the plant's, and the age limit is the procedure's.
+  // The interlocks and standbys are the plant's, and the age limit is the procedure's.
   claim @controls.board.reliances == @station.reliances and @panel.max_age == @plan.stale_after
+  claim @controls.board.roster.standby_for == @station.standby_for
   // The switchboard knows all of the plant's equipment, so an ending leaves none out.
   claim every name, _ in @station.machines { @controls.board.equipment.has(name) }
   // No second of the plant's time goes unwatched.
@@ -30,7 +31,9 @@ pub type Rehearsal {
 pub fn Rehearsal.new(take station: Plant, take plan: Procedure, cues: [Cue]) -> Rehearsal {
   Rehearsal {
     panel: Panel(plan.stale_after),
-    controls: Controls { board: Switchboard(station.machines.keys(), station.reliances) },
+    controls: Controls {
+      board: Switchboard(station.machines.keys(), station.reliances, station.standby_for),
+    },
     phase: :starting(Startup(plan)),
     cues: cues.sorted_by(cue => cue.at).reversed(),
     station,

@@ -219,17 +219,18 @@ fn Underway.follow(edit self, who: Str, panel: Panel, edit controls: Controls) -
     }
     :steadying(condition, length, period) => {
       steadiness = period.observe(condition, length, panel, controls.board)
+      logged = controls.board.as_logged(condition, panel)
       if steadiness is :started_over {
         controls.log.note(
           panel.now,
           who,
-          "the steady period starts over, as {describe_doubt(condition, panel)}",
+          "the steady period starts over, as {describe_doubt(logged, panel)}",
         )
       }
 
       match steadiness {
         :complete => none
-        :counting => :steadying(condition, length)
+        :counting => :steadying(logged, length)
         :not_begun | :started_over => controls.board.doubt(condition, panel)
       }
     }

@@ -4,6 +4,7 @@ import ./delays { Delay }
 import ./journal { Journal }
 import ./procedure { Procedure, Step }
 import ./readings { Condition, Panel }
+import ./roster { Roster }
 import ./routine { Controls, Routine }
 import ./switchboard { Switchboard }
 import ./units { clock_text, tick }
@@ -168,16 +169,21 @@ spec fn Startup.is_ready(
   @is_prepared(step, plan, panel.now)
     and board.trusts_all(step.begin_when, panel)
     and board.trusts_all(step.holds, panel)
-    and can_see(step, panel)
+    and can_see(step, panel, board.roster)
     and @has_lost_nothing(plan, panel, board)
 }
 
-spec fn can_see(step: Step, panel: Panel) -> Bool {
-  (every condition in step.keeps { panel.is_fresh(condition.subject) })
+spec fn can_judge(condition: Condition, panel: Panel, duties: Roster) -> Bool {
+  every subject in duties.subjects(condition) { panel.is_fresh(subject) }
+}
+
+spec fn can_see(step: Step, panel: Panel, duties: Roster) -> Bool {
+  (every condition in step.keeps { can_judge(condition, panel, duties) })
     and every action in step.actions {
       match action {
-        :start(equipment) | :stop(equipment) => panel.is_fresh(equipment)
-        :reach(condition) | :steady(condition, _) => panel.is_fresh(condition.subject)
+        :start(duty) => can_judge(Condition.of_motion(duty, :running), panel, duties)
+        :stop(duty) => can_judge(Condition.of_motion(duty, :stopped), panel, duties)
+        :reach(condition) | :steady(condition, _) => can_judge(condition, panel, duties)
         :warm(choice) => panel.is_fresh(choice.sensor)
         :wait(_) => true
       }
@@ -263,7 +269,7 @@ fn Startup.obstacle(self, step: Step, plan: Procedure, panel: Panel, board: Swit
 
   board.first_doubt(step.begin_when, panel)
     else board.first_doubt(step.holds, panel)
-    else blind_spot(step, panel)
+    else blind_spot(step, panel, board.roster)
     else interlock(step, panel, board)
     else @lost_condition(plan, panel, board)
 }
@@ -291,16 +297,22 @@ pub fn Startup.standing_conditions(self, at: Size, plan: Procedure, now: Moment)
 }
 
 // A step mustn't open a valve and only then find that it can't see the flame.
-fn blind_spot(step: Step, panel: Panel) -> Delay? {
-  claim (result is none) == can_see(step, panel)
+fn blind_spot(step: Step, panel: Panel, duties: Roster) -> Delay? {
+  claim (result is none) == can_see(step, panel, duties)
 
   for action in step.actions {
-    subject = action.subject() else continue
-    if panel.fresh(subject) is none { return :stale(subject) }
+    if first_stale(action.subjects(duties), panel) is some(delay) { return delay }
   }
 
-  unseen = try step.keeps.first_where(condition => panel.fresh(condition.subject) is none)
-  :stale(unseen.subject)
+  for condition in step.keeps {
+    if first_stale(duties.subjects(condition), panel) is some(delay) { return delay }
+  }
+
+  none
+}
+
+fn first_stale(subjects: [Text], panel: Panel) -> Delay? {
+  :stale(try subjects.first_where(subject => panel.fresh(subject) is none))
 }
 
 // A step mustn't begin and then wait to give its first order, while its preparations run out.

@@ -36,11 +36,11 @@ pub fn SteadyPeriod.observe(
     board.trusts(condition, panel) and every moment in @breaks { panel.now - moment >= length }
   }
 
-  // It's accepted just when an unbroken stretch has a reading from its full length on.
+  // It's accepted just when an unbroken stretch has readings from its full length on.
   claim (result is :complete)
-    == (@since is some(start)
-      and panel.latest.get(condition.subject) is some(reading)
-      and reading.taken_at - start >= length)
+    == (@since is some(start) and every subject in board.roster.subjects(condition) {
+      panel.latest.get(subject) is some(reading) and reading.taken_at - start >= length
+    })
 
   @observed_at = panel.now
   if board.doubt(condition, panel) is not none {
@@ -52,6 +52,10 @@ pub fn SteadyPeriod.observe(
   @since = start
 
   // A slow sensor has to report once more at the end, or the last seconds would go unwatched.
-  reading = panel.fresh(condition.subject) else panic("a condition is met only by a fresh reading")
-  if reading.taken_at - start >= length { :complete } else { :counting }
+  for subject in board.roster.subjects(condition) {
+    reading = panel.fresh(subject) else panic("a condition is met only by fresh readings")
+    if reading.taken_at - start < length { return :counting }
+  }
+
+  :complete
 }

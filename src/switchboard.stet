@@ -1,7 +1,8 @@
 // The orders that the plant follows. Every order goes through the interlocks here, so no procedure
 // can take a support away from something that relies on it, however it's written.
 import ./delays { Delay }
-import ./readings { Condition, Motion, Panel, Reading }
+import ./readings { Allowed, Condition, Motion, Panel, Reading }
+import ./roster { Roster }
 
 pub data Reliance { dependent: Text, support: Text }
 
@@ -9,6 +10,7 @@ pub type Switchboard {
   // All that can be switched, in the plant's order.
   pub readonly equipment: Set<Text>,
   pub readonly reliances: List<Reliance>,
+  pub readonly roster: Roster,
   pub readonly switched_on: Set<Text> = Set(),
   pub readonly switched_at: Map<Text, Moment> = Map(),
 }
@@ -18,10 +20,19 @@ pub type Switchboard {
     if @switched_on.has(reliance.dependent) { @switched_on.has(reliance.support) }
   }
 
-pub fn Switchboard.new(equipment: [Text], reliances: [Reliance] = []) -> Switchboard {
+pub fn Switchboard.new(
+  equipment: [Text],
+  reliances: [Reliance] = [],
+  standby_for: Map<Text, Text> = Map(),
+) -> Switchboard {
   claim result.reliances == reliances and result.switched_on.is_empty()
+  claim result.roster.standby_for == standby_for
 
-  Switchboard { equipment: Set.of(equipment), reliances: copy reliances }
+  Switchboard {
+    equipment: Set.of(equipment),
+    reliances: copy reliances,
+    roster: Roster(equipment, standby_for),
+  }
 }
 
 // Returns what's switched on, in the plant's order.
@@ -60,40 +71,67 @@ pub spec fn Switchboard.is_confirmed(self, equipment: Str, motion: Motion, panel
     }
 }
 
+// All of the duty's machines are confirmed stopped.
+pub spec fn Switchboard.has_stopped(self, duty: Str, panel: Panel) -> Bool {
+  @is_confirmed(duty, :stopped, panel)
+    and every standby in @roster.standbys_of(duty) { @is_confirmed(standby, :stopped, panel) }
+}
+
 // It's safe to act on the condition.
 pub spec fn Switchboard.trusts(self, condition: Condition, panel: Panel) -> Bool {
-  panel.shows(condition)
-    and if condition.allowed is :motion(motion) {
-      @is_confirmed(condition.subject, motion, panel)
-    } else {
-      true
-    }
+  match condition.allowed {
+    :motion(:stopped) => @has_stopped(condition.subject, panel)
+    :motion(motion) => @is_confirmed(condition.subject, motion, panel)
+    else => panel.shows(condition)
+  }
 }
 
 pub spec fn Switchboard.trusts_all(self, conditions: [Condition], panel: Panel) -> Bool {
   every condition in conditions { @trusts(condition, panel) }
 }
 
-// Returns why it isn't safe to act on the condition. A report from before the equipment's last
-// order counts as stale, since a parallel branch may have just switched it.
+// Returns why it isn't safe to act on the condition.
 pub fn Switchboard.doubt(self, condition: Condition, panel: Panel) -> Delay? {
   claim (result is none) == @trusts(condition, panel)
-  claim if condition.allowed is :motion(motion) {
-    (result is none) == @is_confirmed(condition.subject, motion, panel)
+
+  @doubt_about(@subject_concerned(condition, panel), condition.allowed, panel)
+}
+
+// Returns the condition as the log gives it, with the machine concerned in place of a duty.
+pub fn Switchboard.as_logged(self, condition: Condition, panel: Panel) -> Condition {
+  Condition { subject: @subject_concerned(condition, panel), allowed: condition.allowed }
+}
+
+// Returns the one sensor or machine that settles the condition now.
+fn Switchboard.subject_concerned(self, condition: Condition, panel: Panel) -> Str {
+  standbys = @roster.standbys_of(condition.subject)
+  if condition.allowed is :motion(:stopped) and not standbys.is_empty() {
+    if not @confirms(condition.subject, :stopped, panel) { return condition.subject }
+    for standby in standbys {
+      if not @confirms(standby, :stopped, panel) { return standby }
+    }
   }
 
-  reading = panel.fresh(condition.subject) else return :stale(condition.subject)
-  if not condition.allowed.has(reading.value) { return :unmet(condition) }
+  condition.subject
+}
+
+// The subject is a sensor or a single machine. A report from before a machine's last order counts
+// as stale, since a parallel branch may have just switched it.
+fn Switchboard.doubt_about(self, subject: Str, allowed: Allowed, panel: Panel) -> Delay? {
+  claim (result is none) == match allowed {
+    :motion(motion) => @is_confirmed(subject, motion, panel)
+    else => panel.shows(Condition { subject, allowed })
+  }
+
+  reading = panel.fresh(subject) else return :stale(subject)
+  if not allowed.has(reading.value) { return :unmet(Condition { subject, allowed }) }
   :motion(motion) = reading.value else return none
-  if @predates_order(condition.subject, reading) { return :stale(condition.subject) }
-  if @switched_on.has(condition.subject) != (motion is :starting | :running) {
-    return :disobeying(condition.subject)
-  }
-
+  if @predates_order(subject, reading) { return :stale(subject) }
+  if @switched_on.has(subject) != (motion is :starting | :running) { return :disobeying(subject) }
   none
 }
 
-// Says what's wrong with a condition that's in doubt, as in "oil_pressure is 1.2".
+// Says what's wrong with a logged condition that's in doubt, as in "oil_pressure is 1.2".
 pub fn describe_doubt(condition: Condition, panel: Panel) -> Text {
   if panel.judge(condition) is :met {
     "{condition.subject} hasn't confirmed its last order"
@@ -132,7 +170,7 @@ pub fn Switchboard.doubt_about_the_rest(self, conditions: [Condition], panel: Pa
 
   for machine in @equipment {
     if wanted.has(machine) { continue }
-    if @doubt(Condition.of_motion(machine, :stopped), panel) is some(delay) { return delay }
+    if @doubt_about(machine, :motion(:stopped), panel) is some(delay) { return delay }
   }
 
   none
@@ -141,7 +179,7 @@ pub fn Switchboard.doubt_about_the_rest(self, conditions: [Condition], panel: Pa
 fn Switchboard.confirms(self, equipment: Str, motion: Motion, panel: Panel) -> Bool {
   claim result == @is_confirmed(equipment, motion, panel)
 
-  @doubt(Condition.of_motion(equipment, motion), panel) is none
+  @doubt_about(equipment, :motion(motion), panel) is none
 }
 
 // Returns a piece of equipment that has tripped, or failed to start.

@@ -46,7 +46,7 @@ fn step_trouble(
   step = plan.steps[at]
   standing = climb.standing_conditions(at, plan, panel.now)
   if standing.first_where(condition => board.doubt(condition, panel) is not none) is some(lost) {
-    return :lost(step.name, lost)
+    return :lost(step.name, board.as_logged(lost, panel))
   }
 
   :working(since, _) = climb.stages[at] else return none

@@ -1,0 +1,87 @@
+// What a duty's name means in a procedure, when the duty has standbys.
+import ./plant_file
+import ./procedure_file
+import ./rehearsal { Rehearsal }
+import ./scenario
+
+// The pump's standbys aren't next to it in the plant's order.
+const plant_text = """
+  equipment pump starts in 2s stops in 3s
+  equipment fan starts in 1s stops in 1s
+  standby spare for pump starts in 2s stops in 2s
+  standby battery for pump starts in 1s stops in 1s
+  sensor oil reads 1
+  """
+
+const settings = """
+  readings stale after 2s
+  startup limit 30s
+  retreat limit 20s
+  target oil >= 1
+  safe state off
+  """
+
+// Commas stand for line breaks. The step "job" is free from 5s.
+fn log_of(statements: Str, cues: Str) -> Text {
+  (station, names) = plant_file.parse(plant_text)
+  steps = "step pause, wait 5s, back out nothing, step job, after pause, back out nothing"
+  plan = procedure_file.parse("{settings}, {steps}, {statements}".replace(",", "\n"), names)
+  var run = Rehearsal(station, plan, scenario.parse(cues.replace(",", "\n"), names))
+  var log = ""
+  while run.outcome() is none { log += run.play_tick() }
+  log
+}
+
+test "a step that needs a duty stopped doesn't begin until all of its machines report" {
+  statement = each(
+    "begin when pump stopped",
+    "hold pump stopped",
+    "keep pump stopped",
+    "stop pump",
+    "reach pump stopped",
+    "steady pump stopped for 1s",
+  )
+  log = log_of(statement, "at 0s silence battery for 9s, at 0s silence spare for 7s")
+  expect log.contains("""
+    00:00:05 job: waiting for a fresh reading of spare
+    00:00:07 job: waiting for a fresh reading of battery
+    00:00:09 job: begins
+    """)
+}
+
+test "a silent standby doesn't hold up a start, or the target" {
+  expect log_of("start pump, keep pump running", "at 0s silence spare")
+    .ends_with("Not confirmed stopped: spare (stale)\nReached the target at 00:00:07.\n")
+}
+
+test "the wait after a stop is for all of the duty's machines" {
+  expect log_of("start pump, stop pump", "at 6s silence battery for 6s").contains("""
+    00:00:07 job: waiting for pump stopped (pump is running)
+    00:00:10 job: waiting for a fresh reading of battery
+    00:00:12 job: done
+    """)
+}
+
+test "a hold on a stopped duty is lost with any of its machines" {
+  expect log_of("hold pump stopped, wait 9s", "at 6s silence spare")
+    .contains("00:00:08 RETREAT: step job lost spare stopped, as the reading of spare is stale\n")
+}
+
+test "a steady period on a stopped duty watches all of its machines, to the end" {
+  steady = "steady pump stopped for 4s"
+  expect log_of(steady, "").contains("00:00:09 job: done\n")
+  expect log_of(steady, "at 9s silence spare for 1s").contains("00:00:10 job: done\n")
+  expect log_of(steady, "at 6s silence spare for 3s")
+    .contains("00:00:08 job: the steady period starts over, as the reading of spare is stale\n")
+}
+
+test "a safe state waits for a standby at its own place, unless it names the duty as stopped" {
+  log = log_of(
+    "safe state still when pump stopped",
+    "at 0s silence spare, at 0s silence fan, at 1s abort",
+  )
+  expect log.contains("""
+    00:00:01 safe state off: waiting for a fresh reading of fan
+    00:00:01 safe state still: waiting for a fresh reading of spare
+    """)
+}
