@@ -24,7 +24,8 @@ pub spec fn is_carried_out(action: Action, looks: [Look]) -> Bool {
   latest = looks.last() else return false
   elapsed = latest.panel.now - first.panel.now
   is_every_second(looks) and match action {
-    :start(equipment) => latest.board.is_confirmed(equipment, :running, latest.panel)
+    :start(duty) =>
+      latest.board.is_confirmed(latest.board.roster.in_service(duty), :running, latest.panel)
     :stop(duty) => latest.board.has_stopped(duty, latest.panel)
     :reach(condition) => latest.board.trusts(condition, latest.panel)
     :wait(length) => elapsed >= length

@@ -71,12 +71,23 @@ pub fn Rehearsal.play_tick(edit self) -> Text {
   }
 
   @station.report(edit @panel)
+  change_over(@panel, edit @controls)
   @phase = @phase.next(@plan, @panel, @is_aborted, edit @controls)
   @station.advance(@controls.board.switched_on)
 
   news = @controls.log.take_news()
   outcome = @outcome() else return news
   "{news}\n{@controls.log.summary()}\n{@verdict(outcome)}\n"
+}
+
+fn change_over(panel: Panel, edit controls: Controls) {
+  while controls.board.change_over(panel) is some(made) {
+    controls.log.note(
+      panel.now,
+      "CHANGEOVER",
+      "{panel.describe(made.failed)}, so {made.standby} takes over",
+    )
+  }
 }
 
 fn Rehearsal.verdict(self, outcome: Outcome) -> Text {
@@ -87,8 +98,11 @@ fn Rehearsal.verdict(self, outcome: Outcome) -> Text {
     :stranded => "STRANDED at {time}: the retreat didn't end in a safe state within {duration_text(@plan.retreat_limit)}."
   }
 
+  changed_over = @controls.board.roster.changeovers
+    .map((_, made) => "Changed over: {made.failed} to {made.standby} at {clock_text(made.at)}\n")
+    .join("")
   never_played = @cues.reversed().map(cue => "Never played: {cue.text()}\n").join("")
-  "{never_played}{equipment_lines(@controls.board, @panel)}{ending}"
+  "{changed_over}{never_played}{equipment_lines(@controls.board, @panel)}{ending}"
 }
 
 fn equipment_lines(board: Switchboard, panel: Panel) -> Text {

@@ -1,11 +1,17 @@
-// Which machines share a duty. A duty has the name of its first machine.
+// Which machines share a duty, and which is in service. A duty has the name of its first machine.
 import ./readings { Condition }
+
+pub data Changeover { duty: Text, failed: Text, standby: Text, at: Moment }
 
 pub type Roster {
   // The duty of each machine that's a standby.
   pub readonly standby_for: Map<Text, Text>,
   // The standbys of each duty. Both are in the plant's order.
   pub readonly standbys: Map<Text, List<Text>>,
+  // The standby that's in service, for each duty that has changed over.
+  pub readonly serving: Map<Text, Text> = Map(),
+  // In order, by the machine that failed.
+  pub readonly changeovers: Map<Text, Changeover> = Map(),
 }
   claim every standby, duty in @standby_for {
     not @standby_for.has(duty) and @standbys_of(duty).has(standby)
@@ -13,10 +19,17 @@ pub type Roster {
   claim every duty, listed in @standbys {
     every standby in listed { @standby_for.get(standby) == duty }
   }
+  claim every duty, standby in @serving { @standby_for.get(standby) == duty }
+  // A machine is never in service again once a standby has taken over from it.
+  claim every failed, _ in @changeovers { not @is_in_service(failed) }
+  claim every method {
+    every failed, _ in old @changeovers { @changeovers.has(failed) }
+  }
 
 pub fn Roster.new(equipment: [Text], standby_for: Map<Text, Text>) -> Roster {
   require standby_for.all((_, duty) => not standby_for.has(duty))
-  claim result.standby_for == standby_for
+  claim result.standby_for == standby_for and result.changeovers.is_empty()
+  claim every duty: Text { result.in_service(duty) == duty }
 
   duties = Set.of(standby_for.values())
   var standbys = Map.of(equipment.filter(name => duties.has(name)), duty => (duty, List<Text>()))
@@ -28,10 +41,33 @@ pub fn Roster.standbys_of(self, duty: Str) -> [Text] {
   if @standbys.get(duty) is some(listed) { listed } else { [] }
 }
 
+pub fn Roster.in_service(self, duty: Str) -> Str {
+  if @serving.get(duty) is some(standby) { standby } else { duty }
+}
+
+pub spec fn Roster.duty_of(self, machine: Str) -> Str {
+  if @standby_for.get(machine) is some(duty) { duty } else { machine }
+}
+
+pub spec fn Roster.is_in_service(self, machine: Str) -> Bool {
+  @in_service(@duty_of(machine)) == machine
+}
+
+pub fn Roster.hand_over(edit self, changeover: Changeover) {
+  proved require @standby_for.get(changeover.standby) == changeover.duty
+  proved require changeover.failed == @in_service(changeover.duty)
+  proved require changeover.standby != changeover.failed
+    and not @changeovers.has(changeover.standby)
+
+  @serving[changeover.duty] = changeover.standby
+  @changeovers[changeover.failed] = changeover
+}
+
 // The condition depends on the readings of this sensor or machine.
 pub spec fn Roster.goes_by(self, condition: Condition, name: Str) -> Bool {
   match condition.allowed {
     :motion(:stopped) => name == condition.subject or @standby_for.get(name) == condition.subject
+    :motion(_) => name == @in_service(condition.subject)
     else => name == condition.subject
   }
 }
@@ -40,7 +76,9 @@ pub spec fn Roster.goes_by(self, condition: Condition, name: Str) -> Bool {
 pub fn Roster.subjects(self, condition: Condition) -> List<Text> {
   claim every name: Text { result.has(name) == @goes_by(condition, name) }
 
-  var subjects: List<Text> = [condition.subject]
-  if condition.allowed is :motion(:stopped) { subjects.extend(@standbys_of(condition.subject)) }
-  subjects
+  match condition.allowed {
+    :motion(:stopped) => [copy condition.subject] + @standbys_of(condition.subject)
+    :motion(_) => [@in_service(condition.subject)]
+    else => [condition.subject]
+  }
 }

@@ -49,8 +49,8 @@ spec fn Underway.stands_for(self, action: Action, looks: [Look]) -> Bool {
   latest = looks.last() else return false
   is_every_second(looks) and match self {
     :reaching(condition) => match action {
-      :start(equipment) => condition.subject == equipment and condition.allowed is :motion(:running)
-      :stop(equipment) => condition.subject == equipment and condition.allowed is :motion(:stopped)
+      :start(duty) => condition.subject == duty and condition.allowed is :motion(:running)
+      :stop(duty) => condition.subject == duty and condition.allowed is :motion(:stopped)
       else => action == :reach(condition)
     }
     :timing(since, length) => action == :wait(length) and since == first.panel.now
@@ -89,8 +89,8 @@ pub spec fn Routine.is_current(self, moment: Moment) -> Bool {
 // Nothing would keep the action from being set going now.
 spec fn can_launch(action: Action, panel: Panel, board: Switchboard) -> Bool {
   match action {
-    :start(equipment) => board.start_refusal(equipment, panel) is none
-    :stop(equipment) => board.stop_refusal(equipment, panel) is none
+    :start(duty) => board.start_refusal(duty, panel) is none
+    :stop(duty) => board.stop_refusal(duty, panel) is none
     :warm(choice) => panel.is_fresh(choice.sensor)
     :wait(_) | :reach(_) | :steady(_, _) => true
   }
@@ -157,8 +157,8 @@ fn Routine.attempt(edit self, panel: Panel, edit controls: Controls) -> Delay? {
 
 fn Routine.launch(self, action: Action, panel: Panel, edit controls: Controls) -> Launch {
   match action {
-    :start(equipment) => @switch(equipment, true, panel, edit controls)
-    :stop(equipment) => @switch(equipment, false, panel, edit controls)
+    :start(duty) => @switch(duty, true, panel, edit controls)
+    :stop(duty) => @switch(duty, false, panel, edit controls)
     :wait(length) => :underway(:timing(panel.now, length))
     :reach(condition) => :underway(:reaching(condition))
     :steady(condition, length) => :underway(:steadying(condition, length, SteadyPeriod(panel.now)))
@@ -166,34 +166,25 @@ fn Routine.launch(self, action: Action, panel: Panel, edit controls: Controls) -
   }
 }
 
-fn Routine.switch(
-  self,
-  equipment: Str,
-  to_on: Bool,
-  panel: Panel,
-  edit controls: Controls,
-) -> Launch {
-  // The action counts as taken just when the equipment has its order.
-  claim (result is :underway(_)) == (controls.board.switched_on.has(equipment) == to_on)
+fn Routine.switch(self, duty: Str, to_on: Bool, panel: Panel, edit controls: Controls) -> Launch {
+  // The action counts as taken just when the machine in service has its order.
+  claim (result is :underway(_)) == (controls.board.is_on(duty) == to_on)
 
-  if controls.board.switched_on.has(equipment) != to_on {
+  if controls.board.is_on(duty) != to_on {
     // The watchdog looked as the second began, but a step above may have given an order since.
     if controls.board.first_doubt(@holds, panel) is some(delay) { return :held(delay) }
     refusal = if to_on {
-      controls.board.start(equipment, panel)
+      controls.board.start(duty, panel)
     } else {
-      controls.board.stop(equipment, panel)
+      controls.board.stop(duty, panel)
     }
 
     if refusal is some(delay) { return :held(delay) }
-    controls.log.note(
-      panel.now,
-      @who,
-      if to_on { "starts {equipment}" } else { "stops {equipment}" },
-    )
+    machine = controls.board.roster.in_service(duty)
+    controls.log.note(panel.now, @who, if to_on { "starts {machine}" } else { "stops {machine}" })
   }
 
-  :underway(:reaching(Condition.of_motion(equipment, if to_on { :running } else { :stopped })))
+  :underway(:reaching(Condition.of_motion(duty, if to_on { :running } else { :stopped })))
 }
 
 fn Routine.choose_schedule(self, choice: Warming, panel: Panel, edit log: Journal) -> Launch {

@@ -59,6 +59,9 @@ pub fn Phase.next(
   proved require @follows(plan) and @is_current(panel.now - tick)
   claim result.follows(plan) and result.is_current(panel.now)
 
+  // Nothing is decided while a changeover is due.
+  proved require controls.board.has_changed_over(panel)
+
   // A startup goes no further once a condition is lost, it's aborted or its time is up.
   claim if result is :starting(_) | :ended(:at_target) and (old self) is :starting(climb) {
     climb.has_lost_nothing(plan, panel, old controls.board)

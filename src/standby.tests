@@ -85,3 +85,61 @@ test "a safe state waits for a standby at its own place, unless it names the dut
     00:00:01 safe state still: waiting for a fresh reading of spare
     """)
 }
+
+test "a standby takes over in the second of the drop-out, and the verdict says so" {
+  log = log_of("start pump, wait 9s", "at 8s trip pump, at 1m abort")
+  expect log.contains("00:00:09 CHANGEOVER: pump is stopping, so spare takes over\n")
+  expect log.ends_with("""
+    Changed over: pump to spare at 00:00:09
+    Never played: at 1m abort
+    Left on: spare
+    Reached the target at 00:00:16.
+
+    """)
+}
+
+test "silence isn't a drop-out" {
+  expect not log_of("start pump, wait 9s", "at 8s silence pump, at 8s trip pump").contains("CHANGE")
+}
+
+test "a standby that was passed over can take over later, but a failed machine never does" {
+  log = log_of(
+    "start pump, wait 20s",
+    "at 0s silence spare for 9s, at 5s jam pump for 1s, at 10s trip battery, at 15s trip spare",
+  )
+  expect log.lines().filter(line => line.contains("CHANGEOVER") or line.contains("RETREAT")) == [
+    "00:00:06 CHANGEOVER: pump is stopped, so battery takes over",
+    "00:00:11 CHANGEOVER: battery is stopped, so spare takes over",
+    "00:00:16 RETREAT: spare is stopping, though it's switched on",
+  ]
+}
+
+test "later orders go to the standby" {
+  log = log_of("start pump, wait 5s, stop pump, start pump", "at 8s trip pump")
+  expect log.lines().filter(line => line.contains(": starts") or line.contains(": stops"))
+    == ["00:00:05 job: starts pump", "00:00:12 job: stops spare", "00:00:14 job: starts spare"]
+}
+
+test "a changeover starts a steady period over, and the standby is watched from then on" {
+  log = log_of(
+    "start pump, steady pump running for 4s, stop pump, steady pump stopped for 1s",
+    "at 8s trip pump",
+  )
+  expect log.contains("""
+    00:00:07 job: watching pump running for a steady 4s
+    00:00:08 INSTRUCTOR: trip pump
+    00:00:09 CHANGEOVER: pump is stopping, so spare takes over
+    00:00:09 job: the steady period starts over, as spare is stopped
+    00:00:09 job: waiting for spare running (spare is stopped)
+    00:00:11 job: watching spare running for a steady 4s
+    00:00:15 job: stops spare
+    00:00:15 job: waiting for spare stopped (spare is running)
+    00:00:17 job: watching spare stopped for a steady 1s
+    """)
+}
+
+test "the target waits for the standby to be running, but not for the failed machine to stop" {
+  expect log_of("start pump, wait 2s", "at 8s trip pump, at 9s jam pump").ends_with(
+    "Left on: spare\nNot confirmed stopped: pump (stopping)\nReached the target at 00:00:11.\n"
+  )
+}

@@ -318,8 +318,8 @@ fn first_stale(subjects: [Text], panel: Panel) -> Delay? {
 // A step mustn't begin and then wait to give its first order, while its preparations run out.
 fn interlock(step: Step, panel: Panel, board: Switchboard) -> Delay? {
   match try step.actions.first() {
-    :start(equipment) => board.start_refusal(equipment, panel)
-    :stop(equipment) => board.stop_refusal(equipment, panel)
+    :start(duty) => board.start_refusal(duty, panel)
+    :stop(duty) => board.stop_refusal(duty, panel)
     :wait(_) | :reach(_) | :steady(_, _) | :warm(_) => none
   }
 }

@@ -2,8 +2,9 @@
 // can take a support away from something that relies on it, however it's written.
 import ./delays { Delay }
 import ./readings { Allowed, Condition, Motion, Panel, Reading }
-import ./roster { Roster }
+import ./roster { Changeover, Roster }
 
+// The dependent is a single machine, and the support is a duty.
 pub data Reliance { dependent: Text, support: Text }
 
 pub type Switchboard {
@@ -15,9 +16,20 @@ pub type Switchboard {
   pub readonly switched_at: Map<Text, Moment> = Map(),
 }
   claim every name in @switched_on { @equipment.has(name) }
+  claim every standby, _ in @roster.standby_for { @equipment.has(standby) }
+  claim every reliance in @reliances { not @roster.standby_for.has(reliance.support) }
+  // Only a machine that's in service is on. So a duty never has two on, and a machine isn't
+  // switched on again once a standby has taken over from it.
+  claim every machine in @switched_on { @roster.is_in_service(machine) }
+  claim every one in @switched_on {
+    every other in @switched_on {
+      if @roster.duty_of(one) == @roster.duty_of(other) { one == other }
+    }
+  }
+  claim every failed, _ in @roster.changeovers { not @switched_on.has(failed) }
   // Nothing is ever switched on while one of its supports is switched off.
   claim every reliance in @reliances {
-    if @switched_on.has(reliance.dependent) { @switched_on.has(reliance.support) }
+    if @switched_on.has(reliance.dependent) { @is_on(reliance.support) }
   }
 
 pub fn Switchboard.new(
@@ -25,6 +37,8 @@ pub fn Switchboard.new(
   reliances: [Reliance] = [],
   standby_for: Map<Text, Text> = Map(),
 ) -> Switchboard {
+  require reliances.all(reliance => not standby_for.has(reliance.support))
+  require Set.of(equipment).has_all(Set.of(standby_for.keys()))
   claim result.reliances == reliances and result.switched_on.is_empty()
   claim result.roster.standby_for == standby_for
 
@@ -34,6 +48,9 @@ pub fn Switchboard.new(
     roster: Roster(equipment, standby_for),
   }
 }
+
+// The duty's machine in service is switched on.
+pub fn Switchboard.is_on(self, duty: Str) -> Bool { @switched_on.has(@roster.in_service(duty)) }
 
 // Returns what's switched on, in the plant's order.
 pub fn Switchboard.left_on(self) -> List<Text> {
@@ -81,7 +98,7 @@ pub spec fn Switchboard.has_stopped(self, duty: Str, panel: Panel) -> Bool {
 pub spec fn Switchboard.trusts(self, condition: Condition, panel: Panel) -> Bool {
   match condition.allowed {
     :motion(:stopped) => @has_stopped(condition.subject, panel)
-    :motion(motion) => @is_confirmed(condition.subject, motion, panel)
+    :motion(motion) => @is_confirmed(@roster.in_service(condition.subject), motion, panel)
     else => panel.shows(condition)
   }
 }
@@ -104,15 +121,16 @@ pub fn Switchboard.as_logged(self, condition: Condition, panel: Panel) -> Condit
 
 // Returns the one sensor or machine that settles the condition now.
 fn Switchboard.subject_concerned(self, condition: Condition, panel: Panel) -> Str {
+  :motion(motion) = condition.allowed else return condition.subject
   standbys = @roster.standbys_of(condition.subject)
-  if condition.allowed is :motion(:stopped) and not standbys.is_empty() {
+  if motion is :stopped and not standbys.is_empty() {
     if not @confirms(condition.subject, :stopped, panel) { return condition.subject }
     for standby in standbys {
       if not @confirms(standby, :stopped, panel) { return standby }
     }
   }
 
-  condition.subject
+  @roster.in_service(condition.subject)
 }
 
 // The subject is a sensor or a single machine. A report from before a machine's last order counts
@@ -154,7 +172,7 @@ pub fn Switchboard.first_doubt(self, conditions: [Condition], panel: Panel) -> D
 pub spec fn Switchboard.has_stopped_the_rest(self, conditions: [Condition], panel: Panel) -> Bool {
   every machine in @equipment {
     @is_confirmed(machine, :stopped, panel) or any condition in conditions {
-      condition.allowed is :motion(:running) and condition.subject == machine
+      condition.allowed is :motion(:running) and @roster.in_service(condition.subject) == machine
     }
   }
 }
@@ -165,7 +183,7 @@ pub fn Switchboard.doubt_about_the_rest(self, conditions: [Condition], panel: Pa
 
   var wanted = Set<Text>()
   for condition in conditions {
-    if condition.allowed is :motion(:running) { wanted.add(condition.subject) }
+    if condition.allowed is :motion(:running) { wanted.add(@roster.in_service(condition.subject)) }
   }
 
   for machine in @equipment {
@@ -182,16 +200,35 @@ fn Switchboard.confirms(self, equipment: Str, motion: Motion, panel: Panel) -> B
   @doubt_about(equipment, :motion(motion), panel) is none
 }
 
+// It's switched on, but a fresh report from after its last order says stopping or stopped.
+pub spec fn Switchboard.shows_drop_out(self, machine: Str, panel: Panel) -> Bool {
+  reading = panel.latest.get(machine) else return false
+  @switched_on.has(machine)
+    and panel.is_fresh(machine)
+    and reading.value is :motion(:stopping | :stopped)
+    and if @switched_at.get(machine) is some(ordered_at) {
+      ordered_at < reading.taken_at
+    } else {
+      true
+    }
+}
+
 // Returns a piece of equipment that has tripped, or failed to start.
 pub fn Switchboard.dropped_out(self, panel: Panel) -> Text? {
   for equipment in @switched_on {
-    reading = panel.fresh(equipment) else continue
-    if reading.value is :motion(:stopping | :stopped) and not @predates_order(equipment, reading) {
-      return equipment
-    }
+    if @has_dropped_out(equipment, panel) { return equipment }
   }
 
   none
+}
+
+fn Switchboard.has_dropped_out(self, machine: Str, panel: Panel) -> Bool {
+  claim result == @shows_drop_out(machine, panel)
+
+  reading = panel.fresh(machine) else return false
+  reading.value is :motion(:stopping | :stopped)
+    and not @predates_order(machine, reading)
+    and @switched_on.has(machine)
 }
 
 // Returns none if there's no report, or if it's too old or predates the equipment's last order.
@@ -212,75 +249,165 @@ spec fn switched_only(
   after: Switchboard,
   now: Moment,
 ) -> Bool {
-  after.reliances == before.reliances and every name: Text {
-    if after.switched_on.has(name) == before.switched_on.has(name) {
-      after.switched_at.get(name) == before.switched_at.get(name)
-    } else {
-      name == equipment and after.switched_at.get(name) == now
-    }
-  }
-}
-
-// Returns why an interlock would refuse to switch the equipment on. What's on needs no order.
-pub fn Switchboard.start_refusal(self, equipment: Str, panel: Panel) -> Delay? {
-  if @switched_on.has(equipment) { return none }
-  missing = try @reliances.first_where(reliance => {
-    reliance.dependent == equipment and not @confirms(reliance.support, :running, panel)
-  })
-
-  :support_not_running(equipment, missing.support)
-}
-
-// Returns why an interlock would refuse to switch the equipment off. What's off needs no order.
-pub fn Switchboard.stop_refusal(self, equipment: Str, panel: Panel) -> Delay? {
-  if not @switched_on.has(equipment) { return none }
-  in_use = try @reliances.first_where(reliance => {
-    reliance.support == equipment and not @confirms(reliance.dependent, :stopped, panel)
-  })
-
-  :still_relied_on(equipment, in_use.dependent)
-}
-
-// Switches the equipment on, or returns why that has to wait.
-pub fn Switchboard.start(edit self, equipment: Str, panel: Panel) -> Delay? {
-  require @equipment.has(equipment)
-  claim (result is none) == @switched_on.has(equipment)
-  claim switched_only(equipment, old self, self, panel.now)
-
-  // It goes on just when all of its supports are on, and have reported that they're running.
-  claim if not (old @switched_on).has(equipment) {
-    (result is none) == every reliance in @reliances {
-      if reliance.dependent == equipment {
-        (old self).is_confirmed(reliance.support, :running, panel)
+  after.reliances == before.reliances
+    and identical(after.roster, before.roster)
+    and every name: Text {
+      if after.switched_on.has(name) == before.switched_on.has(name) {
+        after.switched_at.get(name) == before.switched_at.get(name)
+      } else {
+        name == equipment and after.switched_at.get(name) == now
       }
     }
+}
+
+// Returns why an interlock would refuse to switch the duty on. What's on needs no order.
+pub fn Switchboard.start_refusal(self, duty: Str, panel: Panel) -> Delay? {
+  if @is_on(duty) { return none }
+  machine = @roster.in_service(duty)
+  :support_not_running(machine, try @missing_support(machine, panel))
+}
+
+spec fn Switchboard.is_supported(self, machine: Str, panel: Panel) -> Bool {
+  every reliance in @reliances {
+    if reliance.dependent == machine {
+      @is_confirmed(@roster.in_service(reliance.support), :running, panel)
+    }
+  }
+}
+
+// Returns a machine that has to be running before this one is switched on.
+fn Switchboard.missing_support(self, machine: Str, panel: Panel) -> Str? {
+  claim (result is none) == @is_supported(machine, panel)
+
+  missing = try @reliances.first_where(reliance => {
+    reliance.dependent == machine
+      and not @confirms(@roster.in_service(reliance.support), :running, panel)
+  })
+
+  @roster.in_service(missing.support)
+}
+
+// Returns why an interlock would refuse to switch the duty off. What's off needs no order.
+pub fn Switchboard.stop_refusal(self, duty: Str, panel: Panel) -> Delay? {
+  if not @is_on(duty) { return none }
+  in_use = try @reliances.first_where(reliance => {
+    reliance.support == duty and not @confirms(reliance.dependent, :stopped, panel)
+  })
+
+  :still_relied_on(@roster.in_service(duty), in_use.dependent)
+}
+
+// Switches the duty's machine in service on, or returns why that has to wait.
+pub fn Switchboard.start(edit self, duty: Str, panel: Panel) -> Delay? {
+  require @equipment.has(duty) and not @roster.standby_for.has(duty)
+  claim (result is none) == @is_on(duty)
+  claim switched_only(@roster.in_service(duty), old self, self, panel.now)
+
+  // It goes on just when all of its supports are on, and have reported that they're running.
+  claim if not (old self).is_on(duty) {
+    (result is none) == (old self).is_supported(@roster.in_service(duty), panel)
   }
 
-  if @switched_on.has(equipment) { return none }
-  if @start_refusal(equipment, panel) is some(delay) { return delay }
-  @switched_on.add(equipment)
-  @switched_at[equipment] = panel.now
+  if @is_on(duty) { return none }
+  if @start_refusal(duty, panel) is some(delay) { return delay }
+  machine = @roster.in_service(duty)
+  @switched_on.add(machine)
+  @switched_at[machine] = panel.now
   none
 }
 
-// Switches the equipment off, or returns why that has to wait.
-pub fn Switchboard.stop(edit self, equipment: Str, panel: Panel) -> Delay? {
-  claim (result is none) == not @switched_on.has(equipment)
-  claim switched_only(equipment, old self, self, panel.now)
+// Switches the duty's machine in service off, or returns why that has to wait.
+pub fn Switchboard.stop(edit self, duty: Str, panel: Panel) -> Delay? {
+  require not @roster.standby_for.has(duty)
+  claim (result is none) == not @is_on(duty)
+  claim switched_only(@roster.in_service(duty), old self, self, panel.now)
 
-  // It goes off just when all that relies on it is off, and has reported that it's at rest.
-  claim if (old @switched_on).has(equipment) {
+  // It goes off just when each machine that relies on the duty, even a failed one, is off and has
+  // reported that it's at rest.
+  claim if (old self).is_on(duty) {
     (result is none) == every reliance in @reliances {
-      if reliance.support == equipment {
+      if reliance.support == duty {
         not (old @switched_on).has(reliance.dependent)
           and (old self).is_confirmed(reliance.dependent, :stopped, panel)
       }
     }
   }
 
-  if not @switched_on.has(equipment) { return none }
-  if @stop_refusal(equipment, panel) is some(delay) { return delay }
-  @switched_on.swap_remove(equipment)
-  @switched_at[equipment] = panel.now
+  if not @is_on(duty) { return none }
+  if @stop_refusal(duty, panel) is some(delay) { return delay }
+  machine = @roster.in_service(duty)
+  @switched_on.swap_remove(machine)
+  @switched_at[machine] = panel.now
   none
+}
+
+// The standby has never been in service, is at rest and has its supports.
+spec fn Switchboard.can_take_over(self, standby: Str, panel: Panel) -> Bool {
+  not @roster.is_in_service(standby)
+    and not @roster.changeovers.has(standby)
+    and @is_confirmed(standby, :stopped, panel)
+    and @is_supported(standby, panel)
+}
+
+// No machine has dropped out that a standby could take over from.
+pub spec fn Switchboard.has_changed_over(self, panel: Panel) -> Bool {
+  every standby, duty in @roster.standby_for {
+    not (@shows_drop_out(@roster.in_service(duty), panel) and @can_take_over(standby, panel))
+  }
+}
+
+fn Switchboard.due_changeover(self, panel: Panel) -> Changeover? {
+  for duty, standbys in @roster.standbys {
+    failed = @roster.in_service(duty)
+    if not @has_dropped_out(failed, panel) { continue }
+    standby = standbys.first_where(each => {
+      not @roster.changeovers.has(each)
+        and @confirms(each, :stopped, panel)
+        and @missing_support(each, panel) is none
+    }) else continue
+
+    return Changeover { duty, failed, standby, at: panel.now }
+  }
+
+  none
+}
+
+// Makes the first changeover that's due, in the plant's order.
+pub fn Switchboard.change_over(edit self, panel: Panel) -> Changeover? {
+  claim (result is none) == (old self).has_changed_over(panel)
+  claim if result is none { identical(self, old self) }
+
+  // The standby is one of the failed machine's duty, and none before it could have taken over.
+  claim if result is some(made) {
+    (old self).shows_drop_out(made.failed, panel)
+      and @roster.duty_of(made.failed) == made.duty
+      and (old @roster).standbys_of(made.duty)
+          .first_where(each => (old self).can_take_over(each, panel))
+        == made.standby
+  }
+
+  // Just those two are switched, and the failed one is out of service for good.
+  claim if result is some(made) {
+    @roster.in_service(made.duty) == made.standby
+      and @roster.changeovers.get(made.failed) == made
+      and every name: Text {
+        @switched_on.has(name)
+          == (name == made.standby or (name != made.failed and (old @switched_on).has(name)))
+      }
+  }
+
+  // It takes no duty's power away, and it excuses nothing: the standby has yet to confirm.
+  claim every duty: Text {
+    if not @roster.standby_for.has(duty) { @is_on(duty) == (old self).is_on(duty) }
+  }
+
+  claim if result is some(made) { not @trusts(Condition.of_motion(made.duty, :running), panel) }
+
+  changeover = try @due_changeover(panel)
+  @switched_on.add(changeover.standby)
+  @switched_on.swap_remove(changeover.failed)
+  @switched_at[changeover.standby] = panel.now
+  @switched_at[changeover.failed] = panel.now
+  @roster.hand_over(changeover)
+  changeover
 }
