@@ -1,6 +1,5 @@
 // A written startup procedure.
 import ./readings { Condition }
-import ./roster { Roster }
 import ./warming { Warming }
 
 pub type Action =
@@ -47,17 +46,6 @@ pub data Procedure {
 // The step, which was done at the given time, hasn't expired.
 pub spec fn Step.is_valid(self, finished: Moment, now: Moment) -> Bool {
   if @valid_for is some(lifetime) { now - finished < lifetime } else { true }
-}
-
-// Returns the sensor or the machines whose readings the action goes by.
-pub fn Action.subjects(self, duties: Roster) -> List<Text> {
-  match self {
-    :start(duty) => duties.subjects(Condition.of_motion(duty, :running))
-    :stop(duty) => duties.subjects(Condition.of_motion(duty, :stopped))
-    :reach(condition) | :steady(condition, _) => duties.subjects(condition)
-    :warm(choice) => [choice.sensor]
-    :wait(_) => []
-  }
 }
 
 // Each step is listed under just those that it comes after.

@@ -1,5 +1,5 @@
 // Which machines share a duty, and which is in service. A duty has the name of its first machine.
-import ./readings { Condition }
+import ./readings { Allowed }
 
 pub data Changeover { duty: Text, failed: Text, standby: Text, at: Moment }
 
@@ -63,22 +63,28 @@ pub fn Roster.hand_over(edit self, changeover: Changeover) {
   @changeovers[changeover.failed] = changeover
 }
 
-// The condition depends on the readings of this sensor or machine.
-pub spec fn Roster.goes_by(self, condition: Condition, name: Str) -> Bool {
-  match condition.allowed {
-    :motion(:stopped) => name == condition.subject or @standby_for.get(name) == condition.subject
-    :motion(_) => name == @in_service(condition.subject)
-    else => name == condition.subject
+// A condition on the subject depends on the readings of the named sensor or machine.
+pub spec fn Roster.goes_by(self, subject: Str, allowed: Allowed, name: Str) -> Bool {
+  match allowed {
+    :motion(:stopped) => name == subject or @standby_for.get(name) == subject
+    :motion(_) => name == @in_service(subject)
+    else => name == subject
   }
 }
 
-// Returns the sensor or the machines that the condition goes by, in the plant's order.
-pub fn Roster.subjects(self, condition: Condition) -> List<Text> {
-  claim every name: Text { result.has(name) == @goes_by(condition, name) }
-
-  match condition.allowed {
-    :motion(:stopped) => [copy condition.subject] + @standbys_of(condition.subject)
-    :motion(_) => [@in_service(condition.subject)]
-    else => [condition.subject]
+// Of the sensor or the machines that a condition goes by, returns the first in the plant's order
+// that's at fault. It's asked for each waiting step in each second, so it builds no list.
+pub fn Roster.first_at_fault(
+  self,
+  subject: Str,
+  allowed: Allowed,
+  is_at_fault: fn(Str) -> Bool,
+) -> Str? {
+  if allowed is :motion(:stopped) {
+    if is_at_fault(subject) { return subject }
+    return try @standbys_of(subject).first_where(standby => is_at_fault(standby))
   }
+
+  only = if allowed is :motion(_) { @in_service(subject) } else { subject }
+  if is_at_fault(only) { only } else { none }
 }

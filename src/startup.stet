@@ -3,7 +3,7 @@
 import ./delays { Delay }
 import ./journal { Journal }
 import ./procedure { Procedure, Step }
-import ./readings { Condition, Panel }
+import ./readings { Allowed, Condition, Panel }
 import ./roster { Roster }
 import ./routine { Controls, Routine }
 import ./switchboard { Switchboard }
@@ -173,17 +173,22 @@ spec fn Startup.is_ready(
     and @has_lost_nothing(plan, panel, board)
 }
 
-spec fn can_judge(condition: Condition, panel: Panel, duties: Roster) -> Bool {
-  every subject in duties.subjects(condition) { panel.is_fresh(subject) }
+spec fn can_judge(subject: Str, allowed: Allowed, panel: Panel, duties: Roster) -> Bool {
+  every name: Text {
+    if duties.goes_by(subject, allowed, name) { panel.is_fresh(name) }
+  }
 }
 
 spec fn can_see(step: Step, panel: Panel, duties: Roster) -> Bool {
-  (every condition in step.keeps { can_judge(condition, panel, duties) })
+  (every condition in step.keeps {
+    can_judge(condition.subject, condition.allowed, panel, duties)
+  })
     and every action in step.actions {
       match action {
-        :start(duty) => can_judge(Condition.of_motion(duty, :running), panel, duties)
-        :stop(duty) => can_judge(Condition.of_motion(duty, :stopped), panel, duties)
-        :reach(condition) | :steady(condition, _) => can_judge(condition, panel, duties)
+        :start(duty) => can_judge(duty, :motion(:running), panel, duties)
+        :stop(duty) => can_judge(duty, :motion(:stopped), panel, duties)
+        :reach(condition) | :steady(condition, _) =>
+          can_judge(condition.subject, condition.allowed, panel, duties)
         :warm(choice) => panel.is_fresh(choice.sensor)
         :wait(_) => true
       }
@@ -301,18 +306,36 @@ fn blind_spot(step: Step, panel: Panel, duties: Roster) -> Delay? {
   claim (result is none) == can_see(step, panel, duties)
 
   for action in step.actions {
-    if first_stale(action.subjects(duties), panel) is some(delay) { return delay }
+    stale = match action {
+      :start(duty) => unseen(duty, :motion(:running), panel, duties)
+      :stop(duty) => unseen(duty, :motion(:stopped), panel, duties)
+      :reach(condition) | :steady(condition, _) =>
+        unseen(condition.subject, condition.allowed, panel, duties)
+      :warm(choice) => if panel.fresh(choice.sensor) is none {
+        some(choice.sensor[..])
+      } else {
+        none
+      }
+      :wait(_) => none
+    }
+
+    if stale is some(name) { return :stale(name) }
   }
 
   for condition in step.keeps {
-    if first_stale(duties.subjects(condition), panel) is some(delay) { return delay }
+    if unseen(condition.subject, condition.allowed, panel, duties) is some(name) {
+      return :stale(name)
+    }
   }
 
   none
 }
 
-fn first_stale(subjects: [Text], panel: Panel) -> Delay? {
-  :stale(try subjects.first_where(subject => panel.fresh(subject) is none))
+// Returns a sensor or machine that a condition goes by, and whose reading is stale.
+fn unseen(subject: Str, allowed: Allowed, panel: Panel, duties: Roster) -> Str? {
+  claim (result is none) == can_judge(subject, allowed, panel, duties)
+
+  duties.first_at_fault(subject, allowed, name => panel.fresh(name) is none)
 }
 
 // A step mustn't begin and then wait to give its first order, while its preparations run out.

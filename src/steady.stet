@@ -38,8 +38,10 @@ pub fn SteadyPeriod.observe(
 
   // It's accepted just when an unbroken stretch has readings from its full length on.
   claim (result is :complete)
-    == (@since is some(start) and every subject in board.roster.subjects(condition) {
-      panel.latest.get(subject) is some(reading) and reading.taken_at - start >= length
+    == (@since is some(start) and every name: Text {
+      if board.roster.goes_by(condition.subject, condition.allowed, name) {
+        panel.latest.get(name) is some(reading) and reading.taken_at - start >= length
+      }
     })
 
   @observed_at = panel.now
@@ -52,10 +54,10 @@ pub fn SteadyPeriod.observe(
   @since = start
 
   // A slow sensor has to report once more at the end, or the last seconds would go unwatched.
-  for subject in board.roster.subjects(condition) {
-    reading = panel.fresh(subject) else panic("a condition is met only by fresh readings")
-    if reading.taken_at - start < length { return :counting }
-  }
+  lagging = board.roster.first_at_fault(condition.subject, condition.allowed, name => {
+    reading = panel.fresh(name) else panic("a condition is met only by fresh readings")
+    reading.taken_at - start < length
+  })
 
-  :complete
+  if lagging is none { :complete } else { :counting }
 }
