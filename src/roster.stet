@@ -22,9 +22,6 @@ pub type Roster {
   claim every duty, standby in @serving { @standby_for.get(standby) == duty }
   // A machine is never in service again once a standby has taken over from it.
   claim every failed, _ in @changeovers { not @is_in_service(failed) }
-  claim every method {
-    every failed, _ in old @changeovers { @changeovers.has(failed) }
-  }
 
 pub fn Roster.new(equipment: [Text], standby_for: Map<Text, Text>) -> Roster {
   require standby_for.all((_, duty) => not standby_for.has(duty))
@@ -33,7 +30,14 @@ pub fn Roster.new(equipment: [Text], standby_for: Map<Text, Text>) -> Roster {
 
   duties = Set.of(standby_for.values())
   var standbys = Map.of(equipment.filter(name => duties.has(name)), duty => (duty, List<Text>()))
-  for standby, duty in standby_for { standbys.get_or_insert(duty, []).push(standby) }
+  for standby, duty in standby_for {
+    invariant every machine, its_duty in standby_for {
+      _rest.has(machine) or (standbys.get(its_duty) is some(listed) and listed.has(machine))
+    }
+
+    standbys.get_or_insert(duty, []).push(standby)
+  }
+
   Roster { standby_for, standbys }
 }
 
@@ -50,7 +54,11 @@ pub spec fn Roster.duty_of(self, machine: Str) -> Str {
 }
 
 pub spec fn Roster.is_in_service(self, machine: Str) -> Bool {
-  @in_service(@duty_of(machine)) == machine
+  if @standby_for.get(machine) is some(duty) {
+    @in_service(duty) == machine
+  } else {
+    @in_service(machine) == machine
+  }
 }
 
 pub fn Roster.hand_over(edit self, changeover: Changeover) {

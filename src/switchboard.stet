@@ -27,6 +27,9 @@ pub type Switchboard {
     }
   }
   claim every failed, _ in @roster.changeovers { not @switched_on.has(failed) }
+  claim every method {
+    every failed, _ in old @roster.changeovers { @roster.changeovers.has(failed) }
+  }
   // Nothing is ever switched on while one of its supports is switched off.
   claim every reliance in @reliances {
     if @switched_on.has(reliance.dependent) { @is_on(reliance.support) }
@@ -168,12 +171,16 @@ pub fn Switchboard.first_doubt(self, conditions: [Condition], panel: Panel) -> D
   none
 }
 
+spec fn Switchboard.wants_running(self, conditions: [Condition], machine: Str) -> Bool {
+  any condition in conditions {
+    condition.allowed is :motion(:running) and @roster.in_service(condition.subject) == machine
+  }
+}
+
 // Every machine is confirmed stopped, except those that the conditions want running.
 pub spec fn Switchboard.has_stopped_the_rest(self, conditions: [Condition], panel: Panel) -> Bool {
   every machine in @equipment {
-    @is_confirmed(machine, :stopped, panel) or any condition in conditions {
-      condition.allowed is :motion(:running) and @roster.in_service(condition.subject) == machine
-    }
+    @is_confirmed(machine, :stopped, panel) or @wants_running(conditions, machine)
   }
 }
 
@@ -182,7 +189,11 @@ pub fn Switchboard.doubt_about_the_rest(self, conditions: [Condition], panel: Pa
   claim (result is none) == @has_stopped_the_rest(conditions, panel)
 
   var wanted = Set<Text>()
-  for condition in conditions {
+  for at, condition in conditions {
+    invariant every machine: Text {
+      wanted.has(machine) == @wants_running(conditions[..at], machine)
+    }
+
     if condition.allowed is :motion(:running) { wanted.add(@roster.in_service(condition.subject)) }
   }
 
