@@ -4,7 +4,7 @@ import ./plant { Plant }
 import ./plausible
 import ./rehearsal { Rehearsal }
 import ./sequencer { Outcome }
-import ./sketches { Act, Check, Gauge, Machine, Mishap, Script, Second, Short, Sketch }
+import ./sketches { Act, Check, Duty, Gauge, Machine, Mishap, Script, Second, Short, Sketch }
 import ./units
 import ./witness { Witness }
 
@@ -22,7 +22,7 @@ data StepRecord {
 data Auditor {
   script: Script,
   steps: List<StepRecord>,
-  seen: Witness = Witness {},
+  seen: Witness,
   // For each second so far, the conditions that could be relied on as it began.
   history: List<List<Check>> = [],
   is_retreating: Bool = false,
@@ -31,6 +31,8 @@ data Auditor {
   last_work_at: Int = 0,
   // When each machine was last truly running, whatever it reported.
   last_ran_at: Map<Machine, Int> = Map(),
+  // The machines that a standby has taken over from, each with the verdict's line about that.
+  replaced: Map<Machine, Text> = Map(),
 }
 
 fn Auditor.check_second(edit self, truth: Plant, news: Str, run: Rehearsal) {
@@ -38,7 +40,7 @@ fn Auditor.check_second(edit self, truth: Plant, news: Str, run: Rehearsal) {
   shown = @seen.reports.filter_map((_, report) => report.shows)
   @history.push(shown.filter(check => @seen.vouches_for(check)))
 
-  for machine in Machine.all {
+  for machine in @seen.machines {
     if truth.machines.get(machine.name)?.motion == :running { @last_ran_at[machine] = @seen.now }
   }
 
@@ -50,7 +52,8 @@ fn Auditor.check_second(edit self, truth: Plant, news: Str, run: Rehearsal) {
     if who.to_int() is some(at) { @check_step_line(at, what) }
     if who.strip_suffix(" back-out")?.to_int() is some(at) { @check_back_out_line(at, what) }
     if who.ends_with(" cutoff") and what == "done" { @check_cutoff() }
-    if order_in(what) is some(order) { @check_order(order) }
+    if order_in(what) is some((machine, order)) { @check_order(machine, order) }
+    if who == "CHANGEOVER" { @check_changeover(what, truth) }
     if who == "RETREAT" or what.starts_with("done") { @last_work_at = @seen.now }
   }
 
@@ -66,10 +69,14 @@ fn Auditor.check_second(edit self, truth: Plant, news: Str, run: Rehearsal) {
   }
 }
 
-fn order_in(what: Str) -> Act? {
+fn order_in(what: Str) -> (Machine, Act)? {
   (verb, name) = what.cut(' ')
   machine = try Machine.from_name(try name)
-  if verb == "starts" { :start(machine) } else if verb == "stops" { :stop(machine) } else { none }
+  match verb {
+    "starts" => (machine, :start(machine.duty))
+    "stops" => (machine, :stop(machine.duty))
+    else => none
+  }
 }
 
 fn Auditor.is_valid(self, at: Int) -> Bool {
@@ -98,7 +105,7 @@ fn Auditor.check_step_line(edit self, at: Int, what: Str) {
     @check_ready(at)
     @steps[at].work = Work { since: @seen.now }
     @steps[at].owes_back_out = true
-  } else if order_in(what) is some(order) {
+  } else if order_in(what) is some((_, order)) {
     expect @steps[at].work is not none and @seen.allows(sketch.hold)
     if not later_acts.has(order) { @check_ready(at) }
   } else if what.starts_with("keeping") {
@@ -131,7 +138,7 @@ fn Auditor.check_back_out_line(edit self, at: Int, what: Str) {
   acts = copy @script.steps[at].back_out
   var work = @steps[at].back_out.take() else Work { since: @seen.now }
   if what.starts_with("chooses") { work.check_choice(what, acts, @seen) }
-  if order_in(what) is some(order) { expect acts.has(order) }
+  if order_in(what) is some((_, order)) { expect acts.has(order) }
   if what == "done" {
     @check_carried_out(acts, work, may_linger: false)
     @steps[at].owes_back_out = false
@@ -153,7 +160,7 @@ fn Auditor.is_needed_by_later_step(self, at: Int) -> Bool {
 }
 
 fn Auditor.check_cutoff(edit self) {
-  expect @script.cutoff() is some(machine) and @seen.vouches_for(:stopped(machine))
+  expect @script.cutoff() is some(duty) and @seen.vouches_for(:stopped(duty))
   @is_cut_off = true
 }
 
@@ -183,27 +190,43 @@ fn Auditor.check_carried_out(self, acts: [Act], work: Work, may_linger: Bool) {
 
 fn Auditor.could_end(self, act: Act, second: Int) -> Bool {
   match act {
-    :start(machine) => @history[second].has(:running(machine))
-    :stop(machine) => @history[second].has(:stopped(machine))
+    :start(duty) => @history[second].has(:running(duty))
+    :stop(duty) => @history[second].has(:stopped(duty))
     :reach(check) => @history[second].has(check)
     :steady(check, seconds) => @history[second - seconds..second + 1].all(good => good.has(check))
     :wait(_) | :warm(_) => true
   }
 }
 
-fn Auditor.check_order(edit self, order: Act) {
-  if order is :start(machine) {
-    if sketches.support_of(machine) is some(support) { expect @seen.vouches_for(:running(support)) }
-    @seen.see_order(machine, to_on: true)
-  }
+fn Auditor.check_order(edit self, machine: Machine, order: Act) {
+  expect machine == @seen.in_service(machine.duty)
+  if order is :start(_) { expect @seen.is_supported(machine) }
+  @seen.see_order(machine, to_on: order is :start(_))
+}
 
-  if order is :stop(machine) { @seen.see_order(machine, to_on: false) }
+fn Auditor.check_changeover(edit self, what: Str, truth: Plant) {
+  standby = Machine.from_name(what.words().list()[4]) else panic("a changeover names its standby")
+  failed = @seen.in_service(standby.duty)
+  expect what == "{failed.name} is {@seen.last_word_from(failed)}, so {standby.name} takes over"
+  expect @seen.has_dropped_out(failed)
+    and @seen.can_take_over(standby)
+    and is_at_rest(truth, standby)
+  @seen.see_changeover(standby)
+  @replaced[failed] =
+    "Changed over: {failed.name} to {standby.name} at {units.clock_text(truth.now)}"
 }
 
 fn Auditor.check_switches(self, truth: Plant, switched_on: Set<Text>) {
-  expect Machine.all.all(machine => switched_on.has(machine.name) == @seen.switched_on.has(machine))
-  if not is_at_rest(truth, :turbine) { expect switched_on.has("pump") and switched_on.has("water") }
-  if not is_at_rest(truth, :pump) { expect switched_on.has("water") }
+  on = @seen.machines.filter(machine => switched_on.has(machine.name))
+  expect Set.of(on) == @seen.switched_on
+  for machine in on {
+    expect on.count(other => other.duty == machine.duty) == 1 and not @replaced.has(machine)
+  }
+
+  for machine in @seen.machines {
+    if is_at_rest(truth, machine) and not on.has(machine) { continue }
+    if machine.support is some(support) { expect on.any(other => other.duty == support) }
+  }
 }
 
 fn Auditor.check_outcome(self, outcome: Outcome, truth: Plant) {
@@ -212,7 +235,7 @@ fn Auditor.check_outcome(self, outcome: Outcome, truth: Plant) {
     expect @seen.has_heard_since(@script.target, @last_work_at)
     for machine in @seen.switched_on {
       expect @last_ran_at.get(machine) is some(second) and @seen.now - second <= sketches.max_age
-      expect @seen.vouches_for(:running(machine))
+      expect @seen.is_running(machine)
     }
   }
 
@@ -221,15 +244,19 @@ fn Auditor.check_outcome(self, outcome: Outcome, truth: Plant) {
     expect @is_cut_off or @script.cutoff() is none
     condition = if state == "standby" { @script.standby } else { none }
     expect @seen.allows(condition) and @seen.has_heard_since(condition, @last_work_at)
-    expect Machine.all.all(machine => is_at_rest(truth, machine) or condition == :running(machine))
+    for machine in @seen.machines {
+      is_wanted = condition == :running(machine.duty) and @seen.switched_on.has(machine)
+      expect is_wanted or is_at_rest(truth, machine)
+    }
   }
 }
 
-// Each machine is confirmed stopped, or is named on just one of the ending's two lists.
+// Each machine is confirmed stopped, or is named on just one of the ending's two lists. Above
+// those are the changeovers.
 fn Auditor.check_equipment_is_named(self, ending: Str) {
   var left_on = List<Text>(), in_doubt = List<Text>()
-  for machine in Machine.all {
-    if @seen.vouches_for(:stopped(machine)) { continue }
+  for machine in @seen.machines {
+    if @seen.is_stopped(machine) { continue }
     if @seen.switched_on.has(machine) {
       left_on.push(machine.name)
     } else {
@@ -238,7 +265,8 @@ fn Auditor.check_equipment_is_named(self, ending: Str) {
   }
 
   if left_on.is_empty() { left_on.push("nothing") }
-  var expected: List<Text> = ["Left on: {left_on.join(", ")}"]
+  var expected = @replaced.values()
+  expected.push("Left on: {left_on.join(", ")}")
   if not in_doubt.is_empty() {
     expected.push("Not confirmed stopped: {in_doubt.join(", ")}")
   }
@@ -264,11 +292,19 @@ fn seconds_explained(log: Str, step: Int) -> Int {
 }
 
 fn audit(script: Script) {
-  var auditor = Auditor { script, steps: script.steps.map(_ => StepRecord {}) }
+  var auditor = Auditor {
+    script,
+    steps: script.steps.map(_ => StepRecord {}),
+    seen: Witness { machines: script.machines() },
+  }
+
   script.play((truth, news, run) => auditor.check_second(truth, news, run))
 }
 
-test "any procedure keeps the rules, under any faults" (script: Script) { audit(script) }
+test "any procedure keeps the rules, under any faults" (script: Script) {
+  audit(script)
+  audit(Script { ..script, spares: [] })
+}
 
 test "so does a plausible one, which gets further" (seed: u64) { audit(plausible.script(seed)) }
 
@@ -276,11 +312,19 @@ test "so do those that are known to reach every event" {
   audit(plausible.script(u64(each(0..plausible.fixed_seeds))))
 }
 
+test "so does a plausible one with standbys" (seed: u64) {
+  audit(plausible.script_with_standbys(seed))
+}
+
+test "so do those that are known to reach every kind of changeover" {
+  audit(plausible.script_with_standbys(u64(each(0..plausible.fixed_seeds))))
+}
+
 // A step that gives the order, if any, and then watches the left gauge.
 fn watching(order: Act?, seconds: Short) -> Sketch {
   var sketch = Sketch {}
   if order is some(act) { sketch.acts.push(act) }
-  if order is some(:start(machine)) { sketch.back_out.push(:stop(machine)) }
+  if order is some(:start(duty)) { sketch.back_out.push(:stop(duty)) }
   sketch.acts.push(:steady(:high(:left), seconds))
   sketch
 }
@@ -288,19 +332,21 @@ fn watching(order: Act?, seconds: Short) -> Sketch {
 // Few generated procedures get as far as the turbine, so this one starts each machine in a branch
 // of its own.
 test "only the interlocks are needed to keep the supports on" (
-  wanted_cutoff: Machine?,
+  wanted_cutoff: Duty?,
   dip_at: Second,
+  spares: List<Machine>,
   mishaps: List<(Second, Mishap)>,
 ) {
-  steps =
-    Machine.all.map(machine => Sketch { ..watching(:start(machine), 12), hold: :high(:right) })
-  audit(Script { steps, wanted_cutoff, mishaps: mishaps + [(dip_at % 20, :dip(:right, 1))] })
+  steps = Duty.all.map(duty => Sketch { ..watching(:start(duty), 12), hold: :high(:right) })
+  script = Script { steps, wanted_cutoff, mishaps: mishaps + [(dip_at % 20, :dip(:right, 1))] }
+  audit(script)
+  audit(Script { ..script, spares })
 }
 
 // Few generated procedures have an interlock outlast a preparation, so this one has a branch that
 // works up to the turbine and stops it again, beside a prepared step that gives any order.
 test "an order that an interlock delays is given only while its step is ready" (
-  machine: Machine,
+  duty: Duty,
   to_on: Bool,
   begin_when: Gauge?,
   hold: Gauge?,
@@ -312,7 +358,7 @@ test "an order that an interlock delays is given only while its step is ready" (
   steps = branch.map(order => Sketch { ..watching(order, 1), after: [1] }) + [
     Sketch { ..watching(none, prepared_in), valid_for },
     Sketch {
-      ..watching(if to_on { :start(machine) } else { :stop(machine) }, 1),
+      ..watching(if to_on { :start(duty) } else { :stop(duty) }, 1),
       after: [1],
       begin_when: begin_when.map(gauge => Check.high(gauge)),
       hold: hold.map(gauge => Check.high(gauge)),
@@ -323,10 +369,15 @@ test "an order that an interlock delays is given only while its step is ready" (
 }
 
 // Few generated faults last until the target, so these come as the last step is about to be done.
-test "a late fault is never hidden by the ending" (mishaps: List<(Short, Mishap)>) {
-  steps = Machine.all.map(machine => watching(:start(machine), 12))
-  audit(Script {
-    steps,
+test "a late fault is never hidden by the ending" (
+  mishaps: List<(Short, Mishap)>,
+  spares: List<Machine>,
+) {
+  script = Script {
+    steps: Duty.all.map(duty => watching(:start(duty), 12)),
     mishaps: mishaps.map(((early_by, mishap)) => (Second(19 - early_by), mishap)),
-  })
+  }
+
+  audit(script)
+  audit(Script { ..script, spares })
 }

@@ -3,7 +3,7 @@
 // missing.
 import ./plausible
 import ./sequencer { Outcome }
-import ./sketches { Act, Check, Machine, Script, support_of }
+import ./sketches { Act, Check, Duty, Script }
 import ./witness { Witness }
 
 // The actions that are left. If the first is underway, `due` is the earliest that it can end.
@@ -14,7 +14,7 @@ type Progress = waiting | working(since: Int, Job) | done(at: Int)
 data Model {
   script: Script,
   steps: List<Progress>,
-  seen: Witness = Witness {},
+  seen: Witness,
   // The back-outs that are owed, by step.
   back_outs: Map<Int, Job> = Map(),
   cutoff: Job? = none,
@@ -22,6 +22,21 @@ data Model {
   // The last second that had an event. An ending needs readings from then on.
   busy_at: Int = 0,
   events: List<Text> = [],
+}
+
+// Returns the changeovers that begin the second.
+fn Model.change_over(edit self) -> List<Text> {
+  var made = List<Text>()
+  for duty in Duty.all {
+    failed = @seen.in_service(duty)
+    if not @seen.has_dropped_out(failed) { continue }
+    standby =
+      @seen.machines_of(duty).first_where(machine => @seen.can_take_over(machine)) else continue
+    made.push("{standby.name} takes over from {failed.name}")
+    @seen.see_changeover(standby)
+  }
+
+  made
 }
 
 fn Model.play_second(edit self) -> Outcome? {
@@ -57,7 +72,7 @@ fn Model.must_retreat(self) -> Bool {
 
   @seen.now > sketches.startup_limit
     or @script.mishaps.any(((second, mishap)) => mishap is :abort and second == @seen.now)
-    or Machine.all.any(machine => @seen.has_dropped_out(machine))
+    or @seen.machines.any(machine => @seen.has_dropped_out(machine))
 }
 
 fn Model.go_up(edit self) -> Outcome? {
@@ -84,7 +99,7 @@ fn Model.go_up(edit self) -> Outcome? {
 
   if not @events.is_empty() { @busy_at = @seen.now }
   is_done = @steps.all(step => step is :done(_))
-  is_running = @seen.switched_on.all(machine => @seen.vouches_for(:running(machine)))
+  is_running = @seen.switched_on.all(machine => @seen.is_running(machine))
   if is_done and is_running and @can_end_on(@script.target) { :at_target } else { none }
 }
 
@@ -137,20 +152,16 @@ fn Model.go_down(edit self) -> Outcome? {
 }
 
 fn Model.is_safe(self, condition: Check?) -> Bool {
-  @can_end_on(condition) and Machine.all.all(machine => {
-    condition == :running(machine) or @seen.vouches_for(:stopped(machine))
+  @can_end_on(condition) and @seen.machines.all(machine => {
+    (condition == :running(machine.duty) and @seen.is_running(machine)) or @seen.is_stopped(machine)
   })
 }
 
 fn is_interlocked(act: Act, seen: Witness) -> Bool {
   match act {
-    :start(machine) => not seen.switched_on.has(machine)
-      and support_of(machine) is some(support)
-      and not seen.vouches_for(:running(support))
-    :stop(machine) => seen.switched_on.has(machine)
-      and Machine.all.any(
-        user => support_of(user) == machine and not seen.vouches_for(:stopped(user))
-      )
+    :start(duty) => not seen.is_on(duty) and not seen.is_supported(seen.in_service(duty))
+    :stop(duty) => seen.is_on(duty)
+      and seen.machines.any(user => user.support == duty and not seen.is_stopped(user))
     else => false
   }
 }
@@ -164,7 +175,8 @@ fn Job.finishes(edit self, edit seen: Witness, edit events: List<Text>) -> Bool 
     due = @due else return false
     is_over = match act {
       :wait(_) | :warm(_) => seen.now >= due
-      :steady(check, _) => seen.reports.get(check.subject()) is some(report) and report.at >= due
+      :steady(check, _) => seen.subjects(check)
+        .all(subject => seen.reports.get(subject) is some(report) and report.at >= due)
       :start(_) | :stop(_) | :reach(_) => seen.allows(act.check())
     }
 
@@ -179,7 +191,8 @@ fn Job.finishes(edit self, edit seen: Witness, edit events: List<Text>) -> Bool 
 // Returns when the action is due, or none if it can't be set going yet.
 fn Job.set_going(self, act: Act, edit seen: Witness, edit events: List<Text>) -> Int? {
   match act {
-    :start(machine) | :stop(machine) => {
+    :start(duty) | :stop(duty) => {
+      machine = seen.in_service(duty)
       to_on = act is :start(_)
       if seen.switched_on.has(machine) == to_on { return seen.now }
       if is_interlocked(act, seen) or not seen.allows(@hold) { return none }
@@ -210,27 +223,43 @@ fn event_in(line: Str) -> Text? {
     ["starts", machine] => "{who} starts {machine}"
     ["stops", machine] => "{who} stops {machine}"
     ["chooses", _, schedule, ..] => "{who} chooses {schedule}"
+    [failed, _, _, "so", standby, "takes", "over"] => "{standby} takes over from {failed}"
     else => none
   }
 }
 
 fn compare(script: Script) {
-  var model = Model { script, steps: script.steps.map(_ => Progress.waiting) }
+  var model = Model {
+    script,
+    steps: script.steps.map(_ => Progress.waiting),
+    seen: Witness { machines: script.machines() },
+  }
+
   script.play((truth, news, run) => {
     model.seen.listen(truth, script.slow_every)
     model.events.clear()
+    changeovers = model.change_over()
     outcome = model.play_second()
-    expect news.lines().filter_map(event_in) == model.events
+    expect news.lines().filter_map(event_in) == changeovers + model.events
     expect run.outcome() == outcome
   })
 }
 
 test "any rehearsal has the model's events, in the same seconds" (script: Script) {
   compare(script)
+  compare(Script { ..script, spares: [] })
 }
 
 test "so does a plausible one" (seed: u64) { compare(plausible.script(seed)) }
 
 test "so do those that are known to reach every event" {
   compare(plausible.script(u64(each(0..plausible.fixed_seeds))))
+}
+
+test "so does a plausible one with standbys" (seed: u64) {
+  compare(plausible.script_with_standbys(seed))
+}
+
+test "so do those that are known to reach every kind of changeover" {
+  compare(plausible.script_with_standbys(u64(each(0..plausible.fixed_seeds))))
 }

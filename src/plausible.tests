@@ -1,13 +1,13 @@
 // Draws procedures that an engineer might write. Most that are generated from their types alone
 // stall at their first condition, and so never get to a repeat, a long retreat or the target.
 import random { Rng }
-import ./sketches { Act, Check, Gauge, Machine, Mishap, Script, Second, Short, Sketch }
+import ./sketches { Act, Check, Duty, Gauge, Machine, Mishap, Script, Second, Short, Sketch }
 
 // The seeds below this are tried in every run, and the test at the end shows what they reach.
 pub const fixed_seeds = 3000
 
-// It knows which machines the steps so far leave running.
-type Author { rng: Rng, running: List<Machine> = [] }
+// It knows which duties the steps so far leave running.
+type Author { rng: Rng, running: List<Duty> = [] }
 
 pub fn script(seed: u64) -> Script {
   var author = Author { rng: random.new(seed) }
@@ -23,7 +23,25 @@ pub fn script(seed: u64) -> Script {
   }
 
   if author.rng.chance(0.4) { drawn.standby = author.check() }
-  if author.rng.chance(0.3) { drawn.wanted_cutoff = author.machine() }
+  if author.rng.chance(0.3) { drawn.wanted_cutoff = author.duty() }
+  drawn
+}
+
+// The same procedure, on a plant that has most of the standbys, and whose machines often fail.
+pub fn script_with_standbys(seed: u64) -> Script {
+  var drawn = script(seed), author = Author { rng: random.new(~seed) }
+  for machine in Machine.all {
+    if machine.is_standby() and author.rng.chance(0.75) { drawn.spares.push(machine) }
+    if author.rng.chance(0.4) { drawn.mishaps.push((author.rng.below(20), :trip(machine))) }
+    if author.rng.chance(0.15) {
+      drawn.mishaps.push((author.rng.below(20), :jam(machine, author.seconds())))
+    }
+
+    if author.rng.chance(0.15) {
+      drawn.mishaps.push((author.rng.below(20), :mute(machine, author.seconds())))
+    }
+  }
+
   drawn
 }
 
@@ -38,7 +56,7 @@ fn Author.step(edit self) -> Sketch {
   if @rng.chance(0.1) { step.time_limit = @rng.between(1, 12) }
 
   for _, act in reverse step.acts {
-    if act is :start(machine) and @rng.chance(0.95) { step.back_out.push(:stop(machine)) }
+    if act is :start(duty) and @rng.chance(0.95) { step.back_out.push(:stop(duty)) }
     if @rng.chance(0.25) { step.back_out.push(@pause()) }
     if @rng.chance(0.03) { step.back_out.append([:start(:valve), :stop(:valve)]) }
   }
@@ -49,10 +67,10 @@ fn Author.step(edit self) -> Sketch {
 fn Author.act(edit self) -> Act {
   if @rng.chance(0.5) { return @pause() }
   if @rng.chance(0.4) and @running.pop() is some(last) { return :stop(last) }
-  next = Machine.all.first_where(machine => not @running.has(machine))
-  machine: Machine = if @rng.chance(0.25) { :valve } else { next else :valve }
-  @running.push_unique(machine)
-  :start(machine)
+  next = Duty.all.first_where(duty => not @running.has(duty))
+  duty: Duty = if @rng.chance(0.25) { :valve } else { next else :valve }
+  @running.push_unique(duty)
+  :start(duty)
 }
 
 fn Author.pause(edit self) -> Act {
@@ -66,8 +84,8 @@ fn Author.pause(edit self) -> Act {
 
 fn Author.check(edit self) -> Check {
   if @rng.chance(0.55) { return :high(@gauge()) }
-  machine = @machine()
-  if @running.has(machine) { :running(machine) } else { :stopped(machine) }
+  duty = @duty()
+  if @running.has(duty) { :running(duty) } else { :stopped(duty) }
 }
 
 fn Author.mishap(edit self) -> Mishap {
@@ -83,7 +101,8 @@ fn Author.mishap(edit self) -> Mishap {
 
 fn Author.seconds(edit self) -> Short { @rng.between(1, 6) }
 fn Author.gauge(edit self) -> Gauge { Gauge.all[@rng.below(Gauge.all.size)] }
-fn Author.machine(edit self) -> Machine { Machine.all[@rng.below(Machine.all.size)] }
+fn Author.duty(edit self) -> Duty { Duty.all[@rng.below(Duty.all.size)] }
+fn Author.machine(edit self) -> Machine { @duty().first_machine() }
 
 test "the drawn rehearsals reach every ending, and every event that a rule is about" {
   var logs = ""
@@ -114,6 +133,32 @@ test "the drawn rehearsals reach every ending, and every event that a rule is ab
     "to follow its last order",
     "a fresh reading of slow",
     "(stale)",
+  ]
+  expect events.filter(event => not logs.contains(event)) == []
+}
+
+test "those with standbys reach every kind of changeover" {
+  var logs = ""
+  for seed in 0..fixed_seeds {
+    script_with_standbys(u64(seed)).play((_, news, _) => logs.add(news))
+  }
+
+  events = [
+    "water to spare_water",
+    "valve to spare_valve",
+    "turbine to spare_turbine",
+    "over: pump to battery_pump",
+    "spare_pump to battery_pump",
+    "battery_pump to spare_pump",
+    "starts spare_",
+    "back-out: stops spare_",
+    "cutoff: stops spare_",
+    "off until spare_water is running",
+    "on until spare_pump has stopped",
+    "keeping spare_",
+    " lost spare_",
+    "starts over, as spare_",
+    "RETREAT: spare_",
   ]
   expect events.filter(event => not logs.contains(event)) == []
 }

@@ -5,7 +5,7 @@ import ./rehearsal { Rehearsal }
 import ./scenario
 import ./plant { Plant }
 
-pub type Machine = water | pump | turbine | valve
+pub type Duty = water | pump | turbine | valve
 pub type Gauge = left | right | slow
 pub type Short = Int where 1 <= it <= 12
 pub type Second = Int where 0 <= it <= 60
@@ -19,17 +19,30 @@ pub const retreat_limit = 60
 pub const hot_seconds = 2
 pub const cold_seconds = 7
 
-pub table support_of(machine: Machine) -> Machine? {
-  :pump            => :water
-  :turbine         => :pump
-  :water or :valve => none
+// In the plant's order. The standbys are apart from their duties, and in another order.
+pub table Machine | duty: Duty | support: Duty? | starts_in: Int | stops_in: Int {
+  water           | :water     | none           | 1              | 1
+  pump            | :pump      | :water         | 2              | 3
+  spare_pump      | :pump      | :water         | 1              | 5
+  turbine         | :turbine   | :pump          | 3              | 6
+  spare_water     | :water     | none           | 2              | 2
+  valve           | :valve     | none           | 1              | 2
+  battery_pump    | :pump      | none           | 3              | 1
+  spare_valve     | :valve     | :pump          | 1              | 1
+  spare_turbine   | :turbine   | :pump          | 2              | 2
 }
 
-pub type Check = high(Gauge) | running(Machine) | stopped(Machine)
+pub fn Machine.is_standby(self) -> Bool { @name != @duty.name }
+
+pub fn Duty.first_machine(self) -> Machine {
+  Machine.from_name(@name) else panic("a duty has its first machine's name")
+}
+
+pub type Check = high(Gauge) | running(Duty) | stopped(Duty)
 
 pub type Act =
-  | start(Machine)
-  | stop(Machine)
+  | start(Duty)
+  | stop(Duty)
   | wait(Short)
   | reach(Check)
   | steady(Check, Short)
@@ -60,23 +73,22 @@ pub data Script {
   steps: List<Sketch>,
   target: Check = :high(:left),
   standby: Check? = none,
-  wanted_cutoff: Machine? = none,
+  wanted_cutoff: Duty? = none,
   slow_every: Interval = 2,
   mishaps: List<(Second, Mishap)> = [],
+  // The plant has only these of the standby machines.
+  spares: List<Machine> = [],
 } where steps.size > 0
 
-pub fn Check.subject(self) -> Str {
-  match self {
-    :high(gauge) => gauge.name
-    :running(machine) | :stopped(machine) => machine.name
-  }
+pub fn Script.machines(self) -> List<Machine> {
+  Machine.all.filter(machine => not machine.is_standby() or @spares.has(machine))
 }
 
 // Returns the condition that the action goes by.
 pub fn Act.check(self) -> Check? {
   match self {
-    :start(machine) => :running(machine)
-    :stop(machine) => :stopped(machine)
+    :start(duty) => :running(duty)
+    :stop(duty) => :stopped(duty)
     :reach(check) | :steady(check, _) => check
     :warm(gauge) => :high(gauge)
     :wait(_) => none
@@ -88,9 +100,9 @@ pub fn Script.prerequisites(self, at: Int) -> List<Int> {
 }
 
 // A procedure is refused if it backs out by starting what a retreat cuts off.
-pub fn Script.cutoff(self) -> Machine? {
-  machine = try @wanted_cutoff
-  if @steps.any(step => step.back_out.has(:start(machine))) { none } else { machine }
+pub fn Script.cutoff(self) -> Duty? {
+  duty = try @wanted_cutoff
+  if @steps.any(step => step.back_out.has(:start(duty))) { none } else { duty }
 }
 
 // Plays to the end. After each second, passes on the plant's true state in it, and what was
@@ -105,7 +117,7 @@ pub fn Script.play_with(self, procedure_text: Str, watch: fn(Plant, Str, Rehears
     now = run.station.now.seconds()
     expect now <= startup_limit + retreat_limit + 2
     for (second, mishap) in @mishaps {
-      if second == now and scenario.parse_typed(mishap.text(), names) is some(instruction) {
+      if second == now and scenario.parse_typed(@mishap_text(mishap), names) is some(instruction) {
         run.instruct(instruction)
       }
     }
@@ -117,11 +129,14 @@ pub fn Script.play_with(self, procedure_text: Str, watch: fn(Plant, Str, Rehears
 }
 
 fn Script.plant_text(self) -> Text {
-  """
-    equipment water starts in 1s stops in 1s
-    equipment pump starts in 2s stops in 3s relies on water
-    equipment turbine starts in 3s stops in 6s relies on pump
-    equipment valve starts in 1s stops in 2s
+  var text = ""
+  for machine in @machines() {
+    text += if machine.is_standby() { "standby {machine.name} for" } else { "equipment" }
+    text += " {machine.duty.name} starts in {machine.starts_in}s stops in {machine.stops_in}s"
+    text += if machine.support is some(support) { " relies on {support.name}\n" } else { "\n" }
+  }
+
+  text + """
     sensor left reads 1
       toward 1 at 60 per minute
     sensor right reads 1
@@ -136,7 +151,7 @@ pub fn Script.procedure_text(self) -> Text {
   text += "startup limit {startup_limit}s\nretreat limit {retreat_limit}s\n"
   if @standby is some(check) { text += "safe state standby when {check.text()}\n" }
   text += "safe state off\n"
-  if @cutoff() is some(machine) { text += "on retreat stop {machine.name}\n" }
+  if @cutoff() is some(duty) { text += "on retreat stop {duty.name}\n" }
   for at, step in @steps {
     text += "step {at}\n{step.text()}"
     for earlier in @prerequisites(at) { text += "after {earlier}\n" }
@@ -161,15 +176,15 @@ fn Sketch.text(self) -> Text {
 fn Check.text(self) -> Text {
   match self {
     :high(gauge) => "{gauge.name} >= 1"
-    :running(machine) => "{machine.name} running"
-    :stopped(machine) => "{machine.name} stopped"
+    :running(duty) => "{duty.name} running"
+    :stopped(duty) => "{duty.name} stopped"
   }
 }
 
 fn Act.text(self) -> Text {
   match self {
-    :start(machine) => "start {machine.name}"
-    :stop(machine) => "stop {machine.name}"
+    :start(duty) => "start {duty.name}"
+    :stop(duty) => "stop {duty.name}"
     :wait(seconds) => "wait {seconds}s"
     :reach(check) => "reach {check.text()}"
     :steady(check, seconds) => "steady {check.text()} for {seconds}s"
@@ -177,13 +192,18 @@ fn Act.text(self) -> Text {
   }
 }
 
-fn Mishap.text(self) -> Text {
-  match self {
+// What would befall a standby that the plant hasn't got befalls its duty's first machine.
+fn Script.victim(self, machine: Machine) -> Str {
+  if @spares.has(machine) { machine.name } else { machine.duty.name }
+}
+
+fn Script.mishap_text(self, mishap: Mishap) -> Text {
+  match mishap {
     :dip(gauge, seconds) => "set {gauge.name} 0 for {seconds}s"
     :blind(gauge, seconds) => "silence {gauge.name} for {seconds}s"
-    :mute(machine, seconds) => "silence {machine.name} for {seconds}s"
-    :jam(machine, seconds) => "jam {machine.name} for {seconds}s"
-    :trip(machine) => "trip {machine.name}"
+    :mute(machine, seconds) => "silence {@victim(machine)} for {seconds}s"
+    :jam(machine, seconds) => "jam {@victim(machine)} for {seconds}s"
+    :trip(machine) => "trip {@victim(machine)}"
     :abort => "abort"
   }
 }
