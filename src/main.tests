@@ -4,9 +4,11 @@ import ./sketches { Short }
 import ./verdict { Upset, fuel_plant, fueling }
 
 const station_file: [u8] = embed "../examples/station.plant"
+const standby_station: [u8] = embed "../examples/standby-station.plant"
 const startup_file: [u8] = embed "../examples/startup.procedure"
 const hot_restart: [u8] = embed "../examples/hot-restart.scenario"
 const flame_out: [u8] = embed "../examples/flame-out.scenario"
+const lube_trip: [u8] = embed "../examples/lube-trip.scenario"
 
 fn with_tool(scene: fn()) {
   scenarios.run(
@@ -48,6 +50,34 @@ test "a flame-out cuts the fuel at once, and the oil after both turbines" with s
     expect ran.exit_code == 1
     expect ran.stdout.contains("01:40:00 fuel_valve cutoff: stops fuel_valve\n")
     expect ran.stdout.contains("02:05:46 lubrication back-out: stops lube_pump\n")
+  })
+}
+
+test "the procedure rides through a lube pump's trip only if there's a standby" with scenarios {
+  with_tool(() => {
+    expect run_scenario(lube_trip).stdout.contains("01:40:01 RETREAT: lube_pump is stopping")
+
+    write_file("plant", standby_station)
+    ran = run_scenario(lube_trip)
+    expect ran.exit_code == 0
+    expect ran.stdout.contains(
+      "01:40:01 CHANGEOVER: lube_pump is stopping, so lube_spare takes over\n"
+    )
+    expect ran.stdout.contains(
+      "\nChanged over: lube_pump to lube_spare at 01:40:01\nLeft on: cooling_water, lube_spare,"
+    )
+    expect ran.stdout.ends_with("Reached the target at 01:52:41.\n")
+  })
+}
+
+test "the instructor can trip a standby by name" with scenarios {
+  with_tool(() => {
+    write_file("plant", standby_station)
+    process = start_command("plant steps --speed 1")
+    process.type_text("trip lube_pump\ntrip lube_spare\n")
+    expect process.wait_for_exit(1h) == 1
+    expect process.stdout()
+      .contains("00:00:22 RETREAT: lube_spare is stopped, though it's switched on\n")
   })
 }
 

@@ -17,6 +17,8 @@ for n in $(seq 1000); do
     support="relies on pump$((n - 10))" after="after step$((n - 10))"
   fi
   echo "equipment pump$n starts in 5s stops in 5s $support" >> plant
+  echo "standby spare$n for pump$n starts in 5s stops in 5s $support" >> standbys
+  echo "at 1h49m$(((n - 1) / 10 * 6))s trip pump$n" >> trips
   cat >> procedure <<END
 step step$n
   $after
@@ -31,4 +33,15 @@ code=0
 "$PROGRAM" plant procedure > log || code=$?
 test "$code" = 1
 test "$(grep -c 'back-out: done' log)" = 1000
+test "$(tail -n 1 log)" = 'Retreated to the safe state off at 02:08:21.'
+
+# Gives each pump a standby, and trips them all, a few seconds apart, once the steps are done.
+cat plant standbys > standby_plant
+sed '/keep pump/d' procedure > standby_procedure
+
+code=0
+"$PROGRAM" standby_plant standby_procedure --scenario trips > log || code=$?
+test "$code" = 1
+test "$(grep -c '^Changed over' log)" = 1000
+test "$(grep -c 'back-out: stops spare' log)" = 1000
 test "$(tail -n 1 log)" = 'Retreated to the safe state off at 02:08:21.'
