@@ -23,6 +23,7 @@ A verdict looks like this:
     Not confirmed stopped: fuel_valve (running)
     STRANDED at 01:31:01: the retreat didn't end in a safe state within 1h.
 
+- "Changed over" comes first, once for each time that a standby took over, in order. It doesn't change the exit code.
 - "Never played" lists each cue that was due after the ending's second, in the order in which they would have been played. It doesn't change the exit code.
 - "Left on" names the equipment that's switched on.
 - "Not confirmed stopped" follows, at any ending, if some is switched off but isn't confirmed stopped. In brackets is its last report, or `stale` if it has none, or that report is too old or predates its last order. Both lists are in the plant's order.
@@ -39,6 +40,7 @@ Each has one statement on a line, and `#` begins a comment. Declare a name befor
 | Plant | |
 |-|-|
 | `equipment NAME starts in TIME stops in TIME [relies on SUPPORTS]` | It begins stopped, and reports every second. |
+| `standby NAME for DUTY starts in TIME stops in TIME [relies on SUPPORTS]` | Equipment that takes over if DUTY fails. Its supports have to be declared above DUTY. |
 | `sensor NAME reads N [every TIME]` | Its first level, and how often it reports. |
 | `toward N at N per minute [while EQUIPMENT…]` | The sensor above follows the first of these whose equipment is all running. |
 
@@ -46,7 +48,7 @@ Each has one statement on a line, and `#` begins a comment. Declare a name befor
 |-|-|
 | `readings stale after TIME`, `startup limit TIME`, `retreat limit TIME` | All three are required. |
 | `target CONDITIONS` | What has to be true once every step is done. After these, it waits for all equipment that's switched on to be running, in the plant's order. |
-| `safe state NAME [when CONDITIONS]` | One or more, each with its own name. Equipment that it doesn't mention has to be stopped. |
+| `safe state NAME [when CONDITIONS]` | One or more, each with its own name. Every machine has to be stopped, except those that it wants running. |
 | `on retreat stop EQUIPMENT` | Stop it as soon as a retreat begins, and all that relies on it has stopped. |
 | `step NAME` | Begins a step, which has the statements below. |
 
@@ -87,28 +89,55 @@ An interlock refuses a `start` until the equipment's supports are running, and a
 
 It's the order that comes before the expiry. Equipment that's slow or jammed may follow it later, so allow for that in `valid for`, and limit it with `within`.
 
+## Standbys
+A piece of `equipment` is a *duty*, and may have several standbys. It and they are that duty's *machines*, and one of them is *in service*, at first the equipment itself. A standby has its own times, its own supports and its own place in the plant's order.
+
+Scenarios, typed instructions and `toward … while` name single machines. The procedure, `relies on` and `for` name only duties:
+- `start`, `stop`, `on retreat stop`, `running` and a support mean the machine that's in service at that moment.
+- `stopped`, and the wait after a stop, mean all of the duty's machines.
+- The log names the machine concerned. Only the heading `DUTY cutoff` keeps the duty's name.
+
+A machine *drops out* when it's switched on but reports stopping or stopped since its last order, as it does if it trips or fails to start. Silence isn't a drop-out. In that second, even in a retreat, the first of the duty's standbys takes over that has never been in service, is confirmed stopped and has its supports confirmed running. The failed machine is switched off for good. If no standby can take over, the machine stays on and causes a retreat, though one may still take over later.
+
+With the first station, a trip of the lube pump causes a retreat. The second has a standby that starts in 2s, and the same procedure rides through:
+
+    tmp/main examples/standby-station.plant examples/startup.procedure --scenario examples/lube-trip.scenario
+
+    01:40:00 INSTRUCTOR: trip lube_pump
+    01:40:01 CHANGEOVER: lube_pump is stopping, so lube_spare takes over
+    …
+    Changed over: lube_pump to lube_spare at 01:40:01
+    Left on: cooling_water, lube_spare, vacuum_pump, gas_heater, gas_turbine, fuel_valve, warming_steam, steam_turbine, breaker
+    Reached the target at 01:52:41.
+
+**A changeover waits for no step, preparation or `hold`.** A standby fuel valve would open as soon as the first dropped out, however old the purge was, and even with the flame out. Give a standby only to equipment that's safe to start whenever its supports are running.
+
+It excuses nothing either. The duty isn't running until the standby confirms, so a `hold` or `keep` on its running is lost, a steady period on that starts over, and what relies on it can't start. The example rides through because it keeps `oil_pressure >= 1.8`, which depends on that reading alone, and not `lube_pump running`.
+
 ## What's proved
-Here a condition is *confirmed* if a fresh reading meets it. A report from equipment also has to have come after that equipment's last order, and agree with it.
+Here a condition is *confirmed* if a fresh reading meets it. A report from equipment also has to have come after that equipment's last order, and agree with it. A duty is confirmed running if its machine in service is, and stopped if all of its machines are.
 
 - **Beginning.** A step doesn't begin unless the steps that it comes after are done and unexpired, its `begin when` and `hold` conditions are confirmed, and the readings for its `keep` and its actions are fresh. Every other step's `hold` and `keep` has to be confirmed too while it applies, even after an order earlier in the same second. Its first action is taken in the second that it begins, and is never left waiting for an interlock.
 - **Finishing.** A step is done in the first second in which its actions have finished and its `keep` is confirmed. Expiry is counted from that second, and only doing the step again renews it.
 - **Actions.** None is skipped, in a step or in a back-out, and one that's underway is looked at in every second of the plant's time. A `start`, `stop` or `reach` ends just when it's confirmed, and a `wait` just when its time is up.
 - **Steady periods.** One ends only if its condition was confirmed in every one of its seconds, and starts over in any second that it isn't. That the step then moves on at once is only tested.
 - **Warming.** The schedule is chosen from a fresh reading. It's the hottest one that the reading has reached, or else the coldest, and the action ends just when that time is up.
-- **Interlocks.** An interlock lets equipment start just when its supports are confirmed running, and stop just when all that relies on it is confirmed stopped. Nothing is ever switched on while its support is switched off.
+- **Interlocks.** An interlock lets a machine start just when its supports are confirmed running, and stop just when each machine that relies on its duty, even a failed one, is confirmed stopped. Nothing is ever switched on while a duty that it relies on has no machine switched on.
+- **Changeovers.** A standby takes over only from a machine of its duty that has dropped out, and only if it has never been in service, is confirmed stopped and has its supports confirmed running. No step or retreat has its turn while a standby could take over. A changeover switches just those two machines, so the duty stays switched on, and it isn't confirmed running in that second. A duty never has two machines switched on, and none is switched on again once a standby has taken over from it. That duties and standbys are taken in the plant's order is only tested.
 - **Lost conditions.** No step has a turn in or after a second that begins with a `hold` or `keep` unconfirmed, an abort, or the startup limit passed. A step gives no order while its `hold` is unconfirmed, even if that's from an order earlier in the same second.
 - **Retreat.** Just the steps that ever began are backed out, and none starts to while a step that comes after it has yet to finish backing out. A retreat never turns back into a startup, and never outlasts its limit, and the plant is called stranded only once that has passed.
-- **Endings.** The target counts only when every step is done, and all equipment that's switched on is confirmed running. A safe state counts only when every step that began has backed out in full, and each `on retreat stop` is done. Either way, all of its conditions are confirmed, and each sensor that they name has reported since that work was done.
+- **Endings.** The target counts only when every step is done, and all equipment that's switched on is confirmed running. A safe state counts only when every step that began has backed out in full, each `on retreat stop` is done, and every machine that it doesn't want running is confirmed stopped. Either way, all of its conditions are confirmed, and each sensor that they name has reported since that work was done.
 - **Equipment at an ending.** Each piece is confirmed stopped, or is on just one of the lists behind "Left on" and "Not confirmed stopped". Their order, the words in brackets and the printing are only tested.
 
 The proofs begin after the files are read, and stop before the log and the exit code are written. They're about what the plant has reported, so a change that a slow or silent sensor hasn't reported goes unnoticed until its next report, or until the last one is stale. Silence by itself causes a retreat only if a `hold` or `keep` names what's silent. If other equipment that's switched on goes stale, the target waits until it reports, or the startup limit passes.
 
 ## What's only tested
-Reading the files, the simulator, that a scenario's cues are each played once on time or else listed as never played, that ready steps and back-outs do begin, that expired steps are repeated, that a trip or a `within` causes a retreat and that none begins without a cause, that an ending is announced as soon as it's shown, which of several safe states is named, that the command exits, the log and its totals, and live play.
+Reading the files, the simulator, that a scenario's cues are each played once on time or else listed as never played, that ready steps and back-outs do begin, that expired steps are repeated, that a `within`, or a trip that no standby covers, causes a retreat and that none begins without a cause, that an ending is announced as soon as it's shown, which of several safe states is named, that the command exits, the log and its totals, the machines that they name, the "Changed over" lines, and live play.
 
-- src/audit.tests plays generated procedures and faults, with every kind of step statement and instruction. It checks each line of the log, and the verdict's lists of equipment, against the rules, from the plant's true state.
+- src/audit.tests plays generated procedures and faults, with every kind of step statement and instruction, on plants with and without standbys. It checks each line of the log, and the verdict's changeovers and lists of equipment, against the rules, from the plant's true state.
 - src/model.tests plays them on a plain model too, and expects the same events in the same seconds.
 - src/reports.tests tries each statement that takes a condition on a report that an order contradicts.
+- src/standby.tests tries what a duty's name means in a procedure, and src/changeover.tests has whole logs of changeovers.
 - src/verdict.tests plays generated scenarios, and accounts for each of their cues. src/main.tests compares several files with the same ones joined.
 
-A few things that the files' readers see to are also checked at run time, and would panic: that a step comes only after steps above it, that `start` names equipment, that `warm by` and `set` name a sensor, and that a sensor's interval is at least a second.
+A few things that the files' readers see to are also checked at run time, and would panic: that a step comes only after steps above it, that `start` names equipment, that `start`, `stop`, `for` and `relies on` name no standby, that `warm by` and `set` name a sensor, and that a sensor's interval is at least a second.
