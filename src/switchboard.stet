@@ -114,6 +114,11 @@ pub spec fn Switchboard.trusts_all(self, conditions: [Condition], panel: Panel) 
 pub fn Switchboard.doubt(self, condition: Condition, panel: Panel) -> Delay? {
   claim (result is none) == @trusts(condition, panel)
 
+  // Each hold and keep comes here in every second, so a plant with no standby skips the search.
+  if @roster.standby_for.is_empty() {
+    return @doubt_about(condition.subject, condition.allowed, panel)
+  }
+
   @doubt_about(@subject_concerned(condition, panel), condition.allowed, panel)
 }
 
@@ -125,10 +130,9 @@ pub fn Switchboard.as_logged(self, condition: Condition, panel: Panel) -> Condit
 // Returns the one sensor or machine that settles the condition now.
 fn Switchboard.subject_concerned(self, condition: Condition, panel: Panel) -> Str {
   :motion(motion) = condition.allowed else return condition.subject
-  standbys = @roster.standbys_of(condition.subject)
-  if motion is :stopped and not standbys.is_empty() {
+  if motion is :stopped {
     if not @confirms(condition.subject, :stopped, panel) { return condition.subject }
-    for standby in standbys {
+    for standby in @roster.standbys_of(condition.subject) {
       if not @confirms(standby, :stopped, panel) { return standby }
     }
   }
