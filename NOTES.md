@@ -1,14 +1,14 @@
 # Notes
 
 ## Open questions
-None.
+- Should the target wait for a dip to end? The ticket on graces doesn't say so, and a `keep` applies only until the startup ends. So the target can be reached during a dip, even one that would have outlasted its grace. To make it wait, name the condition in `target` too.
 
 ## Rules that must always hold
 1. A step never starts on an expired preparation or a stale reading. Its first action is never taken on an expired preparation, or while a condition to begin is false or stale.
 2. A steady period starts over whenever its reading leaves the allowed range.
 3. Until every machine that relies on a duty has stopped, even a failed one, one of that duty's machines stays switched on.
 4. Cold metal never gets a warming schedule that's meant for hotter metal.
-5. When a condition is lost, no step starts after it, and the retreat begins in that second, or in the next if it was lost to an order.
+5. When a condition with no grace is lost, no step starts after it, and the retreat begins in that second, or in the next if it was lost to an order. One with a grace begins a dip then instead, and no step starts while that lasts.
 6. A rehearsal always ends, and reports the target or a safe state only if the plant has reported that it's in it. No sensor's reading from before the last step or back-out was done counts toward that.
 7. Every second that a step spends waiting has a stated reason.
 8. The target is never announced unless everything that's switched on is confirmed running.
@@ -16,15 +16,20 @@ None.
 10. Every cue of every scenario is either played once or listed once as never played.
 11. A duty never has two machines switched on, and none is switched on again once a standby has taken over from it.
 12. A plant with no standby rehearses exactly as it did before there were standbys.
+13. A condition with a grace causes a retreat just when a single dip outlasts it.
+14. A procedure with no grace rehearses exactly as it did before there were graces.
 
 ## Other rules
 - *Stranded* is a third ending, beside the two in SPEC.md. If no safe state can be reached, the rehearsal ends at the retreat limit, with support equipment still on, and says what it was waiting for. It never skips a back-out action, and never calls an undeclared state safe.
 - An ending is judged from reports, and never from the simulator's true state. So the plant can change unnoticed between a report and the ending, for up to the age limit.
 - A condition is lost when its reading goes stale, or when its equipment is ordered the other way, even if that's jammed or silent.
-- A step that's underway may give an order in the second that another step's `keep` is ordered away, unless its own `hold` names the condition.
+- A step that's underway may give an order in the second that another step's `keep` is ordered away, or during another step's dip, unless its own `hold` names the condition.
+- A grace puts off only the retreat. A `hold` still has to be confirmed for its step to begin or give an order, and a `keep` for its step to be done.
+- A step can be done while its `hold` is in a dip. That dip is forgotten, and none of its time counts against a `keep`.
+- A dip on a duty is one dip, whichever machines it passes through. Each of its lines names the machine concerned in that second.
 - An expired preparation is repeated at once, if a step that comes after it has yet to begin. Repeats aren't timed to line up, so two short-lived preparations can keep missing each other until the startup limit.
 - A jam holds equipment even when it trips. It runs down only once the jam ends.
-- Ranges include their ends. A reading is fresh at exactly its age limit, and work may take exactly its time limit, but a preparation has expired at exactly its `valid for`.
+- Ranges include their ends. A reading is fresh at exactly its age limit, work may take exactly its time limit, and a dip may last exactly its grace, but a preparation has expired at exactly its `valid for`.
 - A step doesn't begin while any reading that its conditions or forward actions use is stale. A `stop` or `stopped` uses those of all the duty's machines, and a `start` or `running` just that of the one in service.
 - A step that an interlock keeps from beginning, or from beginning again, is like any other that has yet to begin. Its expired preparations are repeated, its `within` isn't running, a lost `hold` causes no retreat, and it's backed out only if it began earlier.
 - Nothing begins, is switched or ends the rehearsal on an equipment report that predates that equipment's last order, or disagrees with it. Such a report starts a steady period over, and a step gives no order while its `hold` rests on one.
@@ -40,7 +45,7 @@ None.
 - Within a second, steps take their turns from the top of the file, and from the bottom in a retreat. If two give opposite orders, in one second or not, the later order stands, and a step whose order hadn't been confirmed waits without giving it again.
 - A step backs out in full if it ever began. A back-out action that's stuck holds up the steps before it, but not other branches or `on retreat stop`.
 - A safe state counts only once every back-out is done. If several hold, the first is named.
-- When several things hold a step up, the second is charged to the first: `after`, then `begin when`, then `hold`, then other stale readings, then an interlock on its first action, then another step's `hold` or `keep` that has just been ordered the other way.
+- When several things hold a step up, the second is charged to the first: `after`, then `begin when`, then `hold`, then other stale readings, then an interlock on its first action, then another step's `hold` or `keep` that's in a dip or has just been ordered the other way.
 - A `hold` or `keep` that ends anyway, within a second of being ordered the other way, causes no retreat. It can still keep a step from beginning in the second of the order.
 - Equipment is cut off once, however often `on retreat stop` names it.
 - A new `set`, `silence` or `jam` replaces an earlier one of its kind on the same name. A trip lasts for the rest of the rehearsal.
