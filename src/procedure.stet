@@ -1,5 +1,5 @@
 // A written startup procedure.
-import ./readings { Condition }
+import ./readings { Condition, Requirement }
 import ./warming { Warming }
 
 pub type Action =
@@ -16,9 +16,9 @@ pub data Step {
   after: List<Size> = [],
   begin_when: List<Condition> = [],
   // These have to be true to begin, and until the step is done.
-  holds: List<Condition> = [],
+  holds: List<Requirement> = [],
   // These have to be true once it's done, until it expires or the startup ends.
-  keeps: List<Condition> = [],
+  keeps: List<Requirement> = [],
   actions: List<Action> = [],
   back_out: List<Action> = [],
   // A step that has this is a preparation.

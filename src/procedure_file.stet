@@ -1,6 +1,6 @@
 // Reads a procedure file. A step can only come after steps above it, so there are no cycles.
 import ./procedure { Action, Procedure, SafeState, Step }
-import ./readings { Condition }
+import ./readings { Condition, Requirement }
 import ./syntax { Line, Mistake, Names }
 import ./warming { Band, Schedule, Warming }
 
@@ -57,8 +57,14 @@ fn StepDraft.add_statement(edit self, edit line: Line, names: Names, positions: 
     return @step.begin_when.append(read_conditions(edit line, names))
   }
 
-  if line.accept("hold") { return @step.holds.append(read_conditions(edit line, names)) }
-  if line.accept("keep") { return @step.keeps.append(read_conditions(edit line, names)) }
+  if line.accept("hold") {
+    return @step.holds.append(read_requirements(edit line, names))
+  }
+
+  if line.accept("keep") {
+    return @step.keeps.append(read_requirements(edit line, names))
+  }
+
   if line.accept("valid for") { return set_once(edit @step.valid_for, edit line) }
   if line.accept("within") { return set_once(edit @step.time_limit, edit line) }
 
@@ -90,6 +96,12 @@ fn read_conditions(edit line: Line, names: Names) -> List<Condition> {
   var conditions: List<Condition> = [line.condition(names)]
   while line.accept("and") { conditions.push(line.condition(names)) }
   conditions
+}
+
+fn read_requirements(edit line: Line, names: Names) -> List<Requirement> {
+  conditions = read_conditions(edit line, names)
+  grace = if line.accept("grace") { some(line.length()) } else { none }
+  conditions.map(condition => Requirement { condition, grace })
 }
 
 fn read_action(edit line: Line, names: Names) -> Action {

@@ -96,6 +96,44 @@ test "no statement can name a standby" {
   expect mistake_after("by oil", "by spare") == "no sensor named 'spare' has been declared"
 }
 
+test "each condition on a line gets its grace, and no other line's does" {
+  text = sample
+    .replace("oil >= 0", "oil >= 0 grace 1m30s\nhold fan stopped")
+    .replace("keep oil >= 1", "keep oil >= 1\nkeep pump running grace 1s")
+  prime = parse(text, known).steps[0]
+  expect prime.holds.map(each => each.grace) == [some(90s), some(90s), none]
+  expect prime.keeps.map(each => each.grace) == [none, some(1s)]
+}
+
+test "a grace is a length of time, and ends its line" {
+  start = each("hold oil >= 1 grace", "keep oil >= 1 grace")
+  wanted = "expected a length of time such as 90s or 1h30m"
+  expect mistake_after("within 2m", "{start} 0s") == "{wanted}, but found '0s'"
+  expect mistake_after("within 2m", start) == "{wanted}, but the line ends"
+  expect mistake_after("within 2m", "{start} 5s and pump running")
+    == "expected the end of the line, but found 'and'"
+  expect mistake_after("within 2m", "{start} 5s grace 5s")
+    == "expected the end of the line, but found 'grace'"
+}
+
+test "a grace on any other statement is refused, by its line" {
+  for at, line in sample.lines() {
+    if line.words().first() is some("hold" | "keep") { continue }
+    expect parse(sample.replace(line, "{line} grace 5s"), known) fails Mistake {
+      line_number: at + 1,
+      message: "expected the end of the line, but found 'grace'",
+    }
+  }
+}
+
+test "a sensor may still be named grace" {
+  var names = copy known
+  names["grace"] = Kind.sensor
+  text = sample.replace("keep oil >= 1", "keep grace >= 1 and grace <= 2 grace 5s")
+  expect parse(text, names).steps[0].keeps.map(each => (each.condition.text(), each.grace))
+    == [("grace >= 1", some(5s)), ("grace <= 2", some(5s))]
+}
+
 test "warming has one schedule for every temperature" {
   expect mistake_after(" else cold 9m", "") == "expected 'else', but the line ends"
   expect mistake_after("else cold", "else mild 2m from 3 else cold")

@@ -13,6 +13,9 @@ pub type Allowed = at_least(Level) | at_most(Level) | between(Level, Level) | mo
 // The subject is the name of a sensor or of a piece of equipment.
 pub data Condition { subject: Text, allowed: Allowed }
 
+// A condition of a `hold` or `keep`. It may be in doubt for as long as its grace, with no retreat.
+pub data Requirement { condition: Condition, grace: Duration? }
+
 pub type Verdict = met | unmet | stale
 
 pub type Panel {

@@ -3,7 +3,7 @@ import ./delays { Delay }
 import ./evidence { Look, is_carried_out, is_every_second }
 import ./journal { Journal }
 import ./procedure { Action }
-import ./readings { Condition, Motion, Panel }
+import ./readings { Condition, Motion, Panel, Requirement }
 import ./steady { SteadyPeriod }
 import ./switchboard { Switchboard, describe_doubt }
 import ./units { tick }
@@ -15,8 +15,8 @@ pub data Controls { board: Switchboard, log: Journal = Journal() }
 pub type Routine {
   pub readonly who: Text,
   pub readonly actions: List<Action>,
-  // It gives no order while any of these is in doubt.
-  pub readonly holds: List<Condition>,
+  // It gives no order while any of these is in doubt, even within its grace.
+  pub readonly holds: List<Requirement>,
   next: Size = 0,
   underway: Underway? = none,
   // What was seen during each action that has finished, and during the one that's underway.
@@ -70,7 +70,7 @@ spec fn Underway.stands_for(self, action: Action, looks: [Look]) -> Bool {
 
 type Launch = underway(Underway) | held(Delay)
 
-pub fn Routine.new(who: Str, actions: [Action], holds: [Condition] = []) -> Routine {
+pub fn Routine.new(who: Str, actions: [Action], holds: [Requirement] = []) -> Routine {
   claim result.actions == actions and result.holds == holds and not result.has_acted()
 
   Routine { who, actions, holds }
@@ -109,10 +109,10 @@ pub fn Routine.advance(edit self, panel: Panel, edit controls: Controls) -> Dela
   }
 
   claim if @actions.first() is some(first) and can_launch(first, panel, old controls.board) {
-    if (old controls.board).trusts_all(@holds, panel) { @has_acted() }
+    if (old controls.board).meets_all(@holds, panel) { @has_acted() }
   }
 
-  claim if not (old controls.board).trusts_all(@holds, panel) {
+  claim if not (old controls.board).meets_all(@holds, panel) {
     identical(controls.board, old controls.board)
   }
 
@@ -172,7 +172,7 @@ fn Routine.switch(self, duty: Str, to_on: Bool, panel: Panel, edit controls: Con
 
   if controls.board.is_on(duty) != to_on {
     // The watchdog looked as the second began, but a step above may have given an order since.
-    if controls.board.first_doubt(@holds, panel) is some(delay) { return :held(delay) }
+    if controls.board.first_lack(@holds, panel) is some(delay) { return :held(delay) }
     refusal = if to_on {
       controls.board.start(duty, panel)
     } else {

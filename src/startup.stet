@@ -3,7 +3,7 @@
 import ./delays { Delay }
 import ./journal { Journal }
 import ./procedure { Procedure, Step }
-import ./readings { Allowed, Condition, Panel }
+import ./readings { Allowed, Panel, Requirement }
 import ./roster { Roster }
 import ./routine { Controls, Routine }
 import ./switchboard { Switchboard }
@@ -153,8 +153,8 @@ pub spec fn Startup.is_sound(
   stage = @stages.get(at) else return false
   match stage {
     :waiting => true
-    :working(_, _) => board.trusts_all(step.holds, panel)
-    :done(finished) => not step.is_valid(finished, panel.now) or board.trusts_all(step.keeps, panel)
+    :working(_, _) => board.meets_all(step.holds, panel)
+    :done(finished) => not step.is_valid(finished, panel.now) or board.meets_all(step.keeps, panel)
   }
 }
 
@@ -168,7 +168,7 @@ spec fn Startup.is_ready(
 ) -> Bool {
   @is_prepared(step, plan, panel.now)
     and board.trusts_all(step.begin_when, panel)
-    and board.trusts_all(step.holds, panel)
+    and board.meets_all(step.holds, panel)
     and can_see(step, panel, board.roster)
     and @has_lost_nothing(plan, panel, board)
 }
@@ -180,8 +180,8 @@ spec fn can_judge(subject: Str, allowed: Allowed, panel: Panel, duties: Roster) 
 }
 
 spec fn can_see(step: Step, panel: Panel, duties: Roster) -> Bool {
-  (every condition in step.keeps {
-    can_judge(condition.subject, condition.allowed, panel, duties)
+  (every kept in step.keeps {
+    can_judge(kept.condition.subject, kept.condition.allowed, panel, duties)
   })
     and every action in step.actions {
       match action {
@@ -222,12 +222,12 @@ fn Startup.take_turn(
   // It's done in the first turn in which its actions have finished and what it keeps is true.
   claim if (old @stages)[at] is not :done(_) and @stages[at] is :done(finished) {
     finished == panel.now
-      and controls.board.trusts_all(plan.steps[at].keeps, panel)
+      and controls.board.meets_all(plan.steps[at].keeps, panel)
       and last Routine.advance returned none
   }
 
   claim if @stages[at] is :working(_, work) {
-    not (work.is_finished() and controls.board.trusts_all(plan.steps[at].keeps, panel))
+    not (work.is_finished() and controls.board.meets_all(plan.steps[at].keeps, panel))
   }
 
   // A step that isn't done always has a reason.
@@ -246,7 +246,7 @@ fn Startup.take_turn(
 
   if edit @stages[at] is :working(_, work) {
     if work.advance(panel, edit controls) is some(delay) { return delay }
-    if controls.board.first_doubt(step.keeps, panel) is some(delay) { return delay }
+    if controls.board.first_lack(step.keeps, panel) is some(delay) { return delay }
     @stages[at] = :done(panel.now)
     validity = if step.valid_for is some(lifetime) {
       ", and valid until {clock_text(panel.now + lifetime)}"
@@ -273,7 +273,7 @@ fn Startup.obstacle(self, step: Step, plan: Procedure, panel: Panel, board: Swit
   }
 
   board.first_doubt(step.begin_when, panel)
-    else board.first_doubt(step.holds, panel)
+    else board.first_lack(step.holds, panel)
     else blind_spot(step, panel, board.roster)
     else interlock(step, panel, board)
     else @lost_condition(plan, panel, board)
@@ -284,16 +284,14 @@ fn Startup.lost_condition(self, plan: Procedure, panel: Panel, board: Switchboar
   claim (result is none) == @has_lost_nothing(plan, panel, board)
 
   for at in 0..plan.steps.size {
-    if board.first_doubt(@standing_conditions(at, plan, panel.now), panel) is some(delay) {
-      return delay
-    }
+    if board.first_lack(@requirements(at, plan, panel.now), panel) is some(delay) { return delay }
   }
 
   none
 }
 
 // Returns what has to stay true for the step at this point.
-pub fn Startup.standing_conditions(self, at: Size, plan: Procedure, now: Moment) -> [Condition] {
+pub fn Startup.requirements(self, at: Size, plan: Procedure, now: Moment) -> [Requirement] {
   match @stages[at] {
     :waiting => []
     :working(_, _) => plan.steps[at].holds
@@ -322,8 +320,8 @@ fn blind_spot(step: Step, panel: Panel, duties: Roster) -> Delay? {
     if stale is some(name) { return :stale(name) }
   }
 
-  for condition in step.keeps {
-    if unseen(condition.subject, condition.allowed, panel, duties) is some(name) {
+  for kept in step.keeps {
+    if unseen(kept.condition.subject, kept.condition.allowed, panel, duties) is some(name) {
       return :stale(name)
     }
   }

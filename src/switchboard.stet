@@ -1,7 +1,7 @@
 // The orders that the plant follows. Every order goes through the interlocks here, so no procedure
 // can take a support away from something that relies on it, however it's written.
 import ./delays { Delay }
-import ./readings { Allowed, Condition, Motion, Panel, Reading }
+import ./readings { Allowed, Condition, Motion, Panel, Reading, Requirement }
 import ./roster { Changeover, Roster }
 
 // The dependent is a single machine, and the support is a duty.
@@ -170,6 +170,21 @@ pub fn Switchboard.first_doubt(self, conditions: [Condition], panel: Panel) -> D
 
   for condition in conditions {
     if @doubt(condition, panel) is some(delay) { return delay }
+  }
+
+  none
+}
+
+// Each requirement is confirmed now. No grace counts toward that.
+pub spec fn Switchboard.meets_all(self, requirements: [Requirement], panel: Panel) -> Bool {
+  every requirement in requirements { @trusts(requirement.condition, panel) }
+}
+
+pub fn Switchboard.first_lack(self, requirements: [Requirement], panel: Panel) -> Delay? {
+  claim (result is none) == @meets_all(requirements, panel)
+
+  for requirement in requirements {
+    if @doubt(requirement.condition, panel) is some(delay) { return delay }
   }
 
   none

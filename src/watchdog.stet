@@ -44,9 +44,9 @@ fn step_trouble(
   claim if result is none { climb.is_sound(at, plan, panel, board) }
 
   step = plan.steps[at]
-  standing = climb.standing_conditions(at, plan, panel.now)
-  if standing.first_where(condition => board.doubt(condition, panel) is not none) is some(lost) {
-    return :lost(step.name, board.as_logged(lost, panel))
+  standing = climb.requirements(at, plan, panel.now)
+  if standing.first_where(each => board.doubt(each.condition, panel) is not none) is some(lost) {
+    return :lost(step.name, board.as_logged(lost.condition, panel))
   }
 
   :working(since, _) = climb.stages[at] else return none
