@@ -34,7 +34,7 @@ const lubricating = """
     back out stop turbine
   """
 
-fn played(plant_text: Str, steps: Str, cues: Str) -> CommandResult {
+pub fn played(plant_text: Str, steps: Str, cues: Str) -> CommandResult {
   var ran: CommandResult? = none
   scenarios.run(main.main, autostart: false, () => {
     write_file("plant", plant_text)

@@ -1,4 +1,5 @@
 // One run of a procedure against the simulated plant.
+import ./dips { Dips }
 import ./plant { Plant }
 import ./procedure { Procedure }
 import ./readings { Panel }
@@ -34,7 +35,7 @@ pub fn Rehearsal.new(take station: Plant, take plan: Procedure, cues: [Cue]) -> 
     controls: Controls {
       board: Switchboard(station.machines.keys(), station.reliances, station.standby_for),
     },
-    phase: :starting(Startup(plan)),
+    phase: :starting(Startup(plan), Dips()),
     cues: cues.sorted_by(cue => cue.at).reversed(),
     station,
     plan,
@@ -63,7 +64,7 @@ pub fn Rehearsal.play_tick(edit self) -> Text {
 
   // An abort isn't forgotten, and ends the startup in this tick.
   claim if old @is_aborted { @is_aborted }
-  claim if @is_aborted { @phase is not :starting(_) | :ended(:at_target) }
+  claim if @is_aborted { @phase is not :starting(_, _) | :ended(:at_target) }
 
   while @cues.last() is some(cue) and moment_at(cue.at) <= @station.now {
     @instruct(cue.instruction)

@@ -171,7 +171,7 @@ fn Routine.switch(self, duty: Str, to_on: Bool, panel: Panel, edit controls: Con
   claim (result is :underway(_)) == (controls.board.is_on(duty) == to_on)
 
   if controls.board.is_on(duty) != to_on {
-    // The watchdog looked as the second began, but a step above may have given an order since.
+    // The watchdog lets a dip pass, and a step above may have given an order since it looked.
     if controls.board.first_lack(@holds, panel) is some(delay) { return :held(delay) }
     refusal = if to_on {
       controls.board.start(duty, panel)

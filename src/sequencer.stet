@@ -1,5 +1,6 @@
 // Drives a procedure to its end. It knows the plant only through the panel.
 import ./delays { Delay }
+import ./dips { Dips, Place }
 import ./procedure { Procedure, SafeState }
 import ./readings { Condition, Panel }
 import ./retreat { Retreat }
@@ -11,11 +12,11 @@ import ./watchdog { Cause }
 
 pub type Outcome = at_target | safe(state: Text) | stranded
 
-pub type Phase = starting(Startup) | retreating(Retreat) | ended(Outcome)
+pub type Phase = starting(Startup, Dips) | retreating(Retreat) | ended(Outcome)
 
 pub spec fn Phase.follows(self, plan: Procedure) -> Bool {
   match self {
-    :starting(climb) => climb.follows(plan)
+    :starting(climb, _) => climb.follows(plan)
     :retreating(descent) => descent.follows(plan)
     :ended(_) => true
   }
@@ -24,7 +25,7 @@ pub spec fn Phase.follows(self, plan: Procedure) -> Bool {
 // Every action that's underway was last looked at then.
 pub spec fn Phase.is_current(self, moment: Moment) -> Bool {
   match self {
-    :starting(climb) => climb.is_current(moment)
+    :starting(climb, _) => climb.is_current(moment)
     :retreating(descent) => descent.is_current(moment)
     :ended(_) => true
   }
@@ -32,7 +33,7 @@ pub spec fn Phase.is_current(self, moment: Moment) -> Bool {
 
 spec fn Phase.ever_began(self, at: Int) -> Bool {
   match self {
-    :starting(climb) => climb.ever_began(at)
+    :starting(climb, _) => climb.ever_began(at)
     :retreating(descent) => descent.includes(at)
     :ended(_) => false
   }
@@ -63,10 +64,11 @@ pub fn Phase.next(
   proved require controls.board.has_changed_over(panel)
 
   // A startup goes no further once a condition is lost, it's aborted or its time is up.
-  claim if result is :starting(_) | :ended(:at_target) and (old self) is :starting(climb) {
-    climb.has_lost_nothing(plan, panel, old controls.board)
-      and not is_aborted
-      and panel.now <= moment_at(plan.startup_limit)
+  claim if result is :starting(_, _) | :ended(:at_target)
+      and (old self) is :starting(climb, dipping) {
+    not is_aborted and panel.now <= moment_at(plan.startup_limit) and every place: Place {
+      not dipping.has_lost(place, climb, plan, panel, old controls.board)
+    }
   }
 
   // A retreat never turns back into a startup, and never outlasts its limit.
@@ -84,7 +86,7 @@ pub fn Phase.next(
   // Its limit runs from the second that it began in, and no step has a turn from then on.
   claim if result is :retreating(descent) { descent.since == (old self).retreat_since(panel.now) }
 
-  claim if result is not :starting(_) | :ended(:at_target) { Startup.advance never called }
+  claim if result is not :starting(_, _) | :ended(:at_target) { Startup.advance never called }
 
   // A retreat backs out just the steps that ever began.
   claim if result is :retreating(descent) {
@@ -134,14 +136,14 @@ pub fn Phase.next(
   }
 
   match take self {
-    :starting(climb) => {
+    :starting(climb, dipping) => {
       trouble: Cause? = if is_aborted {
         :aborted
       } else {
-        watchdog.cause_to_retreat(climb, plan, panel, controls.board)
+        watchdog.cause_to_retreat(climb, dipping, plan, panel, controls.board)
       }
 
-      cause = trouble else return go_up(climb, plan, panel, edit controls)
+      cause = trouble else return go_up(climb, dipping, plan, panel, edit controls)
       controls.log.note(panel.now, "RETREAT", cause.text(panel))
       go_down(Retreat(climb, plan, panel.now), plan, panel, edit controls)
     }
@@ -150,9 +152,16 @@ pub fn Phase.next(
   }
 }
 
-fn go_up(take climb: Startup, plan: Procedure, panel: Panel, edit controls: Controls) -> Phase {
+fn go_up(
+  take climb: Startup,
+  dipping: Dips,
+  plan: Procedure,
+  panel: Panel,
+  edit controls: Controls,
+) -> Phase {
   proved require climb.follows(plan) and climb.is_current(panel.now - tick)
 
+  still_dipping = dipping.next(climb, plan, panel, controls.board, edit controls.log)
   climb.advance(plan, panel, edit controls)
   if climb.is_done() {
     delay = target_doubt(plan.target, climb.last_done_at(), panel, controls.board)
@@ -160,7 +169,7 @@ fn go_up(take climb: Startup, plan: Procedure, panel: Panel, edit controls: Cont
     controls.log.explain("the target", delay, panel)
   }
 
-  :starting(climb)
+  :starting(climb, still_dipping)
 }
 
 fn go_down(take descent: Retreat, plan: Procedure, panel: Panel, edit controls: Controls) -> Phase {

@@ -142,13 +142,7 @@ pub spec fn Startup.has_lost_nothing(
   every at in 0..plan.steps.size { @is_sound(at, plan, panel, board) }
 }
 
-pub spec fn Startup.is_sound(
-  self,
-  at: Int,
-  plan: Procedure,
-  panel: Panel,
-  board: Switchboard,
-) -> Bool {
+spec fn Startup.is_sound(self, at: Int, plan: Procedure, panel: Panel, board: Switchboard) -> Bool {
   step = plan.steps.get(at) else return false
   stage = @stages.get(at) else return false
   match stage {
@@ -279,7 +273,8 @@ fn Startup.obstacle(self, step: Step, plan: Procedure, panel: Panel, board: Swit
     else @lost_condition(plan, panel, board)
 }
 
-// The watchdog looked as the second began, but a step above may have given an order since.
+// The watchdog looked as the second began, but it lets a dip pass, and a step above may have given
+// an order since.
 fn Startup.lost_condition(self, plan: Procedure, panel: Panel, board: Switchboard) -> Delay? {
   claim (result is none) == @has_lost_nothing(plan, panel, board)
 

@@ -1,4 +1,5 @@
 // Decides when a startup has to be given up.
+import ./dips { Dips, Place }
 import ./procedure { Procedure }
 import ./readings { Condition, Panel }
 import ./startup { Startup }
@@ -14,17 +15,19 @@ pub type Cause =
 
 pub fn cause_to_retreat(
   climb: Startup,
+  dipping: Dips,
   plan: Procedure,
   panel: Panel,
   board: Switchboard,
 ) -> Cause? {
   claim if result is none {
-    climb.has_lost_nothing(plan, panel, board) and panel.now <= moment_at(plan.startup_limit)
+    panel.now <= moment_at(plan.startup_limit)
+      and every place: Place { not dipping.has_lost(place, climb, plan, panel, board) }
   }
 
   if board.dropped_out(panel) is some(equipment) { return :dropped_out(equipment) }
   for at in 0..plan.steps.size {
-    if step_trouble(at, climb, plan, panel, board) is some(cause) { return cause }
+    if step_trouble(at, climb, dipping, plan, panel, board) is some(cause) { return cause }
   }
 
   if panel.now > moment_at(plan.startup_limit) {
@@ -37,16 +40,22 @@ pub fn cause_to_retreat(
 fn step_trouble(
   at: Size,
   climb: Startup,
+  dipping: Dips,
   plan: Procedure,
   panel: Panel,
   board: Switchboard,
 ) -> Cause? {
-  claim if result is none { climb.is_sound(at, plan, panel, board) }
+  claim if result is none {
+    every place: Place {
+      if place.step == at { not dipping.has_lost(place, climb, plan, panel, board) }
+    }
+  }
 
   step = plan.steps[at]
-  standing = climb.requirements(at, plan, panel.now)
-  if standing.first_where(each => board.doubt(each.condition, panel) is not none) is some(lost) {
-    return :lost(step.name, board.as_logged(lost.condition, panel))
+  for position, requirement in climb.requirements(at, plan, panel.now) {
+    if board.doubt(requirement.condition, panel) is none { continue }
+    if dipping.excuses(Place.of(climb, at, position), requirement, panel.now) { continue }
+    return :lost(step.name, board.as_logged(requirement.condition, panel))
   }
 
   :working(since, _) = climb.stages[at] else return none
