@@ -54,6 +54,8 @@ fn Auditor.check_second(edit self, truth: Plant, news: Str, run: Rehearsal) {
     if who.ends_with(" cutoff") and what == "done" { @check_cutoff() }
     if order_in(what) is some((machine, order)) { @check_order(machine, order) }
     if who == "CHANGEOVER" { @check_changeover(what, truth) }
+    if who == "DIP" { @check_dip(what) }
+    if who == "RETREAT" and what.contains(" lost ") { expect @has_lost(step_in(what)) }
     if who == "RETREAT" or what.starts_with("done") { @last_work_at = @seen.now }
   }
 
@@ -87,11 +89,38 @@ fn Auditor.is_valid(self, at: Int) -> Bool {
 fn Auditor.check_nothing_is_lost(self) {
   expect not @script.mishaps.any(((second, mishap)) => mishap is :abort and second <= @seen.now)
   for at, sketch in @script.steps {
-    if @is_valid(at) { expect @seen.allows(sketch.keep) }
+    expect not @has_lost(at)
     work = @steps[at].work else continue
-    expect @seen.allows(sketch.hold)
     if sketch.time_limit is some(limit) { expect @seen.now - work.since <= limit }
   }
+}
+
+// Returns what the step has to hold or keep now, with its grace and the second it has applied
+// since.
+fn Auditor.requirement(self, at: Int) -> (Check, Short?, Int)? {
+  sketch = @script.steps[at]
+  if @steps[at].work is some(work) { return (try sketch.hold, sketch.hold_grace, work.since) }
+  if @is_valid(at) { (try sketch.keep, sketch.keep_grace, try @steps[at].done_at) } else { none }
+}
+
+// The step's condition is lacking now, and was in every second of any grace before now.
+fn Auditor.has_lost(self, at: Int) -> Bool {
+  (check, grace, since) = @requirement(at) else return false
+  from = @seen.now - (grace else 0)
+  not @seen.vouches_for(check)
+    and (grace is none
+      or (from > since and @history[from..@seen.now].all(good => not good.has(check))))
+}
+
+fn Auditor.check_dip(self, what: Str) {
+  expect not @is_retreating
+  (check, grace, _) = @requirement(step_in(what)) else panic("a dip is in a condition that applies")
+  expect grace is not none and @seen.vouches_for(check) == what.contains(" has ")
+}
+
+// Reads the 3 in "step 3 lost …".
+fn step_in(what: Str) -> Int {
+  what.words().get(1)?.to_int() else panic("the line names a step")
 }
 
 fn Auditor.check_step_line(edit self, at: Int, what: Str) {
@@ -123,6 +152,10 @@ fn Auditor.check_step_line(edit self, at: Int, what: Str) {
 
 fn Auditor.check_ready(self, at: Int) {
   @check_nothing_is_lost()
+  for other in 0..@steps.size {
+    if @requirement(other) is some((check, _, _)) { expect @seen.vouches_for(check) }
+  }
+
   sketch = @script.steps[at]
   expect @script.prerequisites(at).all(earlier => @is_valid(earlier))
   expect @seen.allows(sketch.begin_when) and @seen.allows(sketch.hold)
@@ -304,6 +337,8 @@ fn audit(script: Script) {
 test "any procedure keeps the rules, under any faults" (script: Script) {
   audit(script)
   audit(Script { ..script, spares: [] })
+  audit(script.without_graces())
+  audit(Script { ..script.without_graces(), spares: [] })
 }
 
 test "so does a plausible one, which gets further" (seed: u64) { audit(plausible.script(seed)) }
@@ -318,6 +353,12 @@ test "so does a plausible one with standbys" (seed: u64) {
 
 test "so do those that are known to reach every kind of changeover" {
   audit(plausible.script_with_standbys(u64(each(0..plausible.fixed_seeds))))
+}
+
+test "so does a plausible one with graces" (seed: u64) { audit(plausible.script_with_graces(seed)) }
+
+test "so do those that are known to reach every kind of dip" {
+  audit(plausible.script_with_graces(u64(each(0..plausible.fixed_seeds))))
 }
 
 // A step that gives the order, if any, and then watches the left gauge.

@@ -11,6 +11,8 @@ data Job { who: Text, left: List<Act>, hold: Check? = none, due: Int? = none }
 
 type Progress = waiting | working(since: Int, Job) | done(at: Int)
 
+type Statement = hold | keep
+
 data Model {
   script: Script,
   steps: List<Progress>,
@@ -19,6 +21,8 @@ data Model {
   back_outs: Map<Int, Job> = Map(),
   cutoff: Job? = none,
   retreating_since: Int? = none,
+  // By step, how many seconds in a row have begun without its hold, or without its keep.
+  seconds_without: Map<(Int, Statement), Int> = Map(),
   // The last second that had an event. An ending needs readings from then on.
   busy_at: Int = 0,
   events: List<Text> = [],
@@ -39,8 +43,9 @@ fn Model.change_over(edit self) -> List<Text> {
   made
 }
 
-fn Model.play_second(edit self) -> Outcome? {
-  if @retreating_since is none and @must_retreat() {
+// The lines about dips are apart from the events, since an ending needs no reading after them.
+fn Model.play_second(edit self, edit dips: List<Text>) -> Outcome? {
+  if @retreating_since is none and (@must_retreat() or not @rides_out(edit dips)) {
     @retreating_since = @seen.now
     @events.push("RETREAT")
     @cutoff = @script.cutoff().map(each => Job { who: "{each.name} cutoff", left: [:stop(each)] })
@@ -54,7 +59,34 @@ fn Model.is_valid(self, at: Int) -> Bool {
   @steps[at] is :done(finished) and @seen.now < finished + (@script.steps[at].valid_for else 1000)
 }
 
-fn Model.has_lost_a_condition(self) -> Bool {
+// Counts this second toward each dip. Unless one has outlasted its grace, gives the second's lines
+// about them.
+fn Model.rides_out(edit self, edit dips: List<Text>) -> Bool {
+  var lines = List<Text>()
+  for at, sketch in @script.steps {
+    for statement in Statement.all {
+      (applies, check, grace) = match statement {
+        :hold => (@steps[at] is :working(_, _), sketch.hold, sketch.hold_grace)
+        :keep => (@is_valid(at), sketch.keep, sketch.keep_grace)
+      }
+
+      edit seconds = @seconds_without.get_or_insert((at, statement), 0)
+      if applies and not @seen.allows(check) {
+        seconds += 1
+        if seconds > (grace else 0) { return false }
+        if seconds == 1 { lines.push("{at} dips") }
+      } else {
+        if applies and seconds > 0 { lines.push("{at} recovers after {seconds}s") }
+        seconds = 0
+      }
+    }
+  }
+
+  dips = lines
+  true
+}
+
+fn Model.lacks_a_condition(self) -> Bool {
   for at, sketch in @script.steps {
     if @is_valid(at) and not @seen.allows(sketch.keep) { return true }
     if @steps[at] is :working(_, _) and not @seen.allows(sketch.hold) { return true }
@@ -64,7 +96,6 @@ fn Model.has_lost_a_condition(self) -> Bool {
 }
 
 fn Model.must_retreat(self) -> Bool {
-  if @has_lost_a_condition() { return true }
   for at, sketch in @script.steps {
     :working(since, _) = @steps[at] else continue
     if sketch.time_limit is some(limit) and @seen.now > since + limit { return true }
@@ -125,7 +156,7 @@ fn Model.can_begin(self, at: Int) -> Bool {
     and @seen.can_see(sketch.keep)
     and sketch.acts.all(act => @seen.can_see(act.check()))
     and sketch.acts.first_items(1).all(act => not is_interlocked(act, @seen))
-    and not @has_lost_a_condition()
+    and not @lacks_a_condition()
 }
 
 fn Model.go_down(edit self) -> Outcome? {
@@ -224,6 +255,8 @@ fn event_in(line: Str) -> Text? {
     ["stops", machine] => "{who} stops {machine}"
     ["chooses", _, schedule, ..] => "{who} chooses {schedule}"
     [failed, _, _, "so", standby, "takes", "over"] => "{standby} takes over from {failed}"
+    ["step", step, "lacks", ..] => "{step} dips"
+    ["step", step, "has", ..] => "{step} recovers after {line.words().last() else ""}"
     else => none
   }
 }
@@ -239,8 +272,9 @@ fn compare(script: Script) {
     model.seen.listen(truth, script.slow_every)
     model.events.clear()
     changeovers = model.change_over()
-    outcome = model.play_second()
-    expect news.lines().filter_map(event_in) == changeovers + model.events
+    var dips = List<Text>()
+    outcome = model.play_second(edit dips)
+    expect news.lines().filter_map(event_in) == changeovers + dips + model.events
     expect run.outcome() == outcome
   })
 }
@@ -248,6 +282,8 @@ fn compare(script: Script) {
 test "any rehearsal has the model's events, in the same seconds" (script: Script) {
   compare(script)
   compare(Script { ..script, spares: [] })
+  compare(script.without_graces())
+  compare(Script { ..script.without_graces(), spares: [] })
 }
 
 test "so does a plausible one" (seed: u64) { compare(plausible.script(seed)) }
@@ -262,4 +298,12 @@ test "so does a plausible one with standbys" (seed: u64) {
 
 test "so do those that are known to reach every kind of changeover" {
   compare(plausible.script_with_standbys(u64(each(0..plausible.fixed_seeds))))
+}
+
+test "so does a plausible one with graces" (seed: u64) {
+  compare(plausible.script_with_graces(seed))
+}
+
+test "so do those that are known to reach every kind of dip" {
+  compare(plausible.script_with_graces(u64(each(0..plausible.fixed_seeds))))
 }

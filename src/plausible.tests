@@ -45,6 +45,24 @@ pub fn script_with_standbys(seed: u64) -> Script {
   drawn
 }
 
+// The same again, with more to hold and keep, most of it with a grace, and with more dips.
+pub fn script_with_graces(seed: u64) -> Script {
+  var author = Author { rng: random.new(seed +% (1 << 32)) }
+  var drawn = if author.rng.chance(0.5) { script(seed) } else { script_with_standbys(seed) }
+  for edit step in drawn.steps {
+    if step.hold is none and author.rng.chance(0.3) { step.hold = :high(author.gauge()) }
+    if step.keep is none and author.rng.chance(0.5) {
+      step.keep = step.acts.last()?.check() else Check.high(author.gauge())
+    }
+
+    if author.rng.chance(0.85) { step.hold_grace = author.seconds() }
+    if author.rng.chance(0.85) { step.keep_grace = author.seconds() }
+    drawn.mishaps.push((author.rng.below(20), :dip(author.gauge(), author.rng.between(1, 3))))
+  }
+
+  drawn
+}
+
 fn Author.step(edit self) -> Sketch {
   var step = Sketch {}
   for _ in 0..@rng.below(3) { step.after.push(@rng.between(1, 3)) }
@@ -159,6 +177,28 @@ test "those with standbys reach every kind of changeover" {
     " lost spare_",
     "starts over, as spare_",
     "RETREAT: spare_",
+  ]
+  expect events.filter(event => not logs.contains(event)) == []
+}
+
+test "those with graces reach every kind of dip" {
+  var logs = ""
+  for seed in 0..fixed_seeds {
+    script_with_graces(u64(seed)).play((_, news, _) => logs.add(news))
+  }
+
+  events = [
+    "lacks left >= 1, as left is 0",
+    "lacks slow >= 1, as the reading of slow is stale",
+    "lacks water running, as water hasn't confirmed its last order",
+    "lacks valve stopped",
+    "lacks spare_water running",
+    "has spare_water running again",
+    "has valve stopped again",
+    "again, after 1s",
+    "again, after 6s",
+    " lost ",
+    "Reached the target",
   ]
   expect events.filter(event => not logs.contains(event)) == []
 }

@@ -58,6 +58,8 @@ pub data Sketch {
   back_out: List<Act> = [],
   valid_for: Short? = none,
   time_limit: Short? = none,
+  hold_grace: Short? = none,
+  keep_grace: Short? = none,
 }
 
 pub type Mishap =
@@ -82,6 +84,13 @@ pub data Script {
 
 pub fn Script.machines(self) -> List<Machine> {
   Machine.all.filter(machine => not machine.is_standby() or @spares.has(machine))
+}
+
+pub fn Script.without_graces(self) -> Script {
+  Script {
+    ..self,
+    steps: @steps.map(step => Sketch { ..step, hold_grace: none, keep_grace: none }),
+  }
 }
 
 // Returns the condition that the action goes by.
@@ -163,14 +172,18 @@ pub fn Script.procedure_text(self) -> Text {
 fn Sketch.text(self) -> Text {
   var text = ""
   if @begin_when is some(check) { text += "begin when {check.text()}\n" }
-  if @hold is some(check) { text += "hold {check.text()}\n" }
-  if @keep is some(check) { text += "keep {check.text()}\n" }
+  if @hold is some(check) { text += "hold {check.text()}{grace_text(@hold_grace)}\n" }
+  if @keep is some(check) { text += "keep {check.text()}{grace_text(@keep_grace)}\n" }
   if @valid_for is some(seconds) { text += "valid for {seconds}s\n" }
   if @time_limit is some(seconds) { text += "within {seconds}s\n" }
   for act in @acts { text += "{act.text()}\n" }
   for act in @back_out { text += "back out {act.text()}\n" }
   if @back_out.is_empty() { text += "back out nothing\n" }
   text
+}
+
+fn grace_text(grace: Short?) -> Text {
+  if grace is some(seconds) { " grace {seconds}s" } else { "" }
 }
 
 fn Check.text(self) -> Text {
