@@ -45,3 +45,20 @@ test "$code" = 1
 test "$(grep -c '^Changed over' log)" = 1000
 test "$(grep -c 'back-out: stops spare' log)" = 1000
 test "$(tail -n 1 log)" = 'Retreated to the safe state off at 02:08:21.'
+
+# Gives each pump's running a grace, and has the standbys take over within it. The oil dips again and
+# again under every step, and in the end for good.
+sed 's/keep pump.*/& and oil >= 2 grace 5s/' procedure > grace_procedure
+for n in $(seq 0 59); do
+  echo "at 1h49m$((n * 10))s set oil 1"
+  echo "at 1h49m$((n * 10 + 5))s set oil 3"
+done > dips
+echo 'at 1h59m30s set oil 1' >> dips
+
+code=0
+"$PROGRAM" standby_plant grace_procedure --scenario trips --scenario dips > log || code=$?
+test "$code" = 1
+test "$(grep -c 'has spare.* running again, after 5s' log)" = 1000
+test "$(grep -c 'has oil >= 2 again, after 5s' log)" = 60000
+test "$(grep RETREAT log)" = '01:59:35 RETREAT: step step1 lost oil >= 2, as oil is 1'
+test "$(tail -n 1 log)" = 'Retreated to the safe state off at 02:07:55.'
