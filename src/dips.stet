@@ -47,6 +47,33 @@ pub spec fn Dips.has_lost(
   panel.now - (@began.get(place) else panel.now) >= grace
 }
 
+// There's a dip just where a requirement with a grace is lacking. It keeps the time that it had a
+// second ago, or else it begins now, so each dip is timed by itself and from its own first second.
+pub spec fn Dips.carries_on(
+  self,
+  before: Dips,
+  climb: Startup,
+  plan: Procedure,
+  panel: Panel,
+  board: Switchboard,
+) -> Bool {
+  every place: Place {
+    @began.get(place) == before.start_of(place, climb, plan, panel, board)
+  }
+}
+
+spec fn Dips.start_of(
+  self,
+  place: Place,
+  climb: Startup,
+  plan: Procedure,
+  panel: Panel,
+  board: Switchboard,
+) -> Moment? {
+  requirement = try place.lack(climb, plan, panel, board)
+  if requirement.grace is none { none } else { some(@began.get(place) else panel.now) }
+}
+
 // Returns the place of one of the requirements that the step has at this point.
 pub fn Place.of(climb: Startup, step: Size, position: Size) -> Place {
   Place { step, is_keep: climb.stages[step] is :done(_), position }
@@ -69,9 +96,21 @@ pub fn Dips.next(
   board: Switchboard,
   edit log: Journal,
 ) -> Dips {
+  claim result.carries_on(self, climb, plan, panel, board)
+
   var began = Map<Place, Moment>()
   for at, step in plan.steps {
+    invariant every place: Place {
+      began.get(place)
+        == if place.step < at { @start_of(place, climb, plan, panel, board) } else { none }
+    }
+
     for position, requirement in climb.requirements(at, plan, panel.now) {
+      invariant every place: Place {
+        is_seen = place.step < at or (place.step == at and place.position < position)
+        began.get(place) == if is_seen { @start_of(place, climb, plan, panel, board) } else { none }
+      }
+
       if requirement.grace is none { continue }
       place = Place.of(climb, at, position)
       since = @began.get(place)

@@ -71,6 +71,17 @@ pub fn Phase.next(
     }
   }
 
+  // No dip is missed, forgotten too soon or timed from the wrong second.
+  claim if (old self) is :starting(climb, dipping) and result is :starting(_, still_dipping) {
+    still_dipping.carries_on(dipping, climb, plan, panel, old controls.board)
+  }
+
+  // No retreat begins without a cause, and a dip that's within its grace isn't one.
+  claim if (old self) is :starting(climb, dipping)
+      and result is not :starting(_, _) | :ended(:at_target) {
+    is_aborted or watchdog.has_cause(climb, dipping, plan, panel, old controls.board)
+  }
+
   // A retreat never turns back into a startup, and never outlasts its limit.
   claim if (old self) is :retreating(descent) {
     result is :ended(:stranded)

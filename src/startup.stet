@@ -133,12 +133,7 @@ spec fn Startup.is_prepared(self, step: Step, plan: Procedure, now: Moment) -> B
 }
 
 // Everything that has to keep holding at this point is shown by a reading that can be trusted.
-pub spec fn Startup.has_lost_nothing(
-  self,
-  plan: Procedure,
-  panel: Panel,
-  board: Switchboard,
-) -> Bool {
+spec fn Startup.has_lost_nothing(self, plan: Procedure, panel: Panel, board: Switchboard) -> Bool {
   every at in 0..plan.steps.size { @is_sound(at, plan, panel, board) }
 }
 
@@ -150,6 +145,14 @@ spec fn Startup.is_sound(self, at: Int, plan: Procedure, panel: Panel, board: Sw
     :working(_, _) => board.meets_all(step.holds, panel)
     :done(finished) => not step.is_valid(finished, panel.now) or board.meets_all(step.keeps, panel)
   }
+}
+
+// The step has been working for longer than its `within`.
+pub spec fn Startup.has_overrun(self, at: Int, plan: Procedure, now: Moment) -> Bool {
+  @stages.get(at) is some(:working(since, _))
+    and plan.steps.get(at) is some(step)
+    and step.time_limit is some(limit)
+    and now - since > limit
 }
 
 // What the spec asks of a step that's about to begin.

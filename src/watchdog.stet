@@ -13,6 +13,20 @@ pub type Cause =
   | step_overran(step: Text, limit: Duration)
   | startup_overran(limit: Duration)
 
+// All that may cause a retreat, apart from an abort.
+pub spec fn has_cause(
+  climb: Startup,
+  dipping: Dips,
+  plan: Procedure,
+  panel: Panel,
+  board: Switchboard,
+) -> Bool {
+  panel.now > moment_at(plan.startup_limit)
+    or (any machine in board.switched_on { board.shows_drop_out(machine, panel) })
+    or (any at in 0..plan.steps.size { climb.has_overrun(at, plan, panel.now) })
+    or any place: Place { dipping.has_lost(place, climb, plan, panel, board) }
+}
+
 pub fn cause_to_retreat(
   climb: Startup,
   dipping: Dips,
@@ -23,6 +37,13 @@ pub fn cause_to_retreat(
   claim if result is none {
     panel.now <= moment_at(plan.startup_limit)
       and every place: Place { not dipping.has_lost(place, climb, plan, panel, board) }
+  }
+
+  claim if result is not none { has_cause(climb, dipping, plan, panel, board) }
+
+  // Only a condition that has no grace, or has outlasted it, is given as lost.
+  claim if result is some(:lost(_, _)) {
+    any place: Place { dipping.has_lost(place, climb, plan, panel, board) }
   }
 
   if board.dropped_out(panel) is some(equipment) { return :dropped_out(equipment) }
@@ -49,6 +70,14 @@ fn step_trouble(
     every place: Place {
       if place.step == at { not dipping.has_lost(place, climb, plan, panel, board) }
     }
+  }
+
+  claim if result is some(:lost(_, _)) {
+    any place: Place { dipping.has_lost(place, climb, plan, panel, board) }
+  }
+
+  claim if result is some(cause) and cause is not :lost(_, _) {
+    climb.has_overrun(at, plan, panel.now)
   }
 
   step = plan.steps[at]
