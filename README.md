@@ -56,8 +56,8 @@ Each has one statement on a line, and `#` begins a comment. Declare a name befor
 |-|-|
 | `after STEPS` | Those have to be done, and unexpired. Other steps run in parallel. |
 | `begin when CONDITIONS` | True to begin. |
-| `hold CONDITIONS` | True to begin, and until the step is done, or else retreat. |
-| `keep CONDITIONS` | True to finish, and then until the step expires or the startup ends, or else retreat. |
+| `hold CONDITIONS [grace TIME]` | True to begin, and until the step is done, or else retreat. A grace rides out a short dip. |
+| `keep CONDITIONS [grace TIME]` | True to finish, and then until the step expires or the startup ends, or else retreat. It too may have a grace. |
 | `valid for TIME` | The step is a preparation, which expires this long after it's done. |
 | `within TIME` | Retreat if it takes longer, from when it begins. |
 | `start EQUIPMENT`, `stop EQUIPMENT` | Actions, which run in order. These wait for the equipment to confirm. |
@@ -112,32 +112,51 @@ With the first station, a trip of the lube pump causes a retreat. The second has
 
 **A changeover waits for no step, preparation or `hold`.** A standby fuel valve would open as soon as the first dropped out, however old the purge was, and even with the flame out. Give a standby only to equipment that's safe to start whenever its supports are running.
 
-It excuses nothing either. The duty isn't running until the standby confirms, so a `hold` or `keep` on its running is lost, a steady period on that starts over, and what relies on it can't start. The example rides through because it keeps `oil_pressure >= 1.8`, which depends on that reading alone, and not `lube_pump running`.
+It excuses nothing either. The duty isn't running until the standby confirms, so a `hold` or `keep` on its running is lost unless its grace covers that, a steady period on that starts over, and what relies on it can't start. The example rides through because it keeps `oil_pressure >= 1.8`, which depends on that reading alone, and not `lube_pump running`.
+
+## Graces
+A `hold` or `keep` line may end with `grace TIME`, of at least a second. Each condition on the line gets that grace, and is timed by itself. No other statement takes one.
+
+A *dip* begins in the second in which the condition would otherwise cause a retreat, for any reason, even a stale reading. It ends in the first second in which the condition wouldn't. If it hasn't ended when TIME has passed, the retreat begins in that second, for the reason that's true then. So a 5s grace rides out a dip of exactly 5s, and each dip gets the whole grace. Every other cause of a retreat acts at once, including a drop-out that no standby covers.
+
+If the standby lube pump above took 4s to start, the oil pressure would be low for a second, and the station would shut down. With `keep oil_pressure >= 1.8 grace 5s` it rides through:
+
+    01:40:01 CHANGEOVER: lube_pump is stopping, so lube_spare takes over
+    01:40:04 DIP: step lubrication lacks oil_pressure >= 1.8, as oil_pressure is 1.7
+    01:40:05 DIP: step lubrication has oil_pressure >= 1.8 again, after 1s
+
+These lines come after the second's changeovers and before the steps' lines, in the procedure's order. There are none in or after the second in which a retreat begins.
+
+A grace puts off only the retreat. No step begins during any dip, and a step gives no order while its own `hold` is in one. Steps that are underway otherwise go on, and waits, warming, expiry and time limits run on.
+
+**A dip is forgotten without a line when its condition stops applying:** when a `hold`'s step is done, a `keep`'s step expires, or the startup ends. So a step can be done, and the target reached, during a dip that would have outlasted its grace. To wait for the condition instead, end the step with a `reach` of it, or name it in `target` too.
 
 ## What's proved
 Here a condition is *confirmed* if a fresh reading meets it. A report from equipment also has to have come after that equipment's last order, and agree with it. A duty is confirmed running if its machine in service is, and stopped if all of its machines are.
 
-- **Beginning.** A step doesn't begin unless the steps that it comes after are done and unexpired, its `begin when` and `hold` conditions are confirmed, and the readings for its `keep` and its actions are fresh. Every other step's `hold` and `keep` has to be confirmed too while it applies, even after an order earlier in the same second. Its first action is taken in the second that it begins, and is never left waiting for an interlock.
+- **Beginning.** A step doesn't begin unless the steps that it comes after are done and unexpired, its `begin when` and `hold` conditions are confirmed, and the readings for its `keep` and its actions are fresh. Every other step's `hold` and `keep` has to be confirmed too while it applies, even if it has a grace, and even after an order earlier in the same second. Its first action is taken in the second that it begins, and is never left waiting for an interlock.
 - **Finishing.** A step is done in the first second in which its actions have finished and its `keep` is confirmed. Expiry is counted from that second, and only doing the step again renews it.
 - **Actions.** None is skipped, in a step or in a back-out, and one that's underway is looked at in every second of the plant's time. A `start`, `stop` or `reach` ends just when it's confirmed, and a `wait` just when its time is up.
 - **Steady periods.** One ends only if its condition was confirmed in every one of its seconds, and starts over in any second that it isn't. That the step then moves on at once is only tested.
 - **Warming.** The schedule is chosen from a fresh reading. It's the hottest one that the reading has reached, or else the coldest, and the action ends just when that time is up.
 - **Interlocks.** An interlock lets a machine start just when its supports are confirmed running, and stop just when each machine that relies on its duty, even a failed one, is confirmed stopped. Nothing is ever switched on while a duty that it relies on has no machine switched on.
 - **Changeovers.** A standby takes over only from a machine of its duty that has dropped out, and only if it has never been in service, is confirmed stopped and has its supports confirmed running. No step or retreat has its turn while a standby could take over. A changeover switches just those two machines, so the duty stays switched on, and it isn't confirmed running in that second. A duty never has two machines switched on, and none is switched on again once a standby has taken over from it. That duties and standbys are taken in the plant's order is only tested.
-- **Lost conditions.** No step has a turn in or after a second that begins with a `hold` or `keep` unconfirmed, an abort, or the startup limit passed. A step gives no order while its `hold` is unconfirmed, even if that's from an order earlier in the same second.
-- **Retreat.** Just the steps that ever began are backed out, and none starts to while a step that comes after it has yet to finish backing out. A retreat never turns back into a startup, and never outlasts its limit, and the plant is called stranded only once that has passed.
+- **Lost conditions.** No step has a turn in or after a second that begins with an abort, the startup limit passed, or a `hold` or `keep` unconfirmed that has no grace or has outlasted it. A step gives no order while its `hold` is unconfirmed, even within its grace, and even if that's from an order earlier in the same second.
+- **Graces.** A condition with a grace causes a retreat just when a single dip outlasts it. Each condition's dip is timed from its own first second, and is over as soon as a second begins with the condition confirmed or no longer applying. The "DIP" lines, and which condition a retreat's line names, are only tested.
+- **Retreat.** One begins only for an abort, a drop-out, a lost condition, or a `within` or the startup limit that has passed. Just the steps that ever began are backed out, and none starts to while a step that comes after it has yet to finish backing out. A retreat never turns back into a startup, and never outlasts its limit, and the plant is called stranded only once that has passed.
 - **Endings.** The target counts only when every step is done, and all equipment that's switched on is confirmed running. A safe state counts only when every step that began has backed out in full, each `on retreat stop` is done, and every machine that it doesn't want running is confirmed stopped. Either way, all of its conditions are confirmed, and each sensor that they name has reported since that work was done.
 - **Equipment at an ending.** Each piece is confirmed stopped, or is on just one of the lists behind "Left on" and "Not confirmed stopped". Their order, the words in brackets and the printing are only tested.
 
 The proofs begin after the files are read, and stop before the log and the exit code are written. They're about what the plant has reported, so a change that a slow or silent sensor hasn't reported goes unnoticed until its next report, or until the last one is stale. Silence by itself causes a retreat only if a `hold` or `keep` names what's silent. If other equipment that's switched on goes stale, the target waits until it reports, or the startup limit passes.
 
 ## What's only tested
-Reading the files, the simulator, that a scenario's cues are each played once on time or else listed as never played, that ready steps and back-outs do begin, that expired steps are repeated, that a `within`, or a trip that no standby covers, causes a retreat and that none begins without a cause, that an ending is announced as soon as it's shown, which of several safe states is named, that the command exits, the log and its totals, the machines that they name, the "Changed over" lines, and live play.
+Reading the files, the simulator, that a scenario's cues are each played once on time or else listed as never played, that ready steps and back-outs do begin, that expired steps are repeated, that a `within`, or a trip that no standby covers, causes a retreat, that an ending is announced as soon as it's shown, which of several safe states is named, that the command exits, the log and its totals, the machines that they name, the "Changed over" lines, and live play.
 
-- src/audit.tests plays generated procedures and faults, with every kind of step statement and instruction, on plants with and without standbys. It checks each line of the log, and the verdict's changeovers and lists of equipment, against the rules, from the plant's true state.
+- src/audit.tests plays generated procedures and faults, with every kind of step statement and instruction, with and without graces, on plants with and without standbys. It checks each line of the log, and the verdict's changeovers and lists of equipment, against the rules, from the plant's true state.
 - src/model.tests plays them on a plain model too, and expects the same events in the same seconds.
 - src/reports.tests tries each statement that takes a condition on a report that an order contradicts.
 - src/standby.tests tries what a duty's name means in a procedure, and src/changeover.tests has whole logs of changeovers.
+- src/dips.tests tries a dip beside each of the other rules, and src/grace.tests has whole logs of dips.
 - src/verdict.tests plays generated scenarios, and accounts for each of their cues. src/main.tests compares several files with the same ones joined.
 
 A few things that the files' readers see to are also checked at run time, and would panic: that a step comes only after steps above it, that `start` names equipment, that `start`, `stop`, `for` and `relies on` name no standby, that `warm by` and `set` name a sensor, and that a sensor's interval is at least a second.
