@@ -132,26 +132,34 @@ A grace puts off only the retreat. No step begins during any dip, and a step giv
 **A dip is forgotten without a line when its condition stops applying:** when a `hold`'s step is done, a `keep`'s step expires, or the startup ends. So a step can be done, and the target reached, during a dip that would have outlasted its grace. To wait for the condition instead, end the step with a `reach` of it, or name it in `target` too.
 
 ## What's proved
-Here a condition is *confirmed* if a fresh reading meets it. A report from equipment also has to have come after that equipment's last order, and agree with it. A duty is confirmed running if its machine in service is, and stopped if all of its machines are.
+A reading is *fresh* if it's no older than `readings stale after`, and a condition is *confirmed* if a fresh reading meets it. A report from equipment also has to have come after that equipment's last order, and agree with it. A duty is confirmed running if its machine in service is, and stopped if all of its machines are. A `hold` or `keep` is *lost* if it isn't confirmed while it applies, and has no grace or has outlasted it.
 
-- **Beginning.** A step doesn't begin unless the steps that it comes after are done and unexpired, its `begin when` and `hold` conditions are confirmed, and the readings for its `keep` and its actions are fresh. Every other step's `hold` and `keep` has to be confirmed too while it applies, even if it has a grace, and even after an order earlier in the same second. Its first action is taken in the second that it begins, and is never left waiting for an interlock.
+- **Beginning.** A step doesn't begin unless the steps in its `after` are done and unexpired, its `begin when` and `hold` conditions are confirmed, and the readings for its `keep` and its actions are fresh. Every other step's `hold` and `keep` that applies has to be confirmed too, even if it has a grace, and even after an order earlier in the same second. The step's first action is taken in the second that it begins, and never waits for an interlock. Its later actions can come after a preparation has expired.
 - **Finishing.** A step is done in the first second in which its actions have finished and its `keep` is confirmed. Expiry is counted from that second, and only doing the step again renews it.
-- **Actions.** None is skipped, in a step or in a back-out, and one that's underway is looked at in every second of the plant's time. A `start`, `stop` or `reach` ends just when it's confirmed, and a `wait` just when its time is up.
-- **Steady periods.** One ends only if its condition was confirmed in every one of its seconds, and starts over in any second that it isn't. That the step then moves on at once is only tested.
+- **Actions.** No step or back-out goes past an action that hasn't been carried out, and an action that's underway is checked every second. A `start`, `stop` or `reach` ends just when it's confirmed, and a `wait` just when its time is up.
+- **Steady periods.** One ends only if its condition was confirmed in every one of its seconds, and starts over in any second that it isn't.
 - **Warming.** The schedule is chosen from a fresh reading. It's the hottest one that the reading has reached, or else the coldest, and the action ends just when that time is up.
-- **Interlocks.** An interlock lets a machine start just when its supports are confirmed running, and stop just when each machine that relies on its duty, even a failed one, is confirmed stopped. Nothing is ever switched on while a duty that it relies on has no machine switched on.
-- **Changeovers.** A standby takes over only from a machine of its duty that has dropped out, and only if it has never been in service, is confirmed stopped and has its supports confirmed running. No step or retreat has its turn while a standby could take over. A changeover switches just those two machines, so the duty stays switched on, and it isn't confirmed running in that second. A duty never has two machines switched on, and none is switched on again once a standby has taken over from it. That duties and standbys are taken in the plant's order is only tested.
-- **Lost conditions.** No step has a turn in or after a second that begins with an abort, the startup limit passed, or a `hold` or `keep` unconfirmed that has no grace or has outlasted it. A step gives no order while its `hold` is unconfirmed, even within its grace, and even if that's from an order earlier in the same second.
-- **Graces.** A condition with a grace causes a retreat just when a single dip outlasts it. Each condition's dip is timed from its own first second, and is over as soon as a second begins with the condition confirmed or no longer applying. The "DIP" lines, and which condition a retreat's line names, are only tested.
-- **Retreat.** One begins only for an abort, a drop-out, a lost condition, or a `within` or the startup limit that has passed. Just the steps that ever began are backed out, and none starts to while a step that comes after it has yet to finish backing out. A retreat never turns back into a startup, and never outlasts its limit, and the plant is called stranded only once that has passed.
-- **Endings.** The target counts only when every step is done, and all equipment that's switched on is confirmed running. A safe state counts only when every step that began has backed out in full, each `on retreat stop` is done, and every machine that it doesn't want running is confirmed stopped. Either way, all of its conditions are confirmed, and each sensor that they name has reported since that work was done.
-- **Equipment at an ending.** Each piece is confirmed stopped, or is on just one of the lists behind "Left on" and "Not confirmed stopped". Their order, the words in brackets and the printing are only tested.
+- **Interlocks.** A machine may start just when its supports are confirmed running. A support may stop just when each machine that relies on it, even a failed one, is confirmed stopped. While a machine is switched on, so is one machine of each duty that it relies on, though that one can still trip.
+- **Changeovers.** A standby takes over only from a machine of its duty that has dropped out, and only if it has never been in service, is confirmed stopped and has its supports confirmed running. If one can take over, that happens before any step or retreat acts in that second. Just those two machines are switched, and the duty isn't confirmed running in that second. A duty never has two machines switched on, and a machine that has been replaced is never switched on again.
+- **Lost conditions.** The startup goes no further once a second begins with an abort, a lost condition or the startup limit passed. A step gives no order while its own `hold` is unconfirmed, even within its grace, and even if that's from an order earlier in the same second. Another step's dip doesn't hold its orders back.
+- **Graces.** A condition with a grace causes a retreat just when a single dip outlasts it. Each dip is timed from its own first second. It's over as soon as a second begins with the condition confirmed or no longer applying.
+- **Retreat.** One begins only for an abort, a drop-out, a lost condition, or a `within` or the startup limit that has passed. Just the steps that ever began are backed out, and each waits until the steps after it have finished backing out. A retreat never turns back into a startup, and never outlasts its limit. The plant is called stranded only once that limit has passed.
+- **The target.** It counts only when every step is done, all equipment that's switched on is confirmed running, and its own conditions are confirmed. Each sensor that they name has reported since the last step was done. A `keep` may still be in a dip.
+- **Safe states.** One counts only when every step that began has backed out in full, each `on retreat stop` is done, its conditions are confirmed, and every machine that it doesn't want running is confirmed stopped. Each sensor that it names has reported since the retreat's work was done.
+- **Equipment at an ending.** Each machine is confirmed stopped, or is on just one of the lists "Left on" and "Not confirmed stopped".
 
-The proofs begin after the files are read, and stop before the log and the exit code are written. They're about what the plant has reported, so a change that a slow or silent sensor hasn't reported goes unnoticed until its next report, or until the last one is stale. Silence by itself causes a retreat only if a `hold` or `keep` names what's silent. If other equipment that's switched on goes stale, the target waits until it reports, or the startup limit passes.
+The proofs begin after the files are read, and stop before the log, the verdict and the exit code are written.
+
+**They're about what the plant has reported, and not its true state.** The last report from a slow or silent sensor, or a silent machine, is believed until the next one comes, or until it's stale. A step can begin, a schedule be chosen or an ending be announced on that report, and a change that's over by the next one is never noticed, even in a steady period. Silence by itself causes a retreat only if a `hold` or `keep` names what's silent. If other equipment that's switched on goes stale, the target waits until it reports, or the startup limit passes.
 
 ## What's only tested
-Reading the files, the simulator, that a scenario's cues are each played once on time or else listed as never played, that ready steps and back-outs do begin, that expired steps are repeated, that a `within`, or a trip that no standby covers, causes a retreat, that an ending is announced as soon as it's shown, which of several safe states is named, that the command exits, the log and its totals, the machines that they name, the "Changed over" lines, and live play.
+- **Input:** reading the files, the simulator and live play, and that each line of a scenario is played once on time or else listed as never played.
+- **That things go ahead when they can:** a ready step or back-out begins, each action follows the last at once, a step moves on as soon as its steady period is over, an expired preparation is repeated, and `on retreat stop` acts without delay. Also that an ending is announced as soon as it's shown, and that the command exits.
+- **Two causes of a retreat:** that one does begin when a `within` passes, or on a drop-out that no standby covers.
+- **Choices among several:** that duties and standbys are taken in the plant's order, which condition a retreat's line names, and which safe state is named.
+- **All that's printed:** the log with its "DIP" lines, the machines that it names and its totals, and the verdict with its "Changed over" lines, the order of its lists and the words in brackets.
 
+The main tests are these:
 - src/audit.tests plays generated procedures and faults, with every kind of step statement and instruction, with and without graces, on plants with and without standbys. It checks each line of the log, and the verdict's changeovers and lists of equipment, against the rules, from the plant's true state.
 - src/model.tests plays them on a plain model too, and expects the same events in the same seconds.
 - src/reports.tests tries each statement that takes a condition on a report that an order contradicts.
