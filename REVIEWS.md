@@ -29,3 +29,43 @@ Each of these was seen, and could mislead or hurt a user. None breaks a written 
 11. **Should a jam hide a trip?** `at 1h jam lube_pump` and `at 1h trip lube_pump` leave the pump running, and the example reaches the target.
 12. **Should an idle standby that goes silent strand the plant?** With examples/standby-station.plant, `at 1m silence lube_spare` and `at 30m abort` end STRANDED, though the standby never ran.
 13. **Should a step that can never go on be reported sooner?** Two short-lived preparations that keep missing each other, or a `start` that another branch's `stop` has overridden, wait until the startup limit.
+
+## 2027-01-08, a second look (3172716)
+**One small bug, in the log.** No wrong order or verdict was found.
+
+### The bug: a wait isn't logged when it follows one of the same length
+**Input.** In examples/startup.procedure, add these lines after `start steam_turbine`, and rehearse it on examples/station.plant:
+
+    wait 10m
+    reach rotor_temp >= 350
+    wait 10m
+
+**The right answer.** The second wait begins at 01:42:05, so the log should have `01:42:05 roll_steam: waiting out 10m`. README.md says that it "logs each delay as it begins", and with `wait 11m` as the second wait there is a line then.
+
+**What it did.** It logged nothing for the second wait, so a 10-minute wait seems to take 20:
+
+    01:32:05 roll_steam: waiting out 10m
+    01:52:05 roll_steam: done
+
+The same happens with no `reach` between the waits, and with two equal `steady` actions in a row. The timing and the totals under "Where the time went" are right.
+
+### What was tried
+- 40,000 random rehearsals against a separate script, for what the last review's didn't predict: the second of each beginning, order, warming choice, restarted steady period, expiry, repeat and back-out. It also checked each stop of a support against the plant's true state. All agreed. They had slow sensors and every kind of instruction, but no standbys, cutoffs, `begin when`, `hold`, `keep` or `within`.
+- The example aborted in each of its 6,762 seconds, and 7,503 single trips, 40s jams and 40s silences spread over the standby station's startup. None was stranded or panicked.
+- 200 live rehearsals with typed instructions, ended by SIGINT or SIGTERM. Each gave the same log when replayed as a scenario. Also a real terminal with Ctrl-D, Ctrl-S and a second Ctrl-C, speeds too high to keep up with, and mistaken options.
+- Preparations that are chained or shared, back-outs in the wrong order, steps named like the log's headings, and files in Latin-1 or UTF-16.
+- A jammed retreat through a chain of 1,000 supports (4s), 1,000 preparations repeated for three hours (1s), a step with 10,000 actions (under 1s), and an hour's wait for 101 safe states on 1,000 machines (16s).
+
+### For the owner to decide
+Each was seen, and none breaks a written rule. They're numbered on from the last review's, with the worst first.
+
+14. **Should a trip during a retreat be reported?** In the example, play `at 1h40m abort` and `at 1h41m trip lube_pump`. The gas turbine turns for over 24 minutes with no oil, and the verdict is an ordinary safe state. The log echoes the instruction, but never says that the pump dropped out.
+15. **Should anything but time spoil a preparation?** In the example, put a step between purge and ignite that opens the fuel valve for 30s and closes it. Ignite then begins on the old purge. `keep fuel_valve stopped` on the purge is no cure, since ignition itself then causes a retreat.
+16. **Should a preparation be repeated once a step after it has begun?** In the example, give roll_steam `after warm_rotor and purge`, and remove the purge's `hold`. The purge runs five more times with the flame lit, and the target is reached. With `stop fuel_valve` in place of the `hold`, the first repeat puts the flame out.
+17. **Should a warming schedule be chosen again if the metal cools?** Add `at 17m set rotor_temp 40` to examples/hot-restart.scenario. The 5m hot schedule ends with the rotor at 59.5, and only the example's `reach` keeps the steam turbine from starting. NOTES.md says that a schedule is chosen once, but also that cold metal never gets a hotter one.
+18. **Should a line that can never take effect be refused?** Each of these is accepted, and shows only as a wait that runs out:
+    - `safe state … when gas_turbine running`, without its supports named too. It wants them stopped, so the plant is stranded.
+    - A `toward … while` below a plain `toward`.
+    - A `steady` on a sensor that reports every 30s, with readings stale after 10s, even for a period of 3s.
+19. **Should `#` begin a comment in the middle of a word?** `at 1h trip lube_pump#2` trips lube_pump, where any other unknown name is refused.
+20. **Should suspending a live rehearsal pause it?** Once resumed, it plays all the missed time at once, even to the ending, so the instructor can't act in it.
