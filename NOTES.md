@@ -7,7 +7,7 @@
 1. A step never starts on an expired preparation or a stale reading. Its first action is never taken on an expired preparation, or while a condition to begin is false or stale.
 2. A steady period starts over whenever its reading leaves the allowed range.
 3. Until every machine that relies on a duty has stopped, even a failed one, one of that duty's machines stays switched on.
-4. Cold metal never gets a warming schedule that's meant for hotter metal.
+4. Metal never gets a warming schedule that's meant for hotter metal than it reads when the schedule is chosen.
 5. When a condition with no grace is lost, no step starts after it, and the retreat begins in that second, or in the next if it was lost to an order. One with a grace begins a dip then instead, and no step starts while that lasts.
 6. A rehearsal always ends, and reports the target or a safe state only if the plant has reported that it's in it. No sensor's reading from before the last step or back-out was done counts toward that.
 7. Every second that a step spends waiting has a stated reason.
@@ -26,6 +26,7 @@
 - A step that's underway may give an order in the second that another step's `keep` is ordered away, or during another step's dip, unless its own `hold` names the condition.
 - A grace puts off only the retreat. A `hold` still has to be confirmed for its step to begin or give an order, and a `keep` for its step to be done.
 - A step can be done while its `hold` is in a dip. That dip is forgotten, and none of its time counts against a `keep`.
+- No step begins during a dip, even one that would cure it. Dips that follow one another don't add up.
 - A dip on a duty is one dip, whichever machines it passes through. Each of its lines names the machine concerned in that second.
 - An expired preparation is repeated at once, if a step that comes after it has yet to begin. Repeats aren't timed to line up, so two short-lived preparations can keep missing each other until the startup limit.
 - A jam holds equipment even when it trips. It runs down only once the jam ends.
@@ -40,7 +41,7 @@
 - A steady period on `DUTY stopped` ends only once each of its machines has reported at the period's end.
 - A safe state waits first for its own conditions, and then for each machine that it doesn't want running to stop, in the plant's order.
 - A step or a safe state may have the same name as a standby, as it may any other equipment's.
-- A warming schedule is chosen once, when its action is reached, and isn't shortened as the metal warms.
+- A warming schedule is chosen once, when its action is reached, and stands whether the metal then warms or cools.
 - Expiry stops no equipment, and a repeat runs the step's actions again without backing it out first.
 - Within a second, steps take their turns from the top of the file, and from the bottom in a retreat. If two give opposite orders, in one second or not, the later order stands, and a step whose order hadn't been confirmed waits without giving it again.
 - A step backs out in full if it ever began. A back-out action that's stuck holds up the steps before it, but not other branches or `on retreat stop`.
@@ -49,4 +50,8 @@
 - A `hold` or `keep` that ends anyway, within a second of being ordered the other way, causes no retreat. It can still keep a step from beginning in the second of the order.
 - Equipment is cut off once, however often `on retreat stop` names it.
 - A new `set`, `silence` or `jam` replaces an earlier one of its kind on the same name. A trip lasts for the rest of the rehearsal.
+- `set … for TIME` only holds the level, and doesn't put the old one back. A sensor with no `toward` stays where it was set.
+- A line that can never take effect, such as a `toward … while` below a plain `toward`, is accepted. At most it shows as a wait that runs out.
+- `#` begins a comment even in the middle of a word.
+- Suspending a live rehearsal doesn't pause it. Once resumed, it plays the missed time at once.
 - A mistyped live instruction is reported and ignored. The end of standard input doesn't end a live rehearsal.

@@ -89,6 +89,11 @@ An interlock refuses a `start` until the equipment's supports are running, and a
 
 It's the order that comes before the expiry. Equipment that's slow or jammed may follow it later, so allow for that in `valid for`, and limit it with `within`.
 
+There are three more limits to allow for:
+- **Only time spoils a preparation.** A purge still counts after another step has admitted fuel and shut it off again.
+- **A preparation can be repeated after a step that follows it has begun.** That happens if it expires while another step that names it in `after` has yet to begin. So a purge can run again with the flame lit, unless it has a `hold` against that, as the example's does.
+- **A warming schedule stands even if the metal then cools.** It's chosen once. To be sure of the temperature, follow `warm by` with a `reach`, as the example does.
+
 ## Standbys
 A piece of `equipment` is a *duty*, and may have several standbys. It and they are that duty's *machines*, and one of them is *in service*, at first the equipment itself. A standby has its own times, its own supports and its own place in the plant's order.
 

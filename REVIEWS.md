@@ -69,3 +69,6 @@ Each was seen, and none breaks a written rule. They're numbered on from the last
     - A `steady` on a sensor that reports every 30s, with readings stale after 10s, even for a period of 3s.
 19. **Should `#` begin a comment in the middle of a word?** `at 1h trip lube_pump#2` trips lube_pump, where any other unknown name is refused.
 20. **Should suspending a live rehearsal pause it?** Once resumed, it plays all the missed time at once, even to the ending, so the instructor can't act in it.
+
+## 2027-01-08, the owner's answers
+None of the above is open. The ticket "Five things that a rehearsal lets pass" answers yes to questions 1, 2, 10 and 14, and has the unlogged wait mended. The other questions are settled as the program behaves, and README.md or NOTES.md gives each of those rules.
