@@ -252,3 +252,67 @@ test "a grace of 0s, or on another statement, is refused by file and line" with 
   ran = played(one_pump, steps, "")
   expect ran.exit_code == 2 and ran.stdout == "" and ran.stderr.contains(place)
 }
+
+pub const burner = """
+  equipment valve starts in 1s stops in 1s
+  sensor flame reads 100
+  sensor output reads 5
+  """
+
+pub const settings = """
+  readings stale after 3s
+  startup limit 2m
+  retreat limit 1m
+  target output >= 5
+  safe state off
+  """
+
+pub const igniting = """
+  {settings}
+  step ignite
+    start valve
+    keep flame >= 50 grace 5s
+    back out stop valve
+  step load
+    after ignite
+    wait 9s
+    back out nothing
+  """
+
+test "the target isn't announced with the flame out" with scenarios {
+  log = """
+    00:00:00 ignite: begins
+    00:00:00 ignite: starts valve
+    00:00:00 ignite: waiting for valve running (valve is stopped)
+    00:00:00 load: waiting for step ignite
+    00:00:01 ignite: done
+    00:00:01 load: begins
+    00:00:01 load: waiting out 9s
+    00:00:07 INSTRUCTOR: set flame 0
+    00:00:07 DIP: step ignite lacks flame >= 50, as flame is 0
+    00:00:10 load: done
+    00:00:10 the target: waiting for flame >= 50 (flame is 0)
+    00:00:12 RETREAT: step ignite lost flame >= 50, as flame is 0
+    00:00:12 load back-out: done
+    00:00:12 ignite back-out: stops valve
+    00:00:12 ignite back-out: waiting for valve stopped (valve is running)
+    00:00:13 ignite back-out: done
+
+    Where the time went:
+      ignite
+              1s  waiting for valve running
+      load
+              1s  waiting for step ignite
+              9s  waiting out 9s
+      the target
+              2s  waiting for flame >= 50
+      ignite back-out
+              1s  waiting for valve stopped
+
+    Left on: nothing
+    Retreated to the safe state off at 00:00:13.
+    """
+
+  expect played(burner, igniting, "at 7s set flame 0")
+    == CommandResult { exit_code: 1, stdout: "{log}\n" }
+}

@@ -110,6 +110,17 @@ test "the target isn't reached with the warming steam silent and dead" with scen
   })
 }
 
+test "nor is it with the flame out, though that's within its grace" with scenarios {
+  with_tool(() => {
+    write_file("steps", startup_file.replace("keep flame >= 50", "keep flame >= 50 grace 5s"))
+    ran = run_scenario("at 1h52m37s set flame 0 for 1h")
+    expect ran.exit_code == 1
+    expect ran.stdout.contains(
+      "01:52:41 the target: waiting for flame >= 50 (flame is 0)\n01:52:42 RETREAT"
+    )
+  })
+}
+
 test "the ending names equipment that's stuck running" with scenarios {
   with_tool(() => {
     expect run_scenario("at 30m jam fuel_valve\nat 31m abort").stdout
