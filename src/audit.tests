@@ -150,12 +150,16 @@ fn Auditor.check_step_line(edit self, at: Int, what: Str) {
   }
 }
 
+// Each hold and keep that applies is confirmed, whatever its grace.
+fn Auditor.check_nothing_is_lacking(self) {
+  for at in 0..@steps.size {
+    if @requirement(at) is some((check, _, _)) { expect @seen.vouches_for(check) }
+  }
+}
+
 fn Auditor.check_ready(self, at: Int) {
   @check_nothing_is_lost()
-  for other in 0..@steps.size {
-    if @requirement(other) is some((check, _, _)) { expect @seen.vouches_for(check) }
-  }
-
+  @check_nothing_is_lacking()
   sketch = @script.steps[at]
   expect @script.prerequisites(at).all(earlier => @is_valid(earlier))
   expect @seen.allows(sketch.begin_when) and @seen.allows(sketch.hold)
@@ -264,6 +268,7 @@ fn Auditor.check_switches(self, truth: Plant, switched_on: Set<Text>) {
 
 fn Auditor.check_outcome(self, outcome: Outcome, truth: Plant) {
   if outcome is :at_target {
+    @check_nothing_is_lacking()
     expect @seen.vouches_for(@script.target) and @steps.all(step => step.done_at is not none)
     expect @seen.has_heard_since(@script.target, @last_work_at)
     for machine in @seen.switched_on {

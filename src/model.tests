@@ -129,6 +129,7 @@ fn Model.go_up(edit self) -> Outcome? {
   }
 
   if not @events.is_empty() { @busy_at = @seen.now }
+  if @lacks_a_condition() { return none }
   is_done = @steps.all(step => step is :done(_))
   is_running = @seen.switched_on.all(machine => @seen.is_running(machine))
   if is_done and is_running and @can_end_on(@script.target) { :at_target } else { none }

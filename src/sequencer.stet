@@ -120,6 +120,12 @@ pub fn Phase.next(
     }
   }
 
+  // Nor does it count during a dip: all that the steps keep is confirmed, whatever its grace.
+  claim if (old self) is not :ended(_) and result is :ended(:at_target) {
+    last Startup.is_done(climb) returned true
+      and every place: Place { place.lack(climb, plan, panel, controls.board) is none }
+  }
+
   // An ending is announced only when fresh readings show it, and no order contradicts them.
   claim if (old self) is not :ended(_) and result is :ended(:at_target) {
     controls.board.trusts_all(plan.target, panel)
