@@ -1,8 +1,5 @@
 # Notes
 
-## Open questions
-- Should the target wait for a dip to end? The ticket on graces doesn't say so, and a `keep` applies only until the startup ends. So the target can be reached during a dip, even one that would have outlasted its grace. To make it wait, name the condition in `target` too.
-
 ## Rules that must always hold
 1. A step never starts on an expired preparation or a stale reading. Its first action is never taken on an expired preparation, or while a condition to begin is false or stale.
 2. A steady period starts over whenever its reading leaves the allowed range.
@@ -18,6 +15,7 @@
 12. A plant with no standby rehearses exactly as it did before there were standbys.
 13. A condition with a grace causes a retreat just when a single dip outlasts it.
 14. A procedure with no grace rehearses exactly as it did before there were graces.
+15. The target is never announced during a dip.
 
 ## Other rules
 - *Stranded* is a third ending, beside the two in SPEC.md. If no safe state can be reached, the rehearsal ends at the retreat limit, with support equipment still on, and says what it was waiting for. It never skips a back-out action, and never calls an undeclared state safe.
@@ -39,6 +37,7 @@
 - Each machine has only its own supports. A failed one holds them on until it's confirmed stopped, and so does an idle standby that has gone silent.
 - A line about `DUTY stopped` names the first of its machines that isn't confirmed stopped. If they all are, as while a steady period is counting, it names the one in service.
 - A steady period on `DUTY stopped` ends only once each of its machines has reported at the period's end.
+- If the target is waiting both for a dip and for one of its own sensors to report once more, the second is charged to the sensor.
 - A safe state waits first for its own conditions, and then for each machine that it doesn't want running to stop, in the plant's order.
 - A step or a safe state may have the same name as a standby, as it may any other equipment's.
 - A warming schedule is chosen once, when its action is reached, and stands whether the metal then warms or cools.

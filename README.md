@@ -47,7 +47,7 @@ Each has one statement on a line, and `#` begins a comment. Declare a name befor
 | Procedure | |
 |-|-|
 | `readings stale after TIME`, `startup limit TIME`, `retreat limit TIME` | All three are required. |
-| `target CONDITIONS` | What has to be true once every step is done. After these, it waits for all equipment that's switched on to be running, in the plant's order. |
+| `target CONDITIONS` | What has to be true once every step is done. After these, it waits for all equipment that's switched on to be running, in the plant's order, and then for each `keep` that's in a dip, in the procedure's order. |
 | `safe state NAME [when CONDITIONS]` | One or more, each with its own name. Every machine has to be stopped, except those that it wants running. |
 | `on retreat stop EQUIPMENT` | Stop it as soon as a retreat begins, and all that relies on it has stopped. |
 | `step NAME` | Begins a step, which has the statements below. |
@@ -132,9 +132,9 @@ If the standby lube pump above took 4s to start, the oil pressure would be low f
 
 These lines come after the second's changeovers and before the steps' lines, in the procedure's order. There are none in or after the second in which a retreat begins.
 
-A grace puts off only the retreat. No step begins during any dip, and a step gives no order while its own `hold` is in one. Steps that are underway otherwise go on, and waits, warming, expiry and time limits run on.
+A grace puts off only the retreat. During any dip, no step begins and the target isn't announced. A step gives no order while its own `hold` is in one. Steps that are underway otherwise go on, and waits, warming, expiry and time limits run on.
 
-**A dip is forgotten without a line when its condition stops applying:** when a `hold`'s step is done, a `keep`'s step expires, or the startup ends. So a step can be done, and the target reached, during a dip that would have outlasted its grace. To wait for the condition instead, end the step with a `reach` of it, or name it in `target` too.
+**A dip is forgotten without a line when its condition stops applying:** when a `hold`'s step is done, a `keep`'s step expires, or a retreat begins. So a step can be done during a dip that would have outlasted its grace. To wait for the condition instead, end the step with a `reach` of it.
 
 ## What's proved
 A reading is *fresh* if it's no older than `readings stale after`, and a condition is *confirmed* if a fresh reading meets it. A report from equipment also has to have come after that equipment's last order, and agree with it. A duty is confirmed running if its machine in service is, and stopped if all of its machines are. A `hold` or `keep` is *lost* if it isn't confirmed while it applies, and has no grace or has outlasted it.
@@ -149,7 +149,7 @@ A reading is *fresh* if it's no older than `readings stale after`, and a conditi
 - **Lost conditions.** The startup goes no further once a second begins with an abort, a lost condition or the startup limit passed. A step gives no order while its own `hold` is unconfirmed, even within its grace, and even if that's from an order earlier in the same second. Another step's dip doesn't hold its orders back.
 - **Graces.** A condition with a grace causes a retreat just when a single dip outlasts it. Each dip is timed from its own first second. It's over as soon as a second begins with the condition confirmed or no longer applying.
 - **Retreat.** One begins only for an abort, a drop-out, a lost condition, or a `within` or the startup limit that has passed. Just the steps that ever began are backed out, and each waits until the steps after it have finished backing out. A retreat never turns back into a startup, and never outlasts its limit. The plant is called stranded only once that limit has passed.
-- **The target.** It counts only when every step is done, all equipment that's switched on is confirmed running, and its own conditions are confirmed. Each sensor that they name has reported since the last step was done. A `keep` may still be in a dip.
+- **The target.** It counts only when every step is done, all equipment that's switched on is confirmed running, and its own conditions are confirmed. Each sensor that they name has reported since the last step was done. Every `keep` that applies is confirmed too, whatever its grace, so it never counts during a dip.
 - **Safe states.** One counts only when every step that began has backed out in full, each `on retreat stop` is done, its conditions are confirmed, and every machine that it doesn't want running is confirmed stopped. Each sensor that it names has reported since the retreat's work was done.
 - **Equipment at an ending.** Each machine is confirmed stopped, or is on just one of the lists "Left on" and "Not confirmed stopped".
 

@@ -192,9 +192,31 @@ test "no dip is logged in or after the second in which a retreat begins" {
   expect alarms(log).map(line => line[..6]) == ["10 DIP", "12 RET"]
 }
 
-test "the target waits for a dip only if it names the condition" {
-  steps = "step a, keep oil >= 2 grace 5s"
-  expect log_of(steps, "at 28s set oil 1").ends_with("Reached the target at 00:00:30.\n")
-  expect alarms(log_of("{steps}, target oil >= 2", "at 28s set oil 1"))[1..]
+test "the target waits for a dip, whether or not it names the condition" {
+  steps = "step a, keep oil >= 2 grace 5s{each("", ", target oil >= 2")}"
+  expect alarms(log_of(steps, "at 28s set oil 1"))[1..]
     == ["33 RETREAT: step a lost oil >= 2, as oil is 1"]
+  expect log_of(steps, "at 28s set oil 1, at 33s set oil 3")
+    .ends_with("Reached the target at 00:00:33.\n")
+}
+
+test "the target waits for a dip only until its step expires" {
+  expect log_of("step a, keep oil >= 2 grace 5s, valid for 32s", "at 28s set oil 1")
+    .ends_with("Reached the target at 00:00:32.\n")
+}
+
+test "the target waits for its own conditions, the running equipment and then each keep in turn" {
+  log = log_of(
+    "step a, start valve, keep oil >= 2 grace 9s, step b, keep gas >= 4 and oil >= 3 grace 9s",
+    "at 26s silence valve for 6s, at 28s set oil 1, at 28s set gas -1, at 31s set gas 1, at 33s set oil 2, at 34s set gas 4, at 35s set oil 3",
+  )
+  expect log.lines().filter(line => line.contains("the target")) == [
+    "00:00:30 the target: waiting for gas >= 0 (gas is -1)",
+    "00:00:31 the target: waiting for a fresh reading of valve",
+    "00:00:32 the target: waiting for oil >= 2 (oil is 1)",
+    "00:00:33 the target: waiting for gas >= 4 (gas is 1)",
+    "00:00:34 the target: waiting for oil >= 3 (oil is 2)",
+    "  the target",
+    "Reached the target at 00:00:35.",
+  ]
 }

@@ -182,6 +182,7 @@ fn go_up(
   climb.advance(plan, panel, edit controls)
   if climb.is_done() {
     delay = target_doubt(plan.target, climb.last_done_at(), panel, controls.board)
+      else climb.lost_condition(plan, panel, controls.board)
       else return :ended(:at_target)
     controls.log.explain("the target", delay, panel)
   }

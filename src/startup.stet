@@ -278,7 +278,7 @@ fn Startup.obstacle(self, step: Step, plan: Procedure, panel: Panel, board: Swit
 
 // The watchdog looked as the second began, but it lets a dip pass, and a step above may have given
 // an order since.
-fn Startup.lost_condition(self, plan: Procedure, panel: Panel, board: Switchboard) -> Delay? {
+pub fn Startup.lost_condition(self, plan: Procedure, panel: Panel, board: Switchboard) -> Delay? {
   claim (result is none) == @has_lost_nothing(plan, panel, board)
 
   for at in 0..plan.steps.size {
