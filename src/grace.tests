@@ -316,3 +316,94 @@ test "the target isn't announced with the flame out" with scenarios {
   expect played(burner, igniting, "at 7s set flame 0")
     == CommandResult { exit_code: 1, stdout: "{log}\n" }
 }
+
+const piloting = """
+  {settings}
+  step pilot
+    hold flame >= 50 grace 5s
+    wait 10s
+    back out nothing
+  step fuel
+    after pilot
+    start valve
+    back out stop valve
+  """
+
+test "the fuel valve doesn't open after a hold on the flame has failed" with scenarios {
+  log = """
+    00:00:00 pilot: begins
+    00:00:00 pilot: waiting out 10s
+    00:00:00 fuel: waiting for step pilot
+    00:00:07 INSTRUCTOR: set flame 0
+    00:00:07 DIP: step pilot lacks flame >= 50, as flame is 0
+    00:00:10 pilot: waiting for flame >= 50 (flame is 0)
+    00:00:12 RETREAT: step pilot lost flame >= 50, as flame is 0
+    00:00:12 pilot back-out: done
+
+    Where the time went:
+      pilot
+             10s  waiting out 10s
+              2s  waiting for flame >= 50
+      fuel
+             12s  waiting for step pilot
+
+    Left on: nothing
+    Retreated to the safe state off at 00:00:12.
+    """
+
+  expect played(burner, piloting, "at 7s set flame 0")
+    == CommandResult { exit_code: 1, stdout: "{log}\n" }
+}
+
+test "a step and the target wait out their dips, and the step is valid from then" with scenarios {
+  steps = """
+    {piloting.replace("wait 10s", "wait 10s\n  valid for 1m")}
+      keep flame >= 50 grace 5s
+    step load
+      after fuel
+      wait 10s
+      back out nothing
+    """
+  cues = "at 7s set flame 0\nat 12s set flame 100\nat 18s silence flame for 7s"
+  log = """
+    00:00:00 pilot: begins
+    00:00:00 pilot: waiting out 10s
+    00:00:00 fuel: waiting for step pilot
+    00:00:00 load: waiting for step fuel
+    00:00:07 INSTRUCTOR: set flame 0
+    00:00:07 DIP: step pilot lacks flame >= 50, as flame is 0
+    00:00:10 pilot: waiting for flame >= 50 (flame is 0)
+    00:00:12 INSTRUCTOR: set flame 100
+    00:00:12 DIP: step pilot has flame >= 50 again, after 5s
+    00:00:12 pilot: done, and valid until 00:01:12
+    00:00:12 fuel: begins
+    00:00:12 fuel: starts valve
+    00:00:12 fuel: waiting for valve running (valve is stopped)
+    00:00:13 fuel: done
+    00:00:13 load: begins
+    00:00:13 load: waiting out 10s
+    00:00:18 INSTRUCTOR: silence flame for 7s
+    00:00:21 DIP: step fuel lacks flame >= 50, as the reading of flame is stale
+    00:00:23 load: done
+    00:00:23 the target: waiting for a fresh reading of flame
+    00:00:25 DIP: step fuel has flame >= 50 again, after 4s
+
+    Where the time went:
+      pilot
+             10s  waiting out 10s
+              2s  waiting for flame >= 50
+      fuel
+             12s  waiting for step pilot
+              1s  waiting for valve running
+      load
+             13s  waiting for step fuel
+             10s  waiting out 10s
+      the target
+              2s  waiting for a fresh reading of flame
+
+    Left on: valve
+    Reached the target at 00:00:25.
+    """
+
+  expect played(burner, steps, cues) == CommandResult { exit_code: 0, stdout: "{log}\n" }
+}
