@@ -144,10 +144,15 @@ fn Auditor.check_step_line(edit self, at: Int, what: Str) {
     work.check_choice(what, sketch.acts, @seen)
   } else if what.starts_with("done") {
     work = @steps[at].work.take() else panic("a step was done before it began")
-    @check_carried_out(sketch.acts, work, may_linger: sketch.keep is not none)
-    expect @seen.allows(sketch.keep)
+    has_just_recovered = work.since < @seen.now and @began_without(sketch.hold, @seen.now - 1)
+    @check_carried_out(sketch.acts, work, may_linger: sketch.keep is not none or has_just_recovered)
+    expect @seen.allows(sketch.keep) and not @began_without(sketch.hold, @seen.now)
     @steps[at].done_at = @seen.now
   }
+}
+
+fn Auditor.began_without(self, check: Check?, second: Int) -> Bool {
+  check is some(wanted) and not @history[second].has(wanted)
 }
 
 // Each hold and keep that applies is confirmed, whatever its grace.

@@ -121,7 +121,8 @@ fn Model.go_up(edit self) -> Outcome? {
     }
 
     if edit @steps[at] is :working(_, job) {
-      if job.finishes(edit @seen, edit @events) and @seen.allows(sketch.keep) {
+      is_in_dip = @seconds_without.get((at, Statement.hold)) != 0
+      if job.finishes(edit @seen, edit @events) and @seen.allows(sketch.keep) and not is_in_dip {
         @events.push("{at} done")
         @steps[at] = :done(@seen.now)
       }

@@ -76,6 +76,15 @@ pub fn Phase.next(
     still_dipping.carries_on(dipping, climb, plan, panel, old controls.board)
   }
 
+  // No step is done in a second that begins without one of its own holds, whatever the grace.
+  claim if (old self) is :starting(climb, _) and result is :starting(_, _) | :ended(:at_target) {
+    every place: Place {
+      if not place.is_keep and place.lack(climb, plan, panel, old controls.board) is not none {
+        result is :starting(later, _) and later.stages.get(place.step) is some(:working(_, _))
+      }
+    }
+  }
+
   // No retreat begins without a cause, and a dip that's within its grace isn't one.
   claim if (old self) is :starting(climb, dipping)
       and result is not :starting(_, _) | :ended(:at_target) {
