@@ -15,7 +15,7 @@
 12. A plant with no standby rehearses exactly as it did before there were standbys.
 13. A condition with a grace causes a retreat just when a single dip outlasts it.
 14. A procedure with no grace rehearses exactly as it did before there were graces.
-15. The target is never announced during a dip.
+15. The target is never announced during a dip, and no step is done during a dip of its own `hold`.
 
 ## Other rules
 - *Stranded* is a third ending, beside the two in SPEC.md. If no safe state can be reached, the rehearsal ends at the retreat limit, with support equipment still on, and says what it was waiting for. It never skips a back-out action, and never calls an undeclared state safe.
@@ -23,7 +23,7 @@
 - A condition is lost when its reading goes stale, or when its equipment is ordered the other way, even if that's jammed or silent.
 - A step that's underway may give an order in the second that another step's `keep` is ordered away, or during another step's dip, unless its own `hold` names the condition.
 - A grace puts off only the retreat. A `hold` still has to be confirmed for its step to begin or give an order, and a `keep` for its step to be done.
-- A step can be done while its `hold` is in a dip. That dip is forgotten, and none of its time counts against a `keep`.
+- A step can be done in the second that a step above orders its `hold` the other way, even with a grace, since the dip would begin only in the next second.
 - No step begins during a dip, even one that would cure it. Dips that follow one another don't add up.
 - A dip on a duty is one dip, whichever machines it passes through. Each of its lines names the machine concerned in that second.
 - An expired preparation is repeated at once, if a step that comes after it has yet to begin. Repeats aren't timed to line up, so two short-lived preparations can keep missing each other until the startup limit.

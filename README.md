@@ -132,15 +132,15 @@ If the standby lube pump above took 4s to start, the oil pressure would be low f
 
 These lines come after the second's changeovers and before the steps' lines, in the procedure's order. There are none in or after the second in which a retreat begins.
 
-A grace puts off only the retreat. During any dip, no step begins and the target isn't announced. A step gives no order while its own `hold` is in one. Steps that are underway otherwise go on, and waits, warming, expiry and time limits run on.
+A grace puts off only the retreat. During any dip, no step begins and the target isn't announced. A step gives no order, and isn't done, while its own `hold` is in one, whatever caused that. After its actions and its `keep`, it waits for the first such `hold`, and its `valid for` counts from when it's done. Steps that are underway otherwise go on, and waits, warming, expiry and time limits run on.
 
-**A dip is forgotten without a line when its condition stops applying:** when a `hold`'s step is done, a `keep`'s step expires, or a retreat begins. So a step can be done during a dip that would have outlasted its grace. To wait for the condition instead, end the step with a `reach` of it.
+A dip is forgotten without a line when a `keep`'s step expires, or a retreat begins.
 
 ## What's proved
 A reading is *fresh* if it's no older than `readings stale after`, and a condition is *confirmed* if a fresh reading meets it. A report from equipment also has to have come after that equipment's last order, and agree with it. A duty is confirmed running if its machine in service is, and stopped if all of its machines are. A `hold` or `keep` is *lost* if it isn't confirmed while it applies, and has no grace or has outlasted it.
 
 - **Beginning.** A step doesn't begin unless the steps in its `after` are done and unexpired, its `begin when` and `hold` conditions are confirmed, and the readings for its `keep` and its actions are fresh. Every other step's `hold` and `keep` that applies has to be confirmed too, even if it has a grace, and even after an order earlier in the same second. The step's first action is taken in the second that it begins, and never waits for an interlock. Its later actions can come after a preparation has expired.
-- **Finishing.** A step is done in the first second in which its actions have finished and its `keep` is confirmed. Expiry is counted from that second, and only doing the step again renews it.
+- **Finishing.** A step is done in the first second in which its actions have finished, its `keep` is confirmed and none of its own `hold`s is in a dip. Expiry is counted from that second, and only doing the step again renews it.
 - **Actions.** No step or back-out goes past an action that hasn't been carried out, and an action that's underway is checked every second. A `start`, `stop` or `reach` ends just when it's confirmed, and a `wait` just when its time is up.
 - **Steady periods.** One ends only if its condition was confirmed in every one of its seconds, and starts over in any second that it isn't.
 - **Warming.** The schedule is chosen from a fresh reading. It's the hottest one that the reading has reached, or else the coldest, and the action ends just when that time is up.

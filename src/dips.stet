@@ -1,4 +1,5 @@
 // Times the dips: the spells in which a `hold` or `keep` that has a grace is in doubt.
+import ./delays { Delay }
 import ./journal { Journal }
 import ./procedure { Procedure }
 import ./readings { Condition, Panel, Requirement }
@@ -84,6 +85,31 @@ pub fn Dips.excuses(self, place: Place, requirement: Requirement, now: Moment) -
   grace = requirement.grace else return false
   since = @began.get(place) else now
   now - since < grace
+}
+
+pub spec fn Dips.has_hold_of(self, at: Size, plan: Procedure) -> Bool {
+  step = plan.steps.get(at) else return false
+  any place, _ in @began {
+    place.step == at and not place.is_keep and place.position < step.holds.size
+  }
+}
+
+// Returns the wait for the first of the step's holds that's in a dip.
+pub fn Dips.wait_for_hold(
+  self,
+  at: Size,
+  plan: Procedure,
+  panel: Panel,
+  board: Switchboard,
+) -> Delay? {
+  claim (result is not none) == @has_hold_of(at, plan)
+
+  for position, hold in plan.steps[at].holds {
+    if not @began.has(Place { step: at, is_keep: false, position }) { continue }
+    return board.doubt(hold.condition, panel) else panic("no order is confirmed in its own second")
+  }
+
+  none
 }
 
 // Returns the dips that are going on as this second begins, and logs those that begin or end. One

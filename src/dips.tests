@@ -107,7 +107,9 @@ test "a step gives no order while its own hold is in a dip, though another step 
 test "a dip stops no clock" {
   cues = "at 10s set oil 1, at 15s set oil 3"
   action = each("wait 12s", "warm by gas cold 12s", "steady gas >= 4 for 12s")
-  expect log_of("step a, hold oil >= 2 grace 5s, {action}", cues).contains("00:00:12 a: done\n")
+  log = log_of("step a, hold oil >= 2 grace 5s, {action}", cues)
+  expect log.contains("00:00:12 a: waiting for oil >= 2 (oil is 1)\n")
+  expect log.contains("00:00:15 a: done\n")
   expect alarms(log_of("step a, hold oil >= 2 grace 5s, wait 20s, within 12s", cues))[1..]
     == ["13 RETREAT: step a wasn't done within 12s"]
 }
@@ -120,16 +122,58 @@ test "a steady period starts over in a dip" {
   expect log.contains("00:00:23 a: done\n")
 }
 
-test "a hold's dip is forgotten when its step is done, and isn't passed on to a keep" {
-  log = log_of(
-    "step a, hold oil >= 2 grace 5s, wait 12s, keep gas >= 4 grace 5s",
-    "at 10s set oil 1, at 13s set gas 3",
-  )
-  expect alarms(log) == [
+test "a hold's dip goes on after its step's actions, and isn't passed on to a keep" {
+  steps = "step a, hold oil >= 2 grace 5s, wait 12s, keep gas >= 4 grace 5s"
+  expect alarms(log_of(steps, "at 10s set oil 1, at 13s set gas 3")) == [
     "10 DIP: step a lacks oil >= 2, as oil is 1",
-    "13 DIP: step a lacks gas >= 4, as gas is 3",
-    "18 RETREAT: step a lost gas >= 4, as gas is 3",
+    "15 RETREAT: step a lost oil >= 2, as oil is 1",
   ]
+  expect alarms(log_of(steps, "at 10s set oil 1, at 13s set oil 3, at 14s set gas 3"))[1..] == [
+    "13 DIP: step a has oil >= 2 again, after 3s",
+    "14 DIP: step a lacks gas >= 4, as gas is 3",
+    "19 RETREAT: step a lost gas >= 4, as gas is 3",
+  ]
+}
+
+test "a step waits for its actions, its keep and then each hold that's in a dip" {
+  log = log_of(
+    "step a, hold gas >= 4 and oil >= 2 grace 9s, wait 12s, keep gas >= 2",
+    "at 9s set oil 1, at 10s set gas 1, at 13s set gas 3, at 14s set gas 4, at 15s set oil 2",
+  )
+  expect log.lines().filter(line => line.contains(" a: "))[2..] == [
+    "00:00:12 a: waiting for gas >= 2 (gas is 1)",
+    "00:00:13 a: waiting for gas >= 4 (gas is 3)",
+    "00:00:14 a: waiting for oil >= 2 (oil is 1)",
+    "00:00:15 a: done",
+  ]
+}
+
+test "a step waits for its hold, whatever caused the dip" {
+  (steps, cues, wait) = each(
+    ("step a, hold oil >= 2 grace 5s, wait 12s", "at 8s silence oil", "a fresh reading of oil"),
+    (
+      "step a, hold valve stopped grace 5s, wait 11s, start valve",
+      "",
+      "valve stopped (valve is running)",
+    ),
+    (
+      "step b, start pump, step a, hold pump running grace 5s, wait 10s",
+      "at 10s trip pump",
+      "spare running (spare is starting)",
+    ),
+  )
+  expect log_of(steps, cues).contains("00:00:12 a: waiting for {wait}\n")
+}
+
+test "a step's time limit runs on while it waits for its hold" {
+  log = log_of("step a, hold oil >= 2 grace 5s, wait 11s, within 12s", "at 10s set oil 1")
+  expect alarms(log)[1..] == ["13 RETREAT: step a wasn't done within 12s"]
+}
+
+test "a step is done in the second that its hold is ordered away, since no dip has begun" {
+  grace = each("", "grace 5s")
+  log = log_of("step a, wait 10s, start valve, step b, hold valve stopped {grace}, wait 10s", "")
+  expect log.contains("00:00:10 b: done\n") and alarms(log) == []
 }
 
 test "a step that expires in a dip has the whole grace once it's repeated" {

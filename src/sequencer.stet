@@ -188,7 +188,7 @@ fn go_up(
   proved require climb.follows(plan) and climb.is_current(panel.now - tick)
 
   still_dipping = dipping.next(climb, plan, panel, controls.board, edit controls.log)
-  climb.advance(plan, panel, edit controls)
+  climb.advance(still_dipping, plan, panel, edit controls)
   if climb.is_done() {
     delay = target_doubt(plan.target, climb.last_done_at(), panel, controls.board)
       else climb.lost_condition(plan, panel, controls.board)
@@ -222,6 +222,10 @@ fn go_down(take descent: Retreat, plan: Procedure, panel: Panel, edit controls: 
 // It's as if the target named all that's switched on, after its own conditions. Those are what it
 // mostly waits for, so the rest are listed only once they hold.
 fn target_doubt(target: [Condition], done_at: Moment, panel: Panel, board: Switchboard) -> Delay? {
+  claim if result is none {
+    every machine in board.switched_on { board.is_confirmed(machine, :running, panel) }
+  }
+
   if board.first_doubt(target, panel) is some(delay) { return delay }
   running = board.left_on().map(name => Condition.of_motion(name, :running))
   board.first_doubt(running, panel) else old_reading(target, done_at, panel)

@@ -1,6 +1,7 @@
 // The way up. In each tick every step gets a turn, so steps that don't come after one another run
 // in parallel, and a rehearsal gives the same log each time.
 import ./delays { Delay }
+import ./dips { Dips }
 import ./journal { Journal }
 import ./procedure { Procedure, Step }
 import ./readings { Allowed, Panel, Requirement }
@@ -75,10 +76,21 @@ spec fn Startup.has_moved_fairly(
   }
 }
 
-pub fn Startup.advance(edit self, plan: Procedure, panel: Panel, edit controls: Controls) {
+pub fn Startup.advance(
+  edit self,
+  dipping: Dips,
+  plan: Procedure,
+  panel: Panel,
+  edit controls: Controls,
+) {
   proved require @follows(plan) and @is_current(panel.now - tick)
   claim @follows(plan) and @is_current(panel.now)
   claim every at in 0..plan.steps.size { @has_moved_fairly(at, old self, plan, panel.now) }
+
+  // A step goes on working while its hold is in a dip.
+  claim every at, stage in old @stages {
+    if stage is :working(_, _) and dipping.has_hold_of(at, plan) { @stages[at] is :working(_, _) }
+  }
 
   // No step misses its turn, so what's claimed of a turn holds in every second.
   claim every at in 0..plan.steps.size { Startup.take_turn(at: at) called }
@@ -95,11 +107,17 @@ pub fn Startup.advance(edit self, plan: Procedure, panel: Panel, edit controls: 
       @ever_began(other) == ((old self).ever_began(other) or stage is not :waiting)
     }
 
+    invariant every other in 0..at {
+      if (old @stages)[other] is :working(_, _) and dipping.has_hold_of(other, plan) {
+        @stages[other] is :working(_, _)
+      }
+    }
+
     invariant every other in 0..at { @has_moved_fairly(other, old self, plan, panel.now) }
     invariant every other in at..plan.steps.size { identical(@stages[other], (old @stages)[other]) }
 
     @repeat_if_needed(at, plan, panel.now, edit controls.log)
-    delay = @take_turn(at, plan, panel, edit controls) else continue
+    delay = @take_turn(at, dipping, plan, panel, edit controls) else continue
     controls.log.explain(step.name, delay, panel)
   }
 }
@@ -196,6 +214,7 @@ spec fn can_see(step: Step, panel: Panel, duties: Roster) -> Bool {
 fn Startup.take_turn(
   edit self,
   at: Size,
+  dipping: Dips,
   plan: Procedure,
   panel: Panel,
   edit controls: Controls,
@@ -216,14 +235,16 @@ fn Startup.take_turn(
     work.has_acted() or plan.steps[at].actions.is_empty()
   }
 
-  // It's done in the first turn in which its actions have finished and what it keeps is true.
+  // It's done in the first turn in which its actions have finished, what it keeps is true and none
+  // of its holds is in a dip.
   claim if (old @stages)[at] is not :done(_) and @stages[at] is :done(finished) {
     finished == panel.now
       and controls.board.meets_all(plan.steps[at].keeps, panel)
+      and not dipping.has_hold_of(at, plan)
       and last Routine.advance returned none
   }
 
-  claim if @stages[at] is :working(_, work) {
+  claim if @stages[at] is :working(_, work) and not dipping.has_hold_of(at, plan) {
     not (work.is_finished() and controls.board.meets_all(plan.steps[at].keeps, panel))
   }
 
@@ -244,6 +265,7 @@ fn Startup.take_turn(
   if edit @stages[at] is :working(_, work) {
     if work.advance(panel, edit controls) is some(delay) { return delay }
     if controls.board.first_lack(step.keeps, panel) is some(delay) { return delay }
+    if dipping.wait_for_hold(at, plan, panel, controls.board) is some(delay) { return delay }
     @stages[at] = :done(panel.now)
     validity = if step.valid_for is some(lifetime) {
       ", and valid until {clock_text(panel.now + lifetime)}"

@@ -18,7 +18,7 @@ fn milestones(steps: Str) -> List<Text> {
       panel.record("heat", :level(units.Level.units(second * 1000)))
     }
 
-    climb.advance(plan, panel, edit controls)
+    climb.advance(Dips(), plan, panel, edit controls)
   }
 
   controls.log.take_news()
