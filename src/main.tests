@@ -70,6 +70,17 @@ test "the procedure rides through a lube pump's trip only if there's a standby" 
   })
 }
 
+test "a lube pump that trips in the retreat is in the log and the verdict" with scenarios {
+  with_tool(() => {
+    ran = run_scenario("at 1h40m abort\nat 1h41m trip lube_pump")
+    expect ran.exit_code == 1
+    expect ran.stdout.contains(
+      "01:41:01 DROP-OUT: lube_pump is stopping, though it's switched on\n"
+    )
+    expect ran.stdout.contains("\n\nDropped out in the retreat: lube_pump at 01:41:01\nLeft on")
+  })
+}
+
 test "the instructor can trip a standby by name" with scenarios {
   with_tool(() => {
     write_file("plant", standby_station)
