@@ -33,6 +33,8 @@ data Auditor {
   last_ran_at: Map<Machine, Int> = Map(),
   // The machines that a standby has taken over from, each with the verdict's line about that.
   replaced: Map<Machine, Text> = Map(),
+  // The machines that the log says have dropped out, each with the verdict's line, if it gets one.
+  reported: Map<Machine, Text?> = Map(),
 }
 
 fn Auditor.check_second(edit self, truth: Plant, news: Str, run: Rehearsal) {
@@ -44,6 +46,7 @@ fn Auditor.check_second(edit self, truth: Plant, news: Str, run: Rehearsal) {
     if truth.machines.get(machine.name)?.motion == :running { @last_ran_at[machine] = @seen.now }
   }
 
+  dropped_out = @seen.machines.filter(machine => @seen.has_dropped_out(machine))
   if news.contains(" RETREAT: ") { @is_retreating = true }
   if not @is_retreating { @check_nothing_is_lost() }
   for line in news.lines() {
@@ -54,11 +57,13 @@ fn Auditor.check_second(edit self, truth: Plant, news: Str, run: Rehearsal) {
     if who.ends_with(" cutoff") and what == "done" { @check_cutoff() }
     if order_in(what) is some((machine, order)) { @check_order(machine, order) }
     if who == "CHANGEOVER" { @check_changeover(what, truth) }
+    if who == "DROP-OUT" or what.contains(", though ") { @check_drop_out(who, what, truth) }
     if who == "DIP" { @check_dip(what) }
     if who == "RETREAT" and what.contains(" lost ") { expect @has_lost(step_in(what)) }
     if who == "RETREAT" or what.starts_with("done") { @last_work_at = @seen.now }
   }
 
+  expect dropped_out.all(machine => @replaced.has(machine) or @reported.has(machine))
   for edit step in @steps {
     if step.done_at is none and not @is_retreating { step.seconds_delayed += 1 }
   }
@@ -258,6 +263,17 @@ fn Auditor.check_changeover(edit self, what: Str, truth: Plant) {
     "Changed over: {failed.name} to {standby.name} at {units.clock_text(truth.now)}"
 }
 
+fn Auditor.check_drop_out(edit self, who: Str, what: Str, truth: Plant) {
+  machine = Machine.from_name(what.cut(' ').0) else panic("a drop-out names its machine")
+  expect what == "{machine.name} is {@seen.last_word_from(machine)}, though it's switched on"
+  expect @is_retreating and @seen.has_dropped_out(machine) and not @reported.has(machine)
+  @reported[machine] = if who == "RETREAT" {
+    none
+  } else {
+    "Dropped out in the retreat: {machine.name} at {units.clock_text(truth.now)}"
+  }
+}
+
 fn Auditor.check_switches(self, truth: Plant, switched_on: Set<Text>) {
   on = @seen.machines.filter(machine => switched_on.has(machine.name))
   expect Set.of(on) == @seen.switched_on
@@ -295,7 +311,7 @@ fn Auditor.check_outcome(self, outcome: Outcome, truth: Plant) {
 }
 
 // Each machine is confirmed stopped, or is named on just one of the ending's two lists. Above
-// those are the changeovers.
+// those are the changeovers and the drop-outs.
 fn Auditor.check_equipment_is_named(self, ending: Str) {
   var left_on = List<Text>(), in_doubt = List<Text>()
   for machine in @seen.machines {
@@ -308,7 +324,7 @@ fn Auditor.check_equipment_is_named(self, ending: Str) {
   }
 
   if left_on.is_empty() { left_on.push("nothing") }
-  var expected = @replaced.values()
+  var expected = @replaced.values() + @reported.filter_map((_, line) => line)
   expected.push("Left on: {left_on.join(", ")}")
   if not in_doubt.is_empty() {
     expected.push("Not confirmed stopped: {in_doubt.join(", ")}")
@@ -431,4 +447,17 @@ test "a late fault is never hidden by the ending" (
 
   audit(script)
   audit(Script { ..script, spares })
+}
+
+// Few generated trips come in a retreat, so these come in or just before one that has every duty
+// running. If the water is left on, it lasts until the plant is stranded.
+test "no drop-out is hidden by a retreat" (
+  trips: List<(Second, Machine)>,
+  spares: List<Machine>,
+  leaves_water_on: Bool,
+) {
+  var steps = Duty.all.map(duty => watching(:start(duty), 12))
+  if leaves_water_on { steps[0].back_out.clear() }
+  mishaps = trips.map(((second, machine)) => (Second(10 + second % 15), Mishap.trip(machine)))
+  audit(Script { steps, spares, mishaps: mishaps + [(12, :abort)] })
 }

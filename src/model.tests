@@ -3,7 +3,7 @@
 // missing.
 import ./plausible
 import ./sequencer { Outcome }
-import ./sketches { Act, Check, Duty, Script }
+import ./sketches { Act, Check, Duty, Machine, Script }
 import ./witness { Witness }
 
 // The actions that are left. If the first is underway, `due` is the earliest that it can end.
@@ -23,6 +23,8 @@ data Model {
   retreating_since: Int? = none,
   // By step, how many seconds in a row have begun without its hold, or without its keep.
   seconds_without: Map<(Int, Statement), Int> = Map(),
+  // The machines that a line has said have dropped out.
+  reported: Set<Machine> = Set(),
   // The last second that had an event. An ending needs readings from then on.
   busy_at: Int = 0,
   events: List<Text> = [],
@@ -43,15 +45,27 @@ fn Model.change_over(edit self) -> List<Text> {
   made
 }
 
-// The lines about dips are apart from the events, since an ending needs no reading after them.
-fn Model.play_second(edit self, edit dips: List<Text>) -> Outcome? {
-  if @retreating_since is none and (@must_retreat() or not @rides_out(edit dips)) {
+// The alarms are apart from the events, since an ending needs no reading after a dip or a drop-out.
+fn Model.play_second(edit self, edit alarms: List<Text>) -> Outcome? {
+  dropped_out = @seen.machines.filter(machine => @seen.has_dropped_out(machine))
+  if @retreating_since is none and (@must_retreat() or not @rides_out(edit alarms)) {
     @retreating_since = @seen.now
-    @events.push("RETREAT")
+    @busy_at = @seen.now
+    if not @is_aborted() and dropped_out.first() is some(machine) {
+      @reported.add(machine)
+      alarms.push("RETREAT for {machine.name}")
+    } else {
+      alarms.push("RETREAT")
+    }
+
     @cutoff = @script.cutoff().map(each => Job { who: "{each.name} cutoff", left: [:stop(each)] })
   }
 
   since = @retreating_since else return @go_up()
+  for machine in dropped_out {
+    if @reported.add(machine) { alarms.push("DROP-OUT for {machine.name}") }
+  }
+
   if @seen.now - since > sketches.retreat_limit { :stranded } else { @go_down() }
 }
 
@@ -102,8 +116,12 @@ fn Model.must_retreat(self) -> Bool {
   }
 
   @seen.now > sketches.startup_limit
-    or @script.mishaps.any(((second, mishap)) => mishap is :abort and second == @seen.now)
+    or @is_aborted()
     or @seen.machines.any(machine => @seen.has_dropped_out(machine))
+}
+
+fn Model.is_aborted(self) -> Bool {
+  @script.mishaps.any(((second, mishap)) => mishap is :abort and second == @seen.now)
 }
 
 fn Model.go_up(edit self) -> Outcome? {
@@ -248,8 +266,9 @@ fn Job.set_going(self, act: Act, edit seen: Witness, edit events: List<Text>) ->
 fn event_in(line: Str) -> Text? {
   if not line.starts_with("00:") { return none }
   (who, what) = line[9..].cut_text(": ")
-  if who == "RETREAT" { return "RETREAT" }
   match (try what).words().list() {
+    [machine, _, _, "though", ..] => "{who} for {machine}"
+    _ if who == "RETREAT" => "RETREAT"
     ["expired", ..] => "{who} expired"
     ["begins", ..] => "{who} begins"
     ["done" | "done,", ..] => "{who} done"
@@ -274,9 +293,9 @@ fn compare(script: Script) {
     model.seen.listen(truth, script.slow_every)
     model.events.clear()
     changeovers = model.change_over()
-    var dips = List<Text>()
-    outcome = model.play_second(edit dips)
-    expect news.lines().filter_map(event_in) == changeovers + dips + model.events
+    var alarms = List<Text>()
+    outcome = model.play_second(edit alarms)
+    expect news.lines().filter_map(event_in) == changeovers + alarms + model.events
     expect run.outcome() == outcome
   })
 }

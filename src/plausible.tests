@@ -177,6 +177,8 @@ test "those with standbys reach every kind of changeover" {
     " lost spare_",
     "starts over, as spare_",
     "RETREAT: spare_",
+    "DROP-OUT: pump",
+    "DROP-OUT: spare_",
   ]
   expect events.filter(event => not logs.contains(event)) == []
 }
