@@ -12,10 +12,11 @@
 9. At every ending, each piece of equipment is confirmed stopped, or is named on exactly one of "Left on" and "Not confirmed stopped".
 10. Every cue of every scenario is either played once or listed once as never played.
 11. A duty never has two machines switched on, and none is switched on again once a standby has taken over from it.
-12. A plant with no standby rehearses exactly as it did before there were standbys.
+12. The rules on standbys change nothing for a plant that has none.
 13. A condition with a grace causes a retreat just when a single dip outlasts it.
-14. A procedure with no grace rehearses exactly as it did before there were graces.
+14. The rules on graces and dips change nothing for a procedure that has no grace.
 15. The target is never announced during a dip, and no step is done during a dip of its own `hold`.
+16. Every machine that drops out is named in a CHANGEOVER, RETREAT or DROP-OUT line.
 
 ## Other rules
 - *Stranded* is a third ending, beside the two in SPEC.md. If no safe state can be reached, the rehearsal ends at the retreat limit, with support equipment still on, and says what it was waiting for. It never skips a back-out action, and never calls an undeclared state safe.
@@ -33,6 +34,7 @@
 - A step that an interlock keeps from beginning, or from beginning again, is like any other that has yet to begin. Its expired preparations are repeated, its `within` isn't running, a lost `hold` causes no retreat, and it's backed out only if it began earlier.
 - Nothing begins, is switched or ends the rehearsal on an equipment report that predates that equipment's last order, or disagrees with it. Such a report starts a steady period over, and a step gives no order while its `hold` rests on one.
 - A machine that's switched on but reports stopping or stopped causes a retreat, whether or not a condition names it, unless a standby takes over in that second.
+- If an abort and a drop-out come in one second, the RETREAT line gives the abort, and the machine gets a DROP-OUT line. A machine that has had one stays in the verdict, even if it recovers or a standby takes over later.
 - Changeovers come before all else in a second, even an abort, a cutoff or the retreat limit. A standby that's passed over can still take over at a later drop-out.
 - Each machine has only its own supports. A failed one holds them on until it's confirmed stopped, and so does an idle standby that has gone silent.
 - A line about `DUTY stopped` names the first of its machines that isn't confirmed stopped. If they all are, as while a steady period is counting, it names the one in service.

@@ -24,6 +24,7 @@ A verdict looks like this:
     STRANDED at 01:31:01: the retreat didn't end in a safe state within 1h.
 
 - "Changed over" comes first, once for each time that a standby took over, in order. It doesn't change the exit code.
+- "Dropped out in the retreat" comes next, once for each of the log's DROP-OUT lines, in order. It doesn't change the exit code.
 - "Never played" lists each cue that was due after the ending's second, in the order in which they would have been played. It doesn't change the exit code.
 - "Left on" names the equipment that's switched on.
 - "Not confirmed stopped" follows, at any ending, if some is switched off but isn't confirmed stopped. In brackets is its last report, or `stale` if it has none, or that report is too old or predates its last order. Both lists are in the plant's order.
@@ -119,6 +120,15 @@ With the first station, a trip of the lube pump causes a retreat. The second has
 
 It excuses nothing either. The duty isn't running until the standby confirms, so a `hold` or `keep` on its running is lost unless its grace covers that, a steady period on that starts over, and what relies on it can't start. The example rides through because it keeps `oil_pressure >= 1.8`, which depends on that reading alone, and not `lube_pump running`.
 
+## Drop-outs in a retreat
+A machine that drops out in a retreat is reported in the first second in which no standby takes over, even the retreat's first or last. In the example, `at 1h40m abort` and `at 1h41m trip lube_pump` give these lines:
+
+    01:41:01 DROP-OUT: lube_pump is stopping, though it's switched on
+    …
+    Dropped out in the retreat: lube_pump at 01:41:01
+
+Each machine is reported once at most, and never if the RETREAT line gives its drop-out as the cause. Several that drop out together are taken in the plant's order, for the RETREAT line too. The log's lines come straight after the second's changeovers and any RETREAT line. They change no order, time or exit code.
+
 ## Graces
 A `hold` or `keep` line may end with `grace TIME`, of at least a second. Each condition on the line gets that grace, and is timed by itself. No other statement takes one.
 
@@ -146,6 +156,7 @@ A reading is *fresh* if it's no older than `readings stale after`, and a conditi
 - **Warming.** The schedule is chosen from a fresh reading. It's the hottest one that the reading has reached, or else the coldest, and the action ends just when that time is up.
 - **Interlocks.** A machine may start just when its supports are confirmed running. A support may stop just when each machine that relies on it, even a failed one, is confirmed stopped. While a machine is switched on, so is one machine of each duty that it relies on, though that one can still trip.
 - **Changeovers.** A standby takes over only from a machine of its duty that has dropped out, and only if it has never been in service, is confirmed stopped and has its supports confirmed running. If one can take over, that happens before any step or retreat acts in that second. Just those two machines are switched, and the duty isn't confirmed running in that second. A duty never has two machines switched on, and a machine that has been replaced is never switched on again.
+- **Drop-outs.** One that no standby covers ends a startup in that second. In a startup or a retreat, its machine is then on record, as the retreat's cause or as having dropped out in the retreat. Printing that record is only tested.
 - **Lost conditions.** The startup goes no further once a second begins with an abort, a lost condition or the startup limit passed. A step gives no order while its own `hold` is unconfirmed, even within its grace, and even if that's from an order earlier in the same second. Another step's dip doesn't hold its orders back.
 - **Graces.** A condition with a grace causes a retreat just when a single dip outlasts it. Each dip is timed from its own first second. It's over as soon as a second begins with the condition confirmed or no longer applying.
 - **Retreat.** One begins only for an abort, a drop-out, a lost condition, or a `within` or the startup limit that has passed. Just the steps that ever began are backed out, and each waits until the steps after it have finished backing out. A retreat never turns back into a startup, and never outlasts its limit. The plant is called stranded only once that limit has passed.
@@ -160,15 +171,15 @@ The proofs begin after the files are read, and stop before the log, the verdict 
 ## What's only tested
 - **Input:** reading the files, the simulator and live play, and that each line of a scenario is played once on time or else listed as never played.
 - **That things go ahead when they can:** a ready step or back-out begins, each action follows the last at once, a step moves on as soon as its steady period is over, an expired preparation is repeated, and `on retreat stop` acts without delay. Also that an ending is announced as soon as it's shown, and that the command exits.
-- **Two causes of a retreat:** that one does begin when a `within` passes, or on a drop-out that no standby covers.
-- **Choices among several:** that duties and standbys are taken in the plant's order, which condition a retreat's line names, and which safe state is named.
-- **All that's printed:** the log with its "DIP" lines, the machines that it names and its totals, and the verdict with its "Changed over" lines, the order of its lists and the words in brackets.
+- **One cause of a retreat:** that one does begin when a `within` passes.
+- **Choices among several:** that duties, standbys and drop-outs are taken in the plant's order, which condition a wait or a retreat's line names, and which safe state is named.
+- **All that's printed:** the log with its "DIP" and "DROP-OUT" lines, the machines that it names and its totals, and the verdict with its "Changed over" and "Dropped out" lines, the order of its lists and the words in brackets.
 
 The main tests are these:
-- src/audit.tests plays generated procedures and faults, with every kind of step statement and instruction, with and without graces, on plants with and without standbys. It checks each line of the log, and the verdict's changeovers and lists of equipment, against the rules, from the plant's true state.
+- src/audit.tests plays generated procedures and faults, with every kind of step statement and instruction, with and without graces, on plants with and without standbys. It checks each line of the log, and the verdict's changeovers, drop-outs and lists of equipment, against the rules, from the plant's true state.
 - src/model.tests plays them on a plain model too, and expects the same events in the same seconds.
 - src/reports.tests tries each statement that takes a condition on a report that an order contradicts.
-- src/standby.tests tries what a duty's name means in a procedure, and src/changeover.tests has whole logs of changeovers.
+- src/standby.tests tries what a duty's name means in a procedure, and src/changeover.tests has whole logs of changeovers. src/drop_outs.tests tries drop-outs in a retreat.
 - src/dips.tests tries a dip beside each of the other rules, and src/grace.tests has whole logs of dips.
 - src/verdict.tests plays generated scenarios, and accounts for each of their cues. src/main.tests compares several files with the same ones joined.
 

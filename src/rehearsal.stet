@@ -1,5 +1,6 @@
 // One run of a procedure against the simulated plant.
 import ./dips { Dips }
+import ./drop_outs { DropOuts }
 import ./plant { Plant }
 import ./procedure { Procedure }
 import ./readings { Panel }
@@ -16,6 +17,7 @@ pub type Rehearsal {
   pub readonly controls: Controls,
   plan: Procedure,
   phase: Phase,
+  failures: DropOuts = DropOuts(),
   // The cues that are still to come, with the next one last.
   cues: List<Cue>,
   is_aborted: Bool = false,
@@ -73,7 +75,7 @@ pub fn Rehearsal.play_tick(edit self) -> Text {
 
   @station.report(edit @panel)
   change_over(@panel, edit @controls)
-  @phase = @phase.next(@plan, @panel, @is_aborted, edit @controls)
+  @phase = @phase.next(@plan, @panel, @is_aborted, edit @controls, edit @failures)
   @station.advance(@controls.board.switched_on)
 
   news = @controls.log.take_news()
@@ -102,8 +104,11 @@ fn Rehearsal.verdict(self, outcome: Outcome) -> Text {
   changed_over = @controls.board.roster.changeovers
     .map((_, made) => "Changed over: {made.failed} to {made.standby} at {clock_text(made.at)}\n")
     .join("")
+  dropped_out = @failures.reported_at
+    .map((machine, at) => "Dropped out in the retreat: {machine} at {clock_text(at)}\n")
+    .join("")
   never_played = @cues.reversed().map(cue => "Never played: {cue.text()}\n").join("")
-  "{changed_over}{never_played}{equipment_lines(@controls.board, @panel)}{ending}"
+  "{changed_over}{dropped_out}{never_played}{equipment_lines(@controls.board, @panel)}{ending}"
 }
 
 fn equipment_lines(board: Switchboard, panel: Panel) -> Text {

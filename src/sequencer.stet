@@ -1,6 +1,7 @@
 // Drives a procedure to its end. It knows the plant only through the panel.
 import ./delays { Delay }
 import ./dips { Dips, Place }
+import ./drop_outs { DropOuts }
 import ./procedure { Procedure, SafeState }
 import ./readings { Condition, Panel }
 import ./retreat { Retreat }
@@ -56,6 +57,7 @@ pub fn Phase.next(
   panel: Panel,
   is_aborted: Bool,
   edit controls: Controls,
+  edit failures: DropOuts,
 ) -> Phase {
   proved require @follows(plan) and @is_current(panel.now - tick)
   claim result.follows(plan) and result.is_current(panel.now)
@@ -89,6 +91,15 @@ pub fn Phase.next(
   claim if (old self) is :starting(climb, dipping)
       and result is not :starting(_, _) | :ended(:at_target) {
     is_aborted or watchdog.has_cause(climb, dipping, plan, panel, old controls.board)
+  }
+
+  // A drop-out that no standby has covered ends a startup, and its machine is always named.
+  claim if (old self) is not :ended(_) {
+    every machine: Text {
+      if (old controls.board).shows_drop_out(machine, panel) {
+        result is not :starting(_, _) | :ended(:at_target) and failures.names(machine)
+      }
+    }
   }
 
   // A retreat never turns back into a startup, and never outlasts its limit.
@@ -171,9 +182,14 @@ pub fn Phase.next(
 
       cause = trouble else return go_up(climb, dipping, plan, panel, edit controls)
       controls.log.note(panel.now, "RETREAT", cause.text(panel))
+      if cause is :dropped_out(machine) { failures.set_cause(machine) }
+      failures.report(panel, controls.board, edit controls.log)
       go_down(Retreat(climb, plan, panel.now), plan, panel, edit controls)
     }
-    :retreating(descent) => go_down(descent, plan, panel, edit controls)
+    :retreating(descent) => {
+      failures.report(panel, controls.board, edit controls.log)
+      go_down(descent, plan, panel, edit controls)
+    }
     :ended(outcome) => :ended(outcome)
   }
 }

@@ -243,13 +243,18 @@ pub spec fn Switchboard.shows_drop_out(self, machine: Str, panel: Panel) -> Bool
     }
 }
 
-// Returns a piece of equipment that has tripped, or failed to start.
-pub fn Switchboard.dropped_out(self, panel: Panel) -> Text? {
-  for equipment in @switched_on {
-    if @has_dropped_out(equipment, panel) { return equipment }
-  }
+// Returns the machines that have tripped or failed to start, in the plant's order.
+pub fn Switchboard.dropped_out(self, panel: Panel) -> List<Text> {
+  claim every machine: Text { result.has(machine) == @shows_drop_out(machine, panel) }
 
-  none
+  failed = @switched_on.filter(machine => @has_dropped_out(machine, panel)).into_list()
+  failed.sorted_by(
+    machine => @equipment.position(machine) else panic("only equipment is switched on")
+  )
+}
+
+pub fn describe_drop_out(machine: Str, panel: Panel) -> Text {
+  "{panel.describe(machine)}, though it's switched on"
 }
 
 fn Switchboard.has_dropped_out(self, machine: Str, panel: Panel) -> Bool {

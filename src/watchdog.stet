@@ -3,7 +3,7 @@ import ./dips { Dips, Place }
 import ./procedure { Procedure }
 import ./readings { Condition, Panel }
 import ./startup { Startup }
-import ./switchboard { Switchboard, describe_doubt }
+import ./switchboard { Switchboard, describe_doubt, describe_drop_out }
 import ./units { duration_text, moment_at }
 
 pub type Cause =
@@ -39,6 +39,10 @@ pub fn cause_to_retreat(
       and every place: Place { not dipping.has_lost(place, climb, plan, panel, board) }
   }
 
+  claim if result is none {
+    every machine: Text { not board.shows_drop_out(machine, panel) }
+  }
+
   claim if result is not none { has_cause(climb, dipping, plan, panel, board) }
 
   // Only a condition that has no grace, or has outlasted it, is given as lost.
@@ -46,7 +50,7 @@ pub fn cause_to_retreat(
     any place: Place { dipping.has_lost(place, climb, plan, panel, board) }
   }
 
-  if board.dropped_out(panel) is some(equipment) { return :dropped_out(equipment) }
+  if board.dropped_out(panel).first() is some(equipment) { return :dropped_out(equipment) }
   for at in 0..plan.steps.size {
     if step_trouble(at, climb, dipping, plan, panel, board) is some(cause) { return cause }
   }
@@ -97,7 +101,7 @@ pub fn Cause.text(self, panel: Panel) -> Text {
     :aborted => "the startup was aborted"
     :lost(step, condition) =>
       "step {step} lost {condition.text()}, as {describe_doubt(condition, panel)}"
-    :dropped_out(equipment) => "{panel.describe(equipment)}, though it's switched on"
+    :dropped_out(equipment) => describe_drop_out(equipment, panel)
     :step_overran(step, limit) => "step {step} wasn't done within {duration_text(limit)}"
     :startup_overran(limit) => "the target wasn't reached within {duration_text(limit)}"
   }
