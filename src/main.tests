@@ -1,5 +1,7 @@
 // These tests run the real main on a simulated machine, most of them with the example station.
 import server/scenarios { CommandResult, run_command, start_command, write_file }
+import ./changeover { played }
+import ./grace { burner, igniting }
 import ./sketches { Short }
 import ./verdict { Upset, fuel_plant, fueling }
 
@@ -164,6 +166,24 @@ test "bad input is reported with its file and line" with scenarios {
       stderr: "rehearse: empty: the procedure needs a 'step' line\n",
     }
   })
+}
+
+const stray_return = "a carriage return has text after it, but only a line feed ends a line"
+
+test "a file with carriage returns alone between its lines is refused" with scenarios {
+  (name, text) = each(("cues", flame_out), ("plant", station_file), ("steps", startup_file))
+  with_tool(() => {
+    write_file("cues", flame_out)
+    write_file("./{name}", text.replace("\n", "\r"))
+    expect run_command("plant steps --scenario cues")
+      == CommandResult { exit_code: 2, stderr: "rehearse: {name}:1: {stray_return}\n" }
+  })
+}
+
+test "so is one in which a carriage return hides a single cue" with scenarios {
+  cues = "at 1s set output 6\r\n# The flame goes out.\rat 2s set flame 0\r"
+  expect played(burner, igniting, cues)
+    == CommandResult { exit_code: 2, stderr: "rehearse: scenario:2: {stray_return}\n" }
 }
 
 test "lost output isn't taken for an ending" with scenarios {
