@@ -33,6 +33,38 @@ test "comments, blank lines, indents and a byte-order mark are skipped" {
   expect reread("\u{feff}# oil\r\n\r\n\t oil  >= 1 # bar\r\n") == "oil >= 1"
 }
 
+table Entry | text: Str {
+  statement | "oil >= 1"
+  commented | "oil >= 1 # bar"
+  comment   | "# oil"
+  spaces    | " \t"
+  empty     | ""
+}
+
+table Break | text: Str {
+  lf        | "\n"
+  cr_lf     | "\r\n"
+  cr        | "\r"
+}
+
+test "however lines are broken, each statement is read or the file is refused" (
+  entries: List<(Entry, Break)>,
+) {
+  var text = "", statements = List<Text>(), line_number = 1
+  for (entry, ending) in entries {
+    is_hidden = text.ends_with("\r") and entry is not :spaces | :empty
+    text += "{entry.text}{ending.text}"
+    if is_hidden {
+      expect reread(text).starts_with("{line_number}: a carriage return")
+      return
+    }
+
+    if entry is :statement | :commented { statements.push("oil >= 1") }
+    if ending is not :cr { line_number += 1 }
+    expect reread(text) == statements.join("\n")
+  }
+}
+
 test "a mistake says where it is, and what was expected" {
   expect reread("\ngas >= 1") == "2: no sensor or equipment named 'gas' has been declared"
   expect reread("oil running") == "1: expected '>=', '<=' or 'in', but found 'running'"
