@@ -54,5 +54,6 @@
 - `set … for TIME` only holds the level, and doesn't put the old one back. A sensor with no `toward` stays where it was set.
 - A line that can never take effect, such as a `toward … while` below a plain `toward`, is accepted. At most it shows as a wait that runs out.
 - `#` begins a comment even in the middle of a word.
+- A carriage return counts as a space if only white space follows it on its line, or if it's in a typed instruction.
 - Suspending a live rehearsal doesn't pause it. Once resumed, it plays the missed time at once.
 - A mistyped live instruction is reported and ignored. The end of standard input doesn't end a live rehearsal.

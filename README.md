@@ -36,7 +36,7 @@ Time is simulated a second at a time, so a rehearsal ends at once, and the same 
 The exit code is 0 at the target, 1 in a safe state, 2 for bad input, 3 if the plant is *stranded* because the retreat couldn't reach a safe state in time, and 4 if output was lost.
 
 ## The files
-Each has one statement on a line, and `#` begins a comment. Declare a name before you use it. Times look like `90s` or `1h30m`, and numbers have up to three decimal places. A condition is `SENSOR >= N`, `SENSOR <= N`, `SENSOR in N..N`, `EQUIPMENT running` or `EQUIPMENT stopped`. Equipment counts as running or stopped only once it has confirmed its last order, so a `hold` or `keep` is lost when its equipment is ordered the other way. Where a statement takes several things, join them with `and`.
+Each has one statement on a line, and `#` begins a comment. A line ends with LF or CR LF, and a carriage return that has text after it on its line is refused, even in a comment. Declare a name before you use it. Times look like `90s` or `1h30m`, and numbers have up to three decimal places. A condition is `SENSOR >= N`, `SENSOR <= N`, `SENSOR in N..N`, `EQUIPMENT running` or `EQUIPMENT stopped`. Equipment counts as running or stopped only once it has confirmed its last order, so a `hold` or `keep` is lost when its equipment is ordered the other way. Where a statement takes several things, join them with `and`.
 
 | Plant | |
 |-|-|

@@ -27,7 +27,13 @@ pub fn Line.of(number: Int, text: Str) -> Line? {
 // Passes each statement to `read_statement`, which has to use all of its words.
 pub fn each_statement(text: Str, read_statement: fn(edit Line) fails Mistake) {
   for index, line_text in text.trim_prefix("\u{feff}").lines() {
-    var line = Line.of(index + 1, line_text) else continue
+    line_number = index + 1
+    if line_text.trim_end().has('\r') {
+      message = "a carriage return has text after it, but only a line feed ends a line"
+      fail Mistake { line_number, message }
+    }
+
+    var line = Line.of(line_number, line_text) else continue
     read_statement(edit line)
     line.finish()
   }
