@@ -3,11 +3,18 @@
 // missing.
 import ./plausible
 import ./sequencer { Outcome }
-import ./sketches { Act, Check, Duty, Machine, Script }
+import ./sketches { Act, Check, Duty, Machine, Script, Sketch }
 import ./witness { Witness }
 
 // The actions that are left. If the first is underway, `due` is the earliest that it can end.
-data Job { who: Text, left: List<Act>, hold: Check? = none, due: Int? = none }
+data Job {
+  who: Text,
+  left: List<Act>,
+  hold: Check? = none,
+  // When the first one's turn came, and its opening words.
+  reached: (Int, Text?)? = none,
+  due: Int? = none,
+}
 
 type Progress = waiting | working(since: Int, Job) | done(at: Int)
 
@@ -221,6 +228,7 @@ fn is_interlocked(act: Act, seen: Witness) -> Bool {
 fn Job.finishes(edit self, edit seen: Witness, edit events: List<Text>) -> Bool {
   while not @left.is_empty() {
     act = @left[0]
+    if @reached is none { @reached = (seen.now, opening_words(act, seen)) }
     if @due is none { @due = @set_going(act, edit seen, edit events) }
     if act is :steady(check, _) and not seen.vouches_for(check) { @due = none }
     due = @due else return false
@@ -233,6 +241,7 @@ fn Job.finishes(edit self, edit seen: Witness, edit events: List<Text>) -> Bool 
 
     if not is_over { return false }
     @left.remove(0)
+    @reached = none
     @due = none
   }
 
@@ -260,6 +269,29 @@ fn Job.set_going(self, act: Act, edit seen: Witness, edit events: List<Text>) ->
     :wait(seconds) | :steady(_, seconds) => seen.now + seconds
     :reach(_) => seen.now
   }
+}
+
+fn Model.jobs(self) -> List<Job> {
+  var jobs = @back_outs.values()
+  for step in @steps {
+    if step is :working(_, job) { jobs.push(job) }
+  }
+
+  jobs
+}
+
+// Returns the first words of the line that a `wait` or a `steady` gets as it begins.
+fn opening_words(act: Act, seen: Witness) -> Text? {
+  match act {
+    :wait(seconds) => "waiting out {seconds}s"
+    :steady(check, _) => if seen.vouches_for(check) { "watching" } else { "waiting for" }
+    else => none
+  }
+}
+
+fn Job.new_delay(self, now: Int) -> Text? {
+  (second, words) = try @reached
+  if second == now { "{@who}: {try words}" } else { none }
 }
 
 // Returns the line of the log as the model would write it, or none if it isn't about an event.
@@ -297,6 +329,10 @@ fn compare(script: Script) {
     outcome = model.play_second(edit alarms)
     expect news.lines().filter_map(event_in) == changeovers + alarms + model.events
     expect run.outcome() == outcome
+
+    delays = model.jobs().filter_map(job => job.new_delay(model.seen.now))
+    expect delays.filter(delay => not news.contains(" {delay}")) == []
+    expect news.count(": waiting out") == delays.count(delay => delay.contains("waiting out"))
   })
 }
 
@@ -327,4 +363,16 @@ test "so does a plausible one with graces" (seed: u64) {
 
 test "so do those that are known to reach every kind of dip" {
   compare(plausible.script_with_graces(u64(each(0..plausible.fixed_seeds))))
+}
+
+// Few generated actions are the same as the one before.
+test "so does one that takes each action twice" (seed: u64) {
+  script = plausible.script_with_graces(seed)
+  steps = script.steps.map(step => Sketch {
+    ..step,
+    acts: step.acts.flat_map(act => [act, act]),
+    back_out: step.back_out.flat_map(act => [act, act]),
+  })
+
+  compare(Script { ..script, steps })
 }
