@@ -47,6 +47,7 @@
 - Within a second, steps take their turns from the top of the file, and from the bottom in a retreat. If two give opposite orders, in one second or not, the later order stands, and a step whose order hadn't been confirmed waits without giving it again.
 - A step backs out in full if it ever began. A back-out action that's stuck holds up the steps before it, but not other branches or `on retreat stop`.
 - A safe state counts only once every back-out is done. If several hold, the first is named.
+- Each `wait` and `steady` is logged as it begins, in a back-out too, even if the line before had the same words. Equal ones share a total.
 - When several things hold a step up, the second is charged to the first: `after`, then `begin when`, then `hold`, then other stale readings, then an interlock on its first action, then another step's `hold` or `keep` that's in a dip or has just been ordered the other way.
 - A `hold` or `keep` that ends anyway, within a second of being ordered the other way, causes no retreat. It can still keep a step from beginning in the second of the order.
 - Equipment is cut off once, however often `on retreat stop` names it.

@@ -177,7 +177,7 @@ The proofs begin after the files are read, and stop before the log, the verdict 
 
 The main tests are these:
 - src/audit.tests plays generated procedures and faults, with every kind of step statement and instruction, with and without graces, on plants with and without standbys. It checks each line of the log, and the verdict's changeovers, drop-outs and lists of equipment, against the rules, from the plant's true state.
-- src/model.tests plays them on a plain model too, and expects the same events in the same seconds.
+- src/model.tests plays them on a plain model too, and expects the same events in the same seconds, and a line as each `wait` and `steady` begins.
 - src/reports.tests tries each statement that takes a condition on a report that an order contradicts.
 - src/standby.tests tries what a duty's name means in a procedure, and src/changeover.tests has whole logs of changeovers. src/drop_outs.tests tries drop-outs in a retreat.
 - src/dips.tests tries a dip beside each of the other rules, and src/grace.tests has whole logs of dips.

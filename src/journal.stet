@@ -11,6 +11,11 @@ pub fn Journal.new() -> Journal { Journal {} }
 
 pub fn Journal.note(edit self, now: Moment, who: Str, what: Str) {
   @unread.add("{clock_text(now)} {who}: {what}\n")
+  @forget_delay(who)
+}
+
+// Its next delay will be logged, even if that's the same as its last.
+pub fn Journal.forget_delay(edit self, who: Str) {
   if edit @accounts.get(who) is some(account) { account.last_logged = none }
 }
 

@@ -156,6 +156,7 @@ fn Routine.attempt(edit self, panel: Panel, edit controls: Controls) -> Delay? {
 }
 
 fn Routine.launch(self, action: Action, panel: Panel, edit controls: Controls) -> Launch {
+  if action is :wait(_) | :steady(_, _) { controls.log.forget_delay(@who) }
   match action {
     :start(duty) => @switch(duty, true, panel, edit controls)
     :stop(duty) => @switch(duty, false, panel, edit controls)
