@@ -62,3 +62,13 @@ test "$(grep -c 'has spare.* running again, after 5s' log)" = 1000
 test "$(grep -c 'has oil >= 2 again, after 5s' log)" = 60000
 test "$(grep RETREAT log)" = '01:59:35 RETREAT: step step1 lost oil >= 2, as oil is 1'
 test "$(tail -n 1 log)" = 'Retreated to the safe state off at 02:07:55.'
+
+# Trips all 1,000 pumps in one second, with no standbys.
+sed 's/^at [^ ]*/at 1h50m/' trips > blackout
+
+code=0
+"$PROGRAM" plant procedure --scenario blackout > log || code=$?
+test "$code" = 1
+test "$(grep RETREAT log)" = "01:50:01 RETREAT: pump1 is stopping, though it's switched on"
+test "$(grep -c DROP-OUT log)" = 999
+test "$(grep '^Dropped out' log)" = "$(seq -f 'Dropped out in the retreat: pump%g at 01:50:01' 2 1000)"
