@@ -156,7 +156,7 @@ A reading is *fresh* if it's no older than `readings stale after`, and a conditi
 - **Warming.** The schedule is chosen from a fresh reading. It's the hottest one that the reading has reached, or else the coldest, and the action ends just when that time is up.
 - **Interlocks.** A machine may start just when its supports are confirmed running. A support may stop just when each machine that relies on it, even a failed one, is confirmed stopped. While a machine is switched on, so is one machine of each duty that it relies on, though that one can still trip.
 - **Changeovers.** A standby takes over only from a machine of its duty that has dropped out, and only if it has never been in service, is confirmed stopped and has its supports confirmed running. If one can take over, that happens before any step or retreat acts in that second. Just those two machines are switched, and the duty isn't confirmed running in that second. A duty never has two machines switched on, and a machine that has been replaced is never switched on again.
-- **Drop-outs.** One that no standby covers ends a startup in that second. In a startup or a retreat, its machine is then on record, as the retreat's cause or as having dropped out in the retreat. Printing that record is only tested.
+- **Drop-outs.** One that no standby covers ends a startup in that second. In a startup or a retreat, its machine is then on record, as the retreat's cause or as having dropped out in the retreat. Keeping that record until the verdict, and printing it, are only tested.
 - **Lost conditions.** The startup goes no further once a second begins with an abort, a lost condition or the startup limit passed. A step gives no order while its own `hold` is unconfirmed, even within its grace, and even if that's from an order earlier in the same second. Another step's dip doesn't hold its orders back.
 - **Graces.** A condition with a grace causes a retreat just when a single dip outlasts it. Each dip is timed from its own first second. It's over as soon as a second begins with the condition confirmed or no longer applying.
 - **Retreat.** One begins only for an abort, a drop-out, a lost condition, or a `within` or the startup limit that has passed. Just the steps that ever began are backed out, and each waits until the steps after it have finished backing out. A retreat never turns back into a startup, and never outlasts its limit. The plant is called stranded only once that limit has passed.

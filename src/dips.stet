@@ -87,6 +87,7 @@ pub fn Dips.excuses(self, place: Place, requirement: Requirement, now: Moment) -
   now - since < grace
 }
 
+// One of the step's holds is in a dip.
 pub spec fn Dips.has_hold_of(self, at: Size, plan: Procedure) -> Bool {
   step = plan.steps.get(at) else return false
   any place, _ in @began {
@@ -94,7 +95,8 @@ pub spec fn Dips.has_hold_of(self, at: Size, plan: Procedure) -> Bool {
   }
 }
 
-// Returns the wait for the first of the step's holds that's in a dip.
+// Returns the wait for the first of the step's holds that's in a dip. One that was ordered away in
+// this second isn't in one yet.
 pub fn Dips.wait_for_hold(
   self,
   at: Size,
