@@ -1,10 +1,7 @@
 // Tries a dip beside each of the older rules.
-import ./plant_file
-import ./procedure_file
-import ./rehearsal { Rehearsal }
-import ./scenario
+import ./harness { commas_to_lines, log_of }
 
-const plant_text = """
+const three_pumps = """
   equipment pump starts in 2s stops in 2s
   standby spare for pump starts in 3s stops in 2s
   standby reserve for pump starts in 3s stops in 2s
@@ -25,15 +22,10 @@ const settings = """
     back out nothing
   """
 
-// The statements and the cues have commas between them. No step has anything to back out.
-fn log_of(statements: Str, cues: Str) -> Text {
-  (station, names) = plant_file.parse(plant_text)
-  steps = statements.replace(", step", ", back out nothing, step").replace(",", "\n")
-  plan = procedure_file.parse("{settings}\n{steps}\nback out nothing", names)
-  var run = Rehearsal(station, plan, scenario.parse(cues.replace(",", "\n"), names))
-  var log = ""
-  while run.outcome() is none { log += run.play_tick() }
-  log
+// Plays the steps beside the idle one. None has anything to back out.
+fn dip_log(statements: Str, cues: Str) -> Text {
+  steps = commas_to_lines(statements.replace(", step", ", back out nothing, step"))
+  log_of(three_pumps, "{settings}\n{steps}\nback out nothing", cues)
 }
 
 // Returns the lines about dips and retreats, with just the seconds of their times.
@@ -46,9 +38,9 @@ fn alarms(log: Str) -> List<Text> {
 test "a dip causes a retreat just when it's longer than its grace" {
   grace = each(1..6)
   length = each(1..8)
-  log = log_of(
+  log = dip_log(
     "step a, {each("wait 25s, hold", "keep")} oil >= 2 grace {grace}s",
-    "at 10s set oil 1, at {10 + length}s set oil 3",
+    "at 10s set oil 1\nat {10 + length}s set oil 3",
   )
   expect alarms(log) == [
     "10 DIP: step a lacks oil >= 2, as oil is 1",
@@ -61,9 +53,9 @@ test "a dip causes a retreat just when it's longer than its grace" {
 }
 
 test "a dip goes on when its reason changes" {
-  log = log_of(
+  log = dip_log(
     "step a, keep oil >= 2 grace 6s",
-    "at 10s set oil 1, at 11s silence oil, at 12s set oil 3",
+    "at 10s set oil 1\nat 11s silence oil\nat 12s set oil 3",
   )
   expect alarms(log) == [
     "10 DIP: step a lacks oil >= 2, as oil is 1",
@@ -72,7 +64,7 @@ test "a dip goes on when its reason changes" {
 }
 
 test "a grace of any length gives way to the startup limit" {
-  log = log_of("step a, hold oil >= 2 grace 300000000h, wait 1m", "at 10s set oil 1")
+  log = dip_log("step a, hold oil >= 2 grace 300000000h, wait 1m", "at 10s set oil 1")
   expect alarms(log)[1..] == ["41 RETREAT: the target wasn't reached within 40s"]
 }
 
@@ -80,55 +72,55 @@ test "no step begins during a dip, and each says why" {
   kept = each("keep oil >= 2 grace 9s", "hold oil >= 2 grace 9s, wait 25s")
   steps = "step a, {kept}, step b, wait 12s, step c, after b, start valve"
   (cues, reason) = each(
-    ("at 10s set oil 1, at 15s set oil 3", "oil >= 2 (oil is 1)"),
+    ("at 10s set oil 1\nat 15s set oil 3", "oil >= 2 (oil is 1)"),
     ("at 7s silence oil for 8s", "a fresh reading of oil"),
   )
-  log = log_of(steps, cues)
+  log = dip_log(steps, cues)
   expect log.contains("00:00:12 b: done\n00:00:12 c: waiting for {reason}\n")
   expect log.contains("again, after 5s\n00:00:15 c: begins\n00:00:15 c: starts valve\n")
 }
 
 test "a grace doesn't let a step begin without its hold, or be done without its keep" {
-  cues = "at 0s set oil 1, at 9s set oil 3"
-  log = log_of("step a, hold oil >= 2 grace 5s, step b, keep oil >= 2 grace 5s", cues)
+  cues = "at 0s set oil 1\nat 9s set oil 3"
+  log = dip_log("step a, hold oil >= 2 grace 5s, step b, keep oil >= 2 grace 5s", cues)
   expect log.contains("00:00:09 a: begins\n") and log.contains("00:00:09 b: done\n")
   expect alarms(log) == []
 }
 
 test "a step gives no order while its own hold is in a dip, though another step may" {
-  log = log_of(
+  log = dip_log(
     "step a, hold oil >= 2 grace 5s, wait 12s, start valve, step b, wait 12s, start pump",
-    "at 10s set oil 1, at 15s set oil 3",
+    "at 10s set oil 1\nat 15s set oil 3",
   )
   expect log.contains("00:00:12 a: waiting for oil >= 2 (oil is 1)\n00:00:12 b: starts pump\n")
   expect log.contains("00:00:15 a: starts valve\n")
 }
 
 test "a dip stops no clock" {
-  cues = "at 10s set oil 1, at 15s set oil 3"
+  cues = "at 10s set oil 1\nat 15s set oil 3"
   action = each("wait 12s", "warm by gas cold 12s", "steady gas >= 4 for 12s")
-  log = log_of("step a, hold oil >= 2 grace 5s, {action}", cues)
+  log = dip_log("step a, hold oil >= 2 grace 5s, {action}", cues)
   expect log.contains("00:00:12 a: waiting for oil >= 2 (oil is 1)\n")
   expect log.contains("00:00:15 a: done\n")
-  expect alarms(log_of("step a, hold oil >= 2 grace 5s, wait 20s, within 12s", cues))[1..]
+  expect alarms(dip_log("step a, hold oil >= 2 grace 5s, wait 20s, within 12s", cues))[1..]
     == ["13 RETREAT: step a wasn't done within 12s"]
 }
 
 test "a steady period starts over in a dip" {
-  log = log_of(
+  log = dip_log(
     "step a, hold oil >= 2 grace 5s, steady oil >= 2 for 12s",
-    "at 10s set oil 1, at 11s set oil 3",
+    "at 10s set oil 1\nat 11s set oil 3",
   )
   expect log.contains("00:00:23 a: done\n")
 }
 
 test "a hold's dip goes on after its step's actions, and isn't passed on to a keep" {
   steps = "step a, hold oil >= 2 grace 5s, wait 12s, keep gas >= 4 grace 5s"
-  expect alarms(log_of(steps, "at 10s set oil 1, at 13s set gas 3")) == [
+  expect alarms(dip_log(steps, "at 10s set oil 1\nat 13s set gas 3")) == [
     "10 DIP: step a lacks oil >= 2, as oil is 1",
     "15 RETREAT: step a lost oil >= 2, as oil is 1",
   ]
-  expect alarms(log_of(steps, "at 10s set oil 1, at 13s set oil 3, at 14s set gas 3"))[1..] == [
+  expect alarms(dip_log(steps, "at 10s set oil 1\nat 13s set oil 3\nat 14s set gas 3"))[1..] == [
     "13 DIP: step a has oil >= 2 again, after 3s",
     "14 DIP: step a lacks gas >= 4, as gas is 3",
     "19 RETREAT: step a lost gas >= 4, as gas is 3",
@@ -136,9 +128,9 @@ test "a hold's dip goes on after its step's actions, and isn't passed on to a ke
 }
 
 test "a step waits for its actions, its keep and then each hold that's in a dip" {
-  log = log_of(
+  log = dip_log(
     "step a, hold gas >= 4 and oil >= 2 grace 9s, wait 12s, keep gas >= 2",
-    "at 9s set oil 1, at 10s set gas 1, at 13s set gas 3, at 14s set gas 4, at 15s set oil 2",
+    "at 9s set oil 1\nat 10s set gas 1\nat 13s set gas 3\nat 14s set gas 4\nat 15s set oil 2",
   )
   expect log.lines().filter(line => line.contains(" a: "))[2..] == [
     "00:00:12 a: waiting for gas >= 2 (gas is 1)",
@@ -162,24 +154,24 @@ test "a step waits for its hold, whatever caused the dip" {
       "spare running (spare is starting)",
     ),
   )
-  expect log_of(steps, cues).contains("00:00:12 a: waiting for {wait}\n")
+  expect dip_log(steps, cues).contains("00:00:12 a: waiting for {wait}\n")
 }
 
 test "a step's time limit runs on while it waits for its hold" {
-  log = log_of("step a, hold oil >= 2 grace 5s, wait 11s, within 12s", "at 10s set oil 1")
+  log = dip_log("step a, hold oil >= 2 grace 5s, wait 11s, within 12s", "at 10s set oil 1")
   expect alarms(log)[1..] == ["13 RETREAT: step a wasn't done within 12s"]
 }
 
 test "a step is done in the second that its hold is ordered away, since no dip has begun" {
   grace = each("", "grace 5s")
-  log = log_of("step a, wait 10s, start valve, step b, hold valve stopped {grace}, wait 10s", "")
+  log = dip_log("step a, wait 10s, start valve, step b, hold valve stopped {grace}, wait 10s", "")
   expect log.contains("00:00:10 b: done\n") and alarms(log) == []
 }
 
 test "a step that expires in a dip has the whole grace once it's repeated" {
-  log = log_of(
+  log = dip_log(
     "step a, keep oil >= 2 grace 5s, valid for 12s, step b, after a and idle",
-    "at 10s set oil 1, at 12s set oil 3, at 13s set oil 1",
+    "at 10s set oil 1\nat 12s set oil 3\nat 13s set oil 1",
   )
   expect alarms(log) == [
     "10 DIP: step a lacks oil >= 2, as oil is 1",
@@ -189,12 +181,15 @@ test "a step that expires in a dip has the whole grace once it's repeated" {
 }
 
 test "a step that expires just as its grace is up causes no retreat" {
-  log = log_of("step a, keep oil >= 2 grace 5s, valid for 15s", "at 10s set oil 1")
+  log = dip_log("step a, keep oil >= 2 grace 5s, valid for 15s", "at 10s set oil 1")
   expect alarms(log) == ["10 DIP: step a lacks oil >= 2, as oil is 1"]
 }
 
 test "a dip begins a second after an order that goes against its condition" {
-  log = log_of("step a, keep valve stopped grace 5s, step b, wait 10s, start valve, stop valve", "")
+  log = dip_log(
+    "step a, keep valve stopped grace 5s, step b, wait 10s, start valve, stop valve",
+    "",
+  )
   expect alarms(log) == [
     "11 DIP: step a lacks valve stopped, as valve is running",
     "12 DIP: step a has valve stopped again, after 1s",
@@ -202,9 +197,9 @@ test "a dip begins a second after an order that goes against its condition" {
 }
 
 test "a second changeover doesn't renew the grace" {
-  log = log_of(
+  log = dip_log(
     "step a, start pump, keep pump running grace 4s",
-    "at 9s trip pump, at 11s trip spare",
+    "at 9s trip pump\nat 11s trip spare",
   )
   expect alarms(log) == [
     "10 DIP: step a lacks spare running, as spare is stopped",
@@ -213,9 +208,9 @@ test "a second changeover doesn't renew the grace" {
 }
 
 test "a second's dips come after its changeovers and before its steps, in the procedure's order" {
-  log = log_of(
+  log = dip_log(
     "step a, start pump, keep gas >= 4 and pump running grace 5s, keep oil >= 2 grace 9s, step b, hold oil >= 2 grace 5s, wait 10s",
-    "at 8s set oil 1, at 9s trip pump, at 10s set oil 3, at 10s set gas 3",
+    "at 8s set oil 1\nat 9s trip pump\nat 10s set oil 3\nat 10s set gas 3",
   )
   expect log.lines().filter(line => line.starts_with("00:00:10")).map(line => line[9..])[2..] == [
     "CHANGEOVER: pump is stopping, so spare takes over",
@@ -229,30 +224,39 @@ test "a second's dips come after its changeovers and before its steps, in the pr
 
 test "no dip is logged in or after the second in which a retreat begins" {
   cause = each("at 12s abort", "at 11s trip valve", "at 12s set gas 0")
-  log = log_of(
+  log = dip_log(
     "step a, keep oil >= 2 and oil <= 4 grace 5s, step b, start valve, keep gas >= 4",
-    "at 10s set oil 1, at 12s set oil 5, at 13s set oil 3, {cause}",
+    "at 10s set oil 1\nat 12s set oil 5\nat 13s set oil 3\n{cause}",
   )
   expect alarms(log).map(line => line[..6]) == ["10 DIP", "12 RET"]
 }
 
 test "the target waits for a dip, whether or not it names the condition" {
   steps = "step a, keep oil >= 2 grace 5s{each("", ", target oil >= 2")}"
-  expect alarms(log_of(steps, "at 28s set oil 1"))[1..]
+  expect alarms(dip_log(steps, "at 28s set oil 1"))[1..]
     == ["33 RETREAT: step a lost oil >= 2, as oil is 1"]
-  expect log_of(steps, "at 28s set oil 1, at 33s set oil 3")
+  expect dip_log(steps, "at 28s set oil 1\nat 33s set oil 3")
     .ends_with("Reached the target at 00:00:33.\n")
 }
 
 test "the target waits for a dip only until its step expires" {
-  expect log_of("step a, keep oil >= 2 grace 5s, valid for 32s", "at 28s set oil 1")
+  expect dip_log("step a, keep oil >= 2 grace 5s, valid for 32s", "at 28s set oil 1")
     .ends_with("Reached the target at 00:00:32.\n")
 }
 
 test "the target waits for its own conditions, the running equipment and then each keep in turn" {
-  log = log_of(
+  cues = """
+    at 26s silence valve for 6s
+    at 28s set oil 1
+    at 28s set gas -1
+    at 31s set gas 1
+    at 33s set oil 2
+    at 34s set gas 4
+    at 35s set oil 3
+    """
+  log = dip_log(
     "step a, start valve, keep oil >= 2 grace 9s, step b, keep gas >= 4 and oil >= 3 grace 9s",
-    "at 26s silence valve for 6s, at 28s set oil 1, at 28s set gas -1, at 31s set gas 1, at 33s set oil 2, at 34s set gas 4, at 35s set oil 3",
+    cues,
   )
   expect log.lines().filter(line => line.contains("the target")) == [
     "00:00:30 the target: waiting for gas >= 0 (gas is -1)",

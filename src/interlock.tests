@@ -1,19 +1,7 @@
 // Rehearsals in which an interlock holds up a step's order.
-import ./plant_file
-import ./procedure_file
-import ./rehearsal { Rehearsal }
-import ./scenario
+import ./harness { log_of }
 
 const settings = "readings stale after 2s\nstartup limit 2m\nretreat limit 1m\nsafe state off"
-
-fn log_of(plant_text: Str, steps: Str, cues: Str = "") -> Text {
-  (station, names) = plant_file.parse(plant_text)
-  plan = procedure_file.parse("{settings}\n{steps}", names)
-  var run = Rehearsal(station, plan, scenario.parse(cues, names))
-  var log = ""
-  while run.outcome() is none { log += run.play_tick() }
-  log.trim_suffix("\n")
-}
 
 fn burner(turbine_starts_in: Duration) -> Text {
   """
@@ -27,6 +15,7 @@ fn burner(turbine_starts_in: Duration) -> Text {
 // statements go before its order.
 fn ignition(statements: Str = "") -> Text {
   """
+    {settings}
     target valve running
     step crank
       start turbine
@@ -82,6 +71,7 @@ test "a purge that expires behind an interlock is repeated" {
 
     Left on: turbine, valve
     Reached the target at 00:00:22.
+
     """
 }
 
@@ -119,6 +109,7 @@ test "so is one that expires just as the interlock clears" {
 
     Left on: turbine, valve
     Reached the target at 00:00:22.
+
     """
 }
 
@@ -157,6 +148,7 @@ test "a support that has gone silent holds a step up too" {
 
     Left on: turbine, valve
     Reached the target at 00:00:22.
+
     """
 }
 
@@ -188,6 +180,7 @@ test "a step's time limit doesn't run behind an interlock" {
 
     Left on: turbine, valve
     Reached the target at 00:00:16.
+
     """
 }
 
@@ -224,6 +217,7 @@ test "conditions lost behind an interlock delay the step, and cause no retreat" 
 
     Left on: turbine, valve
     Reached the target at 00:00:14.
+
     """
 }
 
@@ -257,11 +251,13 @@ test "a step that never got past its interlock isn't backed out" {
 
     Left on: nothing
     Retreated to the safe state off at 00:00:12.
+
     """
 }
 
 test "a step that stops a support waits to begin in the same way" {
   steps = """
+    {settings}
     target oil stopped
     step turn
       start oil
@@ -329,6 +325,7 @@ test "a step that stops a support waits to begin in the same way" {
 
     Left on: nothing
     Reached the target at 00:00:15.
+
     """
 }
 
@@ -362,6 +359,7 @@ test "a later action waits for its interlock after the step has begun" {
 
     Left on: turbine, valve
     Reached the target at 00:00:14.
+
     """
 }
 
@@ -404,13 +402,14 @@ test "equipment that's already on holds no step up, though its support is silent
 }
 
 test "nor does equipment that's already off, though what relies on it is silent" {
-  steps = "target oil stopped\nstep drain\nstop oil\nback out nothing"
+  steps = "{settings}\ntarget oil stopped\nstep drain\nstop oil\nback out nothing"
   expect lines_of("drain", log_of(oiled_gear, steps, "at 0s silence gear"))
     == ["00:00:00 drain: begins", "00:00:00 drain: done"]
 }
 
 test "a repeat waits behind an interlock to begin again, and is backed out meanwhile" {
   steps = """
+    {settings}
     target turbine running
     step crank
       start turbine
@@ -442,7 +441,7 @@ test "a repeat waits behind an interlock to begin again, and is backed out meanw
     "00:00:14 prime: begins again",
     "00:00:14 prime: starts valve",
   ]
-  expect log.ends_with("Reached the target at 00:00:17.")
+  expect log.ends_with("Reached the target at 00:00:17.\n")
   expect log_of(burner(1s), steps, "{silence}\nat 8s abort")
     .contains("00:00:08 prime back-out: done\n")
 }

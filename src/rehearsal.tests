@@ -1,5 +1,4 @@
-import ./plant_file
-import ./procedure_file
+import ./harness { log_of }
 
 const small_plant = """
   equipment pump starts in 2s stops in 2s
@@ -32,23 +31,14 @@ const small_procedure = """
     back out stop turbine
   """
 
-fn log_of(cues: Str, procedure_text: Str = small_procedure) -> Text {
-  (station, names) = plant_file.parse(small_plant)
-  var run =
-    Rehearsal(station, procedure_file.parse(procedure_text, names), scenario.parse(cues, names))
-  var log = ""
-  while run.outcome() is none { log += run.play_tick() }
-  log
-}
-
 test "the target has to be reached, even when every step is done" {
-  log = log_of("")
+  log = log_of(small_plant, small_procedure)
   expect log.contains("00:00:56 the target: waiting for output >= 100 (output is 50)\n")
   expect log.ends_with("Left on: pump, turbine, valve\nReached the target at 00:01:46.\n")
 }
 
 test "steps back out in reverse, and branches do so together" {
-  log = log_of("at 30s abort")
+  log = log_of(small_plant, small_procedure, "at 30s abort")
   expect log.lines().filter(line => line.contains("stops")) == [
     "00:00:30 roll back-out: stops turbine",
     "00:00:50 fuel back-out: stops valve",
@@ -58,26 +48,26 @@ test "steps back out in reverse, and branches do so together" {
 }
 
 test "a step that never began isn't backed out" {
-  expect not log_of("at 1s abort").contains("roll back-out")
+  expect not log_of(small_plant, small_procedure, "at 1s abort").contains("roll back-out")
 }
 
 test "a preparation that's waiting to be repeated is backed out" {
   blocked =
     small_procedure.replace("start valve", "begin when valve stopped\nstart valve\nvalid for 1s")
-  log = log_of("at 9s abort", blocked)
+  log = log_of(small_plant, blocked, "at 9s abort")
   expect log.contains("00:00:02 roll: waiting for step fuel, which expired, to be repeated\n")
   expect log.contains("00:00:09 fuel back-out: stops valve\n")
 }
 
 test "a cutoff doesn't wait for its step's turn" {
-  log = log_of("at 30s abort", "on retreat stop valve\n{small_procedure}")
+  log = log_of(small_plant, "on retreat stop valve\n{small_procedure}", "at 30s abort")
   expect log.contains("00:00:30 valve cutoff: stops valve\n")
 }
 
 test "a cutoff that's given twice is carried out once" {
   cutoff = "on retreat stop valve\n"
-  expect log_of("at 30s abort", "{cutoff}{cutoff}{small_procedure}")
-    == log_of("at 30s abort", "{cutoff}{small_procedure}")
+  expect log_of(small_plant, "{cutoff}{cutoff}{small_procedure}", "at 30s abort")
+    == log_of(small_plant, "{cutoff}{small_procedure}", "at 30s abort")
 }
 
 test "a support stays on even if the procedure would stop it too soon" {
@@ -85,7 +75,7 @@ test "a support stays on even if the procedure would stop it too soon" {
     small_procedure.replace("lubricate and fuel", "fuel"),
     "on retreat stop pump\n{small_procedure}",
   )
-  log = log_of("at 30s abort", careless)
+  log = log_of(small_plant, careless, "at 30s abort")
   expect log.contains("20s  keeping pump on until turbine has stopped\n")
   expect log.lines().filter(line => line.ends_with("stops pump")).map(line => line[..8])
     == ["00:00:50"]
@@ -93,7 +83,7 @@ test "a support stays on even if the procedure would stop it too soon" {
 
 test "a turbine that can't be seen to stop strands the plant, with its support on" {
   (fault, report) = each(("jam", "running"), ("silence", "stale"))
-  log = log_of("at 30s abort\nat 29s {fault} turbine")
+  log = log_of(small_plant, small_procedure, "at 30s abort\nat 29s {fault} turbine")
   expect log.ends_with(
     "Left on: pump, valve\nNot confirmed stopped: turbine ({report})\nSTRANDED at 00:02:31: the retreat didn't end in a safe state within 2m.\n"
   )
@@ -101,9 +91,10 @@ test "a turbine that can't be seen to stop strands the plant, with its support o
 
 test "equipment may be left on only in a safe state that says so" {
   left_on = small_procedure.replace("back out stop pump", "back out nothing")
-  expect log_of("at 30s abort", left_on).contains("safe state shut_down: waiting for pump stopped")
-  expect log_of("at 30s abort", left_on).contains("STRANDED")
-  expect log_of("at 30s abort", "{left_on}\nsafe state oiled when pump running")
+  expect log_of(small_plant, left_on, "at 30s abort")
+    .contains("safe state shut_down: waiting for pump stopped")
+  expect log_of(small_plant, left_on, "at 30s abort").contains("STRANDED")
+  expect log_of(small_plant, "{left_on}\nsafe state oiled when pump running", "at 30s abort")
     .ends_with("Left on: pump\nRetreated to the safe state oiled at 00:00:51.\n")
 }
 
@@ -114,7 +105,7 @@ test "a safe state waits for its own conditions, and then for the rest in the pl
     ("pump running", "turbine"),
     ("turbine running", "pump"),
   )
-  expect log_of("at 30s abort", "{left_on}\nsafe state idle when {conditions}")
+  expect log_of(small_plant, "{left_on}\nsafe state idle when {conditions}", "at 30s abort")
     .contains("00:00:30 safe state idle: waiting for {awaited} stopped ({awaited} is running)\n")
 }
 
@@ -123,17 +114,20 @@ test "a safe state doesn't count while a cutoff is held up" {
     .replace("back out stop pump", "back out nothing")
     .replace("back out stop turbine", "back out nothing")
   spinning = "{left_on}\nsafe state spinning when pump running and turbine running"
-  expect log_of("at 30s abort", spinning).ends_with("safe state spinning at 00:00:31.\n")
-  expect log_of("at 30s abort", "on retreat stop pump\n{spinning}").contains("STRANDED")
+  expect log_of(small_plant, spinning, "at 30s abort")
+    .ends_with("safe state spinning at 00:00:31.\n")
+  expect log_of(small_plant, "on retreat stop pump\n{spinning}", "at 30s abort")
+    .contains("STRANDED")
 }
 
 test "a startup that runs out of time retreats" {
-  log = log_of("at 0s set output 0 for 1h")
+  log = log_of(small_plant, small_procedure, "at 0s set output 0 for 1h")
   expect log.contains("00:05:01 RETREAT: the target wasn't reached within 5m\n")
 }
 
 test "cues for the same second are played in the order written" {
-  expect log_of("at 9s set oil 0\nat 9s set oil 3").contains("Reached the target")
+  expect log_of(small_plant, small_procedure, "at 9s set oil 0\nat 9s set oil 3")
+    .contains("Reached the target")
 }
 
 fn retreat_in(log: Str) -> Str {
@@ -141,90 +135,83 @@ fn retreat_in(log: Str) -> Str {
 }
 
 test "a hold applies while its step is working, and no longer" {
-  expect retreat_in(log_of("at 30s set oil 6"))
+  expect retreat_in(log_of(small_plant, small_procedure, "at 30s set oil 6"))
     == "00:00:30 RETREAT: step roll lost oil <= 5, as oil is 6"
-  expect retreat_in(log_of("at 57s set oil 6")) == "none"
+  expect retreat_in(log_of(small_plant, small_procedure, "at 57s set oil 6")) == "none"
 }
 
 test "what a step keeps applies up to the last second of the startup" {
-  expect retreat_in(log_of("at 1m46s set oil 1"))
+  expect retreat_in(log_of(small_plant, small_procedure, "at 1m46s set oil 1"))
     == "00:01:46 RETREAT: step lubricate lost oil >= 2, as oil is 1"
 }
 
 test "a condition is lost when its reading goes stale" {
-  expect retreat_in(log_of("at 30s silence oil for 3s")) == "none"
-  expect retreat_in(log_of("at 30s silence oil for 4s"))
+  expect retreat_in(log_of(small_plant, small_procedure, "at 30s silence oil for 3s")) == "none"
+  expect retreat_in(log_of(small_plant, small_procedure, "at 30s silence oil for 4s"))
     == "00:00:33 RETREAT: step lubricate lost oil >= 2, as the reading of oil is stale"
 }
 
 test "a retreat goes on even if the condition comes back" {
-  expect log_of("at 30s set oil 0\nat 31s set oil 3")
+  expect log_of(small_plant, small_procedure, "at 30s set oil 0\nat 31s set oil 3")
     .ends_with("safe state shut_down at 00:00:52.\n")
 }
 
 test "a trip causes a retreat, though no condition names it" {
-  expect retreat_in(log_of("at 30s trip pump"))
+  expect retreat_in(log_of(small_plant, small_procedure, "at 30s trip pump"))
     == "00:00:31 RETREAT: pump is stopping, though it's switched on"
 }
 
 test "a step may use all of its time limit, and no more" {
-  expect retreat_in(log_of("", "{small_procedure}\nwithin 54s")) == "none"
-  expect retreat_in(log_of("", "{small_procedure}\nwithin 53s"))
+  expect retreat_in(log_of(small_plant, "{small_procedure}\nwithin 54s")) == "none"
+  expect retreat_in(log_of(small_plant, "{small_procedure}\nwithin 53s"))
     == "00:00:56 RETREAT: step roll wasn't done within 53s"
 }
 
 test "a jam lasts to the end of its last second" {
-  expect retreat_in(log_of("at 0s jam valve for 1s"))
+  expect retreat_in(log_of(small_plant, small_procedure, "at 0s jam valve for 1s"))
     == "00:00:01 RETREAT: valve is stopped, though it's switched on"
-  expect log_of("at 30s abort\nat 30s jam turbine for 5s")
+  expect log_of(small_plant, small_procedure, "at 30s abort\nat 30s jam turbine for 5s")
     .contains("00:00:55 roll back-out: done\n")
 }
 
 test "a valve that's jammed shut isn't safe while it's still switched on" {
   log = log_of(
-    "at 0s jam valve for 1m",
+    small_plant,
     small_procedure.replace("back out stop valve", "back out nothing"),
+    "at 0s jam valve for 1m",
   )
   expect log.contains("safe state shut_down: waiting for valve to follow its last order\n")
   expect log.contains("STRANDED")
 }
 
 // The flame reports at 0s, before the valve opens, and next at 10s. It dies down by 14s.
-fn slow_flame_log(cues: Str) -> Text {
-  (station, names) = plant_file.parse("""
-    equipment valve starts in 2s stops in 3s
-    sensor flame reads 0 every 10s
-      toward 100 at 6000 per minute while valve
-      toward 0 at 600 per minute
-    """)
-  plan = procedure_file.parse(
-    """
-      readings stale after 10s
-      startup limit 30s
-      retreat limit 30s
-      target flame <= 0
-      safe state off when flame <= 0
-      step light
-        start valve
-        wait 5s
-        back out stop valve
-      """,
-    names,
-  )
-  var run = Rehearsal(station, plan, scenario.parse(cues, names))
-  var log = ""
-  while run.outcome() is none { log += run.play_tick() }
-  log
-}
+const slow_flame = """
+  equipment valve starts in 2s stops in 3s
+  sensor flame reads 0 every 10s
+    toward 100 at 6000 per minute while valve
+    toward 0 at 600 per minute
+  """
+
+const lighting = """
+  readings stale after 10s
+  startup limit 30s
+  retreat limit 30s
+  target flame <= 0
+  safe state off when flame <= 0
+  step light
+    start valve
+    wait 5s
+    back out stop valve
+  """
 
 test "a safe state isn't shown by a reading from before the back-out was done" {
-  log = slow_flame_log("at 4s abort")
+  log = log_of(slow_flame, lighting, "at 4s abort")
   expect log.contains("00:00:07 safe state off: waiting for a fresh reading of flame\n")
   expect log.ends_with("Retreated to the safe state off at 00:00:20.\n")
 }
 
 test "nor is the target by one from before the last step was" {
-  log = slow_flame_log("")
+  log = log_of(slow_flame, lighting)
   expect log.contains("00:00:07 the target: waiting for a fresh reading of flame\n")
   expect not log.contains("Reached the target")
 }

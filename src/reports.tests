@@ -1,11 +1,8 @@
 // Tries each statement that takes a condition on an equipment report that predates the equipment's
 // last order, or disagrees with it.
-import ./plant_file
-import ./procedure_file
-import ./rehearsal { Rehearsal }
-import ./scenario
+import ./harness { commas_to_lines, log_of }
 
-const plant_text = """
+const igniter_plant = """
   equipment igniter starts in 1s stops in 1s
   equipment valve starts in 1s stops in 1s
   sensor gas reads 1
@@ -28,14 +25,10 @@ const sparking = """
     back out nothing
   """
 
-// The statements, which have commas between them, make up a second branch that's free from 1s.
-fn log_of(statements: Str, cues: Str) -> Text {
-  (station, names) = plant_file.parse(plant_text)
-  text = "{sparking}\nstep fuel\nafter spark\nback out nothing\n{statements.replace(",", "\n")}"
-  var run = Rehearsal(station, procedure_file.parse(text, names), scenario.parse(cues, names))
-  var log = ""
-  while run.outcome() is none { log += run.play_tick() }
-  log
+// The statements make up a second branch, which is free from 1s.
+fn branch_log(statements: Str, cues: Str) -> Text {
+  steps = commas_to_lines("{sparking}, step fuel, after spark, back out nothing, {statements}")
+  log_of(igniter_plant, steps, cues)
 }
 
 // With either of these, the panel says "igniter running" for good.
@@ -46,10 +39,10 @@ const faults_or_none: List<Text> = faults + [""]
 
 test "a steady period doesn't end on such a report" {
   cues = each(faults_or_none)
-  expect log_of("steady igniter running for 3s, start valve", cues)
+  expect branch_log("steady igniter running for 3s, start valve", cues)
     .contains("00:00:04 fuel: starts valve\n")
 
-  log = log_of("steady igniter running for {each(4, 9)}s, start valve", cues)
+  log = branch_log("steady igniter running for {each(4, 9)}s, start valve", cues)
   expect not log.contains("starts valve")
   expect log.contains(
     "00:00:05 fuel: the steady period starts over, as igniter hasn't confirmed its last order\n"
@@ -58,55 +51,56 @@ test "a steady period doesn't end on such a report" {
 
 test "nor does a reach" {
   cues = each(faults_or_none)
-  expect log_of("wait 3s, reach igniter running", cues).contains("00:00:04 fuel: done\n")
-  expect not log_of("wait {each(4, 9)}s, reach igniter running", cues).contains("fuel: done")
+  expect branch_log("wait 3s, reach igniter running", cues).contains("00:00:04 fuel: done\n")
+  expect not branch_log("wait {each(4, 9)}s, reach igniter running", cues).contains("fuel: done")
 }
 
 test "nor does either of them in a back-out" {
   action = each("reach igniter running", "steady igniter running for 1s")
   fault = each(faults)
   statements = "step vent, back out {action}"
-  expect log_of(statements, "{fault}\nat 2s abort").contains("vent back-out: done")
-  expect not log_of(statements, "{fault}\nat 9s abort").contains("vent back-out: done")
+  expect branch_log(statements, "{fault}\nat 2s abort").contains("vent back-out: done")
+  expect not branch_log(statements, "{fault}\nat 9s abort").contains("vent back-out: done")
 }
 
 test "a step doesn't begin on such a report" {
   cues = each(faults_or_none)
   next = "step light, after fuel, back out nothing, {each("begin when", "hold")} igniter running"
-  expect log_of("wait 3s, {next}", cues).contains("00:00:04 light: begins\n")
-  expect not log_of("wait {each(4, 9)}s, {next}", cues).contains("light: begins")
+  expect branch_log("wait 3s, {next}", cues).contains("00:00:04 light: begins\n")
+  expect not branch_log("wait {each(4, 9)}s, {next}", cues).contains("light: begins")
 }
 
 test "a step isn't done on such a report of what it keeps" {
   cues = each(faults_or_none)
-  expect log_of("wait 3s, keep igniter running", cues).contains("00:00:04 fuel: done\n")
-  expect not log_of("wait {each(4, 9)}s, keep igniter running", cues).contains("fuel: done")
+  expect branch_log("wait 3s, keep igniter running", cues).contains("00:00:04 fuel: done\n")
+  expect not branch_log("wait {each(4, 9)}s, keep igniter running", cues).contains("fuel: done")
 }
 
 test "a hold or a keep is lost a second after the order, even if the equipment doesn't follow it" {
   statements = each("hold igniter running, wait 9s", "keep igniter running")
   lost = "00:00:06 RETREAT: step fuel lost igniter running, as igniter"
-  expect log_of(statements, "").contains("{lost} is stopped\n")
-  expect log_of(statements, each(faults)).contains("{lost} hasn't confirmed its last order\n")
+  expect branch_log(statements, "").contains("{lost} is stopped\n")
+  expect branch_log(statements, each(faults)).contains("{lost} hasn't confirmed its last order\n")
 }
 
 test "the target isn't reached on such a report" {
-  expect not log_of("target igniter running", each(faults_or_none)).contains("Reached the target")
+  expect not branch_log("target igniter running", each(faults_or_none))
+    .contains("Reached the target")
 }
 
 test "nor is a safe state" {
   state = "safe state sparking when igniter running"
   fault = each(faults)
-  expect log_of(state, "{fault}\nat 5s abort").ends_with("safe state sparking at 00:00:05.\n")
-  expect log_of(state, "{fault}\nat 6s abort").contains("STRANDED")
+  expect branch_log(state, "{fault}\nat 5s abort").ends_with("safe state sparking at 00:00:05.\n")
+  expect branch_log(state, "{fault}\nat 6s abort").contains("STRANDED")
 }
 
 test "a step gives no order in the second that another branch switches what it holds" {
   cues = each(faults_or_none)
-  expect log_of("hold igniter running, wait 3s, start valve", cues)
+  expect branch_log("hold igniter running, wait 3s, start valve", cues)
     .contains("00:00:04 fuel: starts valve\n")
 
-  log = log_of("hold igniter running, wait 4s, start valve", cues)
+  log = branch_log("hold igniter running, wait 4s, start valve", cues)
   expect not log.contains("starts valve")
   expect log.contains("00:00:05 fuel: waiting for a fresh reading of igniter\n00:00:06 RETREAT")
 }
@@ -115,10 +109,10 @@ test "no step begins once an order has contradicted what another step holds or k
   statements = each("hold igniter running, wait 9s", "keep igniter running")
   next = "step purge, wait 5s, back out nothing, step light, after purge, back out nothing"
   cues = each(faults_or_none)
-  expect log_of("{statements}, {next.replace("5s", "4s")}, start valve", cues)
+  expect branch_log("{statements}, {next.replace("5s", "4s")}, start valve", cues)
     .contains("00:00:04 light: starts valve\n")
 
-  log = log_of("{statements}, {next}, start valve", cues)
+  log = branch_log("{statements}, {next}, start valve", cues)
   expect not log.contains("light: begins") and not log.contains("starts valve")
   expect log.contains("00:00:05 light: waiting for a fresh reading of igniter\n00:00:06 RETREAT")
 }

@@ -2,7 +2,7 @@ import ./plant_file
 import ./warming { Band }
 
 // Runs the actions to their end on a small plant, and returns the log.
-fn log_of(actions: [Action]) -> List<Text> {
+fn carry_out(actions: [Action]) -> List<Text> {
   var station = plant_file.parse("""
     equipment heater starts in 3s stops in 2s
     sensor metal reads 100
@@ -23,7 +23,7 @@ fn log_of(actions: [Action]) -> List<Text> {
 }
 
 test "each action waits for the one before it" {
-  expect log_of([:start("heater"), :wait(10s), :stop("heater"), :stop("heater")]) == [
+  expect carry_out([:start("heater"), :wait(10s), :stop("heater"), :stop("heater")]) == [
     "00:00:00 job: starts heater",
     "00:00:00 job: waiting for heater running (heater is stopped)",
     "00:00:03 job: waiting out 10s",
@@ -40,7 +40,7 @@ test "a cold schedule isn't cut short when the metal warms up" {
     coldest: Schedule { name: "cold", length: 1m },
   }
 
-  expect log_of([:start("heater"), :warm(choice), :warm(choice)])[2..] == [
+  expect carry_out([:start("heater"), :warm(choice), :warm(choice)])[2..] == [
     "00:00:03 job: chooses the cold schedule, as metal is 110",
     "00:00:03 job: warming for 1m on the cold schedule",
     "00:01:03 job: chooses the hot schedule, as metal is 400",

@@ -1,11 +1,8 @@
 // What a duty's name means in a procedure, when the duty has standbys.
-import ./plant_file
-import ./procedure_file
-import ./rehearsal { Rehearsal }
-import ./scenario
+import ./harness { commas_to_lines, log_of }
 
 // The pump's standbys aren't next to it in the plant's order.
-const plant_text = """
+const pump_and_fan = """
   equipment pump starts in 2s stops in 3s
   equipment fan starts in 1s stops in 1s
   standby spare for pump starts in 2s stops in 2s
@@ -21,15 +18,10 @@ const settings = """
   safe state off
   """
 
-// Commas stand for line breaks. The step "job" is free from 5s.
-fn log_of(statements: Str, cues: Str) -> Text {
-  (station, names) = plant_file.parse(plant_text)
+// The statements belong to the step "job", which is free from 5s.
+fn job_log(statements: Str, cues: Str) -> Text {
   steps = "step pause, wait 5s, back out nothing, step job, after pause, back out nothing"
-  plan = procedure_file.parse("{settings}, {steps}, {statements}".replace(",", "\n"), names)
-  var run = Rehearsal(station, plan, scenario.parse(cues.replace(",", "\n"), names))
-  var log = ""
-  while run.outcome() is none { log += run.play_tick() }
-  log
+  log_of(pump_and_fan, commas_to_lines("{settings}, {steps}, {statements}"), cues)
 }
 
 test "a step that needs a duty stopped doesn't begin until all of its machines report" {
@@ -41,7 +33,7 @@ test "a step that needs a duty stopped doesn't begin until all of its machines r
     "reach pump stopped",
     "steady pump stopped for 1s",
   )
-  log = log_of(statement, "at 0s silence battery for 9s, at 0s silence spare for 7s")
+  log = job_log(statement, "at 0s silence battery for 9s\nat 0s silence spare for 7s")
   expect log.contains("""
     00:00:05 job: waiting for a fresh reading of spare
     00:00:07 job: waiting for a fresh reading of battery
@@ -50,12 +42,12 @@ test "a step that needs a duty stopped doesn't begin until all of its machines r
 }
 
 test "a silent standby doesn't hold up a start, or the target" {
-  expect log_of("start pump, keep pump running", "at 0s silence spare")
+  expect job_log("start pump, keep pump running", "at 0s silence spare")
     .ends_with("Not confirmed stopped: spare (stale)\nReached the target at 00:00:07.\n")
 }
 
 test "the wait after a stop is for all of the duty's machines" {
-  expect log_of("start pump, stop pump", "at 6s silence battery for 6s").contains("""
+  expect job_log("start pump, stop pump", "at 6s silence battery for 6s").contains("""
     00:00:07 job: waiting for pump stopped (pump is running)
     00:00:10 job: waiting for a fresh reading of battery
     00:00:12 job: done
@@ -63,22 +55,22 @@ test "the wait after a stop is for all of the duty's machines" {
 }
 
 test "a hold on a stopped duty is lost with any of its machines" {
-  expect log_of("hold pump stopped, wait 9s", "at 6s silence spare")
+  expect job_log("hold pump stopped, wait 9s", "at 6s silence spare")
     .contains("00:00:08 RETREAT: step job lost spare stopped, as the reading of spare is stale\n")
 }
 
 test "a steady period on a stopped duty watches all of its machines, to the end" {
   steady = "steady pump stopped for 4s"
-  expect log_of(steady, "").contains("00:00:09 job: done\n")
-  expect log_of(steady, "at 9s silence spare for 1s").contains("00:00:10 job: done\n")
-  expect log_of(steady, "at 6s silence spare for 3s")
+  expect job_log(steady, "").contains("00:00:09 job: done\n")
+  expect job_log(steady, "at 9s silence spare for 1s").contains("00:00:10 job: done\n")
+  expect job_log(steady, "at 6s silence spare for 3s")
     .contains("00:00:08 job: the steady period starts over, as the reading of spare is stale\n")
 }
 
 test "a safe state waits for a standby at its own place, unless it names the duty as stopped" {
-  log = log_of(
+  log = job_log(
     "safe state still when pump stopped",
-    "at 0s silence spare, at 0s silence fan, at 1s abort",
+    "at 0s silence spare\nat 0s silence fan\nat 1s abort",
   )
   expect log.contains("""
     00:00:01 safe state off: waiting for a fresh reading of fan
@@ -87,7 +79,7 @@ test "a safe state waits for a standby at its own place, unless it names the dut
 }
 
 test "a standby takes over in the second of the drop-out, and the verdict says so" {
-  log = log_of("start pump, wait 9s", "at 8s trip pump, at 1m abort")
+  log = job_log("start pump, wait 9s", "at 8s trip pump\nat 1m abort")
   expect log.contains("00:00:09 CHANGEOVER: pump is stopping, so spare takes over\n")
   expect log.ends_with("""
     Changed over: pump to spare at 00:00:09
@@ -99,13 +91,14 @@ test "a standby takes over in the second of the drop-out, and the verdict says s
 }
 
 test "silence isn't a drop-out" {
-  expect not log_of("start pump, wait 9s", "at 8s silence pump, at 8s trip pump").contains("CHANGE")
+  expect not job_log("start pump, wait 9s", "at 8s silence pump\nat 8s trip pump")
+    .contains("CHANGE")
 }
 
 test "a standby that was passed over can take over later, but a failed machine never does" {
-  log = log_of(
+  log = job_log(
     "start pump, wait 20s",
-    "at 0s silence spare for 9s, at 5s jam pump for 1s, at 10s trip battery, at 15s trip spare",
+    "at 0s silence spare for 9s\nat 5s jam pump for 1s\nat 10s trip battery\nat 15s trip spare",
   )
   expect log.lines().filter(line => line.contains("CHANGEOVER") or line.contains("RETREAT")) == [
     "00:00:06 CHANGEOVER: pump is stopped, so battery takes over",
@@ -115,13 +108,13 @@ test "a standby that was passed over can take over later, but a failed machine n
 }
 
 test "later orders go to the standby" {
-  log = log_of("start pump, wait 5s, stop pump, start pump", "at 8s trip pump")
+  log = job_log("start pump, wait 5s, stop pump, start pump", "at 8s trip pump")
   expect log.lines().filter(line => line.contains(": starts") or line.contains(": stops"))
     == ["00:00:05 job: starts pump", "00:00:12 job: stops spare", "00:00:14 job: starts spare"]
 }
 
 test "a changeover starts a steady period over, and the standby is watched from then on" {
-  log = log_of(
+  log = job_log(
     "start pump, steady pump running for 4s, stop pump, steady pump stopped for 1s",
     "at 8s trip pump",
   )
@@ -139,7 +132,7 @@ test "a changeover starts a steady period over, and the standby is watched from 
 }
 
 test "the target waits for the standby to be running, but not for the failed machine to stop" {
-  expect log_of("start pump, wait 2s", "at 8s trip pump, at 9s jam pump").ends_with(
+  expect job_log("start pump, wait 2s", "at 8s trip pump\nat 9s jam pump").ends_with(
     "Left on: spare\nNot confirmed stopped: pump (stopping)\nReached the target at 00:00:11.\n"
   )
 }

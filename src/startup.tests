@@ -1,3 +1,4 @@
+import ./harness { commas_to_lines }
 import ./procedure_file
 import ./syntax { Kind }
 import ./units { moment_at }
@@ -29,7 +30,7 @@ fn milestones(steps: Str) -> List<Text> {
 
 // Writes a step from statements that have commas between them.
 fn step(name: Str, statements: Str) -> Text {
-  "step {name}\n{statements.replace(",", "\n")}\nback out nothing\n"
+  "step {name}\n{commas_to_lines(statements)}\nback out nothing\n"
 }
 
 test "branches run at the same time, and a step waits for all that it comes after" {

@@ -1,8 +1,5 @@
 // What an ending rests on, and what its last lines own up to.
-import ./plant_file
-import ./procedure_file
-import ./rehearsal { Rehearsal }
-import ./scenario
+import ./harness { log_of }
 import ./sketches { Second }
 import ./units { clock_text, duration_text, moment_at }
 
@@ -29,16 +26,8 @@ pub const fueling = """
     back out stop valve
   """
 
-fn log_of(cues: Str, steps: Str = fueling) -> Text {
-  (station, names) = plant_file.parse(fuel_plant)
-  var run = Rehearsal(station, procedure_file.parse(steps, names), scenario.parse(cues, names))
-  var log = ""
-  while run.outcome() is none { log += run.play_tick() }
-  log.trim_suffix("\n")
-}
-
 test "the target waits for silent equipment that's switched on to report" {
-  expect log_of("at 4s silence pump for 9s") == """
+  expect log_of(fuel_plant, fueling, "at 4s silence pump for 9s") == """
     00:00:00 oil: begins
     00:00:00 oil: starts pump
     00:00:00 oil: waiting for pump running (pump is stopped)
@@ -64,11 +53,12 @@ test "the target waits for silent equipment that's switched on to report" {
 
     Left on: pump, valve
     Reached the target at 00:00:13.
+
     """
 }
 
 test "a trip during that silence ends in a retreat" {
-  expect log_of("at 4s silence pump for 11s\nat 5s trip pump") == """
+  expect log_of(fuel_plant, fueling, "at 4s silence pump for 11s\nat 5s trip pump") == """
     00:00:00 oil: begins
     00:00:00 oil: starts pump
     00:00:00 oil: waiting for pump running (pump is stopped)
@@ -108,6 +98,7 @@ test "a trip during that silence ends in a retreat" {
 
     Left on: nothing
     Retreated to the safe state off at 00:00:17.
+
     """
 }
 
@@ -116,7 +107,7 @@ test "the target waits for its own conditions first, and then in the plant's ord
   steps = "target gas >= 30\nstep heat\nstart heater\nback out stop heater\n{fueling}"
   cues =
     "at 4s set gas 0\nat 4s silence heater for 12s\nat 4s silence pump for 10s\nat 12s set gas 30"
-  expect log_of(cues, steps).lines().filter(line => line.contains("the target")) == [
+  expect log_of(fuel_plant, steps, cues).lines().filter(line => line.contains("the target")) == [
     "00:00:10 the target: waiting for gas >= 30 (gas is 0)",
     "00:00:12 the target: waiting for a fresh reading of pump",
     "00:00:14 the target: waiting for a fresh reading of heater",
@@ -127,7 +118,7 @@ test "the target waits for its own conditions first, and then in the plant's ord
 
 test "a stranded plant names the equipment that hasn't stopped" {
   heating = "{fueling}\nstep heat\nstart heater\nback out stop heater"
-  expect log_of("at 5s jam valve\nat 6s abort", heating) == """
+  expect log_of(fuel_plant, heating, "at 5s jam valve\nat 6s abort") == """
     00:00:00 oil: begins
     00:00:00 oil: starts pump
     00:00:00 oil: waiting for pump running (pump is stopped)
@@ -169,11 +160,12 @@ test "a stranded plant names the equipment that hasn't stopped" {
     Left on: pump
     Not confirmed stopped: valve (running), heater (stopping)
     STRANDED at 00:00:17: the retreat didn't end in a safe state within 10s.
+
     """
 }
 
 test "silence for good outlasts both limits, and the ending names what's silent" {
-  expect log_of("at 4s silence pump") == """
+  expect log_of(fuel_plant, fueling, "at 4s silence pump") == """
     00:00:00 oil: begins
     00:00:00 oil: starts pump
     00:00:00 oil: waiting for pump running (pump is stopped)
@@ -212,11 +204,12 @@ test "silence for good outlasts both limits, and the ending names what's silent"
     Left on: nothing
     Not confirmed stopped: pump (stale)
     STRANDED at 00:00:42: the retreat didn't end in a safe state within 10s.
+
     """
 }
 
 test "silent equipment that's switched off is named, but doesn't hold up the target" {
-  expect log_of("at 3s silence heater") == """
+  expect log_of(fuel_plant, fueling, "at 3s silence heater") == """
     00:00:00 oil: begins
     00:00:00 oil: starts pump
     00:00:00 oil: waiting for pump running (pump is stopped)
@@ -240,23 +233,24 @@ test "silent equipment that's switched off is named, but doesn't hold up the tar
     Left on: pump, valve
     Not confirmed stopped: heater (stale)
     Reached the target at 00:00:10.
+
     """
 }
 
 test "equipment that's jammed on its way up is named as starting" {
-  expect log_of("at 1s jam pump\nat 1s abort")
+  expect log_of(fuel_plant, fueling, "at 1s jam pump\nat 1s abort")
     .contains("\nLeft on: nothing\nNot confirmed stopped: pump (starting)\nSTRANDED")
 }
 
 test "a report from before the last order is named as stale, however young it is" {
   patient = fueling.replace("stale after 2s", "stale after 1h")
-  expect log_of("at {each(2, 3, 5)}s silence valve\nat 6s abort", patient)
+  expect log_of(fuel_plant, patient, "at {each(2, 3, 5)}s silence valve\nat 6s abort")
     .contains("\nLeft on: pump\nNot confirmed stopped: valve (stale)\nSTRANDED")
 }
 
 test "cues that were due after the ending's second are listed, in the order of play" {
   cues = "at 90s set gas 12.50 for 60s\nat 11s trip pump\nat 10s set gas 20\nat 11s abort"
-  expect log_of(cues) == """
+  expect log_of(fuel_plant, fueling, cues) == """
     00:00:00 oil: begins
     00:00:00 oil: starts pump
     00:00:00 oil: waiting for pump running (pump is stopped)
@@ -282,11 +276,12 @@ test "cues that were due after the ending's second are listed, in the order of p
     Never played: at 1m30s set gas 12.5 for 1m
     Left on: pump, valve
     Reached the target at 00:00:10.
+
     """
 }
 
 test "a cue keeps its time and its place, however far off it is" {
-  expect log_of("at 300000000h abort\nat 200000000h jam pump")
+  expect log_of(fuel_plant, fueling, "at 300000000h abort\nat 200000000h jam pump")
     .contains("\nNever played: at 200000000h jam pump\nNever played: at 300000000h abort\nLeft on")
 }
 
@@ -302,8 +297,12 @@ pub table Upset | text: Str {
 test "every cue is played once on time, or listed once as never played" (
   cues: List<(Second, Upset)>,
 ) {
-  log = log_of(cues.map(((second, upset)) => "at {second}s {upset.text}\n").join(""))
-  (_, some(last_line)) = log.cut_last('\n') else panic("a log has several lines")
+  log = log_of(
+    fuel_plant,
+    fueling,
+    cues.map(((second, upset)) => "at {second}s {upset.text}\n").join(""),
+  )
+  (_, some(last_line)) = log.trim_end().cut_last('\n') else panic("a log has several lines")
 
   var expected = List<Text>(), has_ended = false
   for second in 0..=60 {
