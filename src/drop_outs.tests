@@ -1,7 +1,7 @@
 // Drop-outs in a retreat, played by the real main. The two whole logs are the owner's own examples.
 import server/scenarios { CommandResult }
 import ./changeover { played }
-import ./grace { settings }
+import ./samples { output_settings }
 
 const pumps = """
   equipment fan starts in 1s stops in 2s
@@ -12,7 +12,7 @@ const pumps = """
   """
 
 const rolling = """
-  {settings}
+  {output_settings}
   step lube
     start pump
     back out stop pump
@@ -80,7 +80,7 @@ const three_machines = """
   """
 
 const running = """
-  {settings}
+  {output_settings}
   step run
     start heater
     start pump

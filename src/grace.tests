@@ -1,6 +1,7 @@
 // The owner's own examples of a grace, played by the real main.
 import server/scenarios { CommandResult }
 import ./changeover { played }
+import ./samples { burner, igniting, output_settings }
 
 const one_pump = """
   equipment pump starts in 2s stops in 2s
@@ -253,32 +254,6 @@ test "a grace of 0s, or on another statement, is refused by file and line" with 
   expect ran.exit_code == 2 and ran.stdout == "" and ran.stderr.contains(place)
 }
 
-pub const burner = """
-  equipment valve starts in 1s stops in 1s
-  sensor flame reads 100
-  sensor output reads 5
-  """
-
-pub const settings = """
-  readings stale after 3s
-  startup limit 2m
-  retreat limit 1m
-  target output >= 5
-  safe state off
-  """
-
-pub const igniting = """
-  {settings}
-  step ignite
-    start valve
-    keep flame >= 50 grace 5s
-    back out stop valve
-  step load
-    after ignite
-    wait 9s
-    back out nothing
-  """
-
 test "the target isn't announced with the flame out" with scenarios {
   log = """
     00:00:00 ignite: begins
@@ -318,7 +293,7 @@ test "the target isn't announced with the flame out" with scenarios {
 }
 
 const piloting = """
-  {settings}
+  {output_settings}
   step pilot
     hold flame >= 50 grace 5s
     wait 10s

@@ -3,7 +3,7 @@ import ./harness { log_of }
 
 const settings = "readings stale after 2s\nstartup limit 2m\nretreat limit 1m\nsafe state off"
 
-fn burner(turbine_starts_in: Duration) -> Text {
+fn turbine_plant(turbine_starts_in: Duration) -> Text {
   """
     equipment turbine starts in {turbine_starts_in} stops in 4s
     equipment valve starts in 2s stops in 1s relies on turbine
@@ -38,7 +38,7 @@ const oiled_gear = """
   """
 
 test "a purge that expires behind an interlock is repeated" {
-  expect log_of(burner(18s), ignition()) == """
+  expect log_of(turbine_plant(18s), ignition()) == """
     00:00:00 crank: begins
     00:00:00 crank: starts turbine
     00:00:00 crank: waiting for turbine running (turbine is stopped)
@@ -76,7 +76,7 @@ test "a purge that expires behind an interlock is repeated" {
 }
 
 test "so is one that expires just as the interlock clears" {
-  expect log_of(burner(15s), ignition()) == """
+  expect log_of(turbine_plant(15s), ignition()) == """
     00:00:00 crank: begins
     00:00:00 crank: starts turbine
     00:00:00 crank: waiting for turbine running (turbine is stopped)
@@ -114,7 +114,7 @@ test "so is one that expires just as the interlock clears" {
 }
 
 test "a support that has gone silent holds a step up too" {
-  expect log_of(burner(1s), ignition(), "at 2s silence turbine for 15s") == """
+  expect log_of(turbine_plant(1s), ignition(), "at 2s silence turbine for 15s") == """
     00:00:00 crank: begins
     00:00:00 crank: starts turbine
     00:00:00 crank: waiting for turbine running (turbine is stopped)
@@ -153,7 +153,7 @@ test "a support that has gone silent holds a step up too" {
 }
 
 test "a step's time limit doesn't run behind an interlock" {
-  expect log_of(burner(14s), ignition("within 3s")) == """
+  expect log_of(turbine_plant(14s), ignition("within 3s")) == """
     00:00:00 crank: begins
     00:00:00 crank: starts turbine
     00:00:00 crank: waiting for turbine running (turbine is stopped)
@@ -186,7 +186,7 @@ test "a step's time limit doesn't run behind an interlock" {
 
 test "conditions lost behind an interlock delay the step, and cause no retreat" {
   steps = ignition("begin when gas >= 20\nhold gas >= 10")
-  expect log_of(burner(10s), steps, "at 8s set gas 5\nat 12s set gas 30") == """
+  expect log_of(turbine_plant(10s), steps, "at 8s set gas 5\nat 12s set gas 30") == """
     00:00:00 crank: begins
     00:00:00 crank: starts turbine
     00:00:00 crank: waiting for turbine running (turbine is stopped)
@@ -222,7 +222,7 @@ test "conditions lost behind an interlock delay the step, and cause no retreat" 
 }
 
 test "a step that never got past its interlock isn't backed out" {
-  expect log_of(burner(18s), ignition(), "at 8s abort") == """
+  expect log_of(turbine_plant(18s), ignition(), "at 8s abort") == """
     00:00:00 crank: begins
     00:00:00 crank: starts turbine
     00:00:00 crank: waiting for turbine running (turbine is stopped)
@@ -330,7 +330,7 @@ test "a step that stops a support waits to begin in the same way" {
 }
 
 test "a later action waits for its interlock after the step has begun" {
-  expect log_of(burner(12s), ignition("wait 1s")) == """
+  expect log_of(turbine_plant(12s), ignition("wait 1s")) == """
     00:00:00 crank: begins
     00:00:00 crank: starts turbine
     00:00:00 crank: waiting for turbine running (turbine is stopped)
@@ -369,19 +369,19 @@ fn lines_of(step: Str, log: Str) -> List<Str> {
 }
 
 test "a later action can come after the expiry, unless it's given a step of its own" {
-  late = log_of(burner(18s), ignition("wait 1s"))
+  late = log_of(turbine_plant(18s), ignition("wait 1s"))
   expect late.contains("00:00:18 ignite: starts valve\n") and not late.contains("expired")
 
   split = ignition()
     .replace("step ignite", "step spark\nwait 1s\nback out nothing\nstep ignite\nafter spark")
-  expect log_of(burner(18s), split).contains(
+  expect log_of(turbine_plant(18s), split).contains(
     "00:00:20 purge: done, and valid until 00:00:30\n00:00:20 ignite: begins\n00:00:20 ignite: starts valve\n"
   )
 }
 
 test "the interlock is the last reason that a second is charged to" {
   log = log_of(
-    burner(18s),
+    turbine_plant(18s),
     ignition("begin when gas >= 20\nhold gas >= 25"),
     "at 0s set gas 0\nat 0s silence valve for 10s\nat 6s set gas 20\nat 8s set gas 30",
   )
@@ -397,7 +397,7 @@ test "the interlock is the last reason that a second is charged to" {
 test "equipment that's already on holds no step up, though its support is silent" {
   steps = "{ignition()}\nstep pause\nwait 20s\nback out nothing"
     + "\nstep confirm\nafter pause\nstart valve\nback out nothing"
-  log = log_of(burner(1s), steps, "at 10s silence turbine")
+  log = log_of(turbine_plant(1s), steps, "at 10s silence turbine")
   expect lines_of("confirm", log)[1..] == ["00:00:20 confirm: begins", "00:00:20 confirm: done"]
 }
 
@@ -431,7 +431,7 @@ test "a repeat waits behind an interlock to begin again, and is backed out meanw
       back out nothing
     """
   silence = "at 2s silence turbine for 12s"
-  log = log_of(burner(1s), steps, "{silence}\nat 15s set gas 40")
+  log = log_of(turbine_plant(1s), steps, "{silence}\nat 15s set gas 40")
   expect lines_of("prime", log)[6..][..7] == [
     "00:00:04 prime: done, and valid until 00:00:07",
     "00:00:07 prime: expired before ignite could begin",
@@ -442,6 +442,6 @@ test "a repeat waits behind an interlock to begin again, and is backed out meanw
     "00:00:14 prime: starts valve",
   ]
   expect log.ends_with("Reached the target at 00:00:17.\n")
-  expect log_of(burner(1s), steps, "{silence}\nat 8s abort")
+  expect log_of(turbine_plant(1s), steps, "{silence}\nat 8s abort")
     .contains("00:00:08 prime back-out: done\n")
 }

@@ -1,16 +1,11 @@
 // These tests run the real main on a simulated machine, most of them with the example station.
 import server/scenarios { CommandResult, run_command, start_command, write_file }
 import ./changeover { played }
-import ./grace { burner, igniting, settings }
+import ./samples {
+  Upset, burner, flame_out, fuel_plant, fueling, hot_restart, igniting, lube_trip, output_settings,
+  standby_station, startup_file, station_file,
+}
 import ./sketches { Short }
-import ./verdict { Upset, fuel_plant, fueling }
-
-const station_file: [u8] = embed "../examples/station.plant"
-const standby_station: [u8] = embed "../examples/standby-station.plant"
-const startup_file: [u8] = embed "../examples/startup.procedure"
-const hot_restart: [u8] = embed "../examples/hot-restart.scenario"
-const flame_out: [u8] = embed "../examples/flame-out.scenario"
-const lube_trip: [u8] = embed "../examples/lube-trip.scenario"
 
 fn with_tool(scene: fn()) {
   scenarios.run(
@@ -119,7 +114,7 @@ test "a second ten-minute wait is logged as it begins" with scenarios {
 
 test "so is each wait and steady period that follows its like, in a back-out too" with scenarios {
   steps = """
-    {settings}
+    {output_settings}
     step soak
       wait 3s
       reach flame >= 50

@@ -1,30 +1,8 @@
 // What an ending rests on, and what its last lines own up to.
 import ./harness { log_of }
+import ./samples { Upset, fuel_plant, fueling }
 import ./sketches { Second }
 import ./units { clock_text, duration_text, moment_at }
-
-pub const fuel_plant = """
-  equipment pump starts in 2s stops in 3s
-  equipment valve starts in 2s stops in 1s relies on pump
-  equipment heater starts in 1s stops in 20s
-  sensor gas reads 30
-  """
-
-pub const fueling = """
-  readings stale after 2s
-  startup limit 30s
-  retreat limit 10s
-  target valve running
-  safe state off
-  step oil
-    start pump
-    back out stop pump
-  step fuel
-    after oil
-    start valve
-    wait 6s
-    back out stop valve
-  """
 
 test "the target waits for silent equipment that's switched on to report" {
   expect log_of(fuel_plant, fueling, "at 4s silence pump for 9s") == """
@@ -283,15 +261,6 @@ test "cues that were due after the ending's second are listed, in the order of p
 test "a cue keeps its time and its place, however far off it is" {
   expect log_of(fuel_plant, fueling, "at 300000000h abort\nat 200000000h jam pump")
     .contains("\nNever played: at 200000000h jam pump\nNever played: at 300000000h abort\nLeft on")
-}
-
-// Between them, these lead to every ending.
-pub table Upset | text: Str {
-  dip           | "set gas 1.5 for 1m30s"
-  mute          | "silence pump"
-  jam           | "jam valve for 20s"
-  trip          | "trip pump"
-  abort         | "abort"
 }
 
 test "every cue is played once on time, or listed once as never played" (
