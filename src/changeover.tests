@@ -1,6 +1,6 @@
 // The owner's own examples of a changeover, played by the real main.
-import server/scenarios { CommandResult, run_command, write_file }
-import ./main
+import server/scenarios { CommandResult }
+import ./harness { run_main }
 
 const pumps = """
   equipment water starts in 1s stops in 1s
@@ -33,18 +33,6 @@ const lubricating = """
     wait 8s
     back out stop turbine
   """
-
-pub fn played(plant_text: Str, steps: Str, cues: Str) -> CommandResult {
-  var ran: CommandResult? = none
-  scenarios.run(main.main, autostart: false, () => {
-    write_file("plant", plant_text)
-    write_file("procedure", steps)
-    write_file("scenario", cues)
-    ran = run_command("plant procedure --scenario scenario")
-  })
-
-  ran else panic("the command has been run")
-}
 
 test "a standby that's up in time carries the startup to its target" with scenarios {
   log = """
@@ -83,7 +71,7 @@ test "a standby that's up in time carries the startup to its target" with scenar
     Reached the target at 00:00:13.
     """
 
-  expect played(pumps, lubricating, "at 8s trip pump\nat 1m abort")
+  expect run_main(pumps, lubricating, "at 8s trip pump\nat 1m abort")
     == CommandResult { exit_code: 0, stdout: "{log}\n" }
 }
 
@@ -145,7 +133,7 @@ test "a slow one doesn't, and the retreat waits for the failed pump too" with sc
     Retreated to the safe state off at 00:00:24.
     """
 
-  expect played(plant_text, lubricating, "at 8s trip pump")
+  expect run_main(plant_text, lubricating, "at 8s trip pump")
     == CommandResult { exit_code: 1, stdout: "{log}\n" }
 }
 
@@ -197,7 +185,7 @@ test "standbys that fail to start are replaced in turn" with scenarios {
     Reached the target at 00:00:16.
     """
 
-  expect played(plant_text, steps, "at 0s jam pump for 3s\nat 0s trip spare")
+  expect run_main(plant_text, steps, "at 0s jam pump for 3s\nat 0s trip spare")
     == CommandResult { exit_code: 0, stdout: "{log}\n" }
 }
 
@@ -266,7 +254,7 @@ test "a standby takes over during a retreat, and is cut off in its turn" with sc
     Retreated to the safe state off at 00:00:16.
     """
 
-  expect played(pumps, steps, "at 7s abort\nat 9s trip pump")
+  expect run_main(pumps, steps, "at 7s abort\nat 9s trip pump")
     == CommandResult { exit_code: 1, stdout: "{log}\n" }
 }
 
@@ -327,7 +315,7 @@ test "a silent standby takes over once it reports, though the retreat has begun"
     Retreated to the safe state off at 00:00:17.
     """
 
-  expect played(pumps, steps, "at 2s silence spare for 8s\nat 7s trip pump")
+  expect run_main(pumps, steps, "at 2s silence spare for 8s\nat 7s trip pump")
     == CommandResult { exit_code: 1, stdout: "{log}\n" }
 }
 
@@ -390,13 +378,13 @@ test "a changeover loses a hold, and a safe state wants the failed pump stopped"
     Retreated to the safe state idle at 00:00:19.
     """
 
-  expect played(plant_text, steps, "at 7s trip pump")
+  expect run_main(plant_text, steps, "at 7s trip pump")
     == CommandResult { exit_code: 1, stdout: "{log}\n" }
 }
 
 test "a standby's name in the procedure is refused" with scenarios {
   steps = lubricating.replace("start pump", "start spare")
-  expect played(pumps, steps, "") == CommandResult {
+  expect run_main(pumps, steps, "") == CommandResult {
     exit_code: 2,
     stderr: "rehearse: procedure:11: 'spare' is a standby, so name its duty instead\n",
   }
@@ -407,7 +395,7 @@ test "so is a standby's support that's declared below its duty" with scenarios {
     "sensor oil",
     "standby shaft_pump for pump starts in 1s stops in 1s relies on turbine\nsensor oil",
   )
-  expect played(plant_text, lubricating, "") == CommandResult {
+  expect run_main(plant_text, lubricating, "") == CommandResult {
     exit_code: 2,
     stderr: "rehearse: plant:5: the support 'turbine' has to be declared above 'pump'\n",
   }

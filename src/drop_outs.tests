@@ -1,6 +1,6 @@
 // Drop-outs in a retreat, played by the real main. The two whole logs are the owner's own examples.
 import server/scenarios { CommandResult }
-import ./changeover { played }
+import ./harness { run_main }
 import ./samples { output_settings }
 
 const pumps = """
@@ -69,7 +69,7 @@ test "a trip in a retreat is reported, unless a standby takes over" with scenari
     Retreated to the safe state off at 00:00:21.
     """
 
-  expect played(pumps, rolling, cues) == CommandResult { exit_code: 1, stdout: "{log}\n" }
+  expect run_main(pumps, rolling, cues) == CommandResult { exit_code: 1, stdout: "{log}\n" }
 }
 
 const three_machines = """
@@ -136,7 +136,8 @@ test "machines that trip together are each named once, in the plant's order" wit
     Retreated to the safe state off at 00:00:17.
     """
 
-  expect played(three_machines, running, cues) == CommandResult { exit_code: 1, stdout: "{log}\n" }
+  expect run_main(three_machines, running, cues)
+    == CommandResult { exit_code: 1, stdout: "{log}\n" }
 }
 
 fn alarms(log: Str) -> List<Str> {
@@ -144,7 +145,7 @@ fn alarms(log: Str) -> List<Str> {
 }
 
 test "a drop-out is reported in the second of an abort" with scenarios {
-  expect alarms(played(three_machines, running, "at 9s trip fan\nat 10s abort").stdout) == [
+  expect alarms(run_main(three_machines, running, "at 9s trip fan\nat 10s abort").stdout) == [
     "00:00:10 RETREAT: the startup was aborted",
     "00:00:10 DROP-OUT: fan is stopping, though it's switched on",
     "Dropped out in the retreat: fan at 00:00:10",
@@ -152,13 +153,13 @@ test "a drop-out is reported in the second of an abort" with scenarios {
 }
 
 test "a drop-out is reported in the second that its machine is stopped" with scenarios {
-  expect played(three_machines, running, "at 10s abort\nat 12s trip fan").stdout.contains(
+  expect run_main(three_machines, running, "at 10s abort\nat 12s trip fan").stdout.contains(
     "00:00:13 DROP-OUT: fan is stopping, though it's switched on\n00:00:13 run back-out: stops fan\n"
   )
 }
 
 test "a drop-out is reported in the second that the plant is stranded" with scenarios {
-  ran = played(three_machines, running, "at 10s abort\nat 10s jam fan\nat 70s trip pump")
+  ran = run_main(three_machines, running, "at 10s abort\nat 10s jam fan\nat 70s trip pump")
   expect ran.exit_code == 3 and ran.stdout.contains("STRANDED at 00:01:11")
   expect alarms(ran.stdout)[1..] == [
     "00:01:11 DROP-OUT: pump is stopping, though it's switched on",
@@ -168,7 +169,7 @@ test "a drop-out is reported in the second that the plant is stranded" with scen
 
 test "a machine that fails again when it's restarted isn't reported again" with scenarios {
   steps = "{running}\n  back out start {each("fan", "pump")}"
-  ran = played(three_machines, steps, "at 10s trip fan\nat 11s trip pump")
+  ran = run_main(three_machines, steps, "at 10s trip fan\nat 11s trip pump")
   expect ran.stdout.contains("00:00:17 run back-out: starts ")
   expect alarms(ran.stdout) == [
     "00:00:11 RETREAT: fan is stopping, though it's switched on",
@@ -179,7 +180,7 @@ test "a machine that fails again when it's restarted isn't reported again" with 
 
 test "a drop-out stays in the verdict if a standby takes over later" with scenarios {
   cues = "at 5s silence spare for 10s\nat 10s abort\nat 11s trip pump"
-  expect played(pumps, rolling, cues).stdout.contains(
+  expect run_main(pumps, rolling, cues).stdout.contains(
     "\nChanged over: pump to spare at 00:00:15\nDropped out in the retreat: pump at 00:00:12\n"
   )
 }

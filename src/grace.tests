@@ -1,6 +1,6 @@
 // The owner's own examples of a grace, played by the real main.
 import server/scenarios { CommandResult }
-import ./changeover { played }
+import ./harness { run_main }
 import ./samples { burner, igniting, output_settings }
 
 const one_pump = """
@@ -56,7 +56,7 @@ test "each dip gets the whole grace, and may last exactly that long" with scenar
     Reached the target at 00:00:32.
     """
 
-  expect played(one_pump, lubricating, cues) == CommandResult { exit_code: 0, stdout: "{log}\n" }
+  expect run_main(one_pump, lubricating, cues) == CommandResult { exit_code: 0, stdout: "{log}\n" }
 }
 
 test "a dip that outlasts its grace causes a retreat, for the reason that's true then"
@@ -93,7 +93,7 @@ test "a dip that outlasts its grace causes a retreat, for the reason that's true
     Retreated to the safe state off at 00:00:17.
     """
 
-  expect played(one_pump, lubricating, cues) == CommandResult { exit_code: 1, stdout: "{log}\n" }
+  expect run_main(one_pump, lubricating, cues) == CommandResult { exit_code: 1, stdout: "{log}\n" }
 }
 
 test "each condition on a line is timed by itself, and a stale reading is a dip" with scenarios {
@@ -133,7 +133,7 @@ test "each condition on a line is timed by itself, and a stale reading is a dip"
     Reached the target at 00:00:32.
     """
 
-  expect played(one_pump, steps, cues) == CommandResult { exit_code: 0, stdout: "{log}\n" }
+  expect run_main(one_pump, steps, cues) == CommandResult { exit_code: 0, stdout: "{log}\n" }
 }
 
 test "a condition with no grace acts at once, even during a dip" with scenarios {
@@ -169,7 +169,7 @@ test "a condition with no grace acts at once, even during a dip" with scenarios 
     Retreated to the safe state off at 00:00:15.
     """
 
-  expect played(one_pump, steps, cues) == CommandResult { exit_code: 1, stdout: "{log}\n" }
+  expect run_main(one_pump, steps, cues) == CommandResult { exit_code: 1, stdout: "{log}\n" }
 }
 
 test "a grace rides out a changeover, but not a drop-out that no standby covers" with scenarios {
@@ -213,7 +213,7 @@ test "a grace rides out a changeover, but not a drop-out that no standby covers"
     Retreated to the safe state off at 00:00:22.
     """
 
-  expect played(plant_text, steps, cues) == CommandResult { exit_code: 1, stdout: "{log}\n" }
+  expect run_main(plant_text, steps, cues) == CommandResult { exit_code: 1, stdout: "{log}\n" }
 }
 
 test "a dip is forgotten when its step expires" with scenarios {
@@ -242,7 +242,7 @@ test "a dip is forgotten when its step expires" with scenarios {
     Reached the target at 00:00:32.
     """
 
-  expect played(one_pump, steps, cues) == CommandResult { exit_code: 0, stdout: "{log}\n" }
+  expect run_main(one_pump, steps, cues) == CommandResult { exit_code: 0, stdout: "{log}\n" }
 }
 
 test "a grace of 0s, or on another statement, is refused by file and line" with scenarios {
@@ -250,7 +250,7 @@ test "a grace of 0s, or on another statement, is refused by file and line" with 
     (lubricating.replace("grace 5s", "grace 0s"), "procedure:8"),
     (lubricating.replace("wait 30s", "begin when gas >= 4 grace 5s\n  wait 30s"), "procedure:12"),
   )
-  ran = played(one_pump, steps, "")
+  ran = run_main(one_pump, steps, "")
   expect ran.exit_code == 2 and ran.stdout == "" and ran.stderr.contains(place)
 }
 
@@ -288,7 +288,7 @@ test "the target isn't announced with the flame out" with scenarios {
     Retreated to the safe state off at 00:00:13.
     """
 
-  expect played(burner, igniting, "at 7s set flame 0")
+  expect run_main(burner, igniting, "at 7s set flame 0")
     == CommandResult { exit_code: 1, stdout: "{log}\n" }
 }
 
@@ -326,7 +326,7 @@ test "the fuel valve doesn't open after a hold on the flame has failed" with sce
     Retreated to the safe state off at 00:00:12.
     """
 
-  expect played(burner, piloting, "at 7s set flame 0")
+  expect run_main(burner, piloting, "at 7s set flame 0")
     == CommandResult { exit_code: 1, stdout: "{log}\n" }
 }
 
@@ -380,5 +380,5 @@ test "a step and the target wait out their dips, and the step is valid from then
     Reached the target at 00:00:25.
     """
 
-  expect played(burner, steps, cues) == CommandResult { exit_code: 0, stdout: "{log}\n" }
+  expect run_main(burner, steps, cues) == CommandResult { exit_code: 0, stdout: "{log}\n" }
 }

@@ -1,29 +1,17 @@
 // These tests run the real main on a simulated machine, most of them with the example station.
 import server/scenarios { CommandResult, run_command, start_command, write_file }
-import ./changeover { played }
+import ./harness { run_main, with_main }
 import ./samples {
   Upset, burner, flame_out, fuel_plant, fueling, hot_restart, igniting, lube_trip, output_settings,
   standby_station, startup_file, station_file,
 }
 import ./sketches { Short }
 
-fn with_tool(scene: fn()) {
-  scenarios.run(
-    main,
-    autostart: false,
-    files: [("plant", station_file), ("steps", startup_file)],
-    scene,
-  )
-}
-
-fn run_scenario(cues: [u8]) -> CommandResult {
-  write_file("cues", cues)
-  run_command("plant steps --scenario cues")
-}
+fn run_example(cues: Str) -> CommandResult { run_main(station_file, startup_file, cues) }
 
 test "a cold start repeats its purge, warms for an hour and reaches the target" with scenarios {
-  with_tool(() => {
-    ran = run_command("plant steps")
+  with_main(station_file, startup_file, () => {
+    ran = run_command("plant procedure")
     expect ran.exit_code == 0 and ran.stderr == ""
     expect ran.stdout.count("purge: expired before ignite could begin") == 1
     expect ran.stdout.contains(" 1h  warming for 1h on the cold schedule\n")
@@ -31,57 +19,43 @@ test "a cold start repeats its purge, warms for an hour and reaches the target" 
 }
 
 test "a hot restart purges once, and warms briefly" with scenarios {
-  with_tool(() => {
-    ran = run_scenario(hot_restart)
-    expect ran.exit_code == 0 and not ran.stdout.contains("expired")
-    expect ran.stdout.contains(
-      "00:13:00 accelerate: the steady period starts over, as speed is 3040"
-    )
-    expect ran.stdout.contains(" 5m  warming for 5m on the hot schedule\n")
-  })
+  ran = run_example(hot_restart)
+  expect ran.exit_code == 0 and not ran.stdout.contains("expired")
+  expect ran.stdout.contains("00:13:00 accelerate: the steady period starts over, as speed is 3040")
+  expect ran.stdout.contains(" 5m  warming for 5m on the hot schedule\n")
 }
 
 test "a flame-out cuts the fuel at once, and the oil after both turbines" with scenarios {
-  with_tool(() => {
-    ran = run_scenario(flame_out)
-    expect ran.exit_code == 1
-    expect ran.stdout.contains("01:40:00 fuel_valve cutoff: stops fuel_valve\n")
-    expect ran.stdout.contains("02:05:46 lubrication back-out: stops lube_pump\n")
-  })
+  ran = run_example(flame_out)
+  expect ran.exit_code == 1
+  expect ran.stdout.contains("01:40:00 fuel_valve cutoff: stops fuel_valve\n")
+  expect ran.stdout.contains("02:05:46 lubrication back-out: stops lube_pump\n")
 }
 
 test "the procedure rides through a lube pump's trip only if there's a standby" with scenarios {
-  with_tool(() => {
-    expect run_scenario(lube_trip).stdout.contains("01:40:01 RETREAT: lube_pump is stopping")
+  expect run_example(lube_trip).stdout.contains("01:40:01 RETREAT: lube_pump is stopping")
 
-    write_file("plant", standby_station)
-    ran = run_scenario(lube_trip)
-    expect ran.exit_code == 0
-    expect ran.stdout.contains(
-      "01:40:01 CHANGEOVER: lube_pump is stopping, so lube_spare takes over\n"
-    )
-    expect ran.stdout.contains(
-      "\nChanged over: lube_pump to lube_spare at 01:40:01\nLeft on: cooling_water, lube_spare,"
-    )
-    expect ran.stdout.ends_with("Reached the target at 01:52:41.\n")
-  })
+  ran = run_main(standby_station, startup_file, lube_trip)
+  expect ran.exit_code == 0
+  expect ran.stdout.contains(
+    "01:40:01 CHANGEOVER: lube_pump is stopping, so lube_spare takes over\n"
+  )
+  expect ran.stdout.contains(
+    "\nChanged over: lube_pump to lube_spare at 01:40:01\nLeft on: cooling_water, lube_spare,"
+  )
+  expect ran.stdout.ends_with("Reached the target at 01:52:41.\n")
 }
 
 test "a lube pump that trips in the retreat is in the log and the verdict" with scenarios {
-  with_tool(() => {
-    ran = run_scenario("at 1h40m abort\nat 1h41m trip lube_pump")
-    expect ran.exit_code == 1
-    expect ran.stdout.contains(
-      "01:41:01 DROP-OUT: lube_pump is stopping, though it's switched on\n"
-    )
-    expect ran.stdout.contains("\n\nDropped out in the retreat: lube_pump at 01:41:01\nLeft on")
-  })
+  ran = run_example("at 1h40m abort\nat 1h41m trip lube_pump")
+  expect ran.exit_code == 1
+  expect ran.stdout.contains("01:41:01 DROP-OUT: lube_pump is stopping, though it's switched on\n")
+  expect ran.stdout.contains("\n\nDropped out in the retreat: lube_pump at 01:41:01\nLeft on")
 }
 
 test "the instructor can trip a standby by name" with scenarios {
-  with_tool(() => {
-    write_file("plant", standby_station)
-    process = start_command("plant steps --speed 1")
+  with_main(standby_station, startup_file, () => {
+    process = start_command("plant procedure --speed 1")
     process.type_text("trip lube_pump\ntrip lube_spare\n")
     expect process.wait_for_exit(1h) == 1
     expect process.stdout()
@@ -90,23 +64,21 @@ test "the instructor can trip a standby by name" with scenarios {
 }
 
 test "the fuel valve waits for a new purge if the turbine is silent past the first" with scenarios {
-  with_tool(() => {
-    ran = run_scenario("at 13m silence gas_turbine for 100s\nat 13m50s set gas_temp 105")
-    expect ran.exit_code == 0
-    expect ran.stdout.lines().filter(line => line.ends_with("starts fuel_valve"))
-      == ["00:20:10 ignite: starts fuel_valve"]
-    expect ran.stdout.contains(
-      "00:13:50 ignite: keeping fuel_valve off until gas_turbine is running\n"
-    )
-    expect ran.stdout.contains("00:14:05 purge: begins again\n")
-  })
+  ran = run_example("at 13m silence gas_turbine for 100s\nat 13m50s set gas_temp 105")
+  expect ran.exit_code == 0
+  expect ran.stdout.lines().filter(line => line.ends_with("starts fuel_valve"))
+    == ["00:20:10 ignite: starts fuel_valve"]
+  expect ran.stdout.contains(
+    "00:13:50 ignite: keeping fuel_valve off until gas_turbine is running\n"
+  )
+  expect ran.stdout.contains("00:14:05 purge: begins again\n")
 }
 
 test "a second ten-minute wait is logged as it begins" with scenarios {
   waits = "wait 10m\nreach rotor_temp >= 350\nwait 10m"
-  with_tool(() => {
-    write_file("steps", startup_file.replace("start steam_turbine", "start steam_turbine\n{waits}"))
-    log = run_command("plant steps").stdout
+  steps = startup_file.replace("start steam_turbine", "start steam_turbine\n{waits}")
+  with_main(station_file, steps, () => {
+    log = run_command("plant procedure").stdout
     expect log.contains("01:42:05 roll_steam: waiting out 10m\n")
     expect log.contains(" 20m  waiting out 10m\n")
   })
@@ -150,61 +122,53 @@ test "so is each wait and steady period that follows its like, in a back-out too
     Retreated to the safe state off at 00:00:24.
     """
 
-  expect played(burner, steps, "# Give up.\r\nat 20s abort\r\n")
+  expect run_main(burner, steps, "# Give up.\r\nat 20s abort\r\n")
     == CommandResult { exit_code: 1, stdout: "{log}\n" }
 }
 
 test "a stranded plant has its own exit code" with scenarios {
-  with_tool(() => {
-    expect run_scenario("at 5m jam gas_turbine\nat 6m abort").exit_code == 3
-  })
+  expect run_example("at 5m jam gas_turbine\nat 6m abort").exit_code == 3
 }
 
 test "the target isn't reached with the warming steam silent and dead" with scenarios {
-  with_tool(() => {
-    ran = run_scenario("at 1h silence warming_steam\nat 1h40m trip warming_steam")
-    expect ran.exit_code == 3
-    expect ran.stdout.contains(
-      "01:52:41 the target: waiting for a fresh reading of warming_steam\n03:00:01 RETREAT"
-    )
-  })
+  ran = run_example("at 1h silence warming_steam\nat 1h40m trip warming_steam")
+  expect ran.exit_code == 3
+  expect ran.stdout.contains(
+    "01:52:41 the target: waiting for a fresh reading of warming_steam\n03:00:01 RETREAT"
+  )
 }
 
 test "nor is it with the flame out, though that's within its grace" with scenarios {
-  with_tool(() => {
-    write_file("steps", startup_file.replace("keep flame >= 50", "keep flame >= 50 grace 5s"))
-    ran = run_scenario("at 1h52m37s set flame 0 for 1h")
-    expect ran.exit_code == 1
-    expect ran.stdout.contains(
-      "01:52:41 the target: waiting for flame >= 50 (flame is 0)\n01:52:42 RETREAT"
-    )
-  })
+  steps = startup_file.replace("keep flame >= 50", "keep flame >= 50 grace 5s")
+  ran = run_main(station_file, steps, "at 1h52m37s set flame 0 for 1h")
+  expect ran.exit_code == 1
+  expect ran.stdout.contains(
+    "01:52:41 the target: waiting for flame >= 50 (flame is 0)\n01:52:42 RETREAT"
+  )
 }
 
 test "the ending names equipment that's stuck running" with scenarios {
-  with_tool(() => {
-    expect run_scenario("at 30m jam fuel_valve\nat 31m abort").stdout
-      .contains("\nNot confirmed stopped: fuel_valve (running)\nSTRANDED")
-    expect run_scenario("at 10m jam gas_heater\nat 31m abort").stdout
-      .contains("\nLeft on: nothing\nNot confirmed stopped: gas_heater (running)\nSTRANDED")
-  })
+  expect run_example("at 30m jam fuel_valve\nat 31m abort").stdout
+    .contains("\nNot confirmed stopped: fuel_valve (running)\nSTRANDED")
+  expect run_example("at 10m jam gas_heater\nat 31m abort").stdout
+    .contains("\nLeft on: nothing\nNot confirmed stopped: gas_heater (running)\nSTRANDED")
 }
 
 test "a hot restart owns up to a flame-out that it never met" with scenarios {
-  with_tool(() => {
-    ran = run_scenario(concat([hot_restart, flame_out]))
-    expect ran.exit_code == 0 and ran.stdout.ends_with("Reached the target at 00:44:55.\n")
-    expect ran.stdout.contains("\n\nNever played: at 1h40m set flame 0 for 10s\nLeft on")
-  })
+  ran = run_example(hot_restart + flame_out)
+  expect ran.exit_code == 0 and ran.stdout.ends_with("Reached the target at 00:44:55.\n")
+  expect ran.stdout.contains("\n\nNever played: at 1h40m set flame 0 for 10s\nLeft on")
 }
 
 test "bad input is reported with its file and line" with scenarios {
-  with_tool(() => {
+  with_main(station_file, startup_file, () => {
     expect run_command("plant x")
       == CommandResult { exit_code: 2, stderr: "rehearse: x: no such file or folder\n" }
-    expect run_scenario("\nat 1s trip fan") == CommandResult {
+
+    write_file("scenario", "\nat 1s trip fan")
+    expect run_command("plant procedure --scenario scenario") == CommandResult {
       exit_code: 2,
-      stderr: "rehearse: cues:2: no equipment named 'fan' has been declared\n",
+      stderr: "rehearse: scenario:2: no equipment named 'fan' has been declared\n",
     }
 
     write_file("empty", "")
@@ -218,33 +182,34 @@ test "bad input is reported with its file and line" with scenarios {
 const stray_return = "a carriage return has text after it, but only a line feed ends a line"
 
 test "a file with carriage returns alone between its lines is refused" with scenarios {
-  (name, text) = each(("cues", flame_out), ("plant", station_file), ("steps", startup_file))
-  with_tool(() => {
-    write_file("cues", flame_out)
+  (name, text) = each(("scenario", flame_out), ("plant", station_file), ("procedure", startup_file))
+  with_main(station_file, startup_file, () => {
+    write_file("scenario", flame_out)
     write_file("./{name}", text.replace("\n", "\r"))
-    expect run_command("plant steps --scenario cues")
+    expect run_command("plant procedure --scenario scenario")
       == CommandResult { exit_code: 2, stderr: "rehearse: {name}:1: {stray_return}\n" }
   })
 }
 
 test "so is one in which a carriage return hides a single cue" with scenarios {
   cues = "at 1s set output 6\r\n# The flame goes out.\rat 2s set flame 0\r"
-  expect played(burner, igniting, cues)
+  expect run_main(burner, igniting, cues)
     == CommandResult { exit_code: 2, stderr: "rehearse: scenario:2: {stray_return}\n" }
 }
 
 test "lost output isn't taken for an ending" with scenarios {
-  with_tool(() => {
-    process = start_command("plant steps")
+  with_main(station_file, startup_file, () => {
+    process = start_command("plant procedure")
     process.close_output()
     expect process.wait_for_exit(1m) == 4
   })
 }
 
 test "a live rehearsal keeps pace, and prints the same log" with scenarios {
-  with_tool(() => {
-    expected = run_scenario("at 1m abort").stdout
-    process = start_command("plant steps --scenario cues --speed 10")
+  with_main(station_file, startup_file, () => {
+    write_file("scenario", "at 1m abort")
+    expected = run_command("plant procedure --scenario scenario").stdout
+    process = start_command("plant procedure --scenario scenario --speed 10")
     if each(false, true) { process.close_input() }
     expect process.wait_for_exit(1950ms) is none and not process.stdout().contains("00:00:20")
     expect process.wait_for_exit(100ms) is none and process.stdout().contains("00:00:20")
@@ -253,8 +218,8 @@ test "a live rehearsal keeps pace, and prints the same log" with scenarios {
 }
 
 test "the instructor can type, and mistype, while the branches run" with scenarios {
-  with_tool(() => {
-    process = start_command("plant steps --speed 1")
+  with_main(station_file, startup_file, () => {
+    process = start_command("plant procedure --speed 1")
     process.type_text("trip fan\n\ntrip lube")
     expect process.wait_for_exit(40.5s) is none
     process.type_text("_pump\n")
@@ -266,8 +231,8 @@ test "the instructor can type, and mistype, while the branches run" with scenari
 }
 
 test "a signal aborts the startup, and the retreat is played out at once" with scenarios {
-  with_tool(() => {
-    process = start_command("plant steps --speed 1")
+  with_main(station_file, startup_file, () => {
+    process = start_command("plant procedure --speed 1")
     expect process.wait_for_exit(100.5s) is none
     process.signal(each(:int, :term))
     expect process.wait_for_exit(1s) == 1
@@ -277,27 +242,23 @@ test "a signal aborts the startup, and the retreat is played out at once" with s
 }
 
 test "the example station gets to its safe state from an abort in any step" with scenarios {
-  with_tool(() => {
-    for time in ["0s", "10s", "1m", "4m", "10m", "15m", "20m11s", "24m", "1h", "90m", "100m"] {
-      expect run_scenario("at {time} abort").exit_code == 1
-    }
-  })
+  for time in ["0s", "10s", "1m", "4m", "10m", "15m", "20m11s", "24m", "1h", "90m", "100m"] {
+    expect run_example("at {time} abort").exit_code == 1
+  }
 }
 
 test "a flame-out is read, though another scenario follows it" with scenarios {
-  with_tool(() => {
+  with_main(station_file, startup_file, () => {
     write_file("flame_out", flame_out)
     write_file("hot_restart", hot_restart)
-    ran = run_command("plant steps --scenario flame_out --scenario hot_restart")
+    ran = run_command("plant procedure --scenario flame_out --scenario hot_restart")
     expect ran.stdout.contains("\nNever played: at 1h40m set flame 0 for 10s\n")
   })
 }
 
-// Rehearses on a small plant, with scenario files named cues0, cues1 and so on.
-fn run_scenarios(texts: [Text], steps: Str = fueling) -> CommandResult {
-  write_file("fuel_plant", fuel_plant)
-  write_file("fueling", steps)
-  var command = "fuel_plant fueling"
+// Gives the command several scenario files, named cues0, cues1 and so on.
+fn run_scenarios(texts: [Text]) -> CommandResult {
+  var command = "plant procedure"
   for at, text in texts {
     write_file("./cues{at}", text)
     command += " --scenario cues{at}"
@@ -339,14 +300,13 @@ test "two scenarios are played together, and the first goes first in a tie" with
     Reached the target at 00:00:07.
     """
 
-  with_tool(() => {
-    expect run_scenarios([first, second], fueling.replace("wait 6s", "reach gas >= 50"))
-      == CommandResult { exit_code: 0, stdout: "{log}\n" }
+  with_main(fuel_plant, fueling.replace("wait 6s", "reach gas >= 50"), () => {
+    expect run_scenarios([first, second]) == CommandResult { exit_code: 0, stdout: "{log}\n" }
   })
 }
 
 test "a mistake in the first scenario is refused before anything is played" with scenarios {
-  with_tool(() => {
+  with_main(fuel_plant, fueling, () => {
     expect run_scenarios(["at 1s set gas 10\nat 2s trip boiler\n", "at 3s abort\n"])
       == CommandResult {
         exit_code: 2,
@@ -360,7 +320,7 @@ type CueFiles = List<List<(Short, Upset)>> where it.size <= 4
 test "any scenarios play as if joined, and each is checked" (files: CueFiles) with scenarios {
   // None of them ends in a newline.
   texts = files.map(cues => cues.map(((second, upset)) => "at {second}s {upset.text}").join("\n"))
-  with_tool(() => {
+  with_main(fuel_plant, fueling, () => {
     expect run_scenarios(texts) == run_scenarios([texts.join("\n")])
     for at in 0..texts.size {
       var flawed = texts.map(text => "{text}\n")
