@@ -1,5 +1,9 @@
+// When a delay is logged, and how its seconds are added up.
+import server/scenarios { CommandResult, run_command }
+import ./harness { run_main, with_main }
 import ./plausible
 import ./readings { Condition }
+import ./samples { burner, output_settings, startup_file, station_file }
 import ./syntax { Mistake }
 
 test "a delay is logged when it begins, and all of its seconds are added up" {
@@ -23,6 +27,58 @@ test "a delay is logged when it begins, and all of its seconds are added up" {
     "          3s  waiting for gas >= 80",
     "          1s  waiting for a fresh reading of gas",
   ]
+}
+
+test "a second ten-minute wait is logged as it begins" with scenarios {
+  waits = "wait 10m\nreach rotor_temp >= 350\nwait 10m"
+  steps = startup_file.replace("start steam_turbine", "start steam_turbine\n{waits}")
+  with_main(station_file, steps, () => {
+    log = run_command("plant procedure").stdout
+    expect log.contains("01:42:05 roll_steam: waiting out 10m\n")
+    expect log.contains(" 20m  waiting out 10m\n")
+  })
+}
+
+test "so is each wait and steady period that follows its like, in a back-out too" with scenarios {
+  steps = """
+    {output_settings}
+    step soak
+      wait 3s
+      reach flame >= 50
+      wait 3s
+      steady flame >= 50 for 4s
+      steady flame >= 50 for 4s
+      wait 1m
+      back out wait 2s
+      back out wait 2s
+    """
+  log = """
+    00:00:00 soak: begins
+    00:00:00 soak: waiting out 3s
+    00:00:03 soak: waiting out 3s
+    00:00:06 soak: watching flame >= 50 for a steady 4s
+    00:00:10 soak: watching flame >= 50 for a steady 4s
+    00:00:14 soak: waiting out 1m
+    00:00:20 INSTRUCTOR: abort
+    00:00:20 RETREAT: the startup was aborted
+    00:00:20 soak back-out: waiting out 2s
+    00:00:22 soak back-out: waiting out 2s
+    00:00:24 soak back-out: done
+
+    Where the time went:
+      soak
+              6s  waiting out 3s
+              8s  watching flame >= 50 for a steady 4s
+              6s  waiting out 1m
+      soak back-out
+              4s  waiting out 2s
+
+    Left on: nothing
+    Retreated to the safe state off at 00:00:24.
+    """
+
+  expect run_main(burner, steps, "# Give up.\r\nat 20s abort\r\n")
+    == CommandResult { exit_code: 1, stdout: "{log}\n" }
 }
 
 // Draws a rehearsal, and plays it with each line of its procedure written twice in turn.

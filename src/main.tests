@@ -74,58 +74,6 @@ test "the fuel valve waits for a new purge if the turbine is silent past the fir
   expect ran.stdout.contains("00:14:05 purge: begins again\n")
 }
 
-test "a second ten-minute wait is logged as it begins" with scenarios {
-  waits = "wait 10m\nreach rotor_temp >= 350\nwait 10m"
-  steps = startup_file.replace("start steam_turbine", "start steam_turbine\n{waits}")
-  with_main(station_file, steps, () => {
-    log = run_command("plant procedure").stdout
-    expect log.contains("01:42:05 roll_steam: waiting out 10m\n")
-    expect log.contains(" 20m  waiting out 10m\n")
-  })
-}
-
-test "so is each wait and steady period that follows its like, in a back-out too" with scenarios {
-  steps = """
-    {output_settings}
-    step soak
-      wait 3s
-      reach flame >= 50
-      wait 3s
-      steady flame >= 50 for 4s
-      steady flame >= 50 for 4s
-      wait 1m
-      back out wait 2s
-      back out wait 2s
-    """
-  log = """
-    00:00:00 soak: begins
-    00:00:00 soak: waiting out 3s
-    00:00:03 soak: waiting out 3s
-    00:00:06 soak: watching flame >= 50 for a steady 4s
-    00:00:10 soak: watching flame >= 50 for a steady 4s
-    00:00:14 soak: waiting out 1m
-    00:00:20 INSTRUCTOR: abort
-    00:00:20 RETREAT: the startup was aborted
-    00:00:20 soak back-out: waiting out 2s
-    00:00:22 soak back-out: waiting out 2s
-    00:00:24 soak back-out: done
-
-    Where the time went:
-      soak
-              6s  waiting out 3s
-              8s  watching flame >= 50 for a steady 4s
-              6s  waiting out 1m
-      soak back-out
-              4s  waiting out 2s
-
-    Left on: nothing
-    Retreated to the safe state off at 00:00:24.
-    """
-
-  expect run_main(burner, steps, "# Give up.\r\nat 20s abort\r\n")
-    == CommandResult { exit_code: 1, stdout: "{log}\n" }
-}
-
 test "a stranded plant has its own exit code" with scenarios {
   expect run_example("at 5m jam gas_turbine\nat 6m abort").exit_code == 3
 }
