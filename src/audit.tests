@@ -367,23 +367,25 @@ test "any procedure keeps the rules, under any faults" (script: Script) {
   audit(Script { ..script.without_graces(), spares: [] })
 }
 
-test "so does a plausible one, which gets further" (seed: u64) { audit(plausible.script(seed)) }
+test "a plausible rehearsal keeps the rules" (seed: u64) { audit(plausible.script(seed)) }
 
-test "so do those that are known to reach every event" {
+test "the rehearsals that reach every event keep the rules" {
   audit(plausible.script(u64(each(0..plausible.fixed_seeds))))
 }
 
-test "so does a plausible one with standbys" (seed: u64) {
+test "a plausible rehearsal with standbys keeps the rules" (seed: u64) {
   audit(plausible.script_with_standbys(seed))
 }
 
-test "so do those that are known to reach every kind of changeover" {
+test "the rehearsals that reach every kind of changeover keep the rules" {
   audit(plausible.script_with_standbys(u64(each(0..plausible.fixed_seeds))))
 }
 
-test "so does a plausible one with graces" (seed: u64) { audit(plausible.script_with_graces(seed)) }
+test "a plausible rehearsal with graces keeps the rules" (seed: u64) {
+  audit(plausible.script_with_graces(seed))
+}
 
-test "so do those that are known to reach every kind of dip" {
+test "the rehearsals that reach every kind of dip keep the rules" {
   audit(plausible.script_with_graces(u64(each(0..plausible.fixed_seeds))))
 }
 

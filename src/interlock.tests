@@ -75,7 +75,7 @@ test "a purge that expires behind an interlock is repeated" {
     """
 }
 
-test "so is one that expires just as the interlock clears" {
+test "a purge that expires just as the interlock clears is repeated" {
   expect log_of(turbine_plant(15s), ignition()) == """
     00:00:00 crank: begins
     00:00:00 crank: starts turbine
@@ -113,7 +113,7 @@ test "so is one that expires just as the interlock clears" {
     """
 }
 
-test "a support that has gone silent holds a step up too" {
+test "a support that has gone silent keeps a step from beginning" {
   expect log_of(turbine_plant(1s), ignition(), "at 2s silence turbine for 15s") == """
     00:00:00 crank: begins
     00:00:00 crank: starts turbine
@@ -255,7 +255,7 @@ test "a step that never got past its interlock isn't backed out" {
     """
 }
 
-test "a step that stops a support waits to begin in the same way" {
+test "a step that stops a support doesn't begin until all that relies on it has stopped" {
   steps = """
     {settings}
     target oil stopped
@@ -401,7 +401,7 @@ test "equipment that's already on holds no step up, though its support is silent
   expect lines_of("confirm", log)[1..] == ["00:00:20 confirm: begins", "00:00:20 confirm: done"]
 }
 
-test "nor does equipment that's already off, though what relies on it is silent" {
+test "equipment that's already off holds no step up, though what relies on it is silent" {
   steps = "{settings}\ntarget oil stopped\nstep drain\nstop oil\nback out nothing"
   expect lines_of("drain", log_of(oiled_gear, steps, "at 0s silence gear"))
     == ["00:00:00 drain: begins", "00:00:00 drain: done"]

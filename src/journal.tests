@@ -39,7 +39,7 @@ test "a second ten-minute wait is logged as it begins" with scenarios {
   })
 }
 
-test "so is each wait and steady period that follows its like, in a back-out too" with scenarios {
+test "a repeated wait or steady period is logged each time, in a back-out too" with scenarios {
   steps = """
     {output_settings}
     step soak

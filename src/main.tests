@@ -86,7 +86,7 @@ test "the target isn't reached with the warming steam silent and dead" with scen
   )
 }
 
-test "nor is it with the flame out, though that's within its grace" with scenarios {
+test "the target isn't reached with the flame out, though that's within its grace" with scenarios {
   steps = startup_file.replace("keep flame >= 50", "keep flame >= 50 grace 5s")
   ran = run_main(station_file, steps, "at 1h52m37s set flame 0 for 1h")
   expect ran.exit_code == 1
@@ -139,7 +139,7 @@ test "a file with carriage returns alone between its lines is refused" with scen
   })
 }
 
-test "so is one in which a carriage return hides a single cue" with scenarios {
+test "a scenario in which a carriage return hides a single cue is refused" with scenarios {
   cues = "at 1s set output 6\r\n# The flame goes out.\rat 2s set flame 0\r"
   expect run_main(burner, igniting, cues)
     == CommandResult { exit_code: 2, stderr: "rehearse: scenario:2: {stray_return}\n" }

@@ -343,30 +343,30 @@ test "any rehearsal has the model's events, in the same seconds" (script: Script
   compare(Script { ..script.without_graces(), spares: [] })
 }
 
-test "so does a plausible one" (seed: u64) { compare(plausible.script(seed)) }
+test "a plausible rehearsal matches the model" (seed: u64) { compare(plausible.script(seed)) }
 
-test "so do those that are known to reach every event" {
+test "the rehearsals that reach every event match the model" {
   compare(plausible.script(u64(each(0..plausible.fixed_seeds))))
 }
 
-test "so does a plausible one with standbys" (seed: u64) {
+test "a plausible rehearsal with standbys matches the model" (seed: u64) {
   compare(plausible.script_with_standbys(seed))
 }
 
-test "so do those that are known to reach every kind of changeover" {
+test "the rehearsals that reach every kind of changeover match the model" {
   compare(plausible.script_with_standbys(u64(each(0..plausible.fixed_seeds))))
 }
 
-test "so does a plausible one with graces" (seed: u64) {
+test "a plausible rehearsal with graces matches the model" (seed: u64) {
   compare(plausible.script_with_graces(seed))
 }
 
-test "so do those that are known to reach every kind of dip" {
+test "the rehearsals that reach every kind of dip match the model" {
   compare(plausible.script_with_graces(u64(each(0..plausible.fixed_seeds))))
 }
 
 // Few generated actions are the same as the one before.
-test "so does one that takes each action twice" (seed: u64) {
+test "a rehearsal that takes each action twice matches the model" (seed: u64) {
   script = plausible.script_with_graces(seed)
   steps = script.steps.map(step => Sketch {
     ..step,

@@ -155,7 +155,7 @@ test "the drawn rehearsals reach every ending, and every event that a rule is ab
   expect events.filter(event => not logs.contains(event)) == []
 }
 
-test "those with standbys reach every kind of changeover" {
+test "the drawn rehearsals with standbys reach every kind of changeover" {
   var logs = ""
   for seed in 0..fixed_seeds {
     script_with_standbys(u64(seed)).play((_, news, _) => logs.add(news))
@@ -183,7 +183,7 @@ test "those with standbys reach every kind of changeover" {
   expect events.filter(event => not logs.contains(event)) == []
 }
 
-test "those with graces reach every kind of dip" {
+test "the drawn rehearsals with graces reach every kind of dip" {
   var logs = ""
   for seed in 0..fixed_seeds {
     script_with_graces(u64(seed)).play((_, news, _) => logs.add(news))

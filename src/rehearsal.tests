@@ -210,7 +210,7 @@ test "a safe state isn't shown by a reading from before the back-out was done" {
   expect log.ends_with("Retreated to the safe state off at 00:00:20.\n")
 }
 
-test "nor is the target by one from before the last step was" {
+test "the target isn't shown by a reading from before the last step was done" {
   log = log_of(slow_flame, lighting)
   expect log.contains("00:00:07 the target: waiting for a fresh reading of flame\n")
   expect not log.contains("Reached the target")

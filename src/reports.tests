@@ -37,7 +37,7 @@ const faults: List<Text> = ["at 5s silence igniter", "at 5s jam igniter"]
 // With no fault, it says so for the rest of the second in which the order is given.
 const faults_or_none: List<Text> = faults + [""]
 
-test "a steady period doesn't end on such a report" {
+test "a steady period doesn't end on a report that an order contradicts" {
   cues = each(faults_or_none)
   expect branch_log("steady igniter running for 3s, start valve", cues)
     .contains("00:00:04 fuel: starts valve\n")
@@ -49,13 +49,13 @@ test "a steady period doesn't end on such a report" {
   )
 }
 
-test "nor does a reach" {
+test "a reach doesn't end on a report that an order contradicts" {
   cues = each(faults_or_none)
   expect branch_log("wait 3s, reach igniter running", cues).contains("00:00:04 fuel: done\n")
   expect not branch_log("wait {each(4, 9)}s, reach igniter running", cues).contains("fuel: done")
 }
 
-test "nor does either of them in a back-out" {
+test "a back-out's reach or steady period doesn't end on a report that an order contradicts" {
   action = each("reach igniter running", "steady igniter running for 1s")
   fault = each(faults)
   statements = "step vent, back out {action}"
@@ -63,32 +63,32 @@ test "nor does either of them in a back-out" {
   expect not branch_log(statements, "{fault}\nat 9s abort").contains("vent back-out: done")
 }
 
-test "a step doesn't begin on such a report" {
+test "a step doesn't begin on a report that an order contradicts" {
   cues = each(faults_or_none)
   next = "step light, after fuel, back out nothing, {each("begin when", "hold")} igniter running"
   expect branch_log("wait 3s, {next}", cues).contains("00:00:04 light: begins\n")
   expect not branch_log("wait {each(4, 9)}s, {next}", cues).contains("light: begins")
 }
 
-test "a step isn't done on such a report of what it keeps" {
+test "a step isn't done while its keep rests on a report that an order contradicts" {
   cues = each(faults_or_none)
   expect branch_log("wait 3s, keep igniter running", cues).contains("00:00:04 fuel: done\n")
   expect not branch_log("wait {each(4, 9)}s, keep igniter running", cues).contains("fuel: done")
 }
 
-test "a hold or a keep is lost a second after the order, even if the equipment doesn't follow it" {
+test "a hold or a keep is lost a second after an order against it, even one that isn't followed" {
   statements = each("hold igniter running, wait 9s", "keep igniter running")
   lost = "00:00:06 RETREAT: step fuel lost igniter running, as igniter"
   expect branch_log(statements, "").contains("{lost} is stopped\n")
   expect branch_log(statements, each(faults)).contains("{lost} hasn't confirmed its last order\n")
 }
 
-test "the target isn't reached on such a report" {
+test "the target isn't reached on a report that an order contradicts" {
   expect not branch_log("target igniter running", each(faults_or_none))
     .contains("Reached the target")
 }
 
-test "nor is a safe state" {
+test "a safe state isn't reached on a report that an order contradicts" {
   state = "safe state sparking when igniter running"
   fault = each(faults)
   expect branch_log(state, "{fault}\nat 5s abort").ends_with("safe state sparking at 00:00:05.\n")

@@ -328,7 +328,7 @@ test "a silent standby takes over once it reports, though the retreat has begun"
 
 // What follows a changeover.
 
-test "later orders go to the standby" {
+test "orders after a changeover go to the standby" {
   log = job_log("start pump, wait 5s, stop pump, start pump", "at 8s trip pump")
   expect log.lines().filter(line => line.contains(": starts") or line.contains(": stops"))
     == ["00:00:05 job: starts pump", "00:00:12 job: stops spare", "00:00:14 job: starts spare"]
@@ -399,7 +399,7 @@ test "a standby that's up in time carries the startup to its target" with scenar
     == CommandResult { exit_code: 0, stdout: "{log}\n" }
 }
 
-test "a slow one doesn't, and the retreat waits for the failed pump too" with scenarios {
+test "a standby that's too slow ends in a retreat, which waits for the failed pump" with scenarios {
   plant_text = pumps
     .replace("stops in 3s", "stops in 15s")
     .replace("for pump starts in 2s", "for pump starts in 5s")
@@ -534,7 +534,7 @@ test "a standby's name in the procedure is refused" with scenarios {
   }
 }
 
-test "so is a standby's support that's declared below its duty" with scenarios {
+test "a standby's support that's declared below its duty is refused" with scenarios {
   plant_text = pumps.replace(
     "sensor oil",
     "standby shaft_pump for pump starts in 1s stops in 1s relies on turbine\nsensor oil",

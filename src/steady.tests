@@ -13,19 +13,19 @@ fn watch(samples: [Level?]) -> List<Steadiness> {
   seen
 }
 
-test "the period begins when the reading comes into range" {
+test "a steady period begins when the reading comes into range" {
   expect watch([0, 1, 5, 3]) == [:not_begun, :counting, :counting, :complete]
 }
 
-test "leaving the range in the last second starts the whole period over" {
+test "leaving the range in the last second starts the whole steady period over" {
   expect watch([3, 3, 6, 3, 3, 3])
     == [:counting, :counting, :started_over, :counting, :counting, :complete]
 }
 
-test "a stale reading starts it over" {
+test "a stale reading starts a steady period over" {
   expect watch([3, none, none, 3]) == [:counting, :counting, :started_over, :counting]
 }
 
-test "it ends only on a reading from the end of the period" {
+test "a steady period ends only on a reading from its end" {
   expect watch([3, 3, none, 3]) == [:counting, :counting, :counting, :complete]
 }

@@ -35,7 +35,7 @@ test "the target waits for silent equipment that's switched on to report" {
     """
 }
 
-test "a trip during that silence ends in a retreat" {
+test "a trip that silence hides from the target ends in a retreat" {
   expect log_of(fuel_plant, fueling, "at 4s silence pump for 11s\nat 5s trip pump") == """
     00:00:00 oil: begins
     00:00:00 oil: starts pump
