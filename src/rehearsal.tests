@@ -1,4 +1,5 @@
-import ./harness { log_of }
+import server/scenarios { CommandResult }
+import ./harness { log_of, run_main }
 
 const small_plant = """
   equipment pump starts in 2s stops in 2s
@@ -109,6 +110,78 @@ test "a safe state waits for its own conditions, and then for the rest in the pl
     .contains("00:00:30 safe state idle: waiting for {awaited} stopped ({awaited} is running)\n")
 }
 
+test "each safe state says what it waits for, and the first that holds is named" with scenarios {
+  plant_text = """
+    equipment pump starts in 1s stops in 1s
+    equipment turbine starts in 2s stops in 3s relies on pump
+    sensor speed reads 0
+      toward 10 at 600 per minute while turbine
+      toward 0 at 120 per minute
+    """
+  steps = """
+    readings stale after 2s
+    startup limit 2m
+    retreat limit 20s
+    target turbine running
+    safe state off
+    safe state oiled when pump running and speed <= 0
+    safe state idle when speed <= 1 and pump running
+    step lube
+      start pump
+      back out nothing
+    step roll
+      after lube
+      start turbine
+      wait 1m
+      back out stop turbine
+    """
+  cues = "at 6s abort"
+  log = """
+    00:00:00 lube: begins
+    00:00:00 lube: starts pump
+    00:00:00 lube: waiting for pump running (pump is stopped)
+    00:00:00 roll: waiting for step lube
+    00:00:01 lube: done
+    00:00:01 roll: begins
+    00:00:01 roll: starts turbine
+    00:00:01 roll: waiting for turbine running (turbine is stopped)
+    00:00:03 roll: waiting out 1m
+    00:00:06 INSTRUCTOR: abort
+    00:00:06 RETREAT: the startup was aborted
+    00:00:06 roll back-out: stops turbine
+    00:00:06 roll back-out: waiting for turbine stopped (turbine is running)
+    00:00:06 lube back-out: waiting for step roll to back out
+    00:00:09 roll back-out: done
+    00:00:09 lube back-out: done
+    00:00:09 safe state off: waiting for pump stopped (pump is running)
+    00:00:09 safe state oiled: waiting for speed <= 0 (speed is 4)
+    00:00:09 safe state idle: waiting for speed <= 1 (speed is 4)
+
+    Where the time went:
+      lube
+              1s  waiting for pump running
+      roll
+              1s  waiting for step lube
+              2s  waiting for turbine running
+              3s  waiting out 1m
+      roll back-out
+              3s  waiting for turbine stopped
+      lube back-out
+              3s  waiting for step roll to back out
+      safe state off
+              2s  waiting for pump stopped
+      safe state oiled
+              2s  waiting for speed <= 0
+      safe state idle
+              2s  waiting for speed <= 1
+
+    Left on: pump
+    Retreated to the safe state oiled at 00:00:11.
+    """
+
+  expect run_main(plant_text, steps, cues) == CommandResult { exit_code: 1, stdout: "{log}\n" }
+}
+
 test "a safe state doesn't count while a cutoff is held up" {
   left_on = small_procedure
     .replace("back out stop pump", "back out nothing")
@@ -165,6 +238,75 @@ test "a step may use all of its time limit, and no more" {
   expect retreat_in(log_of(small_plant, "{small_procedure}\nwithin 54s")) == "none"
   expect retreat_in(log_of(small_plant, "{small_procedure}\nwithin 53s"))
     == "00:00:56 RETREAT: step roll wasn't done within 53s"
+}
+
+const pump_and_turbine = """
+  equipment pump starts in 4s stops in 1s
+  equipment turbine starts in 6s stops in 3s relies on pump
+  """
+
+const timed_steps = """
+  readings stale after 2s
+  startup limit 2m
+  retreat limit 20s
+  target turbine running
+  safe state off
+  step lube
+    start pump
+    within 4s
+    back out stop pump
+  step roll
+    after lube
+    start turbine
+    within 5s
+    back out stop turbine
+  """
+
+test "a step that overruns its time limit is backed out, and the one before it too" with scenarios {
+  log = """
+    00:00:00 lube: begins
+    00:00:00 lube: starts pump
+    00:00:00 lube: waiting for pump running (pump is stopped)
+    00:00:00 roll: waiting for step lube
+    00:00:04 lube: done
+    00:00:04 roll: begins
+    00:00:04 roll: starts turbine
+    00:00:04 roll: waiting for turbine running (turbine is stopped)
+    00:00:10 RETREAT: step roll wasn't done within 5s
+    00:00:10 roll back-out: stops turbine
+    00:00:10 roll back-out: waiting for turbine stopped (turbine is running)
+    00:00:10 lube back-out: waiting for step roll to back out
+    00:00:13 roll back-out: done
+    00:00:13 lube back-out: stops pump
+    00:00:13 lube back-out: waiting for pump stopped (pump is running)
+    00:00:14 lube back-out: done
+
+    Where the time went:
+      lube
+              4s  waiting for pump running
+      roll
+              4s  waiting for step lube
+              6s  waiting for turbine running
+      roll back-out
+              3s  waiting for turbine stopped
+      lube back-out
+              3s  waiting for step roll to back out
+              1s  waiting for pump stopped
+
+    Left on: nothing
+    Retreated to the safe state off at 00:00:14.
+    """
+
+  expect run_main(pump_and_turbine, timed_steps)
+    == CommandResult { exit_code: 1, stdout: "{log}\n" }
+}
+
+test "a step with no way to back out is refused, by its first line" with scenarios {
+  steps = timed_steps.replace("  back out stop pump\n", "")
+  expect run_main(pump_and_turbine, steps) == CommandResult {
+    exit_code: 2,
+    stderr: "rehearse: procedure:6: step 'lube' needs a way to back out, or 'back out nothing'\n",
+  }
 }
 
 test "a jam lasts to the end of its last second" {

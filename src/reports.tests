@@ -1,6 +1,7 @@
 // Tries each statement that takes a condition on an equipment report that predates the equipment's
 // last order, or disagrees with it.
-import ./harness { commas_to_lines, log_of }
+import server/scenarios { CommandResult }
+import ./harness { commas_to_lines, log_of, run_main }
 
 const igniter_plant = """
   equipment igniter starts in 1s stops in 1s
@@ -115,4 +116,63 @@ test "no step begins once an order has contradicted what another step holds or k
   log = branch_log("{statements}, {next}, start valve", cues)
   expect not log.contains("light: begins") and not log.contains("starts valve")
   expect log.contains("00:00:05 light: waiting for a fresh reading of igniter\n00:00:06 RETREAT")
+}
+
+test "an igniter that's jammed against its order meets no keep and no safe state" with scenarios {
+  plant_text = """
+    equipment igniter starts in 1s stops in 1s
+    sensor gas reads 5
+    """
+  steps = """
+    readings stale after 2s
+    startup limit 2m
+    retreat limit 20s
+    target gas >= 5
+    safe state sparking when igniter running
+    safe state off
+    step spark
+      start igniter
+      keep igniter running
+      back out nothing
+    step quench
+      after spark
+      wait 3s
+      stop igniter
+      back out nothing
+    """
+  cues = "at 2s jam igniter for 6s"
+  log = """
+    00:00:00 spark: begins
+    00:00:00 spark: starts igniter
+    00:00:00 spark: waiting for igniter running (igniter is stopped)
+    00:00:00 quench: waiting for step spark
+    00:00:01 spark: done
+    00:00:01 quench: begins
+    00:00:01 quench: waiting out 3s
+    00:00:02 INSTRUCTOR: jam igniter for 6s
+    00:00:04 quench: stops igniter
+    00:00:04 quench: waiting for igniter stopped (igniter is running)
+    00:00:05 RETREAT: step spark lost igniter running, as igniter hasn't confirmed its last order
+    00:00:05 quench back-out: done
+    00:00:05 spark back-out: done
+    00:00:05 safe state sparking: waiting for igniter to follow its last order
+    00:00:05 safe state off: waiting for igniter stopped (igniter is running)
+
+    Where the time went:
+      spark
+              1s  waiting for igniter running
+      quench
+              1s  waiting for step spark
+              3s  waiting out 3s
+              1s  waiting for igniter stopped
+      safe state sparking
+              4s  waiting for igniter to follow its last order
+      safe state off
+              4s  waiting for igniter stopped
+
+    Left on: nothing
+    Retreated to the safe state off at 00:00:09.
+    """
+
+  expect run_main(plant_text, steps, cues) == CommandResult { exit_code: 1, stdout: "{log}\n" }
 }
