@@ -50,7 +50,12 @@ fn Draft.add_machine(edit self, name: Str, kind: Kind, edit line: Line) -> List<
   start_time = line.length()
   line.keyword("stops in")
   @plant.machines[name] = Machine { start_time, stop_time: line.length() }
-  supports = names_after("relies on", edit line, rest => rest.name_of(:equipment, @names))
+  supports = if line.accept("relies on") {
+    line.list_of(rest => rest.name_of(:equipment, @names))
+  } else {
+    []
+  }
+
   for support in supports { @plant.reliances.push(Reliance { dependent: name, support }) }
   @declare(name, kind, line)
   supports
@@ -75,19 +80,7 @@ fn Draft.add_trend(edit self, edit line: Line) {
   line.keyword("at")
   per_minute = Rate.of(line.level()) else fail line.mistake("a rate has to be above 0")
   line.keyword("per minute")
-  drivers = names_after("while", edit line, rest => rest.machine(@names))
+  drivers = if line.accept("while") { line.list_of(rest => rest.machine(@names)) } else { [] }
   edit sensor = @plant.sensors.get(name) else panic("the open sensor has been added")
   sensor.trends.push(Trend { goal, per_minute, drivers })
-}
-
-// Reads an optional clause such as "while pump and fan".
-fn names_after(
-  phrase: Str,
-  edit line: Line,
-  read_name: fn(edit Line) -> Text fails Mistake,
-) -> List<Text> {
-  if not line.accept(phrase) { return [] }
-  var names: List<Text> = [read_name(edit line)]
-  while line.accept("and") { names.push(read_name(edit line)) }
-  names
 }

@@ -52,7 +52,10 @@ fn Draft.open_step(edit self, edit line: Line) {
 }
 
 fn StepDraft.add_statement(edit self, edit line: Line, names: Names, positions: Map<Text, Size>) {
-  if line.accept("after") { return @add_prerequisites(edit line, positions) }
+  if line.accept("after") {
+    return @step.after.append(line.list_of(rest => @read_prerequisite(edit rest, positions)))
+  }
+
   if line.accept("begin when") {
     return @step.begin_when.append(read_conditions(edit line, names))
   }
@@ -77,14 +80,12 @@ fn StepDraft.add_statement(edit self, edit line: Line, names: Names, positions: 
   }
 }
 
-fn StepDraft.add_prerequisites(edit self, edit line: Line, positions: Map<Text, Size>) {
-  loop {
-    name = line.name()
-    position = positions.get(name) else fail line.mistake("no step above is named '{name}'")
-    if name == @step.name { fail line.mistake("a step can't come after itself") }
-    @step.after.push(position)
-    if not line.accept("and") { return }
-  }
+// Reads the name of a step that this one comes after, and returns its position.
+fn StepDraft.read_prerequisite(self, edit line: Line, positions: Map<Text, Size>) -> Size {
+  name = line.name()
+  position = positions.get(name) else fail line.mistake("no step above is named '{name}'")
+  if name == @step.name { fail line.mistake("a step can't come after itself") }
+  position
 }
 
 fn set_once(edit setting: Duration?, edit line: Line) {
@@ -93,9 +94,7 @@ fn set_once(edit setting: Duration?, edit line: Line) {
 }
 
 fn read_conditions(edit line: Line, names: Names) -> List<Condition> {
-  var conditions: List<Condition> = [line.condition(names)]
-  while line.accept("and") { conditions.push(line.condition(names)) }
-  conditions
+  line.list_of(rest => rest.condition(names))
 }
 
 fn read_requirements(edit line: Line, names: Names) -> List<Requirement> {

@@ -69,6 +69,13 @@ pub fn Line.keyword(edit self, phrase: Str) {
   if not @accept(phrase) { fail @expected("'{phrase}'") }
 }
 
+// Reads one or more items that are joined by "and".
+pub fn Line.list_of<T: Owned>(edit self, read_item: fn(edit Line) -> T fails Mistake) -> List<T> {
+  var items: List<T> = [read_item(edit self)]
+  while @accept("and") { items.push(read_item(edit self)) }
+  items
+}
+
 fn Line.parsed<T: Owned>(edit self, wanted: Str, parse: fn(Str) -> T?) -> T {
   word = @words.get(@next) else fail @expected(wanted)
   value = parse(word) else fail @expected(wanted)
