@@ -34,7 +34,7 @@ fn Draft.add_equipment(edit self, edit line: Line) {
 fn Draft.add_standby(edit self, edit line: Line) {
   name = line.name()
   line.keyword("for")
-  duty = line.name_of(:equipment, @names)
+  duty = line.duty(@names)
   for support in @add_machine(name, :standby, edit line) {
     if @place_of(support) >= @place_of(duty) {
       fail line.mistake("the support '{support}' has to be declared above '{duty}'")
@@ -50,11 +50,7 @@ fn Draft.add_machine(edit self, name: Str, kind: Kind, edit line: Line) -> List<
   start_time = line.length()
   line.keyword("stops in")
   @plant.machines[name] = Machine { start_time, stop_time: line.length() }
-  supports = if line.accept("relies on") {
-    line.list_of(rest => rest.name_of(:equipment, @names))
-  } else {
-    []
-  }
+  supports = if line.accept("relies on") { line.list_of(rest => rest.duty(@names)) } else { [] }
 
   for support in supports { @plant.reliances.push(Reliance { dependent: name, support }) }
   @declare(name, kind, line)

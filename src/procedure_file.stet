@@ -28,7 +28,7 @@ fn Draft.add_statement(edit self, edit line: Line, names: Names) {
   if line.accept("startup limit") { return set_once(edit @startup_limit, edit line) }
   if line.accept("retreat limit") { return set_once(edit @retreat_limit, edit line) }
   if line.accept("target") { return @target.append(read_conditions(edit line, names)) }
-  if line.accept("on retreat stop") { return @cutoffs.push_unique(line.name_of(:equipment, names)) }
+  if line.accept("on retreat stop") { return @cutoffs.push_unique(line.duty(names)) }
   if line.accept("safe state") { return @add_safe_state(edit line, names) }
   if line.accept("step") { return @open_step(edit line) }
   if @steps.is_empty() { fail line.expected("a setting or a step") }
@@ -104,8 +104,8 @@ fn read_requirements(edit line: Line, names: Names) -> List<Requirement> {
 }
 
 fn read_action(edit line: Line, names: Names) -> Action {
-  if line.accept("start") { return :start(line.name_of(:equipment, names)) }
-  if line.accept("stop") { return :stop(line.name_of(:equipment, names)) }
+  if line.accept("start") { return :start(line.duty(names)) }
+  if line.accept("stop") { return :stop(line.duty(names)) }
   if line.accept("wait") { return :wait(line.length()) }
   if line.accept("reach") { return :reach(line.condition(names)) }
   if line.accept("warm by") { return :warm(read_warming(edit line, names)) }
@@ -120,7 +120,7 @@ fn read_action(edit line: Line, names: Names) -> Action {
 
 // Reads, for example, "rotor hot 5m from 350 else warm 20m from 150 else cold 1h".
 fn read_warming(edit line: Line, names: Names) -> Warming {
-  sensor = line.name_of(:sensor, names)
+  sensor = line.sensor(names)
   var bands = List<Band>()
   loop {
     name = line.name()

@@ -31,7 +31,7 @@ fn read_instruction(edit line: Line, names: Names) -> Instruction {
   if line.accept("abort") { return :abort }
   if line.accept("trip") { return :fault(:trip(line.machine(names))) }
   if line.accept("set") {
-    sensor = line.name_of(:sensor, names)
+    sensor = line.sensor(names)
     level = line.level()
     return :fault(:set(sensor, level, optional_length(edit line) else 0s))
   }

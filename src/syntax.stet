@@ -98,36 +98,41 @@ pub fn Line.length(edit self) -> Duration {
   })
 }
 
-pub fn Line.name_of(edit self, kind: Kind, names: Names) -> Text {
+pub fn Line.sensor(edit self, names: Names) -> Text {
   name = @name()
-  if kind is :equipment { @refuse_standby(name, names) }
-  if names.get(name) != kind {
-    fail @mistake("no {kind.name} named '{name}' has been declared")
-  }
-
+  if names.get(name) != :sensor { fail @undeclared("sensor", name) }
   name
+}
+
+// Reads the name of a single machine, which may be a standby.
+pub fn Line.machine(edit self, names: Names) -> Text {
+  name = @name()
+  if names.get(name) is not some(:equipment | :standby) { fail @undeclared("equipment", name) }
+  name
+}
+
+// Reads the name of a duty, which is that of a machine that isn't a standby.
+pub fn Line.duty(edit self, names: Names) -> Text {
+  name = @machine(names)
+  @refuse_standby(name, names)
+  name
+}
+
+// Reads the name of a sensor or of a single machine.
+pub fn Line.subject(edit self, names: Names) -> Text {
+  name = @name()
+  if not names.has(name) { fail @undeclared("sensor or equipment", name) }
+  name
+}
+
+fn Line.undeclared(self, wanted: Str, name: Str) -> Mistake {
+  @mistake("no {wanted} named '{name}' has been declared")
 }
 
 fn Line.refuse_standby(self, name: Str, names: Names) {
   if names.get(name) == :standby {
     fail @mistake("'{name}' is a standby, so name its duty instead")
   }
-}
-
-// Reads the name of a single machine, which may be a standby.
-pub fn Line.machine(edit self, names: Names) -> Text {
-  is_standby = @words.get(@next) is some(word) and names.get(word) == :standby
-  if is_standby { @name() } else { @name_of(:equipment, names) }
-}
-
-// Reads the name of a sensor or of a single machine.
-pub fn Line.subject(edit self, names: Names) -> Text {
-  name = @name()
-  if not names.has(name) {
-    fail @mistake("no sensor or equipment named '{name}' has been declared")
-  }
-
-  name
 }
 
 pub fn Line.condition(edit self, names: Names) -> Condition {
