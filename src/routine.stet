@@ -156,7 +156,11 @@ fn Routine.attempt(edit self, panel: Panel, edit controls: Controls) -> Delay? {
 }
 
 fn Routine.launch(self, action: Action, panel: Panel, edit controls: Controls) -> Launch {
+  // These two show in the log only as a delay, and the log skips a delay that's the same as the
+  // last, so two equal waits in a row would look like one. It can't be done for every action, since
+  // one that's held is launched again in each second, and would get a line each time.
   if action is :wait(_) | :steady(_, _) { controls.log.forget_delay(@who) }
+
   match action {
     :start(duty) => @switch(duty, true, panel, edit controls)
     :stop(duty) => @switch(duty, false, panel, edit controls)
