@@ -7,14 +7,14 @@ import ./startup { Startup }
 import ./units { tick }
 
 // A cutoff, or one step's back-out.
-type Duty = not_owed | pending(Routine) | finished(ProofOnly<Routine>)
+type Obligation = not_owed | pending(Routine) | finished(ProofOnly<Routine>)
 
 pub type Retreat {
   pub readonly since: Moment,
   // The last second in which it had something to do, or else the one that it began in.
   pub readonly busy_at: Moment,
-  cutoffs: List<Duty>,
-  back_outs: List<Duty>,
+  cutoffs: List<Obligation>,
+  back_outs: List<Obligation>,
   followers: List<List<Size>>,
 }
 
@@ -24,24 +24,26 @@ pub spec fn Retreat.includes(self, at: Int) -> Bool {
 
 // Every action of the step's back-out has been carried out.
 pub spec fn Retreat.has_backed_out(self, at: Int, plan: Procedure) -> Bool {
-  @back_outs.get(at) is some(duty)
+  @back_outs.get(at) is some(obligation)
     and plan.steps.get(at) is some(step)
-    and duty is :finished(_)
-    and duty.is_to_do(step.back_out)
+    and obligation is :finished(_)
+    and obligation.is_to_do(step.back_out)
 }
 
 pub spec fn Retreat.has_cut_off(self, plan: Procedure) -> Bool {
   every at, equipment in plan.cutoffs {
-    @cutoffs.get(at) is some(duty) and duty is :finished(_) and duty.is_to_do([:stop(equipment)])
+    @cutoffs.get(at) is some(obligation)
+      and obligation is :finished(_)
+      and obligation.is_to_do([:stop(equipment)])
   }
 }
 
 // What `busy_at` has to be after the retreat's turn in this second.
 pub spec fn Retreat.busy_by(self, now: Moment) -> Moment {
-  if any duty in @cutoffs + @back_outs { duty is :pending(_) } { now } else { @busy_at }
+  if any obligation in @cutoffs + @back_outs { obligation is :pending(_) } { now } else { @busy_at }
 }
 
-spec fn Duty.is_to_do(self, actions: [Action]) -> Bool {
+spec fn Obligation.is_to_do(self, actions: [Action]) -> Bool {
   match self {
     :not_owed => false
     :pending(work) => work.actions == actions
@@ -67,17 +69,19 @@ pub spec fn Retreat.follows(self, plan: Procedure) -> Bool {
     and @cutoffs.size == plan.cutoffs.size
     and plan.has_followers(@followers)
     and @is_in_order(plan)
-    and (every at, duty in @cutoffs { duty.is_to_do([:stop(plan.cutoffs[at])]) })
-    and every at, duty in @back_outs { duty is :not_owed or duty.is_to_do(plan.steps[at].back_out) }
+    and (every at, obligation in @cutoffs { obligation.is_to_do([:stop(plan.cutoffs[at])]) })
+    and every at, obligation in @back_outs {
+      obligation is :not_owed or obligation.is_to_do(plan.steps[at].back_out)
+    }
 }
 
-spec fn Duty.is_current(self, moment: Moment) -> Bool {
+spec fn Obligation.is_current(self, moment: Moment) -> Bool {
   if self is :pending(work) { work.is_current(moment) } else { true }
 }
 
 pub spec fn Retreat.is_current(self, moment: Moment) -> Bool {
-  (every duty in @cutoffs { duty.is_current(moment) })
-    and every duty in @back_outs { duty.is_current(moment) }
+  (every obligation in @cutoffs { obligation.is_current(moment) })
+    and every obligation in @back_outs { obligation.is_current(moment) }
 }
 
 pub fn Retreat.new(abandoned: Startup, plan: Procedure, now: Moment) -> Retreat {
@@ -88,13 +92,13 @@ pub fn Retreat.new(abandoned: Startup, plan: Procedure, now: Moment) -> Retreat 
   back_outs = List.filled_by(plan.steps.size, at => {
     step = plan.steps[at]
     if abandoned.has_begun(at) {
-      Duty.pending(Routine("{step.name} back-out", step.back_out))
+      Obligation.pending(Routine("{step.name} back-out", step.back_out))
     } else {
-      Duty.not_owed
+      Obligation.not_owed
     }
   })
 
-  cutoffs = plan.cutoffs.map(name => Duty.pending(Routine("{name} cutoff", [:stop(name)])))
+  cutoffs = plan.cutoffs.map(name => Obligation.pending(Routine("{name} cutoff", [:stop(name)])))
   Retreat { since: now, busy_at: now, cutoffs, back_outs, followers: plan.followers() }
 }
 
@@ -109,8 +113,8 @@ pub fn Retreat.advance(edit self, plan: Procedure, panel: Panel, edit controls: 
 
   for at in reverse 0..plan.steps.size {
     invariant @follows(plan)
-    invariant every other, duty in @back_outs {
-      duty.is_current(if other < at { panel.now - tick } else { panel.now })
+    invariant every other, obligation in @back_outs {
+      obligation.is_current(if other < at { panel.now - tick } else { panel.now })
     }
 
     invariant every other in 0..plan.steps.size { @includes(other) == (old self).includes(other) }
@@ -125,10 +129,11 @@ pub fn Retreat.advance(edit self, plan: Procedure, panel: Panel, edit controls: 
 }
 
 pub fn Retreat.is_done(self) -> Bool {
-  @cutoffs.all(duty => duty is not :pending(_)) and @back_outs.all(duty => duty is not :pending(_))
+  @cutoffs.all(obligation => obligation is not :pending(_))
+    and @back_outs.all(obligation => obligation is not :pending(_))
 }
 
-fn Duty.pursue(edit self, panel: Panel, edit controls: Controls) {
+fn Obligation.pursue(edit self, panel: Panel, edit controls: Controls) {
   proved require @is_current(panel.now - tick)
 
   if edit self is :pending(work) {
