@@ -301,7 +301,7 @@ fn Auditor.check_outcome(self, outcome: Outcome, truth: Plant) {
   if outcome is :safe(state) {
     expect @steps.all(step => not step.owes_back_out)
     expect @is_cut_off or @script.cutoff() is none
-    condition = if state == "standby" { @script.standby } else { none }
+    condition = if state == "idle" { @script.idle_when } else { none }
     expect @seen.allows(condition) and @seen.has_heard_since(condition, @last_work_at)
     for machine in @seen.machines {
       is_wanted = condition == :running(machine.duty) and @seen.switched_on.has(machine)
@@ -362,9 +362,9 @@ fn audit(script: Script) {
 
 test "any procedure keeps the rules, under any faults" (script: Script) {
   audit(script)
-  audit(Script { ..script, spares: [] })
+  audit(Script { ..script, standbys: [] })
   audit(script.without_graces())
-  audit(Script { ..script.without_graces(), spares: [] })
+  audit(Script { ..script.without_graces(), standbys: [] })
 }
 
 test "a plausible rehearsal keeps the rules" (seed: u64) { audit(plausible.script(seed)) }
@@ -403,13 +403,13 @@ fn watching(order: Act?, seconds: Short) -> Sketch {
 test "only the interlocks are needed to keep the supports on" (
   wanted_cutoff: Duty?,
   dip_at: Second,
-  spares: List<Machine>,
+  standbys: List<Machine>,
   mishaps: List<(Second, Mishap)>,
 ) {
   steps = Duty.all.map(duty => Sketch { ..watching(:start(duty), 12), hold: :high(:right) })
   script = Script { steps, wanted_cutoff, mishaps: mishaps + [(dip_at % 20, :dip(:right, 1))] }
   audit(script)
-  audit(Script { ..script, spares })
+  audit(Script { ..script, standbys })
 }
 
 // Few generated procedures have an interlock outlast a preparation, so this one has a branch that
@@ -440,7 +440,7 @@ test "an order that an interlock delays is given only while its step is ready" (
 // Few generated faults last until the target, so these come as the last step is about to be done.
 test "a late fault is never hidden by the ending" (
   mishaps: List<(Short, Mishap)>,
-  spares: List<Machine>,
+  standbys: List<Machine>,
 ) {
   script = Script {
     steps: Duty.all.map(duty => watching(:start(duty), 12)),
@@ -448,18 +448,18 @@ test "a late fault is never hidden by the ending" (
   }
 
   audit(script)
-  audit(Script { ..script, spares })
+  audit(Script { ..script, standbys })
 }
 
 // Few generated trips come in a retreat, so these come in or just before one that has every duty
 // running. If the water is left on, it lasts until the plant is stranded.
 test "no drop-out is hidden by a retreat" (
   trips: List<(Second, Machine)>,
-  spares: List<Machine>,
+  standbys: List<Machine>,
   leaves_water_on: Bool,
 ) {
   var steps = Duty.all.map(duty => watching(:start(duty), 12))
   if leaves_water_on { steps[0].back_out.clear() }
   mishaps = trips.map(((second, machine)) => (Second(10 + second % 15), Mishap.trip(machine)))
-  audit(Script { steps, spares, mishaps: mishaps + [(12, :abort)] })
+  audit(Script { steps, standbys, mishaps: mishaps + [(12, :abort)] })
 }

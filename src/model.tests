@@ -205,7 +205,7 @@ fn Model.go_down(edit self) -> Outcome? {
 
   if not @events.is_empty() { @busy_at = @seen.now }
   if @cutoff is not none or not @back_outs.is_empty() { return none }
-  if @script.standby is some(check) and @is_safe(check) { return :safe("standby") }
+  if @script.idle_when is some(check) and @is_safe(check) { return :safe("idle") }
   if @is_safe(none) { :safe("off") } else { none }
 }
 
@@ -338,9 +338,9 @@ fn compare(script: Script) {
 
 test "any rehearsal has the model's events, in the same seconds" (script: Script) {
   compare(script)
-  compare(Script { ..script, spares: [] })
+  compare(Script { ..script, standbys: [] })
   compare(script.without_graces())
-  compare(Script { ..script.without_graces(), spares: [] })
+  compare(Script { ..script.without_graces(), standbys: [] })
 }
 
 test "a plausible rehearsal matches the model" (seed: u64) { compare(plausible.script(seed)) }

@@ -22,7 +22,7 @@ pub fn script(seed: u64) -> Script {
     slow_every: author.rng.between(2, 4),
   }
 
-  if author.rng.chance(0.4) { drawn.standby = author.check() }
+  if author.rng.chance(0.4) { drawn.idle_when = author.check() }
   if author.rng.chance(0.3) { drawn.wanted_cutoff = author.duty() }
   drawn
 }
@@ -31,7 +31,7 @@ pub fn script(seed: u64) -> Script {
 pub fn script_with_standbys(seed: u64) -> Script {
   var drawn = script(seed), author = Author { rng: random.new(~seed) }
   for machine in Machine.all {
-    if machine.is_standby() and author.rng.chance(0.75) { drawn.spares.push(machine) }
+    if machine.is_standby() and author.rng.chance(0.75) { drawn.standbys.push(machine) }
     if author.rng.chance(0.4) { drawn.mishaps.push((author.rng.below(20), :trip(machine))) }
     if author.rng.chance(0.15) {
       drawn.mishaps.push((author.rng.below(20), :jam(machine, author.seconds())))
@@ -129,7 +129,7 @@ test "the drawn rehearsals reach every ending, and every event that a rule is ab
   events = [
     "Reached the target",
     "the safe state off",
-    "the safe state standby",
+    "the safe state idle",
     "STRANDED",
     "begins again",
     "starts over",

@@ -70,20 +70,21 @@ pub type Mishap =
   | trip(Machine)
   | abort
 
-// A whole rehearsal. A standby is a second safe state, which is declared above the one named "off".
+// A whole rehearsal.
 pub data Script {
   steps: List<Sketch>,
   target: Check = :high(:left),
-  standby: Check? = none,
+  // The condition of a second safe state, named "idle", which is declared above "off".
+  idle_when: Check? = none,
   wanted_cutoff: Duty? = none,
   slow_every: Interval = 2,
   mishaps: List<(Second, Mishap)> = [],
   // The plant has only these of the standby machines.
-  spares: List<Machine> = [],
+  standbys: List<Machine> = [],
 } where steps.size > 0
 
 pub fn Script.machines(self) -> List<Machine> {
-  Machine.all.filter(machine => not machine.is_standby() or @spares.has(machine))
+  Machine.all.filter(machine => not machine.is_standby() or @standbys.has(machine))
 }
 
 pub fn Script.without_graces(self) -> Script {
@@ -158,7 +159,7 @@ fn Script.plant_text(self) -> Text {
 pub fn Script.procedure_text(self) -> Text {
   var text = "readings stale after {max_age}s\ntarget {@target.text()}\n"
   text += "startup limit {startup_limit}s\nretreat limit {retreat_limit}s\n"
-  if @standby is some(check) { text += "safe state standby when {check.text()}\n" }
+  if @idle_when is some(check) { text += "safe state idle when {check.text()}\n" }
   text += "safe state off\n"
   if @cutoff() is some(duty) { text += "on retreat stop {duty.name}\n" }
   for at, step in @steps {
@@ -207,7 +208,7 @@ fn Act.text(self) -> Text {
 
 // What would befall a standby that the plant hasn't got befalls its duty's first machine.
 fn Script.victim(self, machine: Machine) -> Str {
-  if @spares.has(machine) { machine.name } else { machine.duty.name }
+  if @standbys.has(machine) { machine.name } else { machine.duty.name }
 }
 
 fn Script.mishap_text(self, mishap: Mishap) -> Text {
