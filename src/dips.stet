@@ -31,7 +31,11 @@ pub spec fn Place.lack(
   }
 
   requirement = try if @is_keep { step.keeps.get(@position) } else { step.holds.get(@position) }
-  if applies and not board.trusts(requirement.condition, panel) { some(requirement) } else { none }
+  if applies and not board.confirms(requirement.condition, panel) {
+    some(requirement)
+  } else {
+    none
+  }
 }
 
 // The requirement in that place is lacking, and has no grace, or has been lacking for all of it.

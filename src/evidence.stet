@@ -25,13 +25,13 @@ pub spec fn is_carried_out(action: Action, looks: [Look]) -> Bool {
   elapsed = latest.panel.now - first.panel.now
   is_every_second(looks) and match action {
     :start(duty) =>
-      latest.board.is_confirmed(latest.board.roster.in_service(duty), :running, latest.panel)
-    :stop(duty) => latest.board.has_stopped(duty, latest.panel)
-    :reach(condition) => latest.board.trusts(condition, latest.panel)
+      latest.board.confirms_machine(latest.board.roster.in_service(duty), :running, latest.panel)
+    :stop(duty) => latest.board.confirms_duty_stopped(duty, latest.panel)
+    :reach(condition) => latest.board.confirms(condition, latest.panel)
     :wait(length) => elapsed >= length
     :warm(choice) => first.schedule(choice) is some(schedule) and elapsed >= schedule.length
     :steady(condition, length) => elapsed >= length and every look in looks {
-      if latest.panel.now - look.panel.now <= length { look.board.trusts(condition, look.panel) }
+      if latest.panel.now - look.panel.now <= length { look.board.confirms(condition, look.panel) }
     }
   }
 }

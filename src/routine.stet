@@ -60,7 +60,7 @@ spec fn Underway.stands_for(self, action: Action, looks: [Look]) -> Bool {
       and (every look in looks { look.panel.now <= latest.panel.now })
       and if period.since is some(start) {
         first.panel.now <= start and every look in looks {
-          if start <= look.panel.now { look.board.trusts(condition, look.panel) }
+          if start <= look.panel.now { look.board.confirms(condition, look.panel) }
         }
       } else {
         true
@@ -109,10 +109,10 @@ pub fn Routine.advance(edit self, panel: Panel, edit controls: Controls) -> Dela
   }
 
   claim if @actions.first() is some(first) and can_launch(first, panel, old controls.board) {
-    if (old controls.board).meets_all(@holds, panel) { @has_acted() }
+    if (old controls.board).confirms_requirements(@holds, panel) { @has_acted() }
   }
 
-  claim if not (old controls.board).meets_all(@holds, panel) {
+  claim if not (old controls.board).confirms_requirements(@holds, panel) {
     identical(controls.board, old controls.board)
   }
 
@@ -177,7 +177,7 @@ fn Routine.switch(self, duty: Str, to_on: Bool, panel: Panel, edit controls: Con
 
   if controls.board.is_on(duty) != to_on {
     // The watchdog lets a dip pass, and a step above may have given an order since it looked.
-    if controls.board.first_lack(@holds, panel) is some(delay) { return :held(delay) }
+    if controls.board.doubt_about_requirements(@holds, panel) is some(delay) { return :held(delay) }
     refusal = if to_on {
       controls.board.start(duty, panel)
     } else {

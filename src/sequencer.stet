@@ -148,13 +148,13 @@ pub fn Phase.next(
 
   // An ending is announced only when fresh readings show it, and no order contradicts them.
   claim if (old self) is not :ended(_) and result is :ended(:at_target) {
-    controls.board.trusts_all(plan.target, panel)
+    controls.board.confirms_conditions(plan.target, panel)
   }
 
   // The target never counts with anything switched on that isn't confirmed running.
   claim if (old self) is not :ended(_) and result is :ended(:at_target) {
     every equipment in controls.board.switched_on {
-      controls.board.is_confirmed(equipment, :running, panel)
+      controls.board.confirms_machine(equipment, :running, panel)
     }
   }
 
@@ -166,8 +166,8 @@ pub fn Phase.next(
   claim if (old self) is not :ended(_) and result is :ended(:safe(name)) {
     any state in plan.safe_states {
       state.name == name
-        and controls.board.trusts_all(state.conditions, panel)
-        and controls.board.has_stopped_the_rest(state.conditions, panel)
+        and controls.board.confirms_conditions(state.conditions, panel)
+        and controls.board.confirms_the_rest_stopped(state.conditions, panel)
         and panel.has_heard_since(state.conditions, (old self).retreat_busy_by(panel.now))
     }
   }
@@ -239,16 +239,16 @@ fn go_down(take descent: Retreat, plan: Procedure, panel: Panel, edit controls: 
 // mostly waits for, so the rest are listed only once they hold.
 fn target_doubt(target: [Condition], done_at: Moment, panel: Panel, board: Switchboard) -> Delay? {
   claim if result is none {
-    every machine in board.switched_on { board.is_confirmed(machine, :running, panel) }
+    every machine in board.switched_on { board.confirms_machine(machine, :running, panel) }
   }
 
-  if board.first_doubt(target, panel) is some(delay) { return delay }
+  if board.doubt_about_conditions(target, panel) is some(delay) { return delay }
   running = board.left_on().map(name => Condition.of_motion(name, :running))
-  board.first_doubt(running, panel) else old_reading(target, done_at, panel)
+  board.doubt_about_conditions(running, panel) else old_reading(target, done_at, panel)
 }
 
 fn safe_state_doubt(state: SafeState, done_at: Moment, panel: Panel, board: Switchboard) -> Delay? {
-  board.first_doubt(state.conditions, panel)
+  board.doubt_about_conditions(state.conditions, panel)
     else board.doubt_about_the_rest(state.conditions, panel)
     else old_reading(state.conditions, done_at, panel)
 }

@@ -160,8 +160,9 @@ spec fn Startup.is_sound(self, at: Int, plan: Procedure, panel: Panel, board: Sw
   stage = @stages.get(at) else return false
   match stage {
     :waiting => true
-    :working(_, _) => board.meets_all(step.holds, panel)
-    :done(finished) => not step.is_valid(finished, panel.now) or board.meets_all(step.keeps, panel)
+    :working(_, _) => board.confirms_requirements(step.holds, panel)
+    :done(finished) =>
+      not step.is_valid(finished, panel.now) or board.confirms_requirements(step.keeps, panel)
   }
 }
 
@@ -182,8 +183,8 @@ spec fn Startup.is_ready(
   board: Switchboard,
 ) -> Bool {
   @is_prepared(step, plan, panel.now)
-    and board.trusts_all(step.begin_when, panel)
-    and board.meets_all(step.holds, panel)
+    and board.confirms_conditions(step.begin_when, panel)
+    and board.confirms_requirements(step.holds, panel)
     and can_see(step, panel, board.roster)
     and @has_lost_nothing(plan, panel, board)
 }
@@ -239,13 +240,13 @@ fn Startup.take_turn(
   // of its holds is in a dip.
   claim if (old @stages)[at] is not :done(_) and @stages[at] is :done(finished) {
     finished == panel.now
-      and controls.board.meets_all(plan.steps[at].keeps, panel)
+      and controls.board.confirms_requirements(plan.steps[at].keeps, panel)
       and not dipping.has_hold_of(at, plan)
       and last Routine.advance returned none
   }
 
   claim if @stages[at] is :working(_, work) and not dipping.has_hold_of(at, plan) {
-    not (work.is_finished() and controls.board.meets_all(plan.steps[at].keeps, panel))
+    not (work.is_finished() and controls.board.confirms_requirements(plan.steps[at].keeps, panel))
   }
 
   // A step that isn't done always has a reason.
@@ -264,7 +265,7 @@ fn Startup.take_turn(
 
   if edit @stages[at] is :working(_, work) {
     if work.advance(panel, edit controls) is some(delay) { return delay }
-    if controls.board.first_lack(step.keeps, panel) is some(delay) { return delay }
+    if controls.board.doubt_about_requirements(step.keeps, panel) is some(delay) { return delay }
     if dipping.wait_for_hold(at, plan, panel, controls.board) is some(delay) { return delay }
     @stages[at] = :done(panel.now)
     validity = if step.valid_for is some(lifetime) {
@@ -291,8 +292,8 @@ fn Startup.obstacle(self, step: Step, plan: Procedure, panel: Panel, board: Swit
     }
   }
 
-  board.first_doubt(step.begin_when, panel)
-    else board.first_lack(step.holds, panel)
+  board.doubt_about_conditions(step.begin_when, panel)
+    else board.doubt_about_requirements(step.holds, panel)
     else blind_spot(step, panel, board.roster)
     else interlock(step, panel, board)
     else @lost_condition(plan, panel, board)
@@ -304,7 +305,9 @@ pub fn Startup.lost_condition(self, plan: Procedure, panel: Panel, board: Switch
   claim (result is none) == @has_lost_nothing(plan, panel, board)
 
   for at in 0..plan.steps.size {
-    if board.first_lack(@requirements(at, plan, panel.now), panel) is some(delay) { return delay }
+    if board.doubt_about_requirements(@requirements(at, plan, panel.now), panel) is some(delay) {
+      return delay
+    }
   }
 
   none

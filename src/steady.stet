@@ -27,13 +27,13 @@ pub fn SteadyPeriod.observe(
 ) -> Steadiness {
   require panel.now >= @observed_at
   claim @breaks
-    == if board.trusts(condition, panel) { old @breaks } else { old @breaks + [panel.now] }
+    == if board.confirms(condition, panel) { old @breaks } else { old @breaks + [panel.now] }
   claim @since
-    == if board.trusts(condition, panel) { some((old @since) else panel.now) } else { none }
+    == if board.confirms(condition, panel) { some((old @since) else panel.now) } else { none }
 
   // No period is accepted with a break inside it.
   claim if result is :complete {
-    board.trusts(condition, panel) and every moment in @breaks { panel.now - moment >= length }
+    board.confirms(condition, panel) and every moment in @breaks { panel.now - moment >= length }
   }
 
   // It's accepted just when an unbroken stretch has readings from its full length on.

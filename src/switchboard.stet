@@ -66,7 +66,7 @@ pub fn Switchboard.left_on(self) -> List<Text> {
 pub fn Switchboard.not_confirmed_stopped(self, panel: Panel) -> List<Text> {
   // Each piece of equipment is confirmed stopped, or else is on just one of the two lists.
   claim every name in @equipment {
-    if @is_confirmed(name, :stopped, panel) {
+    if @confirms_machine(name, :stopped, panel) {
       not result.has(name) and not @left_on().has(name)
     } else {
       result.has(name) != @left_on().has(name)
@@ -74,11 +74,16 @@ pub fn Switchboard.not_confirmed_stopped(self, panel: Panel) -> List<Text> {
   }
 
   @equipment.keys()
-    .filter(name => not @switched_on.has(name) and not @confirms(name, :stopped, panel))
+    .filter(name => not @switched_on.has(name) and @doubts_machine(name, :stopped, panel))
 }
 
 // A fresh report shows this motion. It came after the last order, and agrees with that order.
-pub spec fn Switchboard.is_confirmed(self, equipment: Str, motion: Motion, panel: Panel) -> Bool {
+pub spec fn Switchboard.confirms_machine(
+  self,
+  equipment: Str,
+  motion: Motion,
+  panel: Panel,
+) -> Bool {
   reading = panel.latest.get(equipment) else return false
   panel.is_fresh(equipment)
     and reading.value is :motion(reported)
@@ -92,34 +97,34 @@ pub spec fn Switchboard.is_confirmed(self, equipment: Str, motion: Motion, panel
 }
 
 // All of the duty's machines are confirmed stopped.
-pub spec fn Switchboard.has_stopped(self, duty: Str, panel: Panel) -> Bool {
-  @is_confirmed(duty, :stopped, panel)
-    and every standby in @roster.standbys_of(duty) { @is_confirmed(standby, :stopped, panel) }
+pub spec fn Switchboard.confirms_duty_stopped(self, duty: Str, panel: Panel) -> Bool {
+  @confirms_machine(duty, :stopped, panel)
+    and every standby in @roster.standbys_of(duty) { @confirms_machine(standby, :stopped, panel) }
 }
 
 // It's safe to act on the condition.
-pub spec fn Switchboard.trusts(self, condition: Condition, panel: Panel) -> Bool {
+pub spec fn Switchboard.confirms(self, condition: Condition, panel: Panel) -> Bool {
   match condition.allowed {
-    :motion(:stopped) => @has_stopped(condition.subject, panel)
-    :motion(motion) => @is_confirmed(@roster.in_service(condition.subject), motion, panel)
+    :motion(:stopped) => @confirms_duty_stopped(condition.subject, panel)
+    :motion(motion) => @confirms_machine(@roster.in_service(condition.subject), motion, panel)
     else => panel.shows(condition)
   }
 }
 
-pub spec fn Switchboard.trusts_all(self, conditions: [Condition], panel: Panel) -> Bool {
-  every condition in conditions { @trusts(condition, panel) }
+pub spec fn Switchboard.confirms_conditions(self, conditions: [Condition], panel: Panel) -> Bool {
+  every condition in conditions { @confirms(condition, panel) }
 }
 
 // Returns why it isn't safe to act on the condition.
 pub fn Switchboard.doubt(self, condition: Condition, panel: Panel) -> Delay? {
-  claim (result is none) == @trusts(condition, panel)
+  claim (result is none) == @confirms(condition, panel)
 
   // Each hold and keep comes here in every second, so a plant with no standby skips the search.
   if @roster.standby_for.is_empty() {
-    return @doubt_about(condition.subject, condition.allowed, panel)
+    return @doubt_about_subject(condition.subject, condition.allowed, panel)
   }
 
-  @doubt_about(@subject_concerned(condition, panel), condition.allowed, panel)
+  @doubt_about_subject(@subject_concerned(condition, panel), condition.allowed, panel)
 }
 
 // Returns the condition as the log gives it, with the machine concerned in place of a duty.
@@ -131,9 +136,9 @@ pub fn Switchboard.as_logged(self, condition: Condition, panel: Panel) -> Condit
 fn Switchboard.subject_concerned(self, condition: Condition, panel: Panel) -> Str {
   :motion(motion) = condition.allowed else return condition.subject
   if motion is :stopped {
-    if not @confirms(condition.subject, :stopped, panel) { return condition.subject }
+    if @doubts_machine(condition.subject, :stopped, panel) { return condition.subject }
     for standby in @roster.standbys_of(condition.subject) {
-      if not @confirms(standby, :stopped, panel) { return standby }
+      if @doubts_machine(standby, :stopped, panel) { return standby }
     }
   }
 
@@ -142,9 +147,9 @@ fn Switchboard.subject_concerned(self, condition: Condition, panel: Panel) -> St
 
 // The subject is a sensor or a single machine. A report from before a machine's last order counts
 // as stale, since a parallel branch may have just switched it.
-fn Switchboard.doubt_about(self, subject: Str, allowed: Allowed, panel: Panel) -> Delay? {
+fn Switchboard.doubt_about_subject(self, subject: Str, allowed: Allowed, panel: Panel) -> Delay? {
   claim (result is none) == match allowed {
-    :motion(motion) => @is_confirmed(subject, motion, panel)
+    :motion(motion) => @confirms_machine(subject, motion, panel)
     else => panel.shows(Condition { subject, allowed })
   }
 
@@ -165,8 +170,8 @@ pub fn describe_doubt(condition: Condition, panel: Panel) -> Text {
   }
 }
 
-pub fn Switchboard.first_doubt(self, conditions: [Condition], panel: Panel) -> Delay? {
-  claim (result is none) == @trusts_all(conditions, panel)
+pub fn Switchboard.doubt_about_conditions(self, conditions: [Condition], panel: Panel) -> Delay? {
+  claim (result is none) == @confirms_conditions(conditions, panel)
 
   for condition in conditions {
     if @doubt(condition, panel) is some(delay) { return delay }
@@ -176,12 +181,20 @@ pub fn Switchboard.first_doubt(self, conditions: [Condition], panel: Panel) -> D
 }
 
 // Each requirement is confirmed now. No grace counts toward that.
-pub spec fn Switchboard.meets_all(self, requirements: [Requirement], panel: Panel) -> Bool {
-  every requirement in requirements { @trusts(requirement.condition, panel) }
+pub spec fn Switchboard.confirms_requirements(
+  self,
+  requirements: [Requirement],
+  panel: Panel,
+) -> Bool {
+  every requirement in requirements { @confirms(requirement.condition, panel) }
 }
 
-pub fn Switchboard.first_lack(self, requirements: [Requirement], panel: Panel) -> Delay? {
-  claim (result is none) == @meets_all(requirements, panel)
+pub fn Switchboard.doubt_about_requirements(
+  self,
+  requirements: [Requirement],
+  panel: Panel,
+) -> Delay? {
+  claim (result is none) == @confirms_requirements(requirements, panel)
 
   for requirement in requirements {
     if @doubt(requirement.condition, panel) is some(delay) { return delay }
@@ -197,15 +210,19 @@ spec fn Switchboard.wants_running(self, conditions: [Condition], machine: Str) -
 }
 
 // Every machine is confirmed stopped, except those that the conditions want running.
-pub spec fn Switchboard.has_stopped_the_rest(self, conditions: [Condition], panel: Panel) -> Bool {
+pub spec fn Switchboard.confirms_the_rest_stopped(
+  self,
+  conditions: [Condition],
+  panel: Panel,
+) -> Bool {
   every machine in @equipment {
-    @is_confirmed(machine, :stopped, panel) or @wants_running(conditions, machine)
+    @confirms_machine(machine, :stopped, panel) or @wants_running(conditions, machine)
   }
 }
 
 // Returns the first doubt, in the plant's order, that the rest of the machines have stopped.
 pub fn Switchboard.doubt_about_the_rest(self, conditions: [Condition], panel: Panel) -> Delay? {
-  claim (result is none) == @has_stopped_the_rest(conditions, panel)
+  claim (result is none) == @confirms_the_rest_stopped(conditions, panel)
 
   var wanted = Set<Text>()
   for at, condition in conditions {
@@ -218,16 +235,16 @@ pub fn Switchboard.doubt_about_the_rest(self, conditions: [Condition], panel: Pa
 
   for machine in @equipment {
     if wanted.has(machine) { continue }
-    if @doubt_about(machine, :motion(:stopped), panel) is some(delay) { return delay }
+    if @doubt_about_subject(machine, :motion(:stopped), panel) is some(delay) { return delay }
   }
 
   none
 }
 
-fn Switchboard.confirms(self, equipment: Str, motion: Motion, panel: Panel) -> Bool {
-  claim result == @is_confirmed(equipment, motion, panel)
+fn Switchboard.doubts_machine(self, machine: Str, motion: Motion, panel: Panel) -> Bool {
+  claim result == not @confirms_machine(machine, motion, panel)
 
-  @doubt_about(equipment, :motion(motion), panel) is none
+  @doubt_about_subject(machine, :motion(motion), panel) is not none
 }
 
 // It's switched on, but a fresh report from after its last order says stopping or stopped.
@@ -305,7 +322,7 @@ pub fn Switchboard.start_refusal(self, duty: Str, panel: Panel) -> Delay? {
 spec fn Switchboard.is_supported(self, machine: Str, panel: Panel) -> Bool {
   every reliance in @reliances {
     if reliance.dependent == machine {
-      @is_confirmed(@roster.in_service(reliance.support), :running, panel)
+      @confirms_machine(@roster.in_service(reliance.support), :running, panel)
     }
   }
 }
@@ -316,7 +333,7 @@ fn Switchboard.missing_support(self, machine: Str, panel: Panel) -> Str? {
 
   missing = try @reliances.first_where(reliance => {
     reliance.dependent == machine
-      and not @confirms(@roster.in_service(reliance.support), :running, panel)
+      and @doubts_machine(@roster.in_service(reliance.support), :running, panel)
   })
 
   @roster.in_service(missing.support)
@@ -326,7 +343,7 @@ fn Switchboard.missing_support(self, machine: Str, panel: Panel) -> Str? {
 pub fn Switchboard.stop_refusal(self, duty: Str, panel: Panel) -> Delay? {
   if not @is_on(duty) { return none }
   in_use = try @reliances.first_where(reliance => {
-    reliance.support == duty and not @confirms(reliance.dependent, :stopped, panel)
+    reliance.support == duty and @doubts_machine(reliance.dependent, :stopped, panel)
   })
 
   :still_relied_on(@roster.in_service(duty), in_use.dependent)
@@ -363,7 +380,7 @@ pub fn Switchboard.stop(edit self, duty: Str, panel: Panel) -> Delay? {
     (result is none) == every reliance in @reliances {
       if reliance.support == duty {
         not (old @switched_on).has(reliance.dependent)
-          and (old self).is_confirmed(reliance.dependent, :stopped, panel)
+          and (old self).confirms_machine(reliance.dependent, :stopped, panel)
       }
     }
   }
@@ -380,7 +397,7 @@ pub fn Switchboard.stop(edit self, duty: Str, panel: Panel) -> Delay? {
 spec fn Switchboard.can_take_over(self, standby: Str, panel: Panel) -> Bool {
   not @roster.is_in_service(standby)
     and not @roster.changeovers.has(standby)
-    and @is_confirmed(standby, :stopped, panel)
+    and @confirms_machine(standby, :stopped, panel)
     and @is_supported(standby, panel)
 }
 
@@ -397,7 +414,7 @@ fn Switchboard.due_changeover(self, panel: Panel) -> Changeover? {
     if not @has_dropped_out(failed, panel) { continue }
     standby = standbys.first_where(each => {
       not @roster.changeovers.has(each)
-        and @confirms(each, :stopped, panel)
+        and not @doubts_machine(each, :stopped, panel)
         and @missing_support(each, panel) is none
     }) else continue
 
@@ -436,7 +453,9 @@ pub fn Switchboard.change_over(edit self, panel: Panel) -> Changeover? {
     if not @roster.standby_for.has(duty) { @is_on(duty) == (old self).is_on(duty) }
   }
 
-  claim if result is some(made) { not @trusts(Condition.of_motion(made.duty, :running), panel) }
+  claim if result is some(made) {
+    not @confirms(Condition.of_motion(made.duty, :running), panel)
+  }
 
   changeover = try @due_changeover(panel)
   @switched_on.add(changeover.standby)
