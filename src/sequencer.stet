@@ -207,7 +207,7 @@ fn go_up(
   climb.advance(still_dipping, plan, panel, edit controls)
   if climb.is_done() {
     delay = target_doubt(plan.target, climb.last_done_at(), panel, controls.board)
-      else climb.lost_condition(plan, panel, controls.board)
+      else climb.doubt_about_holds_and_keeps(plan, panel, controls.board)
       else return :ended(:at_target)
     controls.log.explain("the target", delay, panel)
   }

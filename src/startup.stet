@@ -150,12 +150,23 @@ spec fn Startup.is_prepared(self, step: Step, plan: Procedure, now: Moment) -> B
   }
 }
 
-// Everything that has to keep holding at this point is shown by a reading that can be trusted.
-spec fn Startup.has_lost_nothing(self, plan: Procedure, panel: Panel, board: Switchboard) -> Bool {
-  every at in 0..plan.steps.size { @is_sound(at, plan, panel, board) }
+// Each hold and keep that applies is confirmed. One in a dip fails this, though it isn't lost yet.
+spec fn Startup.confirms_holds_and_keeps(
+  self,
+  plan: Procedure,
+  panel: Panel,
+  board: Switchboard,
+) -> Bool {
+  every at in 0..plan.steps.size { @confirms_requirements_of(at, plan, panel, board) }
 }
 
-spec fn Startup.is_sound(self, at: Int, plan: Procedure, panel: Panel, board: Switchboard) -> Bool {
+spec fn Startup.confirms_requirements_of(
+  self,
+  at: Int,
+  plan: Procedure,
+  panel: Panel,
+  board: Switchboard,
+) -> Bool {
   step = plan.steps.get(at) else return false
   stage = @stages.get(at) else return false
   match stage {
@@ -186,7 +197,7 @@ spec fn Startup.is_ready(
     and board.confirms_conditions(step.begin_when, panel)
     and board.confirms_requirements(step.holds, panel)
     and can_see(step, panel, board.roster)
-    and @has_lost_nothing(plan, panel, board)
+    and @confirms_holds_and_keeps(plan, panel, board)
 }
 
 spec fn can_judge(subject: Str, allowed: Allowed, panel: Panel, duties: Roster) -> Bool {
@@ -296,13 +307,18 @@ fn Startup.obstacle(self, step: Step, plan: Procedure, panel: Panel, board: Swit
     else board.doubt_about_requirements(step.holds, panel)
     else blind_spot(step, panel, board.roster)
     else interlock(step, panel, board)
-    else @lost_condition(plan, panel, board)
+    else @doubt_about_holds_and_keeps(plan, panel, board)
 }
 
 // The watchdog looked as the second began, but it lets a dip pass, and a step above may have given
 // an order since.
-pub fn Startup.lost_condition(self, plan: Procedure, panel: Panel, board: Switchboard) -> Delay? {
-  claim (result is none) == @has_lost_nothing(plan, panel, board)
+pub fn Startup.doubt_about_holds_and_keeps(
+  self,
+  plan: Procedure,
+  panel: Panel,
+  board: Switchboard,
+) -> Delay? {
+  claim (result is none) == @confirms_holds_and_keeps(plan, panel, board)
 
   for at in 0..plan.steps.size {
     if board.doubt_about_requirements(@requirements(at, plan, panel.now), panel) is some(delay) {
