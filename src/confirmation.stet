@@ -139,6 +139,14 @@ fn Switchboard.doubt_about_subject(self, subject: Str, allowed: Allowed, panel: 
     else => panel.shows(Condition { subject, allowed })
   }
 
+  // A reading that's too old is always called stale, and a fresh one only if it predates an order.
+  claim if result is some(:stale(_)) {
+    not panel.is_fresh(subject)
+      or (panel.latest.get(subject) is some(latest) and @predates_order(subject, latest))
+  } else {
+    panel.is_fresh(subject)
+  }
+
   reading = panel.fresh(subject) else return :stale(subject)
   if not allowed.has(reading.value) { return :unmet(Condition { subject, allowed }) }
   :motion(motion) = reading.value else return none

@@ -4,7 +4,7 @@ import ./journal { Journal }
 import ./procedure { Procedure }
 import ./readings { Condition, Panel, Requirement }
 import ./startup { Startup }
-import ./switchboard { Switchboard, describe_doubt }
+import ./switchboard { Switchboard }
 import ./units { duration_text }
 
 // Which `hold` or `keep` condition of which step.
@@ -163,6 +163,6 @@ fn change_text(condition: Condition, since: Moment?, panel: Panel) -> Text {
   if since is some(start) {
     "has {condition.text()} again, after {duration_text(panel.now - start)}"
   } else {
-    "lacks {condition.text()}, as {describe_doubt(condition, panel)}"
+    "lacks {condition.text()}, as {panel.describe_doubt(condition)}"
   }
 }

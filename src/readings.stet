@@ -16,8 +16,6 @@ pub data Condition { subject: Text, allowed: Allowed }
 // A condition of a `hold` or `keep`. It may be in doubt for as long as its grace, with no retreat.
 pub data Requirement { condition: Condition, grace: Duration? }
 
-pub type Verdict = met | unmet | stale
-
 pub type Panel {
   pub readonly max_age: Duration,
   pub readonly now: Moment = Moment.epoch(),
@@ -85,14 +83,6 @@ pub fn Panel.unheard_since(self, conditions: [Condition], moment: Moment) -> Tex
   none
 }
 
-pub fn Panel.judge(self, condition: Condition) -> Verdict {
-  claim (result is :met) == @shows(condition)
-  claim (result is :stale) == not @is_fresh(condition.subject)
-
-  reading = @fresh(condition.subject) else return :stale
-  if condition.allowed.has(reading.value) { :met } else { :unmet }
-}
-
 pub fn Allowed.has(self, value: Value) -> Bool {
   match (self, value) {
     (:at_least(low), :level(level)) => low <= level
@@ -110,6 +100,24 @@ pub fn Panel.describe(self, subject: Str) -> Text {
     :level(level) => "{subject} is {level_text(level)}"
     :motion(motion) => "{subject} is {motion.name}"
   }
+}
+
+// Says what's wrong with a condition that's already known to be in doubt. Its subject is a sensor
+// or a single machine.
+pub fn Panel.describe_doubt(self, condition: Condition) -> Text {
+  if @seems_to_meet(condition) {
+    "{condition.subject} hasn't confirmed its last order"
+  } else {
+    @describe(condition.subject)
+  }
+}
+
+// This knows nothing of orders, so it's only fit to choose a wording. Conditions are decided in
+// confirmation.stet.
+fn Panel.seems_to_meet(self, condition: Condition) -> Bool {
+  claim result == @shows(condition)
+
+  @fresh(condition.subject) is some(reading) and condition.allowed.has(reading.value)
 }
 
 pub fn Condition.text(self) -> Text {

@@ -5,7 +5,7 @@ import ./journal { Journal }
 import ./procedure { Action }
 import ./readings { Condition, Motion, Panel, Requirement }
 import ./steady { SteadyPeriod }
-import ./switchboard { Switchboard, describe_doubt }
+import ./switchboard { Switchboard }
 import ./units { tick }
 import ./warming { Schedule, Warming }
 
@@ -220,7 +220,7 @@ fn Underway.follow(edit self, who: Str, panel: Panel, edit controls: Controls) -
         controls.log.note(
           panel.now,
           who,
-          "the steady period starts over, as {describe_doubt(logged, panel)}",
+          "the steady period starts over, as {panel.describe_doubt(logged)}",
         )
       }
 

@@ -79,15 +79,6 @@ pub fn Switchboard.not_confirmed_stopped(self, panel: Panel) -> List<Text> {
     .filter(name => not @switched_on.has(name) and @doubts_machine(name, :stopped, panel))
 }
 
-// Says what's wrong with a logged condition that's in doubt, as in "oil_pressure is 1.2".
-pub fn describe_doubt(condition: Condition, panel: Panel) -> Text {
-  if panel.judge(condition) is :met {
-    "{condition.subject} hasn't confirmed its last order"
-  } else {
-    panel.describe(condition.subject)
-  }
-}
-
 // It's switched on, but a fresh report from after its last order says stopping or stopped.
 pub spec fn Switchboard.shows_drop_out(self, machine: Str, panel: Panel) -> Bool {
   reading = panel.latest.get(machine) else return false

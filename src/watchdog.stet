@@ -3,7 +3,7 @@ import ./dips { Dips, Place }
 import ./procedure { Procedure }
 import ./readings { Condition, Panel }
 import ./startup { Startup }
-import ./switchboard { Switchboard, describe_doubt, describe_drop_out }
+import ./switchboard { Switchboard, describe_drop_out }
 import ./units { duration_text, moment_at }
 
 pub type Cause =
@@ -100,7 +100,7 @@ pub fn Cause.text(self, panel: Panel) -> Text {
   match self {
     :aborted => "the startup was aborted"
     :lost(step, condition) =>
-      "step {step} lost {condition.text()}, as {describe_doubt(condition, panel)}"
+      "step {step} lost {condition.text()}, as {panel.describe_doubt(condition)}"
     :dropped_out(equipment) => describe_drop_out(equipment, panel)
     :step_overran(step, limit) => "step {step} wasn't done within {duration_text(limit)}"
     :startup_overran(limit) => "the target wasn't reached within {duration_text(limit)}"
