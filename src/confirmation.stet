@@ -180,6 +180,6 @@ pub fn Switchboard.last_report(self, equipment: Str, panel: Panel) -> Motion? {
   if @predates_order(equipment, reading) { none } else { motion }
 }
 
-fn Switchboard.predates_order(self, equipment: Str, reading: Reading) -> Bool {
+pub fn Switchboard.predates_order(self, equipment: Str, reading: Reading) -> Bool {
   @switched_at.get(equipment) is some(ordered_at) and reading.taken_at <= ordered_at
 }

@@ -1,7 +1,7 @@
 // Drives a procedure to its end. It knows the plant only through the panel.
 import ./delays { Delay }
 import ./dips { Dips, Place }
-import ./drop_outs { DropOuts }
+import ./drop_outs { DropOuts, shows_drop_out }
 import ./procedure { Procedure, SafeState }
 import ./readings { Condition, Panel }
 import ./retreat { Retreat }
@@ -96,7 +96,7 @@ pub fn Phase.next(
   // A drop-out that no standby has covered ends a startup, and its machine is always named.
   claim if (old self) is not :ended(_) {
     every machine: Text {
-      if (old controls.board).shows_drop_out(machine, panel) {
+      if shows_drop_out(machine, panel, old controls.board) {
         result is not :starting(_, _) | :ended(:at_target) and failures.names(machine)
       }
     }

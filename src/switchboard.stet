@@ -3,6 +3,7 @@
 part confirmation
 
 import ./delays { Delay }
+import ./drop_outs { has_dropped_out, shows_drop_out }
 import ./readings { Allowed, Condition, Motion, Panel, Reading, Requirement }
 import ./roster { Changeover, Roster }
 
@@ -77,42 +78,6 @@ pub fn Switchboard.not_confirmed_stopped(self, panel: Panel) -> List<Text> {
 
   @equipment.keys()
     .filter(name => not @switched_on.has(name) and @doubts_machine(name, :stopped, panel))
-}
-
-// It's switched on, but a fresh report from after its last order says stopping or stopped.
-pub spec fn Switchboard.shows_drop_out(self, machine: Str, panel: Panel) -> Bool {
-  reading = panel.latest.get(machine) else return false
-  @switched_on.has(machine)
-    and panel.is_fresh(machine)
-    and reading.value is :motion(:stopping | :stopped)
-    and if @switched_at.get(machine) is some(ordered_at) {
-      ordered_at < reading.taken_at
-    } else {
-      true
-    }
-}
-
-// Returns the machines that have tripped or failed to start, in the plant's order.
-pub fn Switchboard.dropped_out(self, panel: Panel) -> List<Text> {
-  claim every machine: Text { result.has(machine) == @shows_drop_out(machine, panel) }
-
-  failed = @switched_on.filter(machine => @has_dropped_out(machine, panel)).into_list()
-  failed.sorted_by(
-    machine => @equipment.position(machine) else panic("only equipment is switched on")
-  )
-}
-
-pub fn describe_drop_out(machine: Str, panel: Panel) -> Text {
-  "{panel.describe(machine)}, though it's switched on"
-}
-
-fn Switchboard.has_dropped_out(self, machine: Str, panel: Panel) -> Bool {
-  claim result == @shows_drop_out(machine, panel)
-
-  reading = panel.fresh(machine) else return false
-  reading.value is :motion(:stopping | :stopped)
-    and not @predates_order(machine, reading)
-    and @switched_on.has(machine)
 }
 
 // No other equipment was touched, and if this one was switched, the time was recorded.
@@ -225,14 +190,14 @@ spec fn Switchboard.can_take_over(self, standby: Str, panel: Panel) -> Bool {
 // No machine has dropped out that a standby could take over from.
 pub spec fn Switchboard.has_changed_over(self, panel: Panel) -> Bool {
   every standby, duty in @roster.standby_for {
-    not (@shows_drop_out(@roster.in_service(duty), panel) and @can_take_over(standby, panel))
+    not (shows_drop_out(@roster.in_service(duty), panel, self) and @can_take_over(standby, panel))
   }
 }
 
 fn Switchboard.due_changeover(self, panel: Panel) -> Changeover? {
   for duty, standbys in @roster.standbys {
     failed = @roster.in_service(duty)
-    if not @has_dropped_out(failed, panel) { continue }
+    if not has_dropped_out(failed, panel, self) { continue }
     standby = standbys.first_where(each => {
       not @roster.changeovers.has(each)
         and not @doubts_machine(each, :stopped, panel)
@@ -252,7 +217,7 @@ pub fn Switchboard.change_over(edit self, panel: Panel) -> Changeover? {
 
   // The standby is one of the failed machine's duty, and none before it could have taken over.
   claim if result is some(made) {
-    (old self).shows_drop_out(made.failed, panel)
+    shows_drop_out(made.failed, panel, old self)
       and @roster.duty_of(made.failed) == made.duty
       and (old @roster).standbys_of(made.duty)
           .first_where(each => (old self).can_take_over(each, panel))

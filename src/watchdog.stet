@@ -1,9 +1,10 @@
 // Decides when a startup has to be given up.
 import ./dips { Dips, Place }
+import ./drop_outs { describe_drop_out, dropped_out, shows_drop_out }
 import ./procedure { Procedure }
 import ./readings { Condition, Panel }
 import ./startup { Startup }
-import ./switchboard { Switchboard, describe_drop_out }
+import ./switchboard { Switchboard }
 import ./units { duration_text, moment_at }
 
 pub type Cause =
@@ -22,7 +23,7 @@ pub spec fn has_cause(
   board: Switchboard,
 ) -> Bool {
   panel.now > moment_at(plan.startup_limit)
-    or (any machine in board.switched_on { board.shows_drop_out(machine, panel) })
+    or (any machine in board.switched_on { shows_drop_out(machine, panel, board) })
     or (any at in 0..plan.steps.size { climb.has_overrun(at, plan, panel.now) })
     or any place: Place { dipping.has_lost(place, climb, plan, panel, board) }
 }
@@ -40,7 +41,7 @@ pub fn cause_to_retreat(
   }
 
   claim if result is none {
-    every machine: Text { not board.shows_drop_out(machine, panel) }
+    every machine: Text { not shows_drop_out(machine, panel, board) }
   }
 
   claim if result is not none { has_cause(climb, dipping, plan, panel, board) }
@@ -50,7 +51,7 @@ pub fn cause_to_retreat(
     any place: Place { dipping.has_lost(place, climb, plan, panel, board) }
   }
 
-  if board.dropped_out(panel).first() is some(equipment) { return :dropped_out(equipment) }
+  if dropped_out(panel, board).first() is some(equipment) { return :dropped_out(equipment) }
   for at in 0..plan.steps.size {
     if step_trouble(at, climb, dipping, plan, panel, board) is some(cause) { return cause }
   }
