@@ -1,9 +1,9 @@
 // Rehearses generated procedures under generated faults. An auditor, written from the rules in
 // NOTES.md, checks each second's log against the true state of the plant.
+import ./endings { Outcome }
 import ./plant { Plant }
 import ./plausible
 import ./rehearsal { Rehearsal }
-import ./sequencer { Outcome }
 import ./sketches { Act, Check, Duty, Gauge, Machine, Mishap, Script, Second, Short, Sketch }
 import ./units
 import ./witness { Witness }

@@ -125,7 +125,7 @@ pub fn Switchboard.doubt_about_the_rest(self, conditions: [Condition], panel: Pa
   none
 }
 
-fn Switchboard.doubts_machine(self, machine: Str, motion: Motion, panel: Panel) -> Bool {
+pub fn Switchboard.doubts_machine(self, machine: Str, motion: Motion, panel: Panel) -> Bool {
   claim result == not @confirms_machine(machine, motion, panel)
 
   @doubt_about_subject(machine, :motion(motion), panel) is not none

@@ -2,12 +2,12 @@
 import cli
 import io
 import system
+import ./endings { Outcome }
 import ./plant_file
 import ./player
 import ./procedure_file
 import ./rehearsal { Rehearsal }
 import ./scenario
-import ./sequencer { Outcome }
 import ./syntax { Mistake }
 
 // Rehearses a startup procedure against a simulated plant. Exits with 0 at the target, 1 in a safe

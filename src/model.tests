@@ -1,8 +1,8 @@
 // A plain model of the sequencer, written from README.md and NOTES.md. The audit says what must
 // never happen. This says exactly when each thing does, so it also notices one that's late or
 // missing.
+import ./endings { Outcome }
 import ./plausible
-import ./sequencer { Outcome }
 import ./sketches { Act, Check, Duty, Machine, Script, Sketch }
 import ./witness { Witness }
 

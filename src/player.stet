@@ -3,9 +3,9 @@
 import io
 import sockets { SignalQueue }
 import tasks
+import ./endings { Outcome }
 import ./rehearsal { Rehearsal }
 import ./scenario
-import ./sequencer { Outcome }
 import ./syntax { Names }
 
 // Simulated seconds in each real one.

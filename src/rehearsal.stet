@@ -1,12 +1,13 @@
 // One run of a procedure against the simulated plant.
 import ./dips { Dips }
 import ./drop_outs { DropOuts }
+import ./endings { Outcome }
 import ./plant { Plant }
 import ./procedure { Procedure }
 import ./readings { Panel }
 import ./routine { Controls }
 import ./scenario { Cue, Instruction }
-import ./sequencer { Outcome, Phase }
+import ./sequencer { Phase }
 import ./startup { Startup }
 import ./switchboard { Switchboard }
 import ./units { clock_text, duration_text, moment_at, tick }
@@ -112,9 +113,9 @@ fn Rehearsal.verdict(self, outcome: Outcome) -> Text {
 }
 
 fn equipment_lines(board: Switchboard, panel: Panel) -> Text {
-  left_on = board.left_on()
+  left_on = endings.left_on(board)
   var lines = "Left on: {if left_on.is_empty() { "nothing" } else { left_on.join(", ") }}\n"
-  in_doubt = board.not_confirmed_stopped(panel).map(name => {
+  in_doubt = endings.not_confirmed_stopped(panel, board).map(name => {
     report = board.last_report(name, panel)?.name else "stale"
     "{name} ({report})"
   })

@@ -1,17 +1,14 @@
 // Drives a procedure to its end. It knows the plant only through the panel.
-import ./delays { Delay }
 import ./dips { Dips, Place }
 import ./drop_outs { DropOuts, shows_drop_out }
-import ./procedure { Procedure, SafeState }
-import ./readings { Condition, Panel }
+import ./endings { Outcome, safe_state_doubt, target_doubt }
+import ./procedure { Procedure }
+import ./readings { Panel }
 import ./retreat { Retreat }
 import ./routine { Controls }
 import ./startup { Startup }
-import ./switchboard { Switchboard }
 import ./units { moment_at, tick }
 import ./watchdog { Cause }
-
-pub type Outcome = at_target | safe(state: Text) | stranded
 
 pub type Phase = starting(Startup, Dips) | retreating(Retreat) | ended(Outcome)
 
@@ -206,9 +203,7 @@ fn go_up(
   still_dipping = dipping.next(climb, plan, panel, controls.board, edit controls.log)
   climb.advance(still_dipping, plan, panel, edit controls)
   if climb.is_done() {
-    delay = target_doubt(plan.target, climb.last_done_at(), panel, controls.board)
-      else climb.doubt_about_holds_and_keeps(plan, panel, controls.board)
-      else return :ended(:at_target)
+    delay = target_doubt(climb, plan, panel, controls.board) else return :ended(:at_target)
     controls.log.explain("the target", delay, panel)
   }
 
@@ -233,28 +228,4 @@ fn go_down(take descent: Retreat, plan: Procedure, panel: Panel, edit controls: 
   }
 
   :retreating(descent)
-}
-
-// It's as if the target named all that's switched on, after its own conditions. Those are what it
-// mostly waits for, so the rest are listed only once they hold.
-fn target_doubt(target: [Condition], done_at: Moment, panel: Panel, board: Switchboard) -> Delay? {
-  claim if result is none {
-    every machine in board.switched_on { board.confirms_machine(machine, :running, panel) }
-  }
-
-  if board.doubt_about_conditions(target, panel) is some(delay) { return delay }
-  running = board.left_on().map(name => Condition.of_motion(name, :running))
-  board.doubt_about_conditions(running, panel) else old_reading(target, done_at, panel)
-}
-
-fn safe_state_doubt(state: SafeState, done_at: Moment, panel: Panel, board: Switchboard) -> Delay? {
-  board.doubt_about_conditions(state.conditions, panel)
-    else board.doubt_about_the_rest(state.conditions, panel)
-    else old_reading(state.conditions, done_at, panel)
-}
-
-// A slow sensor has to report once more after the work is done, or an ending could rest on a
-// reading from before the plant was switched.
-fn old_reading(conditions: [Condition], done_at: Moment, panel: Panel) -> Delay? {
-  :stale(try panel.unheard_since(conditions, done_at))
 }

@@ -58,28 +58,6 @@ pub fn Switchboard.new(
 // The duty's machine in service is switched on.
 pub fn Switchboard.is_on(self, duty: Str) -> Bool { @switched_on.has(@roster.in_service(duty)) }
 
-// Returns what's switched on, in the plant's order.
-pub fn Switchboard.left_on(self) -> List<Text> {
-  claim every name: Text { result.has(name) == @switched_on.has(name) }
-
-  @equipment.keys().filter(name => @switched_on.has(name))
-}
-
-// Returns what's switched off but may still be moving, in the plant's order.
-pub fn Switchboard.not_confirmed_stopped(self, panel: Panel) -> List<Text> {
-  // Each piece of equipment is confirmed stopped, or else is on just one of the two lists.
-  claim every name in @equipment {
-    if @confirms_machine(name, :stopped, panel) {
-      not result.has(name) and not @left_on().has(name)
-    } else {
-      result.has(name) != @left_on().has(name)
-    }
-  }
-
-  @equipment.keys()
-    .filter(name => not @switched_on.has(name) and @doubts_machine(name, :stopped, panel))
-}
-
 // No other equipment was touched, and if this one was switched, the time was recorded.
 spec fn switched_only(
   equipment: Str,
