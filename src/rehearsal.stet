@@ -10,7 +10,8 @@ import ./scenario { Cue, Instruction }
 import ./sequencer { Phase }
 import ./startup { Startup }
 import ./switchboard { Switchboard }
-import ./units { clock_text, duration_text, moment_at, tick }
+import ./units { moment_at, tick }
+import ./verdict
 
 pub type Rehearsal {
   pub readonly station: Plant,
@@ -81,7 +82,8 @@ pub fn Rehearsal.play_tick(edit self) -> Text {
 
   news = @controls.log.take_news()
   outcome = @outcome() else return news
-  "{news}\n{@controls.log.summary()}\n{@verdict(outcome)}\n"
+  last_lines = verdict.text(outcome, @failures, @cues.reversed(), @plan, @panel, @controls.board)
+  "{news}\n{@controls.log.summary()}\n{last_lines}\n"
 }
 
 fn change_over(panel: Panel, edit controls: Controls) {
@@ -92,34 +94,4 @@ fn change_over(panel: Panel, edit controls: Controls) {
       "{panel.describe(made.failed)}, so {made.standby} takes over",
     )
   }
-}
-
-fn Rehearsal.verdict(self, outcome: Outcome) -> Text {
-  time = clock_text(@panel.now)
-  ending = match outcome {
-    :at_target => "Reached the target at {time}."
-    :safe(state) => "Retreated to the safe state {state} at {time}."
-    :stranded => "STRANDED at {time}: the retreat didn't end in a safe state within {duration_text(@plan.retreat_limit)}."
-  }
-
-  changed_over = @controls.board.roster.changeovers
-    .map((_, made) => "Changed over: {made.failed} to {made.standby} at {clock_text(made.at)}\n")
-    .join("")
-  dropped_out = @failures.reported_at
-    .map((machine, at) => "Dropped out in the retreat: {machine} at {clock_text(at)}\n")
-    .join("")
-  never_played = @cues.reversed().map(cue => "Never played: {cue.text()}\n").join("")
-  "{changed_over}{dropped_out}{never_played}{equipment_lines(@controls.board, @panel)}{ending}"
-}
-
-fn equipment_lines(board: Switchboard, panel: Panel) -> Text {
-  left_on = endings.left_on(board)
-  var lines = "Left on: {if left_on.is_empty() { "nothing" } else { left_on.join(", ") }}\n"
-  in_doubt = endings.not_confirmed_stopped(panel, board).map(name => {
-    report = board.last_report(name, panel)?.name else "stale"
-    "{name} ({report})"
-  })
-
-  if not in_doubt.is_empty() { lines += "Not confirmed stopped: {in_doubt.join(", ")}\n" }
-  lines
 }
