@@ -1,7 +1,7 @@
 // Drives a procedure to its end. It knows the plant only through the panel.
 import ./dips { Dips, Place }
 import ./drop_outs { DropOuts, shows_drop_out }
-import ./endings { Outcome, safe_state_doubt, target_doubt }
+import ./endings { Outcome, is_at_target, is_in_safe_state, safe_state_doubt, target_doubt }
 import ./procedure { Procedure }
 import ./readings { Panel }
 import ./retreat { Retreat }
@@ -47,7 +47,8 @@ spec fn Phase.retreat_busy_by(self, now: Moment) -> Moment {
   if self is :retreating(descent) { descent.busy_by(now) } else { now }
 }
 
-// Takes one tick's decisions, and returns the phase for the next.
+// Takes one tick's decisions, and returns the phase for the next. Its claims are on a startup, then
+// on a retreat, and then on each ending.
 pub fn Phase.next(
   take self,
   plan: Procedure,
@@ -106,11 +107,6 @@ pub fn Phase.next(
         and panel.now - descent.since <= plan.retreat_limit)
   }
 
-  // The plant is called stranded only once a retreat has had all of its time.
-  claim if (old self) is not :ended(_) and result is :ended(:stranded) {
-    panel.now - (old self).retreat_since(panel.now) > plan.retreat_limit
-  }
-
   // Its limit runs from the second that it began in, and no step has a turn from then on.
   claim if result is :retreating(descent) { descent.since == (old self).retreat_since(panel.now) }
 
@@ -121,7 +117,17 @@ pub fn Phase.next(
     every at in 0..plan.steps.size { descent.includes(at) == (old self).ever_began(at) }
   }
 
-  // A safe state counts only once they have all backed out in full, and the cutoffs are done.
+  // It keeps the last second in which it had something to do.
+  claim if result is :retreating(descent) {
+    descent.busy_at == (old self).retreat_busy_by(panel.now)
+  }
+
+  // The target counts only when the plant has reported that it's there.
+  claim if (old self) is not :ended(_) and result is :ended(:at_target) {
+    last Startup.is_done(climb) returned true and is_at_target(climb, plan, panel, controls.board)
+  }
+
+  // A safe state counts only once each step that began has backed out, and the cutoffs are done.
   claim if (old self) is not :ended(_) and result is :ended(:safe(_)) {
     last Retreat.is_done(descent) returned true
       and descent.has_cut_off(plan)
@@ -130,43 +136,17 @@ pub fn Phase.next(
       }
   }
 
-  // The target counts only once every step is done, and its sensors have reported since.
-  claim if (old self) is not :ended(_) and result is :ended(:at_target) {
-    last Startup.is_done(climb) returned true and every at in 0..plan.steps.size {
-      climb.stages.get(at) is some(:done(finished)) and panel.has_heard_since(plan.target, finished)
-    }
-  }
-
-  // Nor does it count during a dip: all that the steps keep is confirmed, whatever its grace.
-  claim if (old self) is not :ended(_) and result is :ended(:at_target) {
-    last Startup.is_done(climb) returned true
-      and every place: Place { place.lack(climb, plan, panel, controls.board) is none }
-  }
-
-  // An ending is announced only when fresh readings show it, and no order contradicts them.
-  claim if (old self) is not :ended(_) and result is :ended(:at_target) {
-    controls.board.confirms_conditions(plan.target, panel)
-  }
-
-  // The target never counts with anything switched on that isn't confirmed running.
-  claim if (old self) is not :ended(_) and result is :ended(:at_target) {
-    every equipment in controls.board.switched_on {
-      controls.board.confirms_machine(equipment, :running, panel)
-    }
-  }
-
-  // A safe state's sensors also have to have reported since the retreat's work was done.
-  claim if result is :retreating(descent) {
-    descent.busy_at == (old self).retreat_busy_by(panel.now)
-  }
-
+  // It's a declared one, and the plant has reported that it's there since that work was done.
   claim if (old self) is not :ended(_) and result is :ended(:safe(name)) {
     any state in plan.safe_states {
       state.name == name
-        and controls.board.confirms_conditions(state.conditions, panel)
-        and controls.board.confirms_the_rest_stopped(state.conditions, panel)
-        and panel.has_heard_since(state.conditions, (old self).retreat_busy_by(panel.now))
+        and is_in_safe_state(state, (old self).retreat_busy_by(panel.now), panel, controls.board)
     }
+  }
+
+  // The plant is called stranded only once a retreat has had all of its time.
+  claim if (old self) is not :ended(_) and result is :ended(:stranded) {
+    panel.now - (old self).retreat_since(panel.now) > plan.retreat_limit
   }
 
   match take self {
