@@ -1,5 +1,5 @@
 // Rehearses generated procedures under generated faults. An auditor, written from the rules in
-// NOTES.md, checks each second's log against the true state of the plant.
+// README.md and NOTES.md, checks each second's log against the true state of the plant.
 import ./endings { Outcome }
 import ./plant { Plant }
 import ./plausible

@@ -1,4 +1,4 @@
-// Drop-outs in a retreat, played by the real main. The two whole logs are the owner's own examples.
+// How the log and the verdict report a machine that drops out in a retreat.
 import server/scenarios { CommandResult }
 import ./harness { run_main }
 import ./samples { output_settings }

@@ -1,4 +1,4 @@
-// These tests run the real main on a simulated machine, most of them with the example station.
+// The command itself: the example station, exit codes, bad input, live play and several scenarios.
 import server/scenarios { CommandResult, run_command, start_command, write_file }
 import ./harness { run_main, with_main }
 import ./samples {

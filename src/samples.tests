@@ -7,6 +7,37 @@ pub const hot_restart: Str = embed "../examples/hot-restart.scenario"
 pub const flame_out: Str = embed "../examples/flame-out.scenario"
 pub const lube_trip: Str = embed "../examples/lube-trip.scenario"
 
+pub const small_plant = """
+  equipment pump starts in 2s stops in 2s
+  equipment turbine starts in 5s stops in 20s relies on pump
+  equipment valve starts in 1s stops in 1s
+  sensor oil reads 3
+  sensor output reads 0
+    toward 100 at 60 per minute while turbine and valve
+    toward 0 at 600 per minute
+  """
+
+pub const small_procedure = """
+  readings stale after 3s
+  startup limit 5m
+  retreat limit 2m
+  target output >= 100
+  safe state shut_down when output <= 0
+  step lubricate
+    start pump
+    keep oil >= 2
+    back out stop pump
+  step fuel
+    start valve
+    back out stop valve
+  step roll
+    after lubricate and fuel
+    hold oil <= 5
+    start turbine
+    reach output >= 50
+    back out stop turbine
+  """
+
 pub const burner = """
   equipment valve starts in 1s stops in 1s
   sensor flame reads 100

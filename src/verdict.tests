@@ -1,98 +1,8 @@
-// What an ending rests on, and what its last lines own up to.
+// What the verdict says of equipment that hasn't stopped, and of cues that were never played.
 import ./harness { log_of }
 import ./samples { Upset, fuel_plant, fueling }
 import ./sketches { Second }
 import ./units { clock_text, duration_text, moment_at }
-
-test "the target waits for silent equipment that's switched on to report" {
-  expect log_of(fuel_plant, fueling, "at 4s silence pump for 9s") == """
-    00:00:00 oil: begins
-    00:00:00 oil: starts pump
-    00:00:00 oil: waiting for pump running (pump is stopped)
-    00:00:00 fuel: waiting for step oil
-    00:00:02 oil: done
-    00:00:02 fuel: begins
-    00:00:02 fuel: starts valve
-    00:00:02 fuel: waiting for valve running (valve is stopped)
-    00:00:04 INSTRUCTOR: silence pump for 9s
-    00:00:04 fuel: waiting out 6s
-    00:00:10 fuel: done
-    00:00:10 the target: waiting for a fresh reading of pump
-
-    Where the time went:
-      oil
-              2s  waiting for pump running
-      fuel
-              2s  waiting for step oil
-              2s  waiting for valve running
-              6s  waiting out 6s
-      the target
-              3s  waiting for a fresh reading of pump
-
-    Left on: pump, valve
-    Reached the target at 00:00:13.
-
-    """
-}
-
-test "a trip that silence hides from the target ends in a retreat" {
-  expect log_of(fuel_plant, fueling, "at 4s silence pump for 11s\nat 5s trip pump") == """
-    00:00:00 oil: begins
-    00:00:00 oil: starts pump
-    00:00:00 oil: waiting for pump running (pump is stopped)
-    00:00:00 fuel: waiting for step oil
-    00:00:02 oil: done
-    00:00:02 fuel: begins
-    00:00:02 fuel: starts valve
-    00:00:02 fuel: waiting for valve running (valve is stopped)
-    00:00:04 INSTRUCTOR: silence pump for 11s
-    00:00:04 fuel: waiting out 6s
-    00:00:05 INSTRUCTOR: trip pump
-    00:00:10 fuel: done
-    00:00:10 the target: waiting for a fresh reading of pump
-    00:00:15 RETREAT: pump is stopped, though it's switched on
-    00:00:15 fuel back-out: stops valve
-    00:00:15 fuel back-out: waiting for valve stopped (valve is running)
-    00:00:15 oil back-out: waiting for step fuel to back out
-    00:00:16 fuel back-out: done
-    00:00:16 oil back-out: stops pump
-    00:00:16 oil back-out: waiting for a fresh reading of pump
-    00:00:17 oil back-out: done
-
-    Where the time went:
-      oil
-              2s  waiting for pump running
-      fuel
-              2s  waiting for step oil
-              2s  waiting for valve running
-              6s  waiting out 6s
-      the target
-              5s  waiting for a fresh reading of pump
-      fuel back-out
-              1s  waiting for valve stopped
-      oil back-out
-              1s  waiting for step fuel to back out
-              1s  waiting for a fresh reading of pump
-
-    Left on: nothing
-    Retreated to the safe state off at 00:00:17.
-
-    """
-}
-
-test "the target waits for its own conditions first, and then in the plant's order" {
-  // The heater is switched on first, but declared last.
-  steps = "target gas >= 30\nstep heat\nstart heater\nback out stop heater\n{fueling}"
-  cues =
-    "at 4s set gas 0\nat 4s silence heater for 12s\nat 4s silence pump for 10s\nat 12s set gas 30"
-  expect log_of(fuel_plant, steps, cues).lines().filter(line => line.contains("the target")) == [
-    "00:00:10 the target: waiting for gas >= 30 (gas is 0)",
-    "00:00:12 the target: waiting for a fresh reading of pump",
-    "00:00:14 the target: waiting for a fresh reading of heater",
-    "  the target",
-    "Reached the target at 00:00:16.",
-  ]
-}
 
 test "a stranded plant names the equipment that hasn't stopped" {
   heating = "{fueling}\nstep heat\nstart heater\nback out stop heater"

@@ -1,5 +1,5 @@
-// What the control room may rely on, worked out from the plant's true state and NOTES.md. It shares
-// no code with the panel or the switchboard, since it's used to check them.
+// What the control room may rely on, worked out from the plant's true state and README.md. It
+// shares no code with the panel or the switchboard, since it's used to check them.
 import ./plant { Plant }
 import ./sketches { Check, Duty, Gauge, Machine, max_age }
 
