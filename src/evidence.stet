@@ -1,6 +1,6 @@
 // What has to have been seen for an action to count as carried out. Only claims use this.
 import ./procedure { Action }
-import ./readings { Condition, Motion, Panel }
+import ./readings { Panel }
 import ./switchboard { Switchboard }
 import ./units { tick }
 import ./warming { Schedule, Warming }

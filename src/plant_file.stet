@@ -1,7 +1,7 @@
 // Reads a plant file. A name has to be declared before it's used, so nothing can rely on itself.
 import ./plant { Machine, Plant, Rate, Sensor, Trend }
 import ./switchboard { Reliance }
-import ./syntax { Kind, Line, Mistake, Names }
+import ./syntax { Kind, Line, Names }
 import ./units { tick }
 
 type Draft { plant: Plant = Plant {}, names: Names = Map(), open_sensor: Text? = none }
@@ -51,7 +51,6 @@ fn Draft.add_machine(edit self, name: Str, kind: Kind, edit line: Line) -> List<
   line.keyword("stops in")
   @plant.machines[name] = Machine { start_time, stop_time: line.length() }
   supports = if line.accept("relies on") { line.list_of(rest => rest.duty(@names)) } else { [] }
-
   for support in supports { @plant.reliances.push(Reliance { dependent: name, support }) }
   @declare(name, kind, line)
   supports

@@ -3,7 +3,7 @@ import ./delays { Delay }
 import ./evidence { Look, is_carried_out, is_every_second }
 import ./journal { Journal }
 import ./procedure { Action }
-import ./readings { Condition, Motion, Panel, Requirement }
+import ./readings { Condition, Panel, Requirement }
 import ./steady { SteadyPeriod }
 import ./switchboard { Switchboard }
 import ./units { tick }
