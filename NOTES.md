@@ -31,9 +31,10 @@
 ### Standbys and drop-outs
 - Changeovers come before all else in a second, even an abort, a cutoff or the retreat limit. A standby that's passed over can still take over at a later drop-out.
 - An idle standby that has gone silent holds its own supports on until it's confirmed stopped.
-- A dip on a duty is one dip, whichever machines it passes through. Each of its lines names the machine concerned in that second.
-- A line about `DUTY stopped` names the first of its machines that isn't confirmed stopped. If they all are, as while a steady period is counting, it names the one in service.
-- If an abort and a drop-out come in one second, the RETREAT line gives the abort, and the machine gets a DROP-OUT line. A machine that has had one stays in the verdict, even if it recovers or a standby takes over later.
+- A dip on a duty is one dip, whichever machines it passes through.
+- The log names the machine concerned in that second, and only the heading `DUTY cutoff` keeps the duty's name. For `DUTY stopped`, that's the first machine that isn't confirmed stopped, or else the one in service.
+- A machine gets a DROP-OUT line in the first second of a retreat in which no standby covers its drop-out, even the retreat's first or last. It gets one at most, and none if the RETREAT line gives it as the cause. The line changes no order or time, and stays in the verdict even if the machine recovers or a standby takes over later.
+- Machines that drop out together are taken in the plant's order. The RETREAT line gives the first, unless there's an abort in that second.
 - A steady period on `DUTY stopped` ends only once each of its machines has reported at the period's end.
 
 ### Retreats and endings
@@ -44,7 +45,9 @@
 ### The log
 - Each `wait` and `steady` is logged as it begins, in a back-out too, even if the line before had the same words. Equal ones share a total.
 - When several things hold a step up, the second is charged to the first: `after`, then `begin when`, then `hold`, then other stale readings, then an interlock on its first action, then another step's `hold` or `keep` that's in a dip or has just been ordered the other way.
-- If the target is waiting both for a dip and for one of its own sensors to report once more, the second is charged to the sensor.
+- A step that has begun waits for its actions, then its `keep`, and then its first `hold` that's in a dip. The target and the verdict take equipment in the plant's order, and the target takes dips in the procedure's.
+- After a second's instructions and changeovers come its DIP lines, in the procedure's order, or else its RETREAT and DROP-OUT lines, and then the steps' lines.
+- A dip that outlasts its grace is given the reason that's true then. A dip ends without a line if a `keep`'s step expires or a retreat begins, and none is logged from that retreat's first second on.
 
 ### Files and instructions
 - A step or a safe state may have the same name as a standby, as it may any other equipment's.
