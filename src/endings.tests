@@ -1,4 +1,4 @@
-// What the target and the safe states wait for. dips.tests has the target's wait for a dip.
+// What the target and the safe states wait for. dips.tests has more on the wait for a dip.
 import server/scenarios { CommandResult }
 import ./harness { log_of, run_main }
 import ./samples { fuel_plant, fueling, small_plant, small_procedure }
@@ -123,6 +123,18 @@ test "the target isn't shown by a reading from before the last step was done" {
   log = log_of(slow_flame, lighting)
   expect log.contains("00:00:07 the target: waiting for a fresh reading of flame\n")
   expect not log.contains("Reached the target")
+}
+
+test "the target waits for its own slow sensor before it waits for a dip" {
+  log = log_of(
+    "{slow_flame}\nsensor gas reads 5",
+    "{lighting.replace("target flame <= 0", "target flame >= 0")}\nkeep gas >= 4 grace 9s",
+    "at 8s set gas 3\nat 12s set gas 5",
+  )
+  expect log.lines().filter(line => line.contains("the target: ")) == [
+    "00:00:07 the target: waiting for a fresh reading of flame",
+    "00:00:10 the target: waiting for gas >= 4 (gas is 3)",
+  ]
 }
 
 test "a safe state isn't shown by a reading from before the back-out was done" {
